@@ -1,0 +1,66 @@
+// These compare the solver with answers from school statics.
+import ./body { Motion, Solid }
+import ./polygon { Polygon }
+
+const floor = Polygon.rectangle(-200.0, 0.0, 200.0, 50.0)
+
+data Outcome { moved: List<Vector>, contacts: List<Contact> }
+
+// A block of 20 by 8, which weighs 4 kg.
+fn block(left: F64, course: Int) -> Polygon {
+  Polygon.rectangle(left, -8.0 * F64(course + 1), left + 20.0, -8.0 * F64(course))
+}
+
+fn run(loose: [Polygon], fixed: [Polygon], seconds: Int) -> Outcome {
+  solids = loose.map(it => Solid(it, 0.025))
+  var motions = loose.map(it => Motion { position: it.center() })
+  var contacts = List<Contact>()
+  for _ in 0..seconds * 120 {
+    var bodies = List.filled_by(loose.size, i => Body(solids[i], motions[i]))
+    bodies.append(fixed.map(it => Body.fixed(it)))
+    step(edit bodies, edit contacts)
+    motions = bodies.map(it => it.motion)
+  }
+
+  Outcome {
+    moved: List.filled_by(loose.size, i => motions[i].position - loose[i].center()),
+    contacts,
+  }
+}
+
+fn Outcome.weight_on(self, index: Int) -> F64 {
+  @contacts.filter(it => it.second == index).sum(it => it.thrust().y)
+}
+
+test "a tall column stands, and the floor bears all of its weight" {
+  outcome = run(List.filled_by(16, i => block(0.0, i)), [floor], 3)
+  expect outcome.weight_on(16).is_near(64.0, 0.01)
+  expect outcome.moved.all(it => it.length() < 0.25)
+}
+
+test "a beam shares its weight between two posts by the law of the lever" {
+  posts = [Polygon.rectangle(0.99, 0.0, 1.01, 9.0), Polygon.rectangle(12.99, 0.0, 13.01, 9.0)]
+  outcome = run([block(0.0, 0)], posts, 2)
+  expect outcome.weight_on(1).is_near(1.0, 0.01)
+  expect outcome.weight_on(2).is_near(3.0, 0.01)
+}
+
+test "a block tips once its middle is past the edge" {
+  expect run([block(0.0, 0), block(9.5, 1)], [floor], 3).moved[1].length() < 0.05
+  expect run([block(0.0, 0), block(10.5, 1)], [floor], 3).moved[1].length() > 2.0
+}
+
+fn slid_down(slope: F64, seconds: Int) -> F64 {
+  tilted = [block(0.0, 0), floor].map(it => it.placed(Vector {}, angle: slope.atan()))
+  run(tilted[..1], tilted[1..], seconds).moved[0].length()
+}
+
+test "friction holds a block on a slope of under 0.7 without creeping, and on no steeper one" {
+  expect slid_down(0.68, 30) < 0.02
+  expect slid_down(0.76, 3) > 10.0
+}
+
+test "a block doesn't stick to a ceiling or a wall that it touches" {
+  outcome = run([block(0.0, 0)], [block(0.0, 1), block(20.0, 0)], 1)
+  expect 0.93 * gravity / 2.0 < outcome.moved[0].y <= gravity / 2.0
+}
