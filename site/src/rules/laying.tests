@@ -1,0 +1,24 @@
+import ../physics/touch { Hull }
+import ./load { Load }
+
+test "a seed always gives the same wall, and another seed gives another" {
+  expect lay_wall(7) == lay_wall(7)
+  expect lay_wall(7).bricks != lay_wall(8).bricks
+}
+
+test "a new wall fills the doorway and stands still, with some bricks loose and some laden" {
+  wall = lay_wall(each(1..=12))
+  expect wall.is_at_rest()
+  expect wall.bricks.all(it => it.motion.angle.abs() < 0.06)
+
+  // The opening is 104 by 70, under half a circle, which comes to 11,527.
+  expect wall.bricks.sum(it => it.outline().area()) > 0.9 * 11_527.0
+  hulls = wall.bricks.map(it => Hull(it.outline()))
+  for i, hull in hulls {
+    expect hulls[..i].all(other => touch.overlap(hull, other) < 0.08)
+    expect kiln.masonry.all(other => touch.overlap(hull, other.hull) < 0.08)
+  }
+
+  carried = List.filled_by(wall.bricks.size * 3 / 4, i => Load.on(i, wall.contacts).carried)
+  expect carried.any(it => it < 0.05) and carried.any(it => it > 40.0)
+}
