@@ -1,6 +1,7 @@
 import ../physics/body { Body, Motion, Solid }
 import ../physics/polygon { Polygon }
 import ./kiln { Place }
+import ./pull { Depth }
 
 // Kilograms for each square centimeter of a brick's face.
 const density = 0.02
@@ -9,7 +10,16 @@ const density = 0.02
 // and blemishes.
 pub data Identity { number: Int, solid: Solid, grain: Int }
 
-pub data Brick { identity: Frozen<Identity>, motion: Motion, place: Place = :doorway }
+pub data Brick {
+  identity: Frozen<Identity>,
+  // A stacked brick keeps the position that it was pulled from.
+  motion: Motion,
+  place: Place = :doorway,
+  drawn: Depth = 0,
+  // How many bricks were on the stack before this one.
+  slot: Int = 0,
+  has_fallen: Bool = false,
+}
 
 // The outline is where the brick is put.
 pub fn Brick.new(number: Int, outline: Polygon, grain: Int = 0) -> Brick {
@@ -23,6 +33,12 @@ pub fn Brick.outline(self) -> Polygon {
   @identity.solid.outline.placed(@motion.position, angle: @motion.angle)
 }
 
+pub fn Brick.share_drawn(self) -> F64 { F64(@drawn) / F64(pull.all_the_way) }
+
+// As a brick comes out, less of it is left to bear on. Its joints soften, and so the weight moves
+// to other paths, if there are any.
 pub fn Brick.body(self) -> Body {
-  Body { ..Body(@identity.solid, @motion), layer: Int(@place) }
+  if @place == :stack { return Body.fixed(@outline(), layer: Int(@place)) }
+  firmness = max((1.0 - @share_drawn()).powi(2), 0.03)
+  Body { ..Body(@identity.solid, @motion), layer: Int(@place), firmness }
 }

@@ -1,8 +1,13 @@
 // The door at one moment: every brick, wherever it has got to, and the forces between them.
+import ../physics/body { Motion }
 import ../physics/contact { Contact }
 import ../physics/solver
 import ./brick { Brick }
-import ./kiln
+import ./hand { Hand }
+import ./kiln { Place }
+import ./load { Load }
+import ./pull { Grip }
+import ./spill
 
 pub const ticks_a_second = 60
 
@@ -27,22 +32,67 @@ pub fn Wall.new(take bricks: List<Brick>) -> Wall {
 
 pub fn Wall.is_at_rest(self) -> Bool { @calm_ticks >= ticks_to_rest }
 
-pub fn Wall.tick(edit self) {
-  @step()
-  @step()
-  is_calm = @bricks.all(it => it.motion.speed() < calm_speed)
+pub fn Wall.count_in(self, place: Place) -> Int { @bricks.count(it => it.place == place) }
+pub fn Wall.load_on(self, index: Int) -> Load { Load.on(index, @contacts) }
+pub fn Wall.grip_on(self, index: Int) -> Grip { pull.grip_of(@load_on(index)) }
+
+pub spec fn are_same_bricks(now: [Brick], before: [Brick]) -> Bool {
+  now.size == before.size
+    and every i in 0..now.size { identical(now[i].identity, before[i].identity) }
+}
+
+pub fn Wall.tick(edit self, hand: Hand?) {
+  claim are_same_bricks(@bricks, old @bricks)
+
+  if hand is some(holding) { @draw_out(holding) }
+  @spill_into_pit(hand)
+  @step(hand)
+  @step(hand)
+  is_calm = hand is none and @bricks.all(it => it.motion.speed() < calm_speed)
   @calm_ticks = if is_calm { min(@calm_ticks + 1, ticks_to_rest) } else { 0 }
 }
 
 pub fn Wall.settle(edit self, most_ticks: Int) {
   for _ in 0..most_ticks {
     if @is_at_rest() { return }
-    @tick()
+    @tick(none)
   }
 }
 
-fn Wall.step(edit self) {
+fn Wall.draw_out(edit self, hand: Hand) {
+  claim are_same_bricks(@bricks, old @bricks)
+
+  distance = pull.slide(@grip_on(hand.brick), hand.wiggle)
+  slot = @count_in(:stack)
+  edit held = @bricks[hand.brick]
+  if held.place == :stack { return }
+  held.drawn = min(held.drawn + distance, pull.all_the_way)
+  if held.drawn < pull.all_the_way { return }
+  held.place = :stack
+  held.slot = slot
+  held.motion = Motion { position: held.motion.position, angle: held.motion.angle }
+}
+
+fn Wall.spill_into_pit(edit self, hand: Hand?) {
+  claim are_same_bricks(@bricks, old @bricks)
+
+  for i in 0..@bricks.size {
+    if hand?.brick == i or not spill.is_spilling(i, @bricks, @contacts) { continue }
+    edit fallen = @bricks[i]
+    fallen.place = :pit
+    fallen.drawn = 0
+    fallen.has_fallen = true
+  }
+}
+
+fn Wall.step(edit self, hand: Hand?) {
+  claim are_same_bricks(@bricks, old @bricks)
+
   var bodies = @bricks.map(it => it.body())
+  if hand is some(holding) {
+    bodies[holding.brick].push = holding.push_on(@bricks[holding.brick])
+  }
+
   bodies.extend(kiln.masonry)
   solver.step(edit bodies, edit @contacts)
   for i in 0..@bricks.size { @bricks[i].motion = bodies[i].motion }

@@ -1,0 +1,139 @@
+import random
+import ../physics/polygon { Polygon }
+import ../physics/touch
+import ../physics/vector { Vector }
+import ./laying { lay_wall }
+
+// Builds a wall from bricks of 20 by 10, which weigh 4 kg. Each is given by its left end and
+// course.
+pub fn wall_of(places: [(F64, Int)]) -> Wall {
+  Wall(List.filled_by(places.size, i => {
+    (left, course) = places[i]
+    bed = -10.0 * F64(course)
+    Brick(i + 1, Polygon.rectangle(left, bed - 10.0, left + 20.0, bed))
+  }))
+}
+
+fn settled(places: [(F64, Int)]) -> Wall {
+  var wall = wall_of(places)
+  wall.settle(600)
+  wall
+}
+
+fn column(height: Int) -> Wall { settled(List.filled_by(height, course => (0.0, course))) }
+
+// Gives the ticks that it took, or none if the brick is still in after half a minute.
+pub fn pull_out(edit wall: Wall, index: Int, wiggles: Bool = true) -> Int? {
+  var hand = Hand(wall.bricks[index])
+  for tick in 0..1800 {
+    if wall.bricks[index].place == :stack { return tick }
+    if wiggles {
+      hand.rock(if tick / 8 % 2 == 0 { 0.25 } else { -0.25 })
+    }
+
+    wall.tick(hand)
+    hand.tick()
+  }
+
+  none
+}
+
+fn ticks_to_pull(take start: Wall, index: Int, wiggles: Bool) -> Int? {
+  var wall = start
+  pull_out(edit wall, index, wiggles: wiggles)
+}
+
+test "a brick in a column carries those above it, and is gripped on both of its beds" {
+  wall = column(4)
+  expect [0, 1, 2, 3].map(i => wall.load_on(i).carried.round_to(1)) == [12.0, 8.0, 4.0, 0.0]
+
+  // The lowest has 12 kg on its top and 16 under it, and 0.7 of 28 is 19.6.
+  expect [0, 1, 2, 3].map(i => (wall.grip_on(i) + 50) / 100) == [196, 140, 84, 28]
+}
+
+test "a steady pull is slower the more a brick carries, and can't shift a pinned one" {
+  // Grips of 2.8 and 8.4 kg come to 41 and 75.8 ticks. Each brick presses a little harder as it
+  // settles on what's left of its bed.
+  expect ticks_to_pull(column(1), 0, false) == 42
+  expect ticks_to_pull(column(2), 0, false) == 77
+  expect ticks_to_pull(column(4), 0, false) is none
+}
+
+test "wiggling frees a pinned brick, and takes longer under more weight" {
+  times = [2, 4, 7].map(height => ticks_to_pull(column(height), 0, true) else panic("it's stuck"))
+  expect times[0] < times[1] < times[2]
+}
+
+test "a gap bridges itself, and its weight goes to the bricks on either side" {
+  // Two bricks reach over the middle one of three, and a last one lies across them.
+  var wall = settled([(-31.0, 0), (-10.0, 0), (11.0, 0), (-26.0, 1), (6.0, 1), (-10.0, 2)])
+  expect pull_out(edit wall, 1, wiggles: false) is not none
+  wall.settle(600)
+  expect wall.bricks[5].motion.position.y.is_near(-25.0, 0.1)
+  expect wall.load_on(0).carried.is_near(6.0, 0.05) and wall.load_on(2).carried.is_near(6.0, 0.05)
+  expect wall.load_on(1) == Load {}
+}
+
+test "bricks are stacked in the order that they come out" {
+  var wall = column(3)
+  for index in [2, 0, 1] { expect pull_out(edit wall, index) is not none }
+  expect wall.bricks.map(it => it.slot) == [1, 2, 0]
+}
+
+// If anything else held a brick up, its contacts' forces wouldn't add up to its weight.
+fn expect_balance(wall: Wall) {
+  for index, it in wall.bricks {
+    if it.place == :stack { continue }
+    var total = Vector(0.0, it.identity.solid.mass), torque = 0.0
+    for touching in wall.contacts {
+      if touching.first != index and touching.second != index { continue }
+      expect touching.force.pressure == 0.0 or touching.gap < 0.001
+      thrust = load.thrust_on(index, touching)
+      total += thrust
+      torque += (touching.point - it.motion.position).cross(thrust)
+    }
+
+    expect total.length() < 0.05 and torque.abs() < 0.5
+  }
+}
+
+test "each brick of a standing wall is balanced by its contacts alone" {
+  expect_balance(lay_wall(each(1..=6)))
+}
+
+test "a brick that topples lands in the pit, and can be picked out of it" {
+  var wall = settled([(0.0, 0), (0.0, 1), (0.0, 2), (12.0, 3)])
+  expect wall.bricks.map(it => it.place) == [:doorway, :doorway, :doorway, :pit]
+  expect wall.bricks[3].outline().bounds().bottom.is_near(kiln.pit_depth, 0.05)
+  expect pull_out(edit wall, 3, wiggles: false) is not none
+  expect wall.bricks.map(it => it.has_fallen) == [false, false, false, true]
+}
+
+fn expect_no_overlaps(wall: Wall) {
+  bodies = wall.bricks.filter(it => it.place != :stack).map(it => it.body())
+  for i, one in bodies {
+    for other in bodies[..i].list() + kiln.masonry {
+      expect one.layer != other.layer or touch.overlap(one.hull, other.hull) < 0.2
+    }
+  }
+}
+
+test "a door that's taken down in any order always comes to rest, in balance" {
+  set_time_limit(120s)
+  seed = each(1..=4)
+  laid = lay_wall(seed)
+  var wall = copy laid
+  var order = List.filled_by(wall.bricks.size, i => i)
+  var rng = random.new(u64(seed))
+  rng.shuffle(edit order)
+  for index in order {
+    expect pull_out(edit wall, index) is not none
+    wall.settle(1200)
+    expect wall.is_at_rest()
+    expect_balance(wall)
+    expect_no_overlaps(wall)
+  }
+
+  expect wall.bricks.any(it => it.has_fallen)
+  expect wall.bricks.map(it => it.identity) == laid.bricks.map(it => it.identity)
+}
