@@ -1,0 +1,6 @@
+.clay { stroke: #1d110c; stroke-width: 0.3; stroke-linejoin: round }
+.lit-edge, .shaded-edge { fill: none; stroke-width: 0.4 }
+.lit-edge { stroke: rgb(255 235 205 / 0.2) }
+.shaded-edge { stroke: rgb(20 8 4 / 0.3) }
+.specks { stroke: rgb(35 18 10 / 0.35); stroke-width: 0.35; stroke-linecap: round }
+.stamp { font: 700 3.1px var(--font-heading); text-anchor: middle; fill: rgb(28 14 8 / 0.55); text-rendering: geometricPrecision }

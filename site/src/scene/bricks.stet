@@ -1,0 +1,54 @@
+import random
+import ../physics/vector { Vector }
+import ../rules/brick { Brick, Identity }
+import ./drawing { coordinates, path_of, placement }
+
+pub view FlushBrick(it: Brick) {
+  <g
+    class="brick"
+    data-number={it.identity.number}
+    transform={placement(it.motion.position, it.motion.angle)}
+  >
+    <Face identity={it.identity}/>
+  </g>
+}
+
+// A brick looks the same wherever it goes, since its face is drawn from its identity alone.
+view Face(identity: Frozen<Identity>) {
+  grain = identity.grain
+  outline = identity.solid.outline
+
+  <path
+    class="clay"
+    d={path_of(outline)}
+    fill="hsl({20 + grain % 9} {22 + grain / 13 % 13}% {31 + grain / 169 % 11}%)"
+  />
+  <path class="lit-edge" d={edges_facing(identity, Vector(-0.5, -0.8))}/>
+  <path class="shaded-edge" d={edges_facing(identity, Vector(0.5, 0.8))}/>
+  <path class="specks" d={specks(identity)}/>
+  <text class="stamp" y="1.1">"{identity.number}"</text>
+}
+
+fn edges_facing(identity: Identity, direction: Vector) -> Text {
+  var path = ""
+  for side in identity.solid.outline.sides() {
+    if side.normal.dot(direction) < 0.3 { continue }
+    inset = side.normal * -0.25
+    path.add("M{coordinates(side.from + inset)}L{coordinates(side.to + inset)}")
+  }
+
+  path
+}
+
+fn specks(identity: Identity) -> Text {
+  var rng = random.new(u64.wrap(identity.grain))
+  var path = ""
+  for _ in 0..26 {
+    speck = Vector(rng.float() * 22.0 - 11.0, rng.float() * 8.0 - 4.0)
+    if identity.solid.outline.contains(speck, margin: -0.7) {
+      path.add("M{coordinates(speck)}h0.{rng.below(4)}")
+    }
+  }
+
+  path
+}
