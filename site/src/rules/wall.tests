@@ -1,42 +1,8 @@
 import random
-import ../physics/polygon { Polygon }
 import ../physics/touch
 import ../physics/vector { Vector }
 import ./laying { lay_wall }
-
-// Builds a wall from bricks of 20 by 10, which weigh 4 kg. Each is given by its left end and
-// course.
-pub fn wall_of(places: [(F64, Int)]) -> Wall {
-  Wall(List.filled_by(places.size, i => {
-    (left, course) = places[i]
-    bed = -10.0 * F64(course)
-    Brick(i + 1, Polygon.rectangle(left, bed - 10.0, left + 20.0, bed))
-  }))
-}
-
-fn settled(places: [(F64, Int)]) -> Wall {
-  var wall = wall_of(places)
-  wall.settle(600)
-  wall
-}
-
-fn column(height: Int) -> Wall { settled(List.filled_by(height, course => (0.0, course))) }
-
-// Gives the ticks that it took, or none if the brick is still in after half a minute.
-pub fn pull_out(edit wall: Wall, index: Int, wiggles: Bool = true) -> Int? {
-  var hand = Hand(wall.bricks[index])
-  for tick in 0..1800 {
-    if wall.bricks[index].place == :stack { return tick }
-    if wiggles {
-      hand.rock(if tick / 8 % 2 == 0 { 0.25 } else { -0.25 })
-    }
-
-    wall.tick(hand)
-    hand.tick()
-  }
-
-  none
-}
+import ./samples { column, pull_out, settled }
 
 fn ticks_to_pull(take start: Wall, index: Int, wiggles: Bool) -> Int? {
   var wall = start

@@ -2,6 +2,7 @@
 import ../game
 import ./bricks { FlushBrick }
 import ./drawing
+import ./glow { Glow }
 import ./perspective
 import ./scenery { Scenery }
 
@@ -11,6 +12,7 @@ pub view Stage() {
       <svg viewBox={drawing.view_box} aria-hidden="true"><Scenery><g/></Scenery></svg>
       <svg id="door" viewBox={drawing.view_box} role="img" aria-label="The kiln door">
         <Doorway/>
+        <Glow wall={game.wall}/>
       </svg>
     </div>
   </div>
