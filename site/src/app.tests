@@ -1,10 +1,11 @@
-import test_tabs { BrowserTab, css, open_tab }
+import test_tabs { BrowserTab, css, wait }
+import ./player { brick_position, hold, is_stacked, open_door, point_at_brick, wiggle_out }
 import ./rules/laying { lay_wall }
 
 with test_tabs
 
 test "the page opens on a door of numbered bricks" {
-  tab = open_tab("/")
+  tab = open_door()
   expect tab.texts(css(".doorway .brick")) == List.filled_by(76, i => "{i + 1}")
 }
 
@@ -27,5 +28,55 @@ test "the lines that reach the sill add up to the weight of the door" {
   weight = lay_wall(1).bricks.sum(it => it.identity.solid.mass)
 
   // Widths come in steps, so they give a force only roughly.
-  expect weight_drawn_on_sill(open_tab("/")).is_near(weight, weight * 0.05)
+  expect weight_drawn_on_sill(open_door()).is_near(weight, weight * 0.05)
+}
+
+// In door 1, brick 38 carries nothing, and brick 2 carries 74 kg.
+test "holding a loose brick draws it out, but a pinned one has to be wiggled" {
+  tab = open_door()
+  hold(tab, 38, 1s)
+  hold(tab, 2, 2s)
+  expect tab.texts(css(".stacks .brick")) == ["38"]
+  expect tab.count(css(".doorway .brick")) == 75
+  wiggle_out(tab, 2)
+  expect tab.texts(css(".stacks .brick")) == ["38", "2"]
+  expect tab.count(css(".brick")) == 76
+}
+
+test "a brick that's let go halfway stays there, and can be taken up again" {
+  tab = open_door()
+  hold(tab, 38, 400ms)
+  wait(2s)
+  expect tab.texts(css(".sticking-out .brick")) == ["38"]
+  hold(tab, 38, 400ms)
+  expect is_stacked(tab, 38)
+}
+
+test "pressing where there's no brick takes hold of nothing, even when dragged over one" {
+  tab = open_door()
+  tab.point_at(css("#door"), -65.0, -40.0)
+  tab.pointer_down()
+  point_at_brick(tab, 38)
+  wait(1s)
+  expect tab.count(css(".doorway .brick")) == 76
+}
+
+test "a finger pulls a brick as the mouse does" {
+  tab = open_door()
+  (x, y) = brick_position(tab, 38)
+  tab.finger_down(css("#door"), x, y)
+  wait(300ms)
+  tab.finger_up()
+  wait(1s)
+  expect tab.texts(css(".sticking-out .brick")) == ["38"]
+}
+
+test "the wall lets go when most of a course is taken out, and every brick is still there" {
+  set_time_limit(120s)
+  tab = open_door()
+  for number in [20, 19, 18, 21] { wiggle_out(tab, number) }
+  wait(3s)
+  expect tab.count(css(".pit .brick")) > 10
+  expect tab.texts(css(".brick")).filter_map(it => it.to_int()).sorted()
+    == List.filled_by(76, i => i + 1)
 }

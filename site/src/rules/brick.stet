@@ -29,6 +29,9 @@ pub fn Brick.new(number: Int, outline: Polygon, grain: Int = 0) -> Brick {
   }
 }
 
+// Its place in the wall's list, which never changes.
+pub fn Brick.index(self) -> Int { @identity.number - 1 }
+
 pub fn Brick.outline(self) -> Polygon {
   @identity.solid.outline.placed(@motion.position, angle: @motion.angle)
 }

@@ -16,7 +16,7 @@ pub type Hand {
 }
 
 pub fn Hand.new(held: Brick) -> Hand {
-  Hand { brick: held.identity.number - 1, lean: 0.0, wiggle: 0, home_x: held.motion.position.x }
+  Hand { brick: held.index(), lean: 0.0, wiggle: 0, home_x: held.motion.position.x }
 }
 
 // Only a change of lean counts as wiggling, so dragging on and on in one direction does no good.

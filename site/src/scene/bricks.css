@@ -4,3 +4,14 @@
 .shaded-edge { stroke: rgb(20 8 4 / 0.3) }
 .specks { stroke: rgb(35 18 10 / 0.35); stroke-width: 0.35; stroke-linecap: round }
 .stamp { font: 700 3.1px var(--font-heading); text-anchor: middle; fill: rgb(28 14 8 / 0.55); text-rendering: geometricPrecision }
+.shadow { fill: rgb(10 5 5 / 0.4) }
+.scorched { fill: #b3835a; stroke: #4a2c1a; stroke-width: 0.25; stroke-linejoin: round }
+
+@media (prefers-reduced-motion: no-preference) {
+  .carried { animation: carry 0.7s cubic-bezier(0.45, 0, 0.2, 1) }
+}
+
+@keyframes carry {
+  from { translate: var(--from-x) var(--from-y); rotate: var(--from-angle); scale: 1.16 }
+  35% { scale: 1.4 }
+}

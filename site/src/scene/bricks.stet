@@ -2,6 +2,7 @@ import random
 import ../physics/vector { Vector }
 import ../rules/brick { Brick, Identity }
 import ./drawing { coordinates, path_of, placement }
+import ./perspective
 
 pub view FlushBrick(it: Brick) {
   <g
@@ -10,6 +11,37 @@ pub view FlushBrick(it: Brick) {
     transform={placement(it.motion.position, it.motion.angle)}
   >
     <Face identity={it.identity}/>
+  </g>
+}
+
+pub view RaisedBrick(it: Brick) {
+  center = perspective.front_center(it)
+  shadow = perspective.front_of(it).placed(Vector(1.5, 4.0) * it.share_drawn())
+
+  <path class="shadow" d={path_of(shadow)}/>
+  <path class="scorched" d={perspective.outer_faces(it)}/>
+  <g
+    class="brick"
+    data-number={it.identity.number}
+    transform="{placement(center, it.motion.angle)} scale({perspective.magnification(it)})"
+  >
+    <Face identity={it.identity}/>
+  </g>
+}
+
+// The style sheet carries it over from where it came out.
+pub view StackedBrick(it: Brick, position: Vector) {
+  from = perspective.front_center(it) - position
+
+  <g class="brick" data-number={it.identity.number} transform={placement(position, 0.0)}>
+    <g
+      class="carried"
+      style.--from-x="{from.x}px"
+      style.--from-y="{from.y}px"
+      style.--from-angle="{it.motion.angle}rad"
+    >
+      <Face identity={it.identity}/>
+    </g>
   </g>
 }
 

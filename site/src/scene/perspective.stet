@@ -30,3 +30,41 @@ fn faces_between(front: Polygon, back: Polygon) -> Text {
 
   path
 }
+
+// A brick that's being drawn out looks larger, and sags.
+pub fn magnification(it: Brick) -> F64 { 1.0 + 0.16 * it.share_drawn() }
+
+pub fn front_center(it: Brick) -> Vector {
+  it.motion.position + ((it.motion.position - eye) * 0.05 + Vector(0.0, 5.5)) * it.share_drawn()
+}
+
+pub fn front_of(it: Brick) -> Polygon {
+  magnified = Polygon {
+    corners: it.identity.solid.outline.corners.map(corner => corner * magnification(it)),
+  }
+
+  magnified.placed(front_center(it), angle: it.motion.angle)
+}
+
+pub fn outer_faces(it: Brick) -> Text { faces_between(front_of(it), it.outline()) }
+
+// The bricks that are partly drawn out, with the nearest last.
+pub fn sticking_out(bricks: [Brick]) -> List<Brick> {
+  bricks.filter(it => it.place != :stack and it.drawn > 0).sorted_by(it => it.drawn)
+}
+
+// The index of the nearest brick that shows at a point. A point in a joint counts for a brick
+// beside it.
+pub fn brick_at(bricks: [Brick], point: Vector) -> Int? {
+  for margin in [0.0, 0.8] {
+    under = bricks.filter(it => shows_at(it, point, margin))
+    if under.max_by(it => (it.drawn, it.place == :pit)) is some(nearest) { return nearest.index() }
+  }
+
+  none
+}
+
+fn shows_at(it: Brick, point: Vector, margin: F64) -> Bool {
+  it.place != :stack
+    and (front_of(it).contains(point, margin: margin) or it.outline().contains(point))
+}

@@ -5,5 +5,12 @@
 @container (aspect-ratio < 1.1) { .frame { width: min(150cqh, 194cqw) } }
 
 svg { position: absolute; inset: 0; width: 100%; height: 100%; max-width: none; overflow: visible }
-#door { will-change: transform }
+#door { will-change: transform; touch-action: none; -webkit-tap-highlight-color: transparent }
+
+/* A brick is redrawn in another layer as it starts to move, which would end a touch that was on it. */
+#door :global(*) { pointer-events: none }
+
 .inner-faces { fill: #4d1f0f }
+.can-grab { cursor: grab }
+.holding { cursor: grabbing }
+.highlight { fill: rgb(255 240 215 / 0.14); stroke: var(--cream); stroke-width: 0.5; stroke-linejoin: round }

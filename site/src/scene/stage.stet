@@ -1,18 +1,37 @@
 // The picture of the kiln. What moves has an <svg> of its own, so the scenery is painted only once.
 import ../game
-import ./bricks { FlushBrick }
+import ../input
+import ./bricks { FlushBrick, RaisedBrick, StackedBrick }
 import ./drawing
 import ./glow { Glow }
 import ./perspective
 import ./scenery { Scenery }
+import ./stacking
 
 pub view Stage() {
   <div class="stage">
     <div class="frame">
       <svg viewBox={drawing.view_box} aria-hidden="true"><Scenery><g/></Scenery></svg>
-      <svg id="door" viewBox={drawing.view_box} role="img" aria-label="The kiln door">
+      <svg
+        id="door"
+        viewBox={drawing.view_box}
+        role="application"
+        aria-label="The kiln door"
+        class.can-grab={input.chosen is not none}
+        class.holding={game.holding is not none}
+        on.pointerdown={input.press(event)}
+        on.pointermove={input.move(event)}
+        on.pointerup={input.release(event)}
+        on.pointercancel={input.release(event)}
+        on.pointerleave={input.leave(event)}
+        on.contextmenu={if game.holding is not none { event.prevent_default() }}
+      >
         <Doorway/>
+        <Pit/>
         <Glow wall={game.wall}/>
+        <StickingOut/>
+        <Stacks/>
+        <Highlight/>
       </svg>
     </div>
   </div>
@@ -21,6 +40,38 @@ pub view Stage() {
 view Doorway() {
   <path class="inner-faces" d={perspective.inner_faces(game.wall.bricks)}/>
   <g class="doorway">
-    for it in game.wall.bricks key it.identity.number { <FlushBrick it={it}/> }
+    for it in game.wall.bricks key it.identity.number {
+      if it.place == :doorway and it.drawn == 0 { <FlushBrick it={it}/> }
+    }
   </g>
+}
+
+view Pit() {
+  <g class="pit">
+    for it in game.wall.bricks key it.identity.number {
+      if it.place == :pit and it.drawn == 0 { <FlushBrick it={it}/> }
+    }
+  </g>
+}
+
+view StickingOut() {
+  <g class="sticking-out">
+    for it in perspective.sticking_out(game.wall.bricks) key it.identity.number {
+      <RaisedBrick it={it}/>
+    }
+  </g>
+}
+
+view Stacks() {
+  <g class="stacks">
+    for stacked in stacking.arrange(game.wall.bricks) {
+      <StackedBrick it={game.wall.bricks[stacked.index]} position={stacked.position}/>
+    }
+  </g>
+}
+
+view Highlight() {
+  index = input.chosen else return
+
+  <path class="highlight" d={drawing.path_of(perspective.front_of(game.wall.bricks[index]))}/>
 }
