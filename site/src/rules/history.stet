@@ -1,7 +1,7 @@
 // A door's past, kept as whole walls. Going back shows a wall that was saved, with its speeds and
 // its forces, so nothing is worked out again and nothing can drift.
 import ./hand { Hand }
-import ./wall { Wall }
+import ./wall { Wall, are_same_bricks }
 
 const ticks_a_frame = 2
 
@@ -19,8 +19,16 @@ pub type History {
   ticks_in_last_frame: Int,
 }
   claim 0 <= @cursor < @frames.size
+  claim @frames[0].is_mark
+  // Every moment has the bricks that the door was laid with.
+  claim every frame in @frames { are_same_bricks(frame.wall.bricks, @frames[0].wall.bricks) }
+
+// The walls that Rewind goes back to.
+spec fn marks(frames: [Frame]) -> [Frame] { frames.filter(frame => frame.is_mark) }
 
 pub fn History.new(take start: Wall) -> History {
+  claim identical(result.shown().value, start)
+
   History {
     frames: [Frame { wall: Frozen.of(start), is_mark: true }],
     cursor: 0,
@@ -35,23 +43,37 @@ pub fn History.is_in_past(self) -> Bool { @cursor < @frames.size - 1 }
 pub fn History.mark_before(self, index: Int) -> Int {
   require 0 <= index < @frames.size
 
+  claim 0 <= result <= max(index - 1, 0) and @frames[result].is_mark
+  claim every later in result + 1..index { not @frames[later].is_mark }
+
   @frames[..index].find_last_where(frame => frame.is_mark) else 0
 }
 
 pub fn History.seek(edit self, index: Int) {
   require 0 <= index < @frames.size
 
+  claim identical(@frames, old @frames) and @cursor == index
+  claim identical(@shown(), @frames[index].wall)
+
   @cursor = index
 }
 
 // Begins a pull from the moment that's shown, and forgets what came after it.
 pub fn History.mark(edit self) {
+  claim identical(@shown(), old @shown())
+  claim @cursor == old @cursor and @frames.size == @cursor + 1 and @frames[@cursor].is_mark
+  claim identical(@frames[..@cursor], (old @frames)[..@cursor])
+
   @frames.truncate(@cursor + 1)
   @frames[@cursor].is_mark = true
 }
 
 // Time stands still in the past.
 pub fn History.tick(edit self, hand: Hand?) {
+  // However long a collapse goes on, no mark is changed or lost.
+  claim identical(marks(@frames), marks(old @frames))
+  claim if old @is_in_past() { identical(self, old self) }
+
   if @is_in_past() { return }
   var next = @frames[@cursor].wall.value
   next.tick(hand)
@@ -68,6 +90,8 @@ pub fn History.tick(edit self, hand: Hand?) {
 }
 
 fn thin_out(edit frames: List<Frame>) {
+  claim identical(marks(frames), marks(old frames))
+
   if frames.count(frame => not frame.is_mark) < most_unmarked { return }
   oldest = frames.find_where(frame => not frame.is_mark) else return
   _ = frames.remove(oldest)

@@ -41,8 +41,29 @@ pub spec fn are_same_bricks(now: [Brick], before: [Brick]) -> Bool {
     and every i in 0..now.size { identical(now[i].identity, before[i].identity) }
 }
 
+spec fn Wall.depth_after(self, hand: Hand) -> Int {
+  held = @bricks[hand.brick]
+  grip = pull.grip_of(Load.on(hand.brick, @contacts))
+  if held.place == :stack {
+    held.drawn
+  } else {
+    min(held.drawn + pull.slide(grip, hand.wiggle), pull.all_the_way)
+  }
+}
+
+spec fn stays_in(now: Brick, before: Brick) -> Bool {
+  now.drawn <= before.drawn and (now.place == :stack) == (before.place == :stack)
+}
+
 pub fn Wall.tick(edit self, hand: Hand?) {
   claim are_same_bricks(@bricks, old @bricks)
+
+  // A held brick comes out by the distance that its own load allows, and no other brick does.
+  claim if hand is some(holding) {
+    @bricks[holding.brick].drawn == (old self).depth_after(holding)
+  }
+
+  claim every i in 0..@bricks.size { hand?.brick == i or stays_in(@bricks[i], (old @bricks)[i]) }
 
   if hand is some(holding) { @draw_out(holding) }
   @spill_into_pit(hand)
