@@ -1,3 +1,4 @@
+import ./controls { Controls }
 import ./scene/stage { Stage }
 
 view Page() {
@@ -9,5 +10,6 @@ view Page() {
       </p>
     </header>
     <Stage/>
+    <Controls/>
   </main>
 }

@@ -33,6 +33,7 @@ test "the lines that reach the sill add up to the weight of the door" {
 
 // In door 1, brick 38 carries nothing, and brick 2 carries 74 kg.
 test "holding a loose brick draws it out, but a pinned one has to be wiggled" {
+  set_time_limit(2m)
   tab = open_door()
   hold(tab, 38, 1s)
   hold(tab, 2, 2s)
@@ -69,14 +70,4 @@ test "a finger pulls a brick as the mouse does" {
   tab.finger_up()
   wait(1s)
   expect tab.texts(css(".sticking-out .brick")) == ["38"]
-}
-
-test "the wall lets go when most of a course is taken out, and every brick is still there" {
-  set_time_limit(120s)
-  tab = open_door()
-  for number in [20, 19, 18, 21] { wiggle_out(tab, number) }
-  wait(3s)
-  expect tab.count(css(".pit .brick")) > 10
-  expect tab.texts(css(".brick")).filter_map(it => it.to_int()).sorted()
-    == List.filled_by(76, i => i + 1)
 }

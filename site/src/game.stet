@@ -1,15 +1,33 @@
 // The page's state, and the ways in which it changes.
 import ./rules/hand { Hand }
+import ./rules/history { History }
 import ./rules/laying { lay_wall }
 import ./rules/wall as walls
 
 const tick_ms = 1000.0 / F64(walls.ticks_a_second)
 
-pub var wall = lay_wall(1)
+pub type Playback = stopped | rewinding(to: Int) | replaying
+
+var past = History(lay_wall(1))
+pub var playback = Playback.stopped
 pub var holding: Hand? = none
 
+// The ticks for which a replay has shown its frame.
+var ticks_on_frame = 0
+
+pub live wall = @past.shown()
+pub live cursor = @past.cursor
+pub live last_frame = @past.frames.size - 1
+pub live is_in_past = @past.is_in_past()
+
+// A second Rewind goes on from where the first one will stop.
+live rewind_start = if @playback is :rewinding(to) { to } else { @cursor }
+pub live can_rewind = @rewind_start > 0
+
 pub fn grab(index: Int) {
-  if @holding is not none or @wall.bricks[index].place == :stack { return }
+  if @playback is :rewinding(_) or @wall.bricks[index].place == :stack { return }
+  @playback = :stopped
+  @past.mark()
   @holding = Hand(@wall.bricks[index])
 }
 
@@ -19,16 +37,54 @@ pub fn rock(change: F64) {
 
 pub fn let_go() { @holding = none }
 
+pub fn rewind() {
+  let_go()
+  @playback = :rewinding(@past.mark_before(@rewind_start))
+}
+
+pub fn replay_or_pause() {
+  @playback = if @is_in_past and @playback != :replaying { :replaying } else { :stopped }
+}
+
+pub fn scrub(frame: Int) {
+  let_go()
+  @playback = :stopped
+  @past.seek(frame.clamp(0, @last_frame))
+}
+
 fn tick() {
-  @wall.tick(@holding)
+  match @playback {
+    :stopped => move_bricks()
+    :rewinding(to) => wind_back(to)
+    :replaying => wind_forward()
+  }
+}
+
+fn move_bricks() {
+  @past.tick(@holding)
   if edit @holding is some(it) { it.tick() }
   if @holding?.brick is some(index) and @wall.bricks[index].place == :stack { let_go() }
 }
 
-task keep_time {
-  run while @holding is not none or not @wall.is_at_rest()
+// A long rewind starts fast, and slows as the bricks come home.
+fn wind_back(to: Int) {
+  @past.seek(@cursor - (@cursor - to).ceil_div(50))
+  if @cursor == to { @playback = :stopped }
+}
 
-  var last_frame = await Window.next_frame()
+fn wind_forward() {
+  @ticks_on_frame = (@ticks_on_frame + 1) % history.ticks_a_frame
+  if @ticks_on_frame == 0 { @past.seek(@cursor + 1) }
+  if not @is_in_past { @playback = :stopped }
+}
+
+live is_moving =
+  @playback != :stopped or @holding is not none or not (@is_in_past or @wall.is_at_rest())
+
+task keep_time {
+  run while @is_moving
+
+  var last_time = await Window.next_frame()
 
   // Starting half a tick ahead keeps a 60 Hz screen from wavering between no ticks and two.
   var owed_ms = tick_ms / 2.0
@@ -36,9 +92,9 @@ task keep_time {
     now = await Window.next_frame()
 
     // A slow device sees the wall in slow motion, and doesn't fall further and further behind.
-    owed_ms += min(now - last_frame, 3.0 * tick_ms)
-    last_frame = now
-    while owed_ms >= tick_ms {
+    owed_ms += min(now - last_time, 3.0 * tick_ms)
+    last_time = now
+    while owed_ms >= tick_ms and @is_moving {
       tick()
       owed_ms -= tick_ms
     }

@@ -3,11 +3,11 @@
 import ./hand { Hand }
 import ./wall { Wall, are_same_bricks }
 
-const ticks_a_frame = 2
+pub const ticks_a_frame = 2
 
 // The oldest frames that aren't marks are dropped once there are more than this, which is 20
 // seconds.
-pub const most_unmarked = 600
+const most_unmarked = 600
 
 // A mark is the moment before a brick was taken hold of.
 pub data Frame { wall: Frozen<Wall>, is_mark: Bool = false }

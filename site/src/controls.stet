@@ -1,0 +1,27 @@
+// The bar under the picture.
+import icons { Icon }
+import ./game
+
+pub view Controls() {
+  <div class="controls">
+    <button class="primary" disabled={not game.can_rewind} on.click={game.rewind()}>
+      <Icon name={icons.rewind}/>"Rewind"
+    </button>
+    <button class="ghost replay" disabled={not game.is_in_past} on.click={game.replay_or_pause()}>
+      if game.playback == :replaying {
+        <Icon name={icons.pause}/>"Pause"
+      } else {
+        <Icon name={icons.play}/>"Replay"
+      }
+    </button>
+    <input
+      type="range"
+      aria-label="Time"
+      min="0"
+      max={game.last_frame}
+      disabled={game.last_frame == 0}
+      value={game.cursor}
+      on.input={game.scrub(value)}
+    />
+  </div>
+}
