@@ -7,10 +7,11 @@
   --night: #171214;
   --line: #372c2b;
   --cream: #f3e5cf;
-  --loose: #8fe3b0;
-  --snug: #ffd166;
-  --pinned: #ff8a70;
 }
+
+.feel-loose { --feel: #8fe3b0 }
+.feel-snug { --feel: #ffd166 }
+.feel-pinned { --feel: #ff8a70 }
 
 html, body { background: var(--night) }
 

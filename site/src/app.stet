@@ -1,4 +1,6 @@
 import ./controls { Controls }
+import ./gauge { Gauge }
+import ./panel { Panel }
 import ./scene/stage { Stage }
 
 view Page() {
@@ -10,6 +12,8 @@ view Page() {
       </p>
     </header>
     <Stage/>
+    <Gauge/>
     <Controls/>
+    <Panel/>
   </main>
 }

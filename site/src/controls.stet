@@ -4,6 +4,7 @@ import ./game
 
 pub view Controls() {
   <div class="controls">
+    <p class="news" role="status">{game.report}</p>
     <button class="primary" disabled={not game.can_rewind} on.click={game.rewind()}>
       <Icon name={icons.rewind}/>"Rewind"
     </button>

@@ -21,6 +21,9 @@ test "Rewind puts every brick of a collapse back, and Replay brings it down agai
   expect tab.count(css(".pit .brick")) > fallen_before + 10
   expect tab.texts(css(".brick")).filter_map(it => it.to_int()).sorted()
     == List.filled_by(76, i => i + 1)
+  in_pit = tab.count(css(".pit .brick"))
+  expect tab.texts(css(".tally dd")) == ["{72 - in_pit}", "4", "{in_pit}"]
+  expect tab.has_text(css(".news"), "let go, and {in_pit - fallen_before} bricks came down")
 
   tab.click("Rewind")
   wait(3s)

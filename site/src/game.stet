@@ -2,6 +2,7 @@
 import ./rules/hand { Hand }
 import ./rules/history { History }
 import ./rules/laying { lay_wall }
+import ./rules/news
 import ./rules/wall as walls
 
 const tick_ms = 1000.0 / F64(walls.ticks_a_second)
@@ -19,6 +20,7 @@ pub live wall = @past.shown()
 pub live cursor = @past.cursor
 pub live last_frame = @past.frames.size - 1
 pub live is_in_past = @past.is_in_past()
+pub live report = news.report(@past.frames[@past.mark_before(@cursor)].wall, @wall)
 
 // A second Rewind goes on from where the first one will stop.
 live rewind_start = if @playback is :rewinding(to) { to } else { @cursor }

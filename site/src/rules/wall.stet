@@ -33,6 +33,7 @@ pub fn Wall.new(take bricks: List<Brick>) -> Wall {
 pub fn Wall.is_at_rest(self) -> Bool { @calm_ticks >= ticks_to_rest }
 
 pub fn Wall.count_in(self, place: Place) -> Int { @bricks.count(it => it.place == place) }
+pub fn Wall.fallen_count(self) -> Int { @bricks.count(it => it.has_fallen) }
 pub fn Wall.load_on(self, index: Int) -> Load { Load.on(index, @contacts) }
 pub fn Wall.grip_on(self, index: Int) -> Grip { pull.grip_of(@load_on(index)) }
 

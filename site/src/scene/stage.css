@@ -13,4 +13,4 @@ svg { position: absolute; inset: 0; width: 100%; height: 100%; max-width: none; 
 .inner-faces { fill: #4d1f0f }
 .can-grab { cursor: grab }
 .holding { cursor: grabbing }
-.highlight { fill: rgb(255 240 215 / 0.14); stroke: var(--cream); stroke-width: 0.5; stroke-linejoin: round }
+.highlight { fill: rgb(255 240 215 / 0.14); stroke: var(--feel); stroke-width: 0.5; stroke-linejoin: round }

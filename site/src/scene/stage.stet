@@ -1,6 +1,7 @@
 // The picture of the kiln. What moves has an <svg> of its own, so the scenery is painted only once.
 import ../game
 import ../input
+import ../rules/pull
 import ./bricks { FlushBrick, RaisedBrick, StackedBrick }
 import ./drawing
 import ./glow { Glow }
@@ -73,5 +74,10 @@ view Stacks() {
 view Highlight() {
   index = input.chosen else return
 
-  <path class="highlight" d={drawing.path_of(perspective.front_of(game.wall.bricks[index]))}/>
+  feel = pull.feel_of(game.wall.grip_on(index))
+
+  <path
+    class="highlight feel-{feel.name}"
+    d={drawing.path_of(perspective.front_of(game.wall.bricks[index]))}
+  />
 }

@@ -1,0 +1,13 @@
+aside { grid-area: panel; display: flex; flex-direction: column; gap: 0.9rem; padding: 1rem 1.4rem 0.7rem; overflow-y: auto }
+section, .tally { padding-top: 0.8rem; border-top: 1px solid var(--line) }
+h2 { display: flex; justify-content: space-between; align-items: baseline; margin: 0 0 0.5rem; font-size: 1.1rem; font-weight: 500 }
+p { margin: 0.4rem 0 0; color: var(--muted-foreground) }
+ul { margin: 0; padding: 0; list-style: none }
+
+.tally { display: grid; grid-template-columns: repeat(3, 1fr); margin: 0 }
+.tally div { display: flex; flex-direction: column-reverse }
+dt { color: var(--muted-foreground); font-size: 0.8rem }
+dd { margin: 0; font: 1.9rem / 1.1 var(--font-heading); font-variant-numeric: lining-nums tabular-nums }
+
+.legend { display: flex; justify-content: space-between }
+.legend li { display: flex; align-items: center; gap: 0.2rem }

@@ -1,0 +1,32 @@
+import test_tabs { css, wait }
+import ./player { hold, open_door, point_at_brick }
+
+with test_tabs
+
+test "the tally and the news follow a pull, and a rewind" {
+  set_time_limit(2m)
+  tab = open_door()
+  hold(tab, 38, 1s)
+  expect tab.texts(css(".tally dd")) == ["75", "1", "0"]
+  expect tab.texts(css(".news")) == ["1 brick out, and none has fallen."]
+  tab.click("Rewind")
+  wait(1s)
+  expect tab.texts(css(".tally dd")) == ["76", "0", "0"]
+}
+
+test "the gauge reads the brick that's pointed at" {
+  tab = open_door()
+  expect tab.count(css(".gauge")) == 0
+
+  // This top brick is 22.5 by 8.45, so it weighs 3.8 kg, and 0.7 of that is 2.66.
+  point_at_brick(tab, 75)
+  expect tab.texts(css(".gauge p"))
+    == ["Brick 75 Slides freely", "Carries 0.0 kg, and takes 2.7 kg to pull"]
+
+  // This one has 74 kg on its top and 78 under it, and 0.7 of 152 is 106.
+  point_at_brick(tab, 2)
+  expect tab.texts(css(".gauge p"))
+    == ["Brick 2 Pinned: wiggle it", "Carries 74 kg, and takes 106 kg to pull"]
+  tab.hover(css("h1"))
+  expect tab.count(css(".gauge")) == 0
+}
