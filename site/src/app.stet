@@ -7,9 +7,7 @@ view Page() {
   <main class="dark">
     <header>
       <h1>"The Kiln Door Bricks"</h1>
-      <p>
-        "The firing is over, and there's no mortar in this door. How much of it can you take out before it lets go?"
-      </p>
+      <p>"There's no mortar in this door. Can you uncover every pot before it lets go?"</p>
     </header>
     <Stage/>
     <Gauge/>

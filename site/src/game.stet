@@ -3,6 +3,7 @@ import ./rules/hand { Hand }
 import ./rules/history { History }
 import ./rules/laying { lay_wall }
 import ./rules/news
+import ./rules/pots
 import ./rules/wall as walls
 
 const tick_ms = 1000.0 / F64(walls.ticks_a_second)
@@ -17,10 +18,14 @@ pub var holding: Hand? = none
 var ticks_on_frame = 0
 
 pub live wall = @past.shown()
+pub live firing = pots.load_kiln(1)
+pub live pots_in_view = @firing.filter(pot => pot.is_in_view(@wall.bricks))
 pub live cursor = @past.cursor
 pub live last_frame = @past.frames.size - 1
 pub live is_in_past = @past.is_in_past()
-pub live report = news.report(@past.frames[@past.mark_before(@cursor)].wall, @wall)
+
+live before_pull = @past.frames[@past.mark_before(@cursor)].wall
+pub live report = news.report(@before_pull, @wall, shows_every_pot: @pots_in_view == @firing)
 
 // A second Rewind goes on from where the first one will stop.
 live rewind_start = if @playback is :rewinding(to) { to } else { @cursor }

@@ -11,3 +11,10 @@ dd { margin: 0; font: 1.9rem / 1.1 var(--font-heading); font-variant-numeric: li
 
 .legend { display: flex; justify-content: space-between }
 .legend li { display: flex; align-items: center; gap: 0.2rem }
+
+.pot-count { color: var(--primary-text) }
+.pots { display: grid; grid-template-columns: repeat(4, 1fr); row-gap: 0.15rem }
+.pots li { min-height: 4.6rem; font-size: 0.7rem; line-height: 1.15; text-align: center }
+.pots span { display: block; padding: 0.2rem 0.1rem 0 }
+.pots svg { display: block; width: 100%; height: 2.7rem; filter: brightness(0) invert(0.19); transition: filter 0.6s }
+.pots .seen svg { filter: brightness(1) invert(0) }

@@ -1,6 +1,7 @@
 // The column beside the picture.
 import ./game
 import ./scene/glow { Swatch }
+import ./scene/pottery { Vessel }
 
 pub view Panel() {
   <aside>
@@ -9,8 +10,28 @@ pub view Panel() {
       <div><dt>"Stacked"</dt><dd>"{game.wall.count_in(:stack)}"</dd></div>
       <div><dt>"In the pit"</dt><dd>"{game.wall.count_in(:pit)}"</dd></div>
     </dl>
+    <PotsInView/>
     <Legend/>
   </aside>
+}
+
+// The pots are set out as they are in the kiln, so that a blank shows where to make a hole.
+view PotsInView() {
+  <section>
+    <h2>
+      "Pots in view "
+      <span class="pot-count">"{game.pots_in_view.size} of {game.firing.size}"</span>
+    </h2>
+    <ul class="pots">
+      for pot in game.firing.sorted_by(pot => pot.foot.y) key pot.form {
+        is_seen = game.pots_in_view.has(pot)
+        <li class.seen={is_seen}>
+          <svg viewBox="-16 -31 32 31" aria-hidden="true"><Vessel pot={pot}/></svg>
+          if is_seen { <span>{pot.title()}</span> } else { <span class="sr-only">"Hidden"</span> }
+        </li>
+      }
+    </ul>
+  </section>
 }
 
 view Legend() {

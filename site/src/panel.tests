@@ -1,5 +1,6 @@
 import test_tabs { css, wait }
-import ./player { hold, open_door, point_at_brick }
+import ./player { hold, open_door, point_at_brick, wiggle_out }
+import ./rules/pots
 
 with test_tabs
 
@@ -29,4 +30,16 @@ test "the gauge reads the brick that's pointed at" {
     == ["Brick 2 Pinned: wiggle it", "Carries 74 kg, and takes 106 kg to pull"]
   tab.hover(css("h1"))
   expect tab.count(css(".gauge")) == 0
+}
+
+test "the pot behind a hole is named, and the others stay hidden" {
+  set_time_limit(2m)
+  tab = open_door()
+  expect tab.texts(css(".pot-count")) == ["0 of 12"] and tab.count(css(".pots .seen")) == 0
+
+  // These cover the right end of the top shelf, whose pot is the last to be loaded.
+  for number in [76, 73, 68, 63] { wiggle_out(tab, number) }
+  expect tab.texts(css(".pot-count")) == ["1 of 12"]
+  expect tab.texts(css(".pots .seen")) == [pots.load_kiln(1)[11].title()]
+  expect tab.count(css(".pots .seen:nth-child(4)")) == 1
 }

@@ -12,6 +12,10 @@ pub fn Hull.new(outline: Polygon) -> Hull {
   Hull { sides: outline.sides(), bounds: outline.bounds() }
 }
 
+pub fn Hull.covers(self, point: Vector, margin: F64) -> Bool {
+  @sides.all(side => side.distance_to(point) <= margin)
+}
+
 // Gives the two ends of the stretch where the shapes face each other, if they're within `reach`.
 pub fn between(first: Hull, second: Hull, reach: F64) -> List<Touch> {
   (first_side, first_gap) = widest_gap(first, second)

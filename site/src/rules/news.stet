@@ -4,7 +4,7 @@ import ./wall { Wall }
 // This many bricks falling together is a collapse.
 const collapse_size = 8
 
-pub fn report(before: Wall, now: Wall) -> Text {
+pub fn report(before: Wall, now: Wall, shows_every_pot: Bool = false) -> Text {
   fell = now.fallen_count() - before.fallen_count()
   stacked = now.count_in(:stack)
   if fell >= collapse_size {
@@ -18,6 +18,10 @@ pub fn report(before: Wall, now: Wall) -> Text {
 
   if stacked == 0 {
     return "Press and hold a brick to pull it. The unlit ones come easily."
+  }
+
+  if shows_every_pot {
+    return "Every pot is in view, with {now.count_in(:doorway)} of the {now.bricks.size} bricks still in the door."
   }
 
   if now.fallen_count() == 0 {

@@ -5,6 +5,8 @@ test "the report follows a careful dismantling to its end" {
   expect report(wall, wall).starts_with("Press and hold")
   _ = pull_out(edit wall, 1)
   expect report(wall, wall) == "1 brick out, and none has fallen."
+  expect report(wall, wall, shows_every_pot: true)
+    .starts_with("Every pot is in view, with 1 of the 2")
   _ = pull_out(edit wall, 0)
   expect report(wall, wall).starts_with("The kiln is open, and not one brick fell.")
 }

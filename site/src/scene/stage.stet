@@ -6,13 +6,16 @@ import ./bricks { FlushBrick, RaisedBrick, StackedBrick }
 import ./drawing
 import ./glow { Glow }
 import ./perspective
+import ./pottery { Shelves }
 import ./scenery { Scenery }
 import ./stacking
 
 pub view Stage() {
   <div class="stage">
     <div class="frame">
-      <svg viewBox={drawing.view_box} aria-hidden="true"><Scenery><g/></Scenery></svg>
+      <svg viewBox={drawing.view_box} aria-hidden="true">
+        <Scenery><Shelves firing={game.firing}/></Scenery>
+      </svg>
       <svg
         id="door"
         viewBox={drawing.view_box}
