@@ -71,3 +71,13 @@ test "a finger pulls a brick as the mouse does" {
   wait(1s)
   expect tab.texts(css(".sticking-out .brick")) == ["38"]
 }
+
+test "each brick goes to the pallet on its own side" {
+  tab = open_door()
+  for number in [1, 6] { hold(tab, number, 1s) }
+
+  // Both are 11 by about 8.4, and the stacks begin 83 from the middle and 4 above the ground.
+  places = [1, 6].map(number => brick_position(tab, number))
+  expect places[0].0.is_near(-88.5, 0.1) and places[1].0.is_near(88.5, 0.1)
+  expect places.all(place => place.1.is_near(-8.2, 0.1))
+}

@@ -117,5 +117,7 @@ fn Wall.step(edit self, hand: Hand?) {
 
   bodies.extend(kiln.masonry)
   solver.step(edit bodies, edit @contacts)
-  for i in 0..@bricks.size { @bricks[i].motion = bodies[i].motion }
+  for i in 0..@bricks.size {
+    if @bricks[i].place != :stack { @bricks[i].motion = bodies[i].motion }
+  }
 }
