@@ -13,7 +13,7 @@ test "the page opens on a door of numbered bricks" {
 fn weight_drawn_on_sill(tab: BrowserTab) -> F64 {
   var total = 0.0
   for band in 1..=20 {
-    path = tab.attribute(css(".glow .core[stroke-width='{F64(band) / 16.0}']"), "d") else ""
+    path = tab.attribute(css(".glow-doorway .core[stroke-width='{F64(band) / 16.0}']"), "d") else ""
     for strand in path.split('M') {
       if strand.cut_last(' ').1?.to_float() is some(y) and y > 1.0 {
         total += F64(band * band) / 4.0

@@ -1,7 +1,7 @@
 // Turns the forces in a wall into strands, each of which carries one joint's force from the inside
 // of one brick to the inside of the next.
-import ../physics/contact { Contact }
 import ../physics/vector { Vector }
+import ./kiln { Place }
 import ./wall { Wall }
 
 // A strand crosses its joint at the center of pressure, and in the direction of the force.
@@ -19,8 +19,8 @@ fn Average.add(edit self, point: Vector, weight: F64) {
 
 fn Average.point(self) -> Vector { @total / @weight }
 
-pub fn strands(wall: Wall) -> List<Strand> {
-  joints = joints_of(wall.contacts)
+pub fn strands(wall: Wall, place: Place) -> List<Strand> {
+  joints = joints_in(wall, place)
 
   // A brick's strands meet at a hub, which is nearest to the largest forces, counting its own
   // weight.
@@ -49,10 +49,10 @@ pub fn strands(wall: Wall) -> List<Strand> {
 }
 
 // The contacts of a pair are next to each other in the list.
-fn joints_of(contacts: [Contact]) -> List<Joint> {
+fn joints_in(wall: Wall, place: Place) -> List<Joint> {
   var joints = List<Joint>()
-  for it in contacts {
-    if it.force.pressure < 0.01 { continue }
+  for it in wall.contacts {
+    if it.force.pressure < 0.01 or wall.bricks[it.first].place != place { continue }
     if not (joints.last() is some(last) and last.first == it.first and last.second == it.second) {
       joints.push(Joint { first: it.first, second: it.second })
     }

@@ -3,7 +3,7 @@
 .lit-edge { stroke: rgb(255 235 205 / 0.2) }
 .shaded-edge { stroke: rgb(20 8 4 / 0.3) }
 .specks { stroke: rgb(35 18 10 / 0.35); stroke-width: 0.35; stroke-linecap: round }
-.stamp { font: 700 3.1px var(--font-heading); text-anchor: middle; fill: rgb(28 14 8 / 0.55); text-rendering: geometricPrecision }
+.stamp { font: 700 3.1px var(--font-heading); text-anchor: middle; fill: rgb(22 10 5 / 0.7); text-rendering: geometricPrecision }
 .shadow { fill: rgb(10 5 5 / 0.4) }
 .scorched { fill: #b3835a; stroke: #4a2c1a; stroke-width: 0.25; stroke-linejoin: round }
 

@@ -53,7 +53,7 @@ view Face(identity: Frozen<Identity>) {
   <path
     class="clay"
     d={path_of(outline)}
-    fill="hsl({20 + grain % 9} {22 + grain / 13 % 13}% {27 + grain / 169 % 11}%)"
+    fill="hsl({20 + grain % 9} {22 + grain / 13 % 13}% {30 + grain / 169 % 11}%)"
   />
   <path class="lit-edge" d={edges_facing(identity, Vector(-0.5, -0.8))}/>
   <path class="shaded-edge" d={edges_facing(identity, Vector(0.5, 0.8))}/>

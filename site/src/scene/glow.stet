@@ -1,4 +1,5 @@
 // The glowing lines. Strands of about the same force share a path, which keeps them quick to draw.
+import ../rules/kiln { Place }
 import ../rules/load_paths { Strand }
 import ../rules/wall { Wall }
 import ./drawing { coordinates }
@@ -10,10 +11,10 @@ fn band_of(kilograms: F64) -> Int {
   (kilograms.sqrt() * 2.0).round().to_int_clamped(low: 1, high: bands)
 }
 
-pub view Glow(wall: Wall) {
-  live paths = paths_by_band(load_paths.strands(wall))
+pub view Glow(wall: Wall, place: Place) {
+  live paths = paths_by_band(load_paths.strands(wall, place))
 
-  <g class="glow">
+  <g class="glow-{place.name}">
     for band in 1..=bands { <Halo band={band} path={@paths[band]}/> }
     for band in 1..=bands { <Core band={band} path={@paths[band]}/> }
   </g>

@@ -31,8 +31,9 @@ pub view Stage() {
         on.contextmenu={if game.holding is not none { event.prevent_default() }}
       >
         <Doorway/>
+        <Glow wall={game.wall} place={:doorway}/>
         <Pit/>
-        <Glow wall={game.wall}/>
+        <Glow wall={game.wall} place={:pit}/>
         <StickingOut/>
         <Stacks/>
         <Highlight/>
@@ -50,7 +51,11 @@ view Doorway() {
   </g>
 }
 
+// A shadow sets the heap apart from the door behind it.
 view Pit() {
+  heap = game.wall.bricks.filter(it => it.place == :pit)
+
+  <path class="heap-shadow" d={heap.map(it => drawing.path_of(it.outline())).join("")}/>
   <g class="pit">
     for it in game.wall.bricks key it.identity.number {
       if it.place == :pit and it.drawn == 0 { <FlushBrick it={it}/> }
