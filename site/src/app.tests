@@ -81,3 +81,19 @@ test "each brick goes to the pallet on its own side" {
   expect places[0].0.is_near(-88.5, 0.1) and places[1].0.is_near(88.5, 0.1)
   expect places.all(place => place.1.is_near(-8.2, 0.1))
 }
+
+test "a laden brick groans while it's held, and a loose one doesn't" {
+  tab = open_door()
+  point_at_brick(tab, 38)
+  tab.pointer_down()
+  wait(100ms)
+  expect tab.count(css(".groan")) == 0
+  tab.pointer_up()
+
+  point_at_brick(tab, 2)
+  tab.pointer_down()
+  wait(100ms)
+  expect tab.texts(css(".groan")) == ["GRRRNNK"] and tab.texts(css(".straining")) == ["2"]
+  tab.pointer_up()
+  expect tab.count(css(".groan")) == 0
+}

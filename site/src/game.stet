@@ -1,10 +1,13 @@
 // The page's state, and the ways in which it changes.
 import ./rules/hand { Hand }
 import ./rules/history { History }
+import ./rules/knocks
 import ./rules/laying { lay_wall }
 import ./rules/news
 import ./rules/pots
+import ./rules/pull
 import ./rules/wall as walls
+import ./scene/dust
 
 const tick_ms = 1000.0 / F64(walls.ticks_a_second)
 
@@ -26,6 +29,14 @@ pub live is_in_past = @past.is_in_past()
 
 live before_pull = @past.frames[@past.mark_before(@cursor)].wall
 pub live report = news.report(@before_pull, @wall, shows_every_pot: @pots_in_view == @firing)
+
+// The index of the brick that's held, if it's resisting.
+pub live straining: Int? = if @holding is some(it)
+    and pull.feel_of(@wall.grip_on(it.brick)) != :loose {
+  it.brick
+} else {
+  none
+}
 
 // A second Rewind goes on from where the first one will stop.
 live rewind_start = if @playback is :rewinding(to) { to } else { @cursor }
@@ -68,7 +79,9 @@ fn tick() {
 }
 
 fn move_bricks() {
+  before = @past.shown()
   @past.tick(@holding)
+  for knock in knocks.between(before, @wall) { dust.raise(knock) }
   if edit @holding is some(it) { it.tick() }
   if @holding?.brick is some(index) and @wall.bricks[index].place == :stack { let_go() }
 }

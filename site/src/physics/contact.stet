@@ -16,6 +16,8 @@ pub data Contact {
   force: Force = Force(),
 }
 
+pub fn Contact.involves(self, index: Int) -> Bool { @first == index or @second == index }
+
 // The force on the second body. The first gets its opposite.
 pub fn Contact.thrust(self) -> Vector {
   @normal * @force.pressure + @normal.quarter_turn() * @force.friction

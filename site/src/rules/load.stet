@@ -9,7 +9,7 @@ pub data Load { carried: F64 = 0.0, squeeze: F64 = 0.0 }
 pub fn Load.on(index: Int, contacts: [Contact]) -> Load {
   var load = Load {}
   for it in contacts {
-    if it.first != index and it.second != index { continue }
+    if not it.involves(index) { continue }
     load.carried += max(thrust_on(index, it).y, 0.0)
     load.squeeze += it.force.pressure
   }

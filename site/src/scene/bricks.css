@@ -8,8 +8,11 @@
 .scorched { fill: #b3835a; stroke: #4a2c1a; stroke-width: 0.25; stroke-linejoin: round }
 
 @media (prefers-reduced-motion: no-preference) {
+  .straining { animation: shudder 0.07s infinite alternate }
   .carried { animation: carry 0.7s cubic-bezier(0.45, 0, 0.2, 1) }
 }
+
+@keyframes shudder { from { translate: -0.15px 0.1px } to { translate: 0.15px -0.1px } }
 
 @keyframes carry {
   from { translate: var(--from-x) var(--from-y); rotate: var(--from-angle); scale: 1.16 }

@@ -4,9 +4,10 @@ import ../rules/brick { Brick, Identity }
 import ./drawing { coordinates, path_of, placement }
 import ./perspective
 
-pub view FlushBrick(it: Brick) {
+pub view FlushBrick(it: Brick, is_straining: Bool) {
   <g
     class="brick"
+    class.straining={is_straining}
     data-number={it.identity.number}
     transform={placement(it.motion.position, it.motion.angle)}
   >
@@ -14,7 +15,7 @@ pub view FlushBrick(it: Brick) {
   </g>
 }
 
-pub view RaisedBrick(it: Brick) {
+pub view RaisedBrick(it: Brick, is_straining: Bool) {
   center = perspective.front_center(it)
   shadow = perspective.front_of(it).placed(Vector(1.5, 4.0) * it.share_drawn())
 
@@ -22,6 +23,7 @@ pub view RaisedBrick(it: Brick) {
   <path class="scorched" d={perspective.outer_faces(it)}/>
   <g
     class="brick"
+    class.straining={is_straining}
     data-number={it.identity.number}
     transform="{placement(center, it.motion.angle)} scale({perspective.magnification(it)})"
   >

@@ -4,11 +4,13 @@ import ../input
 import ../rules/pull
 import ./bricks { FlushBrick, RaisedBrick, StackedBrick }
 import ./drawing
+import ./dust { Dust }
 import ./glow { Glow }
 import ./perspective
 import ./pottery { Shelves }
 import ./scenery { Scenery }
 import ./stacking
+import ./strain { Strain }
 
 pub view Stage() {
   <div class="stage">
@@ -36,6 +38,7 @@ pub view Stage() {
         <Glow wall={game.wall} place={:pit}/>
         <StickingOut/>
         <Stacks/>
+        <Dust/>
         <Highlight/>
       </svg>
     </div>
@@ -46,7 +49,9 @@ view Doorway() {
   <path class="inner-faces" d={perspective.inner_faces(game.wall.bricks)}/>
   <g class="doorway">
     for it in game.wall.bricks key it.identity.number {
-      if it.place == :doorway and it.drawn == 0 { <FlushBrick it={it}/> }
+      if it.place == :doorway and it.drawn == 0 {
+        <FlushBrick it={it} is_straining={game.straining == it.index()}/>
+      }
     }
   </g>
 }
@@ -58,7 +63,9 @@ view Pit() {
   <path class="heap-shadow" d={heap.map(it => drawing.path_of(it.outline())).join("")}/>
   <g class="pit">
     for it in game.wall.bricks key it.identity.number {
-      if it.place == :pit and it.drawn == 0 { <FlushBrick it={it}/> }
+      if it.place == :pit and it.drawn == 0 {
+        <FlushBrick it={it} is_straining={game.straining == it.index()}/>
+      }
     }
   </g>
 }
@@ -66,7 +73,7 @@ view Pit() {
 view StickingOut() {
   <g class="sticking-out">
     for it in perspective.sticking_out(game.wall.bricks) key it.identity.number {
-      <RaisedBrick it={it}/>
+      <RaisedBrick it={it} is_straining={game.straining == it.index()}/>
     }
   </g>
 }
@@ -82,10 +89,8 @@ view Stacks() {
 view Highlight() {
   index = input.chosen else return
 
-  feel = pull.feel_of(game.wall.grip_on(index))
-
-  <path
-    class="highlight feel-{feel.name}"
-    d={drawing.path_of(perspective.front_of(game.wall.bricks[index]))}
-  />
+  <g class="feel-{pull.feel_of(game.wall.grip_on(index)).name}">
+    <path class="highlight" d={drawing.path_of(perspective.front_of(game.wall.bricks[index]))}/>
+    if game.straining == index { <Strain wall={game.wall} index={index}/> }
+  </g>
 }
