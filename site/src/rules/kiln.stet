@@ -52,12 +52,12 @@ pub fn trim_to_arch(take outline: Polygon) -> Polygon {
   trimmed
 }
 
-// A floor between two walls.
+// A floor between two banks, which are wider than any brick could be thrown.
 fn trough(half: F64, top: F64, floor: F64) -> List<Polygon> {
   [
     Polygon.rectangle(-half - 50.0, floor, half + 50.0, floor + 50.0),
-    Polygon.rectangle(-half - 50.0, top, -half, floor),
-    Polygon.rectangle(half, top, half + 50.0, floor),
+    Polygon.rectangle(-2000.0, top, -half, floor),
+    Polygon.rectangle(half, top, 2000.0, floor),
   ]
 }
 
@@ -69,5 +69,5 @@ fn doorway_masonry() -> List<Body> {
 }
 
 fn pit_masonry() -> List<Body> {
-  trough(pit_half_width, -400.0, pit_depth).map(it => Body.fixed(it, layer: Int(Place.pit)))
+  trough(pit_half_width, 0.0, pit_depth).map(it => Body.fixed(it, layer: Int(Place.pit)))
 }

@@ -2,7 +2,7 @@ import random
 import ../physics/touch
 import ../physics/vector { Vector }
 import ./laying { lay_wall }
-import ./samples { column, pull_out, settled }
+import ./samples { column, pull_out, settled, wall_of }
 
 fn ticks_to_pull(take start: Wall, index: Int, wiggles: Bool) -> Int? {
   var wall = start
@@ -73,6 +73,15 @@ test "a brick that topples lands in the pit, and can be picked out of it" {
   expect wall.bricks[3].outline().bounds().bottom.is_near(kiln.pit_depth, 0.05)
   expect pull_out(edit wall, 3, wiggles: false) is not none
   expect wall.bricks.map(it => it.has_fallen) == [false, false, false, true]
+}
+
+test "a brick that's thrown past the pit lands on the ground, and meets no unseen wall" {
+  var thrown = Brick { ..wall_of([(50.0, 2)]).bricks[0], place: :pit }
+  thrown.motion.velocity.x = 120.0
+  var wall = Wall([thrown])
+  wall.settle(600)
+  bounds = wall.bricks[0].outline().bounds()
+  expect bounds.left > kiln.pit_half_width and bounds.bottom.is_near(0.0, 0.05)
 }
 
 fn expect_no_overlaps(wall: Wall) {

@@ -34,10 +34,10 @@ pub view Stage() {
       >
         <Doorway/>
         <Glow wall={game.wall} place={:doorway}/>
+        <Stacks/>
         <Pit/>
         <Glow wall={game.wall} place={:pit}/>
         <StickingOut/>
-        <Stacks/>
         <Dust/>
         <Highlight/>
       </svg>
