@@ -1,10 +1,11 @@
 import ./controls { Controls }
 import ./gauge { Gauge }
+import ./help { Help }
 import ./panel { Panel }
 import ./scene/stage { Stage }
 
 view Page() {
-  <main class="dark">
+  <main class="dark" on.keydown={help.run_shortcut(event)}>
     <header>
       <h1>"The Kiln Door Bricks"</h1>
       <p>"There's no mortar in this door. Can you uncover every pot before it lets go?"</p>
@@ -13,5 +14,6 @@ view Page() {
     <Gauge/>
     <Controls/>
     <Panel/>
+    <Help/>
   </main>
 }

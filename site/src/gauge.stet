@@ -9,7 +9,7 @@ pub view Gauge() {
   feel = pull.feel_of(grip)
 
   <div class="gauge feel-{feel.name}">
-    <p><b>"Brick {index + 1}"</b>" "<strong>{feel.label}</strong></p>
+    <p aria-live="polite"><b>"Brick {index + 1}"</b>" "<strong>{feel.label}</strong></p>
     <p class="figures">
       "Carries {kilograms(game.wall.load_on(index).carried)}, and takes {kilograms(F64(grip) / 1000.0)} to pull"
     </p>

@@ -1,6 +1,7 @@
-// Turns what the pointer does over the door into moves of the hand.
+// Turns what the pointer and the keys do over the door into moves of the hand.
 import ./game
 import ./physics/vector { Vector }
+import ./rules/neighbors
 import ./scene/drawing
 import ./scene/perspective
 
@@ -48,4 +49,40 @@ pub fn release(event: PointerEvent) {
 // A finger leaves whenever it's lifted, and the brick that it tapped stays chosen.
 pub fn leave(event: PointerEvent) {
   if not event.touch { @pointed_at = none }
+}
+
+pub fn press_key(event: KeyEvent) {
+  if event.ctrl or event.alt or event.meta { return }
+  match event.key {
+    "ArrowLeft" => steer(Vector(-1.0, 0.0))
+    "ArrowRight" => steer(Vector(1.0, 0.0))
+    "ArrowUp" => steer(Vector(0.0, -1.0))
+    "ArrowDown" => steer(Vector(0.0, 1.0))
+    " " | "Enter" => if not event.repeat { take_or_leave() }
+    "Escape" => game.let_go()
+    else => return
+  }
+
+  event.prevent_default()
+}
+
+fn steer(direction: Vector) {
+  if game.holding is not none { return game.rock(2.0 * direction.x) }
+
+  // With no brick chosen, an arrow finds the one that's nearest to the last, or to the door's
+  // middle.
+  bricks = game.wall.bricks
+  from = bricks.get(@pointed_at else -1)?.motion.position else Vector(0.0, -64.0)
+  found = if @chosen is none {
+    neighbors.nearest(bricks, from)
+  } else {
+    neighbors.next(bricks, from, direction)
+  }
+
+  if found is not none { @pointed_at = found }
+}
+
+fn take_or_leave() {
+  @holder = none
+  if game.holding is none { game.grab(@chosen else return) } else { game.let_go() }
 }

@@ -18,3 +18,5 @@ dd { margin: 0; font: 1.9rem / 1.1 var(--font-heading); font-variant-numeric: li
 .pots span { display: block; padding: 0.2rem 0.1rem 0 }
 .pots svg { display: block; width: 100%; height: 2.7rem; filter: brightness(0) invert(0.19); transition: filter 0.6s }
 .pots .seen svg { filter: brightness(1) invert(0) }
+
+footer { display: grid; grid-template-columns: 1fr 1fr; gap: 0.3rem 0.5rem; margin-top: auto }

@@ -1,5 +1,7 @@
 // The column beside the picture.
+import icons { Icon }
 import ./game
+import ./help
 import ./scene/glow { Swatch }
 import ./scene/pottery { Vessel }
 
@@ -12,6 +14,9 @@ pub view Panel() {
     </dl>
     <PotsInView/>
     <Legend/>
+    <footer>
+      <button class="ghost" on.click={help.open()}><Icon name={icons.book_open}/>"Help"</button>
+    </footer>
   </aside>
 }
 

@@ -15,3 +15,7 @@ svg { position: absolute; inset: 0; width: 100%; height: 100%; max-width: none; 
 .holding { cursor: grabbing }
 .highlight { fill: rgb(255 240 215 / 0.14); stroke: var(--feel); stroke-width: 0.5; stroke-linejoin: round }
 .heap-shadow { fill: none; stroke: rgb(14 6 5 / 0.7); stroke-width: 2.6; stroke-linejoin: round }
+
+/* The frame may be cropped, so the focus ring goes around the part that shows. */
+#door:focus { outline: none }
+.stage:has(:focus-visible)::after { content: ""; position: absolute; inset: 0; border: 2px solid var(--primary); pointer-events: none }

@@ -23,6 +23,7 @@ pub view Stage() {
         viewBox={drawing.view_box}
         role="application"
         aria-label="The kiln door"
+        tabindex="0"
         class.can-grab={input.chosen is not none}
         class.holding={game.holding is not none}
         on.pointerdown={input.press(event)}
@@ -30,6 +31,8 @@ pub view Stage() {
         on.pointerup={input.release(event)}
         on.pointercancel={input.release(event)}
         on.pointerleave={input.leave(event)}
+        on.keydown={input.press_key(event)}
+        on.blur={game.let_go()}
         on.contextmenu={if game.holding is not none { event.prevent_default() }}
       >
         <Doorway/>

@@ -1,0 +1,57 @@
+import widgets/dialog
+import widgets/shortcuts
+import ./game
+import ./rules/pull
+
+type Command = rewind | replay | help
+
+const commands: List<shortcuts.Command<Command>> = [
+  shortcuts.Command { id: Command.rewind, label: "Rewind", keys: "r" },
+  shortcuts.Command { id: Command.replay, label: "Replay or pause", keys: "p" },
+  shortcuts.Command { id: Command.help, label: "Show this help", keys: "?" },
+]
+
+var listener = shortcuts.Listener()
+var is_open = false
+
+pub fn open() {
+  game.let_go()
+  @is_open = true
+}
+
+pub fn run_shortcut(event: KeyEvent) {
+  command = @listener.press(event, commands) else return
+  match command {
+    :rewind => game.rewind()
+    :replay => game.replay_or_pause()
+    :help => open()
+  }
+}
+
+pub view Help() {
+  if not @is_open { return }
+  <dialog.Dialog aria-label="How to open a kiln" on.close={@is_open = false}>
+    <div class="stack">
+      <h2>"How to open a kiln"</h2>
+      <p>
+        "Potters close a kiln with loose bricks, and take them down after the firing. No two are quite the same height, so a few carry most of the wall and others carry nothing."
+      </p>
+      <p>
+        <b>"Press and hold"</b>
+        " a brick to pull it. Your fingers can manage {pull.strength / 1000} kg. If it takes more, "
+        <b>"wiggle"</b>
+        " it from side to side as you hold."
+      </p>
+      <p>
+        <b>"Rewind"</b>
+        " goes back to the moment before your last pull, and the slider goes to any other. Pull a brick there to try another way."
+      </p>
+      <p>
+        <b>"With a keyboard,"</b>
+        " Tab to the door and choose a brick with the arrows. Space takes hold or lets go, and Left and Right wiggle."
+      </p>
+      <shortcuts.Sheet commands={commands}/>
+      <button class="primary" on.click={@is_open = false}>"Back to the kiln"</button>
+    </div>
+  </dialog.Dialog>
+}

@@ -1,0 +1,57 @@
+import test_tabs { css, wait }
+import ./player { brick_position, is_stacked, open_door, point_at_brick }
+
+with test_tabs
+
+test "a pinned brick can be chosen, wiggled out and rewound with the keys alone" {
+  set_time_limit(2m)
+  tab = open_door()
+  for key in ["tab", "right"] { tab.press(key) }
+  expect tab.texts(css(".gauge b")) == ["Brick 43"]
+  for key in ["down", "space"] { tab.press(key) }
+  wait(500ms)
+  expect tab.texts(css(".gauge b, .gauge strong")) == ["Brick 37", "Pinned: wiggle it"]
+  expect tab.count(css(".doorway .brick")) == 76
+  for turn in 0..40 {
+    if is_stacked(tab, 37) { break }
+    tab.press(if turn % 2 == 0 { "left" } else { "right" })
+    wait(150ms)
+  }
+
+  expect is_stacked(tab, 37)
+  tab.press("r")
+  wait(2s)
+  expect tab.count(css(".doorway .brick")) == 76
+}
+
+test "a brick that's held by the keys is let go by Space, Escape, leaving the door or asking for help" {
+  set_time_limit(2m)
+  tab = open_door()
+  for key in ["tab", "right", "space"] { tab.press(key) }
+  expect tab.count(css(".holding")) == 1
+  tab.press(each("space", "escape", "tab", "?"))
+  expect tab.count(css(".holding")) == 0
+}
+
+test "a second finger neither takes a brick nor lets go of the first" {
+  set_time_limit(2m)
+  tab = open_door()
+  (first, second) = (brick_position(tab, 38), brick_position(tab, 28))
+  tab.finger_down(css("#door"), first.0, first.1)
+  tab.finger_down(css("#door"), second.0, second.1, finger: 2)
+  tab.finger_up(finger: 2)
+  wait(1s)
+  expect is_stacked(tab, 38) and tab.count(css(".doorway .brick")) == 75
+}
+
+test "a rewind in the middle of a pull lets go, and puts the brick back" {
+  set_time_limit(2m)
+  tab = open_door()
+  point_at_brick(tab, 38)
+  tab.pointer_down()
+  wait(300ms)
+  expect tab.texts(css(".sticking-out .brick")) == ["38"]
+  tab.press("r")
+  wait(2s)
+  expect tab.count(css(".doorway .brick")) == 76
+}
