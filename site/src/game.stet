@@ -1,4 +1,5 @@
 // The page's state, and the ways in which it changes.
+import router
 import ./rules/hand { Hand }
 import ./rules/history { History }
 import ./rules/knocks
@@ -9,11 +10,18 @@ import ./rules/pull
 import ./rules/wall as walls
 import ./scene/dust
 
+const doors = 9999
 const tick_ms = 1000.0 / F64(walls.ticks_a_second)
 
 pub type Playback = stopped | rewinding(to: Int) | replaying
 
-var past = History(lay_wall(1))
+// The address has the door's number, so a link gives someone else the same door.
+type Door = Int where 1 <= it <= doors
+
+live door_in_address: Int = Door.of(router.query("door")?.to_int() else 1) else 1
+
+pub var door = @door_in_address
+var past = History(lay_wall(@door))
 pub var playback = Playback.stopped
 pub var holding: Hand? = none
 
@@ -21,7 +29,7 @@ pub var holding: Hand? = none
 var ticks_on_frame = 0
 
 pub live wall = @past.shown()
-pub live firing = pots.load_kiln(1)
+pub live firing = pots.load_kiln(@door)
 pub live pots_in_view = @firing.filter(pot => pot.is_in_view(@wall.bricks))
 pub live cursor = @past.cursor
 pub live last_frame = @past.frames.size - 1
@@ -41,6 +49,21 @@ pub live straining: Int? = if @holding is some(it)
 // A second Rewind goes on from where the first one will stop.
 live rewind_start = if @playback is :rewinding(to) { to } else { @cursor }
 pub live can_rewind = @rewind_start > 0
+
+pub fn choose_another_door() {
+  another = (@door + Random.below(doors - 1)) % doors + 1
+  router.push("?door={another}")
+}
+
+task follow_address {
+  restart on @door_in_address
+
+  if @door == @door_in_address { return }
+  let_go()
+  @playback = :stopped
+  @door = @door_in_address
+  @past = History(lay_wall(@door))
+}
 
 pub fn grab(index: Int) {
   if @playback is :rewinding(_) or @wall.bricks[index].place == :stack { return }

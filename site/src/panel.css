@@ -20,3 +20,4 @@ dd { margin: 0; font: 1.9rem / 1.1 var(--font-heading); font-variant-numeric: li
 .pots .seen svg { filter: brightness(1) invert(0) }
 
 footer { display: grid; grid-template-columns: 1fr 1fr; gap: 0.3rem 0.5rem; margin-top: auto }
+.door { place-self: center; margin: 0; font: 1.1rem var(--font-heading); color: var(--cream) }

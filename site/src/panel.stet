@@ -15,6 +15,10 @@ pub view Panel() {
     <PotsInView/>
     <Legend/>
     <footer>
+      <p class="door">"Door no. {game.door}"</p>
+      <button on.click={game.choose_another_door()}>
+        <Icon name={icons.brick_wall}/>"New door"
+      </button>
       <button class="ghost" on.click={help.open()}><Icon name={icons.book_open}/>"Help"</button>
     </footer>
   </aside>

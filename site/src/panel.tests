@@ -1,5 +1,5 @@
-import test_tabs { css, wait }
-import ./player { hold, open_door, point_at_brick, wiggle_out }
+import test_tabs { css, open_tab, wait }
+import ./player { brick_position, hold, open_door, point_at_brick, wiggle_out }
 import ./rules/pots
 
 with test_tabs
@@ -42,4 +42,28 @@ test "the pot behind a hole is named, and the others stay hidden" {
   expect tab.texts(css(".pot-count")) == ["1 of 12"]
   expect tab.texts(css(".pots .seen")) == [pots.load_kiln(1)[11].title()]
   expect tab.count(css(".pots .seen:nth-child(4)")) == 1
+}
+
+test "New door lays another wall with no past, and its address brings the same one back" {
+  set_time_limit(2m)
+  tab = open_door()
+  first_place = brick_position(tab, 40)
+  hold(tab, 38, 1s)
+  tab.click("Rewind")
+  tab.click("New door")
+  wait(200ms)
+  second_place = brick_position(tab, 40)
+  expect second_place != first_place
+  expect tab.count(css(".stacks .brick")) == 0 and tab.is_disabled("Rewind")
+  expect tab.texts(css(".door")) == [tab.address().replace("/?door=", "Door no. ")]
+  tab.reload()
+  expect brick_position(tab, 40) == second_place
+  tab.back()
+  expect brick_position(tab, 40) == first_place
+}
+
+test "an address that names no real door gives the first" {
+  set_time_limit(2m)
+  tab = open_tab("/?door={each("kiln", "-4", "99999999999999999999")}")
+  expect tab.texts(css(".door")) == ["Door no. 1"]
 }
