@@ -9,6 +9,7 @@ import ./rules/pots
 import ./rules/pull
 import ./rules/wall as walls
 import ./scene/dust
+import ./sound
 
 const doors = 9999
 const tick_ms = 1000.0 / F64(walls.ticks_a_second)
@@ -104,9 +105,15 @@ fn tick() {
 fn move_bricks() {
   before = @past.shown()
   @past.tick(@holding)
-  for knock in knocks.between(before, @wall) { dust.raise(knock) }
+  for knock in knocks.between(before, @wall) {
+    dust.raise(knock)
+    sound.knock(knock)
+  }
+
   if edit @holding is some(it) { it.tick() }
-  if @holding?.brick is some(index) and @wall.bricks[index].place == :stack { let_go() }
+  held = @holding?.brick else return
+  if @wall.bricks[held].drawn > before.bricks[held].drawn { sound.grind(before.grip_on(held)) }
+  if @wall.bricks[held].place == :stack { let_go() }
 }
 
 // A long rewind starts fast, and slows as the bricks come home.

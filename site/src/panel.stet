@@ -4,6 +4,7 @@ import ./game
 import ./help
 import ./scene/glow { Swatch }
 import ./scene/pottery { Vessel }
+import ./sound
 
 pub view Panel() {
   <aside>
@@ -20,6 +21,9 @@ pub view Panel() {
         <Icon name={icons.brick_wall}/>"New door"
       </button>
       <button class="ghost" on.click={help.open()}><Icon name={icons.book_open}/>"Help"</button>
+      <button class="ghost" aria-pressed={sound.is_on} on.click={sound.toggle()}>
+        <Icon name={if sound.is_on { icons.volume_2 } else { icons.volume_x }}/>"Sound"
+      </button>
     </footer>
   </aside>
 }

@@ -67,3 +67,13 @@ test "an address that names no real door gives the first" {
   tab = open_tab("/?door={each("kiln", "-4", "99999999999999999999")}")
   expect tab.texts(css(".door")) == ["Door no. 1"]
 }
+
+test "sound starts off, and bricks still come out with it on" {
+  set_time_limit(2m)
+  tab = open_door()
+  expect tab.attribute("Sound", "aria-pressed") == "false"
+  tab.click("Sound")
+  expect tab.attribute("Sound", "aria-pressed") == "true"
+  hold(tab, 38, 1s)
+  expect tab.texts(css(".stacks .brick")) == ["38"]
+}
