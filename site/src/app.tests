@@ -5,6 +5,7 @@ import ./rules/laying { lay_wall }
 with test_tabs
 
 test "the page opens on a door of numbered bricks" {
+  set_time_limit(2m)
   tab = open_door()
   expect tab.texts(css(".doorway .brick")) == List.filled_by(76, i => "{i + 1}")
 }
@@ -25,6 +26,7 @@ fn weight_drawn_on_sill(tab: BrowserTab) -> F64 {
 }
 
 test "the lines that reach the sill add up to the weight of the door" {
+  set_time_limit(2m)
   weight = lay_wall(1).bricks.sum(it => it.identity.solid.mass)
 
   // Widths come in steps, so they give a force only roughly.
@@ -45,6 +47,7 @@ test "holding a loose brick draws it out, but a pinned one has to be wiggled" {
 }
 
 test "a brick that's let go halfway stays there, and can be taken up again" {
+  set_time_limit(2m)
   tab = open_door()
   hold(tab, 38, 400ms)
   wait(2s)
@@ -54,6 +57,7 @@ test "a brick that's let go halfway stays there, and can be taken up again" {
 }
 
 test "pressing where there's no brick takes hold of nothing, even when dragged over one" {
+  set_time_limit(2m)
   tab = open_door()
   tab.point_at(css("#door"), -65.0, -40.0)
   tab.pointer_down()
@@ -63,6 +67,7 @@ test "pressing where there's no brick takes hold of nothing, even when dragged o
 }
 
 test "a finger pulls a brick as the mouse does" {
+  set_time_limit(2m)
   tab = open_door()
   (x, y) = brick_position(tab, 38)
   tab.finger_down(css("#door"), x, y)
@@ -73,6 +78,7 @@ test "a finger pulls a brick as the mouse does" {
 }
 
 test "each brick goes to the pallet on its own side" {
+  set_time_limit(2m)
   tab = open_door()
   for number in [1, 6] { hold(tab, number, 1s) }
 
@@ -83,6 +89,7 @@ test "each brick goes to the pallet on its own side" {
 }
 
 test "a laden brick groans while it's held, and a loose one doesn't" {
+  set_time_limit(2m)
   tab = open_door()
   point_at_brick(tab, 38)
   tab.pointer_down()

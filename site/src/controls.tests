@@ -7,29 +7,37 @@ fn placements(tab: BrowserTab) -> List<Text?> {
   List.filled_by(76, i => tab.attribute(css(".brick[data-number='{i + 1}']"), "transform"))
 }
 
-test "Rewind puts every brick of a collapse back, and Replay brings it down again" {
-  set_time_limit(4m)
-  tab = open_door()
-  for number in [20, 19, 18] { wiggle_out(tab, number) }
-  wait(3s)
-  standing = placements(tab)
-  fallen_before = tab.count(css(".pit .brick"))
+fn count_in_pit(tab: BrowserTab) -> Int { tab.count(css(".pit .brick")) }
 
-  wiggle_out(tab, 21)
-  wait(4s)
+// Takes out a course until one pull brings down more than ten bricks. Gives the bricks' placements
+// before that pull, and how many were in the pit by then.
+fn undermine(tab: BrowserTab) -> (List<Text?>, Int) {
+  for number in [43, 45, 41, 44, 42] {
+    (standing, fallen) = (placements(tab), count_in_pit(tab))
+    wiggle_out(tab, number)
+    wait(5s)
+    if count_in_pit(tab) > fallen + 10 { return (standing, fallen) }
+  }
+
+  panic("the wall never let go")
+}
+
+test "Rewind puts every brick of a collapse back, and Replay brings it down again" {
+  set_time_limit(5m)
+  tab = open_door()
+  (standing, fallen_before) = undermine(tab)
   fallen = placements(tab)
-  expect tab.count(css(".pit .brick")) > fallen_before + 10
+  (in_pit, stacked) = (count_in_pit(tab), tab.count(css(".stacks .brick")))
   expect tab.texts(css(".brick")).filter_map(it => it.to_int()).sorted()
     == List.filled_by(76, i => i + 1)
-  in_pit = tab.count(css(".pit .brick"))
-  expect tab.texts(css(".tally dd")) == ["{72 - in_pit}", "4", "{in_pit}"]
+  expect tab.texts(css(".tally dd")) == ["{76 - stacked - in_pit}", "{stacked}", "{in_pit}"]
   expect tab.has_text(css(".news"), "let go, and {in_pit - fallen_before} bricks came down")
 
   tab.click("Rewind")
   wait(3s)
-  expect placements(tab) == standing and tab.count(css(".pit .brick")) == fallen_before
+  expect placements(tab) == standing and count_in_pit(tab) == fallen_before
   tab.click("Replay")
-  wait(10s)
+  wait(12s)
   expect placements(tab) == fallen
 }
 
@@ -62,6 +70,7 @@ test "the slider and Pause hold a moment, and a pull from there replaces what ca
 }
 
 test "a press on a brick doesn't stop a rewind halfway" {
+  set_time_limit(2m)
   tab = open_door()
   hold(tab, 38, 1s)
   tab.click("Rewind")

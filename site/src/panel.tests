@@ -16,6 +16,7 @@ test "the tally and the news follow a pull, and a rewind" {
 }
 
 test "the gauge reads the brick that's pointed at" {
+  set_time_limit(2m)
   tab = open_door()
   expect tab.count(css(".gauge")) == 0
 

@@ -15,6 +15,9 @@ pub const gravity = 560.0
 const substeps = 12
 const instant = step_seconds / F64(substeps)
 
+// With only one pass over the contacts, a light brick that's loosely wedged can buzz for ever.
+const passes = 2
+
 // The kilograms that it takes to squeeze a contact by a centimeter.
 const stiffness = 1500.0
 
@@ -61,7 +64,10 @@ pub fn step(edit bodies: List<Body>, edit contacts: List<Contact>) {
 
   for _ in 0..substeps {
     accelerate(edit movers, springs, contacts)
-    for i, spring in springs { correct(edit movers, spring, edit contacts[i]) }
+    for _ in 0..passes {
+      for i, spring in springs { correct(edit movers, spring, edit contacts[i]) }
+    }
+
     drift(edit movers, springs, edit contacts)
   }
 
@@ -75,7 +81,7 @@ pub fn step(edit bodies: List<Body>, edit contacts: List<Contact>) {
 }
 
 fn mover_for(it: Body) -> Mover {
-  kept = 1.0 - drag * step_seconds / (1.0 + it.motion.speed() / 2.0)
+  kept = 1.0 - drag * step_seconds / (1.0 + it.motion.speed() / 0.7)
   ease = it.inverse_mass * gravity * instant
   Mover {
     speed_x: it.motion.velocity.x * kept,
@@ -170,6 +176,8 @@ fn correct(edit movers: [Mover], spring: Spring, edit it: Contact) {
   pressure = old_pressure
     - (spring.stiffness * it.gap + resistance * parting + old_pressure)
       / (1.0 + resistance * spring.across_ease)
+
+  if pressure <= 0.0 and old_pressure == 0.0 { return }
 
   sliding = spring.along.speed(movers[it.first], movers[it.second])
     + spring.coupling * (max(pressure, 0.0) - old_pressure)

@@ -12,6 +12,12 @@ pub const arch_stones = 17
 pub const pit_half_width = 76.0
 pub const pit_depth = 30.0
 
+// These stop a brick that's thrown along the ground from leaving the picture.
+pub const yard_walls: List<Polygon> = [
+  Polygon.rectangle(-2000.0, -48.0, -146.5, 0.0),
+  Polygon.rectangle(146.5, -48.0, 2000.0, 0.0),
+]
+
 // A brick only meets those that are in the same place.
 pub type Place = doorway | pit | stack
 
@@ -69,5 +75,7 @@ fn doorway_masonry() -> List<Body> {
 }
 
 fn pit_masonry() -> List<Body> {
-  trough(pit_half_width, 0.0, pit_depth).map(it => Body.fixed(it, layer: Int(Place.pit)))
+  (trough(pit_half_width, 0.0, pit_depth) + yard_walls).map(
+    it => Body.fixed(it, layer: Int(Place.pit))
+  )
 }

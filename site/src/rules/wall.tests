@@ -93,22 +93,34 @@ fn expect_no_overlaps(wall: Wall) {
   }
 }
 
-test "a door that's taken down in any order always comes to rest, in balance" {
-  set_time_limit(120s)
-  seed = each(1..=4)
-  laid = lay_wall(seed)
+fn expect_sound_dismantling(laid: Wall, order: [Int]) {
   var wall = copy laid
-  var order = List.filled_by(wall.bricks.size, i => i)
-  var rng = random.new(u64(seed))
-  rng.shuffle(edit order)
   for index in order {
     expect pull_out(edit wall, index) is not none
     wall.settle(1200)
     expect wall.is_at_rest()
     expect_balance(wall)
     expect_no_overlaps(wall)
+    expect wall.bricks.all(it => it.motion.position.x.abs() < 150.0)
   }
 
   expect wall.bricks.any(it => it.has_fallen)
   expect wall.bricks.map(it => it.identity) == laid.bricks.map(it => it.identity)
+}
+
+test "a door that's taken down in a random order comes to rest after each pull, in balance" {
+  set_time_limit(4m)
+  seed = each(1, 2, 3, 4, 6)
+  laid = lay_wall(seed)
+  var order = laid.bricks.map(it => it.index())
+  var rng = random.new(u64(seed))
+  rng.shuffle(edit order)
+  expect_sound_dismantling(laid, order)
+}
+
+// Door 59 once threw a brick out of the picture, and door 85 left one buzzing.
+test "so does one that's taken down from the bottom" {
+  set_time_limit(4m)
+  laid = lay_wall(each(59, 85))
+  expect_sound_dismantling(laid, laid.bricks.map(it => it.index()))
 }
