@@ -104,3 +104,13 @@ test "a laden brick groans while it's held, and a loose one doesn't" {
   tab.pointer_up()
   expect tab.count(css(".groan")) == 0
 }
+
+test "the page fits a phone, with the whole door and Rewind on the first screen" {
+  set_time_limit(2m)
+  tab = open_door()
+  tab.resize(390, 800)
+  expect not tab.overflows_horizontally(css("html"))
+  door = tab.bounding_box(css(".doorway"))
+  expect door.x > 0.0 and door.x + door.width < 390.0 and door.width > 250.0
+  expect tab.bounding_box("Rewind").y < 750.0
+}

@@ -14,3 +14,7 @@
 p { display: flex; justify-content: space-between; gap: 1rem; margin: 0 }
 strong { color: var(--feel) }
 .figures { color: var(--muted-foreground); font-variant-numeric: tabular-nums }
+
+@media (height < 32rem) and (orientation: landscape) {
+  .gauge { min-width: 14rem; margin-top: 0; padding-block: 0; font-size: 0.75rem; line-height: 1.3 }
+}

@@ -38,13 +38,13 @@ pub view Help() {
       </p>
       <p>
         <b>"Press and hold"</b>
-        " a brick to pull it. Your fingers can manage {pull.strength / 1000} kg. If it takes more, "
+        " a brick to pull it. Your fingers can manage {pull.strength / 1000} kg. If it takes more, "
         <b>"wiggle"</b>
         " it from side to side as you hold."
       </p>
       <p>
         <b>"Rewind"</b>
-        " goes back to the moment before your last pull, and the slider goes to any other. Pull a brick there to try another way."
+        " goes back to the moment before your last pull, and the slider moves through the fall. Pull a brick there to try another way."
       </p>
       <p>
         <b>"With a keyboard,"</b>

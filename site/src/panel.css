@@ -19,5 +19,5 @@ dd { margin: 0; font: 1.9rem / 1.1 var(--font-heading); font-variant-numeric: li
 .pots svg { display: block; width: 100%; height: 2.7rem; filter: brightness(0) invert(0.19); transition: filter 0.6s }
 .pots .seen svg { filter: brightness(1) invert(0) }
 
-footer { display: grid; grid-template-columns: 1fr 1fr; gap: 0.3rem 0.5rem; margin-top: auto }
-.door { place-self: center; margin: 0; font: 1.1rem var(--font-heading); color: var(--cream) }
+footer { display: flex; align-items: center; gap: 0.3rem; margin-top: auto }
+.door { flex: 1; margin: 0; font: 1.1rem var(--font-heading); color: var(--cream) }

@@ -1,5 +1,6 @@
 // The column beside the picture.
 import icons { Icon }
+import widgets/tooltips
 import ./game
 import ./help
 import ./scene/glow { Swatch }
@@ -15,16 +16,7 @@ pub view Panel() {
     </dl>
     <PotsInView/>
     <Legend/>
-    <footer>
-      <p class="door">"Door no. {game.door}"</p>
-      <button on.click={game.choose_another_door()}>
-        <Icon name={icons.brick_wall}/>"New door"
-      </button>
-      <button class="ghost" on.click={help.open()}><Icon name={icons.book_open}/>"Help"</button>
-      <button class="ghost" aria-pressed={sound.is_on} on.click={sound.toggle()}>
-        <Icon name={if sound.is_on { icons.volume_2 } else { icons.volume_x }}/>"Sound"
-      </button>
-    </footer>
+    <Settings/>
   </aside>
 }
 
@@ -59,4 +51,24 @@ view Legend() {
       "A bright line pins the bricks that it runs through. To free one, hold it and wiggle from side to side."
     </p>
   </section>
+}
+
+view Settings() {
+  <footer>
+    <p class="door">"No. {game.door}"</p>
+    <button on.click={game.choose_another_door()}><Icon name={icons.brick_wall}/>"New door"</button>
+    <button
+      class="ghost icon"
+      aria-label="Sound"
+      data-tip="Sound"
+      aria-pressed={sound.is_on}
+      on.click={sound.toggle()}
+    >
+      <Icon name={if sound.is_on { icons.volume_2 } else { icons.volume_x }}/>
+    </button>
+    <button class="ghost icon" aria-label="Help" data-tip="Help" on.click={help.open()}>
+      <Icon name={icons.info}/>
+    </button>
+    <tooltips.Tooltips/>
+  </footer>
 }

@@ -56,7 +56,7 @@ test "New door lays another wall with no past, and its address brings the same o
   second_place = brick_position(tab, 40)
   expect second_place != first_place
   expect tab.count(css(".stacks .brick")) == 0 and tab.is_disabled("Rewind")
-  expect tab.texts(css(".door")) == [tab.address().replace("/?door=", "Door no. ")]
+  expect tab.texts(css(".door")) == [tab.address().replace("/?door=", "No. ")]
   tab.reload()
   expect brick_position(tab, 40) == second_place
   tab.back()
@@ -66,7 +66,7 @@ test "New door lays another wall with no past, and its address brings the same o
 test "an address that names no real door gives the first" {
   set_time_limit(2m)
   tab = open_tab("/?door={each("kiln", "-4", "99999999999999999999")}")
-  expect tab.texts(css(".door")) == ["Door no. 1"]
+  expect tab.texts(css(".door")) == ["No. 1"]
 }
 
 test "sound starts off, and bricks still come out with it on" {

@@ -17,7 +17,7 @@ pub fn report(before: Wall, now: Wall, shows_every_pot: Bool = false) -> Text {
   }
 
   if stacked == 0 {
-    return "Press and hold a brick to pull it. The unlit ones come easily."
+    return "Press and hold a brick to pull it. Those with faint lines come easily."
   }
 
   if shows_every_pot {
