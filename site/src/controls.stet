@@ -4,7 +4,13 @@ import ./game
 
 pub view Controls() {
   <div class="controls">
-    <p class="news" role="status">{game.report}</p>
+    <p class="news" role="status">
+      if game.is_frozen_in_motion {
+        "Time is paused. Press Replay, or pull a brick from here."
+      } else {
+        {game.report}
+      }
+    </p>
     <button class="primary" disabled={not game.can_rewind} on.click={game.rewind()}>
       <Icon name={icons.rewind}/>"Rewind"
     </button>

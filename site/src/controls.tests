@@ -65,6 +65,7 @@ test "the slider and Pause hold a moment, and a pull from there replaces what ca
   tab.click("Pause")
   wait(2s)
   expect tab.texts(css(".sticking-out .brick")) == ["38"]
+  expect tab.has_text(css(".news"), "Time is paused.")
   hold(tab, 28, 1s)
   expect is_stacked(tab, 28) and not is_stacked(tab, 38) and tab.is_disabled("Replay")
 }

@@ -35,6 +35,7 @@ pub live pots_in_view = @firing.filter(pot => pot.is_in_view(@wall.bricks))
 pub live cursor = @past.cursor
 pub live last_frame = @past.frames.size - 1
 pub live is_in_past = @past.is_in_past()
+pub live is_frozen_in_motion = @is_in_past and @playback == :stopped and not @wall.is_at_rest()
 
 live before_pull = @past.frames[@past.mark_before(@cursor)].wall
 pub live report = news.report(@before_pull, @wall, shows_every_pot: @pots_in_view == @firing)

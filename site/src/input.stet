@@ -26,7 +26,7 @@ fn brick_under(event: PointerEvent) -> Int? {
 }
 
 pub fn press(event: PointerEvent) {
-  if event.button != 0 or game.holding is not none { return }
+  if event.button != 0 or (game.holding is not none and @holder is not none) { return }
   @pointed_at = brick_under(event)
   @holder = event.id
   game.grab(@pointed_at else return)

@@ -1,5 +1,5 @@
 import test_tabs { css, wait }
-import ./player { brick_position, is_stacked, open_door, point_at_brick }
+import ./player { brick_position, hold, is_stacked, open_door, point_at_brick }
 
 with test_tabs
 
@@ -54,4 +54,21 @@ test "a rewind in the middle of a pull lets go, and puts the brick back" {
   tab.press("r")
   wait(2s)
   expect tab.count(css(".doorway .brick")) == 76
+}
+
+test "the pointer can take over from a brick that the keys are holding" {
+  set_time_limit(2m)
+  tab = open_door()
+  for key in ["tab", "right", "down", "space"] { tab.press(key) }
+  hold(tab, 38, 1s)
+  expect tab.texts(css(".stacks .brick")) == ["38"] and tab.count(css(".holding")) == 0
+}
+
+test "random presses after a pull lose no brick" {
+  set_time_limit(4m)
+  tab = open_door()
+  hold(tab, 38, 1s)
+  tab.run_random_steps(25)
+  numbers = tab.texts(css(".brick")).filter_map(it => it.to_int()).sorted()
+  expect numbers.size > 60 and numbers == List.filled_by(numbers.size, i => i + 1)
 }
