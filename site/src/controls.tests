@@ -32,6 +32,7 @@ test "Rewind puts every brick of a collapse back, and Replay brings it down agai
     == List.filled_by(76, i => i + 1)
   expect tab.texts(css(".tally dd")) == ["{76 - stacked - in_pit}", "{stacked}", "{in_pit}"]
   expect tab.has_text(css(".news"), "let go, and {in_pit - fallen_before} bricks came down")
+  expect tab.count(css(".puff")) > 0
 
   tab.click("Rewind")
   wait(3s)

@@ -41,11 +41,11 @@ live before_pull = @past.frames[@past.mark_before(@cursor)].wall
 pub live report = news.report(@before_pull, @wall, shows_every_pot: @pots_in_view == @firing)
 
 // The index of the brick that's held, if it's resisting.
-pub live straining: Int? = if @holding is some(it)
-    and pull.feel_of(@wall.grip_on(it.brick)) != :loose {
-  it.brick
-} else {
-  none
+pub live straining = resisting_brick()
+
+fn resisting_brick() -> Int? {
+  held = try @holding?.brick
+  if pull.feel_of(@wall.grip_on(held)) == :loose { none } else { held }
 }
 
 // A second Rewind goes on from where the first one will stop.

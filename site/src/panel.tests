@@ -29,6 +29,10 @@ test "the gauge reads the brick that's pointed at" {
   point_at_brick(tab, 2)
   expect tab.texts(css(".gauge p"))
     == ["Brick 2 Pinned: wiggle it", "Carries 74 kg, and takes 106 kg to pull"]
+  (outline, brick) =
+    (tab.bounding_box(css(".feel-pinned .highlight")), tab.bounding_box(css("[data-number='2']")))
+  expect outline.x.is_near(brick.x, 2.0) and outline.y.is_near(brick.y, 2.0)
+
   tab.hover(css("h1"))
   expect tab.count(css(".gauge")) == 0
 }
