@@ -19,6 +19,11 @@ pub fn Hand.new(held: Brick) -> Hand {
   Hand { brick: held.index(), lean: 0.0, wiggle: 0, home_x: held.motion.position.x }
 }
 
+// Whether the hand took hold of its brick where it lies among these.
+pub spec fn Hand.began_among(self, bricks: [Brick]) -> Bool {
+  0 <= @brick < bricks.size and identical(@home_x, bricks[@brick].motion.position.x)
+}
+
 // Only a change of lean counts as wiggling, so dragging on and on in one direction does no good.
 pub fn Hand.rock(edit self, change: F64) {
   lean = (@lean + change).clamp(-1.0, 1.0)

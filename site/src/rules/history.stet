@@ -24,7 +24,7 @@ pub type History {
   claim every frame in @frames { are_same_bricks(frame.wall.bricks, @frames[0].wall.bricks) }
 
 // The walls that Rewind goes back to.
-spec fn marks(frames: [Frame]) -> [Frame] { frames.filter(frame => frame.is_mark) }
+pub spec fn marks(frames: [Frame]) -> [Frame] { frames.filter(frame => frame.is_mark) }
 
 pub fn History.new(take start: Wall) -> History {
   claim identical(result.shown().value, start)
