@@ -1,5 +1,5 @@
 import ./laying { lay_wall }
-import ./samples { column }
+import ./samples { column, wiggle_at }
 
 // Wiggles a brick out, and waits for four seconds.
 fn pull_and_watch(edit history: History, index: Int) {
@@ -7,7 +7,7 @@ fn pull_and_watch(edit history: History, index: Int) {
   var hand = Hand(history.shown().bricks[index])
   for tick in 0..1800 {
     if history.shown().bricks[index].place == :stack { break }
-    hand.rock(if tick / 8 % 2 == 0 { 0.25 } else { -0.25 })
+    hand.rock(wiggle_at(tick))
     history.tick(hand)
     hand.tick()
   }

@@ -7,6 +7,12 @@ import ../physics/vector { Vector }
 pub data Load { carried: F64 = 0.0, squeeze: F64 = 0.0 }
 
 pub fn Load.on(index: Int, contacts: [Contact]) -> Load {
+  // Every contact of the brick counts once, and no other does.
+  claim identical(
+    result.squeeze,
+    contacts.filter(it => it.first == index or it.second == index).sum(it => it.force.pressure),
+  )
+
   var load = Load {}
   for it in contacts {
     if not it.involves(index) { continue }

@@ -27,13 +27,28 @@ pub fn pull_out(edit wall: Wall, index: Int, wiggles: Bool = true) -> Int? {
   var hand = Hand(wall.bricks[index])
   for tick in 0..1800 {
     if wall.bricks[index].place == :stack { return tick }
-    if wiggles {
-      hand.rock(if tick / 8 % 2 == 0 { 0.25 } else { -0.25 })
-    }
+    if wiggles { hand.rock(wiggle_at(tick)) }
 
     wall.tick(hand)
     hand.tick()
   }
 
   none
+}
+
+// Pulls a brick until it's this many percent out, lets go, and waits for the wall to settle.
+pub fn pull_partway(edit wall: Wall, index: Int, percent: Int, wiggles: Bool = true) {
+  var hand = Hand(wall.bricks[index])
+  for tick in 0..1800 {
+    if wall.bricks[index].drawn >= percent * 10_000 { break }
+    if wiggles { hand.rock(wiggle_at(tick)) }
+    wall.tick(hand)
+    hand.tick()
+  }
+
+  wall.settle(600)
+}
+
+pub fn wiggle_at(tick: Int) -> F64 {
+  if tick / 8 % 2 == 0 { 0.25 } else { -0.25 }
 }
