@@ -58,6 +58,11 @@ data Spring {
 
 // Takes the contacts that the last step left, and leaves this step's in their place.
 pub fn step(edit bodies: List<Body>, edit contacts: List<Contact>) {
+  watch_step(edit bodies, edit contacts, _ => {})
+}
+
+// A step leaves only the forces of its last instant. This shows `watch` those of every instant.
+pub fn watch_step(edit bodies: List<Body>, edit contacts: List<Contact>, watch: fn([Contact])) {
   contacts = contact.find_all(bodies, contacts, step_seconds)
   var movers = bodies.map(mover_for)
   springs = contacts.map(it => spring_for(it, bodies, movers))
@@ -69,6 +74,7 @@ pub fn step(edit bodies: List<Body>, edit contacts: List<Contact>) {
     }
 
     drift(edit movers, springs, edit contacts)
+    watch(contacts)
   }
 
   for i, mover in movers {

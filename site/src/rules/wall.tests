@@ -1,6 +1,4 @@
-import random
-import ../physics/touch
-import ../physics/vector { Vector }
+import ./audit { expect_balance, expect_sound_dismantling }
 import ./laying { lay_wall }
 import ./samples { column, pull_out, settled, wall_of }
 
@@ -46,23 +44,6 @@ test "bricks are stacked in the order that they come out" {
   expect wall.bricks.map(it => it.slot) == [1, 2, 0]
 }
 
-// If anything else held a brick up, its contacts' forces wouldn't add up to its weight.
-fn expect_balance(wall: Wall) {
-  for index, it in wall.bricks {
-    if it.place == :stack { continue }
-    var total = Vector(0.0, it.identity.solid.mass), torque = 0.0
-    for touching in wall.contacts {
-      if touching.first != index and touching.second != index { continue }
-      expect touching.force.pressure == 0.0 or touching.gap < 0.001
-      thrust = load.thrust_on(index, touching)
-      total += thrust
-      torque += (touching.point - it.motion.position).cross(thrust)
-    }
-
-    expect total.length() < 0.05 and torque.abs() < 0.5
-  }
-}
-
 test "each brick of a standing wall is balanced by its contacts alone" {
   expect_balance(lay_wall(each(1..=6)))
 }
@@ -84,43 +65,13 @@ test "a brick that's thrown past the pit lands on the ground, and meets no unsee
   expect bounds.left > kiln.pit_half_width and bounds.bottom.is_near(0.0, 0.05)
 }
 
-fn expect_no_overlaps(wall: Wall) {
-  bodies = wall.bricks.filter(it => it.place != :stack).map(it => it.body())
-  for i, one in bodies {
-    for other in bodies[..i].list() + kiln.masonry {
-      expect one.layer != other.layer or touch.overlap(one.hull, other.hull) < 0.2
-    }
-  }
-}
-
-fn expect_sound_dismantling(laid: Wall, order: [Int]) {
-  var wall = copy laid
-  for index in order {
-    expect pull_out(edit wall, index) is not none
-    wall.settle(1200)
-    expect wall.is_at_rest()
-    expect_balance(wall)
-    expect_no_overlaps(wall)
-    expect wall.bricks.all(it => it.motion.position.x.abs() < 150.0)
-  }
-
-  expect wall.bricks.any(it => it.has_fallen)
-  expect wall.bricks.map(it => it.identity) == laid.bricks.map(it => it.identity)
-}
-
 test "a door that's taken down in a random order comes to rest after each pull, in balance" {
   set_time_limit(4m)
-  seed = each(1, 2, 3, 4, 6)
-  laid = lay_wall(seed)
-  var order = laid.bricks.map(it => it.index())
-  var rng = random.new(u64(seed))
-  rng.shuffle(edit order)
-  expect_sound_dismantling(laid, order)
+  expect_sound_dismantling(each(1, 2, 3, 4, 6), :shuffled)
 }
 
 // Door 59 once threw a brick out of the picture, and door 85 left one buzzing.
 test "so does one that's taken down from the bottom" {
   set_time_limit(4m)
-  laid = lay_wall(each(59, 85))
-  expect_sound_dismantling(laid, laid.bricks.map(it => it.index()))
+  expect_sound_dismantling(each(59, 85), :from_the_bottom)
 }

@@ -1,0 +1,97 @@
+// A wall that's checked against the laws of motion on every tick, and inspected when it's at rest.
+import random
+import ../physics/touch
+import ../physics/vector { Vector }
+import ./hand { Hand }
+import ./kiln
+import ./laying { lay_wall }
+import ./load
+import ./newton
+import ./samples { wiggle_at }
+import ./wall { Wall }
+
+type Audit { wall: Wall }
+
+fn Audit.new(take start: Wall) -> Audit { Audit { wall: start } }
+
+fn Audit.tick(edit self, hand: Hand?) {
+  before = copy @wall
+  @wall.tick(hand)
+  model = newton.predict(before, @wall, hand)
+
+  // The two add up the same forces in different orders, so only rounding may part them.
+  for i, it in @wall.bricks {
+    (actual, expected) = (it.motion, model.bricks[i].motion)
+    expect (actual.velocity - expected.velocity).length() < 1e-7
+    expect (actual.position - expected.position).length() < 1e-9
+    expect actual.spin.is_near(expected.spin, 1e-7) and actual.angle.is_near(expected.angle, 1e-9)
+  }
+}
+
+fn Audit.pull_out(edit self, index: Int) {
+  var hand = Hand(@wall.bricks[index])
+  for tick in 0..1800 {
+    if @wall.bricks[index].place == :stack { break }
+    hand.rock(wiggle_at(tick))
+    @tick(hand)
+    hand.tick()
+  }
+
+  expect @wall.bricks[index].place == :stack
+}
+
+fn Audit.settle(edit self) {
+  for _ in 0..1200 {
+    if @wall.is_at_rest() { break }
+    @tick(none)
+  }
+
+  expect @wall.is_at_rest()
+  expect_balance(@wall)
+  expect_no_overlaps(@wall)
+  expect @wall.bricks.all(it => it.motion.position.x.abs() < 150.0)
+}
+
+pub type Order = shuffled | from_the_bottom
+
+pub fn expect_sound_dismantling(door: Int, order: Order) {
+  laid = lay_wall(door)
+  var indexes = laid.bricks.map(it => it.index())
+  var rng = random.new(u64(door))
+  if order == :shuffled { rng.shuffle(edit indexes) }
+
+  var audit = Audit(laid)
+  for index in indexes {
+    audit.pull_out(index)
+    audit.settle()
+  }
+
+  expect audit.wall.bricks.any(it => it.has_fallen)
+  expect audit.wall.bricks.map(it => it.identity) == laid.bricks.map(it => it.identity)
+}
+
+// If anything else held a brick up, its contacts' forces wouldn't add up to its weight.
+pub fn expect_balance(wall: Wall) {
+  for index, it in wall.bricks {
+    if it.place == :stack { continue }
+    var total = Vector(0.0, it.identity.solid.mass), torque = 0.0
+    for touching in wall.contacts {
+      if touching.first != index and touching.second != index { continue }
+      expect touching.force.pressure == 0.0 or touching.gap < 0.001
+      thrust = load.thrust_on(index, touching)
+      total += thrust
+      torque += (touching.point - it.motion.position).cross(thrust)
+    }
+
+    expect total.length() < 0.05 and torque.abs() < 0.5
+  }
+}
+
+fn expect_no_overlaps(wall: Wall) {
+  bodies = wall.bricks.filter(it => it.place != :stack).map(it => it.body())
+  for i, one in bodies {
+    for other in bodies[..i].list() + kiln.masonry {
+      expect one.layer != other.layer or touch.overlap(one.hull, other.hull) < 0.2
+    }
+  }
+}
