@@ -3,6 +3,11 @@ import ./force { Force }
 import ./touch { Touch }
 import ./vector { Vector }
 
+// A brick that's struck hard can end a step deep inside another, which was out of its reach when
+// the step began. Nothing paid for that squeeze, and as a spring it would fling them apart. So a
+// joint takes up at most this many centimeters of such an overlap in each step.
+const most_taken_up = 0.05
+
 // A point where two bodies meet. They're given by their indexes, and the first is the lower.
 pub data Contact {
   first: Int,
@@ -62,8 +67,9 @@ fn between_pair(contacts: [Contact], first: Int, second: Int) -> [Contact] {
 
 fn carried_over(first: Int, second: Int, found: Touch, known: [Contact]) -> Contact {
   var contact = Contact { first, second, point: found.point, normal: found.normal, gap: found.gap }
-  var nearest = 1.0
+  var nearest = 1.0, deepest = 0.0
   for earlier in known {
+    deepest = min(deepest, earlier.gap)
     distance = (earlier.point - found.point).length()
     if distance < nearest {
       nearest = distance
@@ -72,5 +78,6 @@ fn carried_over(first: Int, second: Int, found: Touch, known: [Contact]) -> Cont
     }
   }
 
+  contact.gap = max(found.gap, deepest - most_taken_up)
   contact
 }

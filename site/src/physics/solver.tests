@@ -64,3 +64,16 @@ test "a block doesn't stick to a ceiling or a wall that it touches" {
   outcome = run([block(0.0, 0)], [block(0.0, 1), block(20.0, 0)], 1)
   expect 0.93 * gravity / 2.0 < outcome.moved[0].y <= gravity / 2.0
 }
+
+test "a block that finds itself deep in the floor is eased out, and not thrown" {
+  sunk = block(0.0, 0).placed(Vector(0.0, 2.5))
+  var motion = Motion { position: sunk.center() }, contacts = List<Contact>()
+  for _ in 0..120 {
+    var bodies: List<Body> = [Body(Solid(sunk, 0.025), motion), Body.fixed(floor)]
+    step(edit bodies, edit contacts)
+    motion = bodies[0].motion
+    expect motion.position.y > -4.1
+  }
+
+  expect motion.position.y.is_near(-4.0, 0.01)
+}

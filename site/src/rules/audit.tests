@@ -2,6 +2,7 @@
 import random
 import ../physics/touch
 import ../physics/vector { Vector }
+import ./energy { energy_of }
 import ./hand { Hand }
 import ./kiln
 import ./laying { lay_wall }
@@ -10,9 +11,14 @@ import ./newton
 import ./samples { wiggle_at }
 import ./wall { Wall }
 
-type Audit { wall: Wall }
+// Two corners that each begin a step half a millimeter deep, as a spilled brick's may, hold 3.75
+// kilogram-centimeters. That would lift one brick by a centimeter.
+const spare_energy = 4.0
 
-fn Audit.new(take start: Wall) -> Audit { Audit { wall: start } }
+// The budget is the least energy that the wall has ever had, plus the hand's work since then.
+type Audit { wall: Wall, budget: F64 }
+
+fn Audit.new(take start: Wall) -> Audit { Audit { budget: energy_of(start), wall: start } }
 
 fn Audit.tick(edit self, hand: Hand?) {
   before = copy @wall
@@ -26,17 +32,25 @@ fn Audit.tick(edit self, hand: Hand?) {
     expect (actual.position - expected.position).length() < 1e-9
     expect actual.spin.is_near(expected.spin, 1e-7) and actual.angle.is_near(expected.angle, 1e-9)
   }
+
+  energy_now = energy_of(@wall)
+  @budget += model.hand_work
+  expect energy_now - @budget < spare_energy
+  @budget = min(@budget, energy_now)
 }
 
-fn Audit.pull_out(edit self, index: Int) {
+fn Audit.pull(edit self, index: Int, ticks: Int) {
   var hand = Hand(@wall.bricks[index])
-  for tick in 0..1800 {
+  for tick in 0..ticks {
     if @wall.bricks[index].place == :stack { break }
     hand.rock(wiggle_at(tick))
     @tick(hand)
     hand.tick()
   }
+}
 
+fn Audit.pull_out(edit self, index: Int) {
+  @pull(index, 1800)
   expect @wall.bricks[index].place == :stack
 }
 

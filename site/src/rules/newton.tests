@@ -3,6 +3,7 @@
 import ../physics/body { Body }
 import ../physics/contact { Contact }
 import ../physics/solver
+import ../physics/touch
 import ../physics/vector { Vector }
 import ./brick { Brick }
 import ./hand { Hand }
@@ -84,6 +85,10 @@ fn Model.pass_instant(edit self, start: [Body], contacts: [Contact], pushes: [F6
 fn expect_touching(one: Body, other: Body, it: Contact) {
   reach = 0.061 + (one.motion.speed() + other.motion.speed()) * step_seconds
   expect one.layer == other.layer and one.layer != Int(kiln.Place.stack)
-  expect one.hull.covers(it.point, reach) and other.hull.covers(it.point, reach)
   expect it.normal.length().is_near(1.0, 1e-9)
+  if one.hull.covers(it.point, reach) and other.hull.covers(it.point, reach) { return }
+
+  // Beside a sharp corner, a point that's pressed in through one side can stick out of the next.
+  depth = touch.overlap(one.hull, other.hull)
+  expect one.hull.covers(it.point, depth) and other.hull.covers(it.point, depth)
 }

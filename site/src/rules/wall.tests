@@ -75,3 +75,9 @@ test "so does one that's taken down from the bottom" {
   set_time_limit(4m)
   expect_sound_dismantling(each(59, 85), :from_the_bottom)
 }
+
+// In each of these, a brick was once knocked deep into another, and flung out again.
+test "a hard knock makes no energy" {
+  set_time_limit(4m)
+  expect_sound_dismantling(each(28, 132), :shuffled)
+}
