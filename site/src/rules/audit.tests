@@ -8,6 +8,8 @@ import ./kiln
 import ./laying { lay_wall }
 import ./load
 import ./newton
+import ./pots
+import ./pull
 import ./samples { wiggle_at }
 import ./wall { Wall }
 
@@ -33,6 +35,10 @@ fn Audit.tick(edit self, hand: Hand?) {
     expect actual.spin.is_near(expected.spin, 1e-7) and actual.angle.is_near(expected.angle, 1e-9)
   }
 
+  // No brick leaves the picture, or goes through the floor of the pit.
+  expect @wall.bricks.all(it => it.motion.position.x.abs() < 150.0)
+  expect @wall.bricks.all(it => it.outline().bounds().top < kiln.pit_depth)
+
   energy_now = energy_of(@wall)
   @budget += model.hand_work
   expect energy_now - @budget < spare_energy
@@ -54,8 +60,8 @@ fn Audit.pull_out(edit self, index: Int) {
   expect @wall.bricks[index].place == :stack
 }
 
-fn Audit.settle(edit self) {
-  for _ in 0..1200 {
+fn Audit.settle(edit self, seconds: Int) {
+  for _ in 0..60 * seconds {
     if @wall.is_at_rest() { break }
     @tick(none)
   }
@@ -63,25 +69,49 @@ fn Audit.settle(edit self) {
   expect @wall.is_at_rest()
   expect_balance(@wall)
   expect_no_overlaps(@wall)
-  expect @wall.bricks.all(it => it.motion.position.x.abs() < 150.0)
 }
 
-pub type Order = shuffled | from_the_bottom
+// A hasty hand first tugs at every brick, and then takes them all, and never waits for a fall.
+pub type Order = shuffled | from_the_bottom | hasty
 
-pub fn expect_sound_dismantling(door: Int, order: Order) {
+pub fn expect_sound_dismantling(door: Int, order: Order, seconds_to_rest: Int = 20) {
   laid = lay_wall(door)
   var indexes = laid.bricks.map(it => it.index())
   var rng = random.new(u64(door))
-  if order == :shuffled { rng.shuffle(edit indexes) }
+  if order != :from_the_bottom { rng.shuffle(edit indexes) }
 
   var audit = Audit(laid)
+  if order == :hasty {
+    for index in indexes { audit.pull(index, rng.below(60)) }
+  }
+
   for index in indexes {
     audit.pull_out(index)
-    audit.settle()
+    if order != :hasty { audit.settle(seconds_to_rest) }
   }
 
   expect audit.wall.bricks.any(it => it.has_fallen)
   expect audit.wall.bricks.map(it => it.identity) == laid.bricks.map(it => it.identity)
+}
+
+pub fn expect_sound_door(door: Int) {
+  laid = lay_wall(door)
+  expect laid.is_at_rest() and laid.count_in(:doorway) == laid.bricks.size
+  expect_balance(laid)
+  expect_no_overlaps(laid)
+  expect pots.load_kiln(door).all(pot => not pot.is_in_view(laid.bricks))
+  feels = laid.bricks.map(it => pull.feel_of(laid.grip_on(it.index())))
+  expect pull.Feel.all.all(feel => feels.has(feel))
+
+  // The page stops time for a wall at rest, which would hide one that was about to fall. In a few
+  // doors a brick is still rocking onto its other end, by less than a millimeter.
+  var later = copy laid
+  for _ in 0..60 { later.tick(none) }
+  later.settle(600)
+  expect later.is_at_rest()
+  for i, it in laid.bricks {
+    expect (later.bricks[i].motion.position - it.motion.position).length() < 0.1
+  }
 }
 
 // If anything else held a brick up, its contacts' forces wouldn't add up to its weight.

@@ -1,4 +1,5 @@
 import ../physics/touch { Hull }
+import ./audit { expect_sound_door }
 import ./load { Load }
 
 test "a seed always gives the same wall, and another seed gives another" {
@@ -21,4 +22,14 @@ test "a new wall fills the doorway and stands still, with some bricks loose and 
 
   carried = List.filled_by(wall.bricks.size * 3 / 4, i => Load.on(i, wall.contacts).carried)
   expect carried.any(it => it < 0.05) and carried.any(it => it > 40.0)
+}
+
+// slow/doors.tests tries them all.
+test "every 101st door, up to the last, stands in balance and hides its pots" {
+  set_time_limit(4m)
+  expect_sound_door(101 * each(1..=99))
+}
+
+test "so do the doors in which a brick teeters longest" {
+  expect_sound_door(each(1307, 5125, 7319))
 }

@@ -81,3 +81,9 @@ test "a hard knock makes no energy" {
   set_time_limit(4m)
   expect_sound_dismantling(each(28, 132), :shuffled)
 }
+
+// In door 225, a knock drives a sliver halfway into the floor of the pit.
+test "bricks obey the laws when many are left partly out, and others are caught as they fall" {
+  set_time_limit(4m)
+  expect_sound_dismantling(each(1, 2, 225), :hasty)
+}
