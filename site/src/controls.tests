@@ -1,17 +1,12 @@
-import test_tabs { BrowserTab, css, wait }
-import ./player { hold, is_stacked, open_door, point_at_brick, wiggle_out }
+import test_tabs { BrowserTab, becomes_true, css, wait }
+import ./player { brick_position, hold, is_stacked, open_door, point_at_brick, wiggle_out }
+import ./reading { count_in_pit, placements }
 
 with test_tabs
 
-fn placements(tab: BrowserTab) -> List<Text?> {
-  List.filled_by(76, i => tab.attribute(css(".brick[data-number='{i + 1}']"), "transform"))
-}
-
-fn count_in_pit(tab: BrowserTab) -> Int { tab.count(css(".pit .brick")) }
-
 // Takes out a course until one pull brings down more than ten bricks. Gives the bricks' placements
 // before that pull, and how many were in the pit by then.
-fn undermine(tab: BrowserTab) -> (List<Text?>, Int) {
+fn undermine(tab: BrowserTab) -> (List<Text>, Int) {
   for number in [43, 45, 41, 44, 42] {
     (standing, fallen) = (placements(tab), count_in_pit(tab))
     wiggle_out(tab, number)
@@ -80,4 +75,79 @@ test "a press on a brick doesn't stop a rewind halfway" {
   tab.pointer_down()
   wait(2s)
   expect tab.count(css(".doorway .brick")) == 76
+}
+
+// In door 138, a steady pull on brick 21 takes three seconds, and then three others fall.
+fn start_a_fall(tab: BrowserTab) {
+  point_at_brick(tab, 21)
+  tab.pointer_down()
+  expect becomes_true(5s, () => count_in_pit(tab) > 0)
+  tab.pointer_up()
+  earlier = placements(tab)
+  wait(50ms)
+  expect placements(tab) != earlier
+}
+
+test "Rewind while bricks are in the air puts them back, and Replay lets them finish falling" {
+  set_time_limit(3m)
+  tab = open_door(address: "/?door=138")
+  standing = placements(tab)
+  start_a_fall(tab)
+  wait(3s)
+  landed = placements(tab)
+
+  tab.reload()
+  tab.set_frame_rate(20)
+  start_a_fall(tab)
+  tab.click("Rewind")
+  wait(3s)
+  expect placements(tab) == standing and tab.texts(css(".tally dd")) == ["74", "0", "0"]
+  tab.click("Replay")
+  wait(7s)
+  expect placements(tab) == landed and tab.texts(css(".tally dd")) == ["70", "1", "3"]
+}
+
+type Grasp = mouse | finger | keys
+
+test "each way of taking hold saves its moment, even in the middle of a fall" {
+  set_time_limit(3m)
+  tab = open_door(address: "/?door=138")
+  start_a_fall(tab)
+  in_the_air = placements(tab)
+  (x, y) = brick_position(tab, 74)
+  match each(Grasp.all) {
+    :mouse => {
+      tab.point_at(css("#door"), x, y)
+      tab.pointer_down()
+    }
+    :finger => tab.finger_down(css("#door"), x, y)
+    :keys => for key in ["up", "enter"] { tab.press_in(css("#door"), key) }
+  }
+
+  expect tab.count(css(".holding")) == 1
+  wait(1s)
+  expect placements(tab) != in_the_air
+  tab.press_in(css("#door"), "r")
+  wait(2s)
+  expect placements(tab) == in_the_air and tab.has_text(css(".news"), "Time is paused.")
+}
+
+test "Rewind still goes back through every pull once the oldest frames have been dropped" {
+  set_time_limit(5m)
+  tab = open_door()
+  var before = List<List<Text>>()
+
+  // Brick 2 is pinned, so time goes on for as long as it's held.
+  for (number, time) in [(38, 1s), (28, 1s), (2, 22s)] {
+    before.push(placements(tab))
+    hold(tab, number, time)
+  }
+
+  // That leaves 600 frames and the three marks, which are counted from 0.
+  expect tab.attribute("Time", "max") == "602"
+  for mark, standing in reverse before {
+    tab.click("Rewind")
+    wait(3s)
+    expect placements(tab) == standing and tab.value("Time") == "{mark}"
+  }
 }

@@ -2,8 +2,8 @@
 import test_tabs { BrowserTab, css, open_tab, wait }
 
 // The wall goes at its full speed at 20 frames a second, and the tests have less to draw.
-pub fn open_door() -> BrowserTab {
-  tab = open_tab("/")
+pub fn open_door(address: Str = "/") -> BrowserTab {
+  tab = open_tab(address)
   tab.set_frame_rate(20)
   tab
 }
