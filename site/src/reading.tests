@@ -1,8 +1,12 @@
 // Reads the picture back, for the page tests.
 import test_tabs { BrowserTab, css }
+import ./physics/vector { Vector }
 
-// This has an item for each brick, in the order of their numbers.
+// Each of these has an item for each brick, in the order of their numbers.
 pub fn placements(tab: BrowserTab) -> List<Text> { of_each_brick(tab, "", "transform") }
+pub fn outlines(tab: BrowserTab) -> List<Text> { of_each_brick(tab, ".clay", "d") }
+pub fn colors(tab: BrowserTab) -> List<Text> { of_each_brick(tab, ".clay", "fill") }
+pub fn specks(tab: BrowserTab) -> List<Text> { of_each_brick(tab, ".specks", "d") }
 
 fn of_each_brick(tab: BrowserTab, part: Str, name: Str) -> List<Text> {
   List.filled_by(tab.count(css(".brick")), i => {
@@ -12,3 +16,13 @@ fn of_each_brick(tab: BrowserTab, part: Str, name: Str) -> List<Text> {
 }
 
 pub fn count_in_pit(tab: BrowserTab) -> Int { tab.count(css(".pit .brick")) }
+
+// All the points that are named in a path of lines and curves.
+pub fn points_in(path: Str) -> List<Vector> {
+  spaced = path.replace("M", " ").replace("L", " ").replace("Q", " ").replace("Z", " ")
+  numbers = spaced.split(' ')
+    .list()
+    .filter(it => it != "")
+    .map(it => it.to_float() else panic("it isn't a number"))
+  List.filled_by(numbers.size / 2, i => Vector(numbers[2 * i], numbers[2 * i + 1]))
+}

@@ -1,0 +1,57 @@
+import test_tabs { BrowserTab, css, wait }
+import ../player { hold, is_stacked, open_door }
+import ../reading { colors, count_in_pit, outlines, points_in }
+import ../rules/laying { lay_wall }
+
+with test_tabs
+
+test "each number is drawn with that brick's own outline, and in a color of its own" {
+  set_time_limit(2m)
+  tab = open_door()
+  drawn = outlines(tab).map(path => points_in(path))
+  laid = lay_wall(1)
+  expect drawn.size == laid.bricks.size
+  for i, it in laid.bricks {
+    corners = it.identity.solid.outline.corners
+    expect drawn[i].size == corners.size
+    for j, corner in corners { expect (drawn[i][j] - corner).length() < 0.01 }
+  }
+
+  // There are 1,287 colors, so a few of the 76 bricks may share one.
+  expect Set.of(colors(tab)).size > 70
+}
+
+fn looks(tab: BrowserTab) -> List<Text> {
+  // Only a brick that's on its way out is drawn larger.
+  expect tab.count(css(".brick[transform*='scale']")) == tab.count(css(".sticking-out .brick"))
+  for number in 1..=74 {
+    expect tab.texts(css(".brick[data-number='{number}']")) == ["{number}"]
+  }
+
+  outlines(tab) + colors(tab) + reading.specks(tab)
+}
+
+test "a brick looks the same in the door, partly out, in the pit, on a stack and after a rewind" {
+  set_time_limit(5m)
+  tab = open_door(address: "/?door=138")
+  as_laid = looks(tab)
+
+  hold(tab, 21, 1s)
+  expect tab.texts(css(".sticking-out .brick")) == ["21"]
+  expect looks(tab) == as_laid
+
+  hold(tab, 21, 3s)
+  wait(2s)
+  expect is_stacked(tab, 21) and count_in_pit(tab) == 3
+  expect looks(tab) == as_laid
+
+  fallen = tab.texts(css(".pit .brick"))[0].to_int() else panic("it has no number")
+  hold(tab, fallen, 3s)
+  expect is_stacked(tab, fallen)
+  expect looks(tab) == as_laid
+
+  for _ in 0..3 { tab.click("Rewind") }
+  wait(3s)
+  expect tab.count(css(".doorway .brick")) == 74
+  expect looks(tab) == as_laid
+}
