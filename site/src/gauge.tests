@@ -1,7 +1,6 @@
 // Compares the gauge with the contacts of a wall that has had the same pull.
 import test_tabs { BrowserTab, css, wait }
 import ./player { hold, open_door, point_at_brick }
-import ./rules/hand { Hand }
 import ./rules/laying { lay_wall }
 import ./rules/samples { pull_out }
 import ./rules/wall { Wall }

@@ -51,6 +51,9 @@ proof fn finds_the_last_mark(past: History) {
   spec found = past.mark_before(past.cursor)
   claim identical(marks(past.frames).last(), some(past.frames[found]))
 
+  // No frame after that one is a mark.
   filter_none(past.frames[found + 1..], frame => frame.is_mark)
+
+  // So the marks are those of the frames up to it.
   filter_join(past.frames[..found + 1], past.frames[found + 1..], frame => frame.is_mark)
 }
