@@ -9,6 +9,7 @@ It's written in Stet, whose pages are experimental. It has been tried only in Ch
     stet run --watch                  # serves it at http://127.0.0.1:8080
     stet prove --thorough
     stet test --thorough --scripts    # needs Chromium, and takes a few minutes
+    stet test --optimized slow/doors.tests    # after changing the physics; about ten minutes
 
 ## Using it
 
@@ -24,33 +25,65 @@ It's written in Stet, whose pages are experimental. It has been tried only in Ch
 
 ## The rules
 
+A proof covers every call that returns, and says nothing about one that panics. Indexes, such as
+those of a brick or a frame, are checked at run time. No proof covers what the page draws, or that a
+button or a key calls the right rule.
+
 **Bricks hold each other only by pressure and friction.**
 - Proved: no contact ever pulls, and its friction is never more than 0.7 of its pressure.
 - Only tested: that contacts are found in the right places, and that bricks move as their forces say.
-  The solver is compared with a column, a lever, an overhang and a slope. Seven doors are taken down
-  brick by brick, and after each pull every brick's contacts have to balance its weight.
+  The solver is compared with a column, a lever, an overhang and a slope. Doors are also taken down
+  brick by brick, and on every tick:
+  - Each brick's speed, spin and position have to match a plain model, which knows only gravity, the
+    contacts, the hand and the drag. It takes the sizes of the contacts' forces and the hand's push
+    from the real code, and checks that a contact is at a point that both bodies can reach.
+  - The wall's energy may never rise above an earlier level by more than the hand's work, plus what
+    would lift one brick by a centimeter.
+  - No brick may leave the picture, or go through the floor of the pit.
+
+  After each pull the wall has to come to rest, with every brick balanced by its contacts, except in
+  the runs that pull the next brick without waiting.
+
+**A new door stands.**
+- Only tested: it's in balance, hides every pot, and has bricks that slide, drag and are pinned. If
+  time is made to run on for a second, it comes to rest with no brick a millimeter from its place.
 
 **How hard a brick is to pull depends on the load it carries.**
-- Proved: a brick's grip is 0.7 of the pressure on it, to about a gram. In each tick a held brick comes
-  out by just the distance that its grip at that moment allows, and no other brick is drawn out or
-  stacked. More grip is never easier, and more wiggling never hurts. A steady pull moves a brick only
-  if its grip is under 15 kg, and a wiggle always moves it.
-- Only tested: adding up that pressure from the brick's contacts, and turning a gesture into a wiggle.
+- Proved: a brick's grip is 0.7 of the pressures at all of its own contacts, to about a gram. In each
+  tick a held brick comes out by just the distance that its grip at that moment allows, and no other
+  brick is drawn out or stacked. More grip is never easier, and more wiggling never hurts. A steady
+  pull moves a brick only if its grip is under 15 kg, and a wiggle always moves it.
+- Only tested: turning a gesture into a wiggle. Also that a brick that's partly out sheds its load
+  onto other paths with none going missing, and keeps it all if there's no other path.
 
 **Every brick keeps its identity.**
 - Proved: every moment of a door's history has the bricks that it began with, each with the same
   number, shape, weight and seed for its color. No number is missing or repeated.
-- Only tested: that the page draws each of them once.
+- Only tested: that the page draws each of them once, with its own outline, and with the same outline,
+  color and specks in the door, partly out, in the pit, on a stack and after a rewind. Those tests read
+  the SVG, and not the pixels.
 
 **Rewinding puts each brick back exactly.**
-- Proved: the moment that's saved before a pull is the wall as it stood, bit for bit. No amount of
-  passing time changes or drops it, the search for it finds the latest one, and going there shows
-  just what was saved.
-- Only tested: that the page saves that moment and that Rewind ends there, and that the same pull
-  then brings the same collapse.
+- Proved: taking hold of a brick saves the wall as it stood, bit for bit, and is refused only for a
+  stacked brick or during a rewind. Nothing else puts a brick in the hand. No amount of passing time
+  changes or drops a saved moment. A rewind makes for the latest one behind it and gets nearer with
+  each tick. Unless Replay, the slider or another Rewind takes over, it stops there and nowhere else.
+- Proved as a whole, in rules/undoing.stet: take hold at any moment, let a tick pass, then wiggle, let
+  go and wait in any order, and Rewind ends on the very wall that you began with.
+- Only tested: that the mouse, a finger, the keys and the buttons reach those rules, and that the page
+  keeps time going until a rewind ends. That's tried while bricks are falling, and after the oldest
+  frames have been dropped. Replay's pace, and that the same pull brings the same collapse, are only
+  tested too.
 
-The glowing lines, the gauge, the tally and which pots are in view are only tested. A test pulls a
-brick with the sound on, but nobody has listened to it.
+The glowing lines and the gauge are only tested: on a new door, with a brick partly out, after a fall
+and after a rewind. The tally and which pots are in view are only tested too. A test pulls a brick
+with the sound on, but nobody has listened to it.
+
+| Doors that are tested | In the gate | In slow/doors.tests |
+|-|-|-|
+| Standing | 102 | all 9,999 |
+| Taken down, resting after each pull | 9 | 1 to 200 |
+| Taken down without waiting | 3 | 201 to 300 |
 
 ## What's simplified
 
@@ -58,14 +91,17 @@ brick with the sound on, but nobody has listened to it.
   front of the door, if there's room for it. The arch, the pots and the two stacks aren't simulated.
 - Gravity is weakened so that a collapse can be followed, and a slight drag stills trembling. The
   simulation stops once nothing has moved faster than 0.4 mm a second for a fifth of a second. Rarely,
-  a brick in a heap goes on creeping or quivering instead.
+  a brick on a slope that's only just too steep creeps down it for over 20 seconds first.
+- Contacts are found 120 times a second. In between, a hard knock can drive a brick a couple of
+  centimeters into its neighbor, and it's then eased out.
 - A pot is in view when about a third of it is uncovered.
 - A narrow screen crops the stacks, and any brick that has been thrown past the pit.
 
 ## The code
 
-In site/src, physics/ is the solver, and rules/ has the wall, the pull and the history. Neither has
-vars or views. game.stet has the state, scene/ draws the picture, and the rest are its controls.
+In site/src, physics/ is the solver, and rules/ has the wall, the pull, the history and the session
+that ties them together. Neither has vars or views. game.stet keeps the session, scene/ draws the
+picture, and the rest are its controls. The checks on a moving wall begin in rules/audit.tests.
 
 The page uses Stet's look, icons, dialog, shortcuts and tooltips. It leaves extra/zoomable, whose drag
 and arrow keys are needed here for wiggling, and widgets/toasts, since the line of news has to follow
