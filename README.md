@@ -9,7 +9,7 @@ It's written in Stet, whose pages are experimental. It has been tried only in Ch
     stet run --watch                  # serves it at http://127.0.0.1:8080
     stet prove --thorough
     stet test --thorough --scripts    # needs Chromium, and takes a few minutes
-    stet test --optimized slow/doors.tests    # after changing the physics; about ten minutes
+    slow/doors.sh                     # after changing the physics, and takes about ten minutes
 
 ## Using it
 
@@ -79,7 +79,7 @@ The glowing lines and the gauge are only tested: on a new door, with a brick par
 and after a rewind. The tally and which pots are in view are only tested too. A test pulls a brick
 with the sound on, but nobody has listened to it.
 
-| Doors that are tested | In the gate | In slow/doors.tests |
+| Doors that are tested | In the gate | In slow/doors.sh |
 |-|-|-|
 | Standing | 102 | all 9,999 |
 | Taken down, resting after each pull | 9 | 1 to 200 |

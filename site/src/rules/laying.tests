@@ -24,7 +24,7 @@ test "a new wall fills the doorway and stands still, with some bricks loose and 
   expect carried.any(it => it < 0.05) and carried.any(it => it > 40.0)
 }
 
-// slow/doors.tests tries them all.
+// slow/doors.sh tries them all.
 test "every 101st door, up to the last, stands in balance and hides its pots" {
   set_time_limit(4m)
   expect_sound_door(101 * each(1..=99))

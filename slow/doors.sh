@@ -1,6 +1,12 @@
-// These take too long for the gate. Run them after any change to the physics or the laying:
-//
-//     stet test --optimized slow/doors.tests
+#!/bin/sh
+# Tries far more doors than the gate has time for. Run it after changing the physics or the laying.
+# `stet test` runs every .tests file in the project, so these are only in one while this runs.
+set -e
+cd "$(dirname "$0")/.."
+mkdir -p tmp
+trap 'rm -f tmp/doors.tests' EXIT
+
+cat > tmp/doors.tests <<'END'
 import ../site/src/rules/audit { expect_sound_dismantling, expect_sound_door }
 
 test "each of the 9,999 doors stands in balance and hides its pots" {
@@ -30,3 +36,6 @@ test "the next hundred are taken down in haste" {
   set_time_limit(4m)
   expect_sound_dismantling(each(201..=300), :hasty)
 }
+END
+
+stet test --optimized tmp/doors.tests
