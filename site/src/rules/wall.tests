@@ -87,3 +87,8 @@ test "bricks obey the laws when many are left partly out, and others are caught 
   set_time_limit(4m)
   expect_sound_dismantling(each(1, 2, 225), :hasty)
 }
+
+// The joint gives a little, so the tipping point is a quarter of a millimeter short of the edge.
+test "time doesn't stop for a brick that's only beginning to tip" {
+  expect settled([(0.0, 0), (9.9745, 1)]).bricks[1].place == :pit
+}
