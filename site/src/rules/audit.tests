@@ -69,6 +69,7 @@ fn Audit.settle(edit self, seconds: Int) {
   expect @wall.is_at_rest()
   expect_balance(@wall)
   expect_no_overlaps(@wall)
+  expect_to_stay(@wall)
 }
 
 // A hasty hand first tugs at every brick, and then takes them all, and never waits for a fall.
@@ -102,15 +103,17 @@ pub fn expect_sound_door(door: Int) {
   expect pots.load_kiln(door).all(pot => not pot.is_in_view(laid.bricks))
   feels = laid.bricks.map(it => pull.feel_of(laid.grip_on(it.index())))
   expect pull.Feel.all.all(feel => feels.has(feel))
+  expect_to_stay(laid)
+}
 
-  // The page stops time for a wall at rest, which would hide one that was about to fall. In a few
-  // doors a brick is still rocking onto its other end, by less than a millimeter.
-  var later = copy laid
+// The page stops time for a wall at rest, which would hide one that was about to fall.
+pub fn expect_to_stay(resting: Wall) {
+  var later = copy resting
   for _ in 0..60 { later.tick(none) }
   later.settle(600)
   expect later.is_at_rest()
-  for i, it in laid.bricks {
-    expect (later.bricks[i].motion.position - it.motion.position).length() < 0.1
+  for i, it in resting.bricks {
+    expect (later.bricks[i].motion.position - it.motion.position).length() < 0.01
   }
 }
 

@@ -1,4 +1,4 @@
-import ./audit { expect_balance, expect_sound_dismantling }
+import ./audit { expect_balance, expect_sound_dismantling, expect_to_stay }
 import ./laying { lay_wall }
 import ./samples { column, pull_out, settled, wall_of }
 
@@ -91,4 +91,8 @@ test "bricks obey the laws when many are left partly out, and others are caught 
 // The joint gives a little, so the tipping point is a quarter of a millimeter short of the edge.
 test "time doesn't stop for a brick that's only beginning to tip" {
   expect settled([(0.0, 0), (9.9745, 1)]).bricks[1].place == :pit
+}
+
+test "on either side of the tipping point, a brick that has come to rest stays there" {
+  expect_to_stay(settled([(0.0, 0), (9.97 + 0.0001 * F64(each(0..100)), 1)]))
 }
