@@ -41,12 +41,13 @@ button or a key calls the right rule.
     would lift one brick by a centimeter.
   - No brick may leave the picture, or go through the floor of the pit.
 
-  After each pull the wall has to come to rest, with every brick balanced by its contacts, except in
-  the runs that pull the next brick without waiting.
+  After each pull the wall has to come to rest, with every brick balanced by its contacts, and stay
+  there to a tenth of a millimeter if time is made to run on for a second. The runs that pull the
+  next brick without waiting leave that out.
 
 **A new door stands.**
-- Only tested: it's in balance, hides every pot, and has bricks that slide, drag and are pinned. If
-  time is made to run on for a second, it comes to rest with no brick a millimeter from its place.
+- Only tested: it's in balance, stays put in the same way, hides every pot, and has bricks that
+  slide, drag and are pinned.
 
 **How hard a brick is to pull depends on the load it carries.**
 - Proved: a brick's grip is 0.7 of the pressures at all of its own contacts, to about a gram. In each
@@ -90,8 +91,8 @@ with the sound on, but nobody has listened to it.
 - The physics is flat. A brick that falls or topples fast enough moves to a second layer, the pit in
   front of the door, if there's room for it. The arch, the pots and the two stacks aren't simulated.
 - Gravity is weakened so that a collapse can be followed, and a slight drag stills trembling. The
-  simulation stops once nothing has moved faster than 0.4 mm a second for a fifth of a second. Rarely,
-  a brick on a slope that's only just too steep creeps down it for over 20 seconds first.
+  simulation stops once nothing has moved faster than 0.01 mm a second for a fifth of a second.
+  Rarely, a brick on a slope that's only just too steep creeps down it for over 20 seconds first.
 - Contacts are found 120 times a second. In between, a hard knock can drive a brick a couple of
   centimeters into its neighbor, and it's then eased out.
 - A pot is in view when about a third of it is uncovered.

@@ -11,8 +11,9 @@ import ./spill
 
 pub const ticks_a_second = 60
 
-// A wall is at rest once nothing has moved faster than this for this many ticks.
-const calm_speed = 0.04
+// A wall is at rest once nothing has moved faster than this for this many ticks. That's far slower
+// than the eye can see, because so is a brick that has just begun to tip.
+const calm_speed = 0.001
 const ticks_to_rest = 12
 
 pub type Wall {

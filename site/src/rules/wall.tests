@@ -96,3 +96,12 @@ test "time doesn't stop for a brick that's only beginning to tip" {
 test "on either side of the tipping point, a brick that has come to rest stays there" {
   expect_to_stay(settled([(0.0, 0), (9.97 + 0.0001 * F64(each(0..100)), 1)]))
 }
+
+test "a brick that's thrown hard along the ground is stopped inside the picture" {
+  side = each(-1.0, 1.0)
+  var thrown = Brick { ..wall_of([(100.0 * side - 10.0, 0)]).bricks[0], place: :pit }
+  thrown.motion.velocity.x = 300.0 * side
+  var wall = Wall([thrown])
+  wall.settle(600)
+  expect 110.0 < wall.bricks[0].motion.position.x.abs() < 150.0
+}
