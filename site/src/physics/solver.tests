@@ -4,26 +4,30 @@ import ./polygon { Polygon }
 
 const floor = Polygon.rectangle(-200.0, 0.0, 200.0, 50.0)
 
-data Outcome { moved: List<Vector>, contacts: List<Contact> }
+// `tremble` is the highest speed in the last second.
+data Outcome { moved: List<Vector>, tremble: F64, contacts: List<Contact> }
 
 // A block of 20 by 8, which weighs 4 kg.
 fn block(left: F64, course: Int) -> Polygon {
   Polygon.rectangle(left, -8.0 * F64(course + 1), left + 20.0, -8.0 * F64(course))
 }
 
-fn run(loose: [Polygon], fixed: [Polygon], seconds: Int) -> Outcome {
-  solids = loose.map(it => Solid(it, 0.025))
+fn run(loose: [Polygon], fixed: [Polygon], seconds: Int, density: F64 = 0.025) -> Outcome {
+  solids = loose.map(it => Solid(it, density))
   var motions = loose.map(it => Motion { position: it.center() })
-  var contacts = List<Contact>()
-  for _ in 0..seconds * 120 {
+  var contacts = List<Contact>(), tremble = 0.0
+  for steps_left in reverse 0..seconds * 120 {
     var bodies = List.filled_by(loose.size, i => Body(solids[i], motions[i]))
     bodies.append(fixed.map(it => Body.fixed(it)))
     step(edit bodies, edit contacts)
     motions = bodies.map(it => it.motion)
+    if steps_left >= 120 { continue }
+    for it in motions { tremble = max(tremble, it.speed()) }
   }
 
   Outcome {
     moved: List.filled_by(loose.size, i => motions[i].position - loose[i].center()),
+    tremble,
     contacts,
   }
 }
@@ -76,4 +80,24 @@ test "a block that finds itself deep in the floor is eased out, and not thrown" 
   }
 
   expect motion.position.y.is_near(-4.0, 0.01)
+}
+
+fn shape(corners: [(F64, F64)]) -> Polygon {
+  Polygon { corners: corners.map(it => Vector(it.0, it.1)) }
+}
+
+// This is brick 73 of door 427, and the three that caught it in the pit.
+test "a sliver that's pinched by its tip comes to rest" {
+  sliver = shape([
+    (-39.0604, -19.1851), (-36.9396, -21.9551), (-25.2477, -13.0034), (-29.878, -14.3541),
+    (-38.357, -18.6465),
+  ])
+  jaws = [
+    shape([(-38.726, -4.0913), (-27.7123, -13.7267), (-22.1453, -7.3759), (-39.0651, 7.4555)]),
+    shape([(-27.0439, -14.3773), (-16.6981, -27.8667), (-10.0758, -22.799), (-20.4071, -9.2984)]),
+    shape([(-33.7131, -19.4912), (-23.3891, -32.9974), (-16.6985, -27.8658), (-27.0445, -14.3765)]),
+  ]
+
+  outcome = run([sliver], jaws, 5, density: 0.02)
+  expect outcome.moved[0].length() < 0.01 and outcome.tremble < 0.001
 }
