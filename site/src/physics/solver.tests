@@ -101,3 +101,20 @@ test "a sliver that's pinched by its tip comes to rest" {
   outcome = run([sliver], jaws, 5, density: 0.02)
   expect outcome.moved[0].length() < 0.01 and outcome.tremble < 0.001
 }
+
+// The wedge has a prop under it, and its tip is held down by two bricks whose joint is just short
+// of the prop. The lightest has the least area that's ever laid.
+test "a wedge that's caught near its tip either holds or drops, and is then still" {
+  (length, butt) = (each(15.0, 22.0), each(4.0, 6.0, 8.4))
+  (prop_x, leverage, angle) = (each(1.5, 2.5, 4.0), each(0.3, 0.7, 1.2), each(-0.6, 0.0, 0.6))
+  prop_y = butt * prop_x / length
+  wedge = shape([(0.0, 0.0), (length, 0.0), (length, butt)])
+  jaws = [
+    shape([(prop_x, prop_y), (prop_x + 4.0, prop_y + 12.0), (prop_x - 4.0, prop_y + 12.0)]),
+    Polygon.rectangle(-10.0, -10.0, prop_x - leverage, 0.0),
+    Polygon.rectangle(prop_x - leverage, -10.0, 30.0, 0.0),
+  ]
+
+  fixed = jaws.map(it => it.placed(Vector {}, angle: angle)) + [floor.placed(Vector(0.0, 50.0))]
+  expect run([wedge.placed(Vector {}, angle: angle)], fixed, 8, density: 0.02).tremble < 0.001
+}
