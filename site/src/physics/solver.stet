@@ -18,6 +18,10 @@ const instant = step_seconds / F64(substeps)
 // With only one pass over the contacts, a light brick that's loosely wedged can buzz for ever.
 const passes = 2
 
+// An offcut of under this many kilograms can still buzz, so its contacts get some more.
+const offcut_mass = 1.3
+const offcut_passes = 4
+
 // The kilograms that it takes to squeeze a contact by a centimeter.
 const stiffness = 1500.0
 
@@ -66,11 +70,16 @@ pub fn watch_step(edit bodies: List<Body>, edit contacts: List<Contact>, watch: 
   contacts = contact.find_all(bodies, contacts, step_seconds)
   var movers = bodies.map(mover_for)
   springs = contacts.map(it => spring_for(it, bodies, movers))
+  on_offcuts = contacts_of_offcuts(bodies, contacts)
 
   for _ in 0..substeps {
     accelerate(edit movers, springs, contacts)
     for _ in 0..passes {
       for i, spring in springs { correct(edit movers, spring, edit contacts[i]) }
+    }
+
+    for _ in 0..offcut_passes {
+      for i in on_offcuts { correct(edit movers, springs[i], edit contacts[i]) }
     }
 
     drift(edit movers, springs, edit contacts)
@@ -84,6 +93,16 @@ pub fn watch_step(edit bodies: List<Body>, edit contacts: List<Contact>, watch: 
     motion.velocity = Vector(mover.speed_x, mover.speed_y)
     motion.spin = mover.spin
   }
+}
+
+fn contacts_of_offcuts(bodies: [Body], contacts: [Contact]) -> List<Int> {
+  var indexes = List<Int>()
+  for i, it in contacts {
+    lighter = max(bodies[it.first].inverse_mass, bodies[it.second].inverse_mass)
+    if lighter * offcut_mass > 1.0 { indexes.push(i) }
+  }
+
+  indexes
 }
 
 fn mover_for(it: Body) -> Mover {
