@@ -1,3 +1,4 @@
+import ./laying { lay_wall }
 import ./samples { pull_out, settled }
 
 test "the arrows go along a course or to the next one, and skip a hole" {
@@ -9,4 +10,35 @@ test "the arrows go along a course or to the next one, and skip a hole" {
   _ = pull_out(edit wall, 1)
   expect next(wall.bricks, from, Vector(1.0, 0.0)) != 1
   expect nearest([], from) is none
+}
+
+const arrows = [Vector(1.0, 0.0), Vector(-1.0, 0.0), Vector(0.0, 1.0), Vector(0.0, -1.0)]
+
+// The numbers of the bricks that no run of arrows leads to from this one.
+fn out_of_reach(bricks: [Brick], start: Int) -> List<Int> {
+  var reached = Set.of([start])
+  var waiting: List<Int> = [start]
+  while waiting.pop() is some(from) {
+    for arrow in arrows {
+      found = next(bricks, bricks[from].motion.position, arrow) else continue
+      expect bricks[found].place != :stack
+      if reached.has(found) { continue }
+      reached.add(found)
+      waiting.push(found)
+    }
+  }
+
+  bricks
+    .filter(it => it.place != :stack and not reached.has(it.index()))
+    .map(it => it.identity.number)
+}
+
+test "the arrows reach every brick of a heap" {
+  var wall = lay_wall(20)
+  for index in 0..5 {
+    _ = pull_out(edit wall, index)
+    wall.settle(600)
+  }
+
+  expect wall.count_in(:pit) > 10 and out_of_reach(wall.bricks, 50) == []
 }
