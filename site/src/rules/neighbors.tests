@@ -1,5 +1,6 @@
+import ./kiln { Place }
 import ./laying { lay_wall }
-import ./samples { pull_out, settled }
+import ./samples { pull_out, settled, wall_of }
 
 test "the arrows go along a course or to the next one, and skip a hole" {
   var wall = settled([(-31.0, 0), (-10.0, 0), (11.0, 0), (-24.0, 1), (-31.0, 2)])
@@ -41,4 +42,21 @@ test "the arrows reach every brick of a heap" {
   }
 
   expect wall.count_in(:pit) > 10 and out_of_reach(wall.bricks, 50) == []
+}
+
+// These are close together, so that some are level with others, or right behind them.
+type Offset = Int where -20 <= it <= 20
+data Spot { x: Offset, y: Offset, place: Place }
+type Spots = List<Spot> where it.size <= 16
+
+test "however the bricks lie, the arrows lead from any one to every other" (spots: Spots) {
+  var bricks = copy wall_of(spots.map(_ => (0.0, 0))).bricks
+  for i, spot in spots {
+    bricks[i].motion.position = Vector(F64(spot.x), F64(spot.y))
+    bricks[i].place = spot.place
+  }
+
+  for it in bricks {
+    expect it.place == :stack or out_of_reach(bricks, it.index()) == []
+  }
 }
