@@ -18,8 +18,9 @@ It's written in Stet, whose pages are experimental. It has been tried only in Ch
 - **Rewind** (R) goes back to the moment before you last took hold of a brick, and then to the one
   before that. **Replay** (P) and the slider show the latest 20 seconds of movement, and earlier
   pulls a step at a time. Taking hold of a brick in the past forgets what came after it.
-- **With a keyboard,** Tab to the door and choose a brick with the arrows. Space takes hold or lets
-  go, and Left and Right wiggle.
+- **With a keyboard,** Tab to the door and choose a brick with the arrows. Left and Right go on from
+  the end of one course to the next, so they pass through every brick. Space takes hold or lets go,
+  and Left and Right then wiggle.
 - **New door** lays another of 9,999 walls. Its number is in the address, so a link gives someone the
   same one. Nothing else is saved. Sound starts off.
 

@@ -1,7 +1,7 @@
 // Turns what the pointer and the keys do over the door into moves of the hand.
 import ./game
 import ./physics/vector { Vector }
-import ./rules/neighbors
+import ./rules/neighbors { Arrow }
 import ./scene/drawing
 import ./scene/perspective
 
@@ -54,10 +54,10 @@ pub fn leave(event: PointerEvent) {
 pub fn press_key(event: KeyEvent) {
   if event.ctrl or event.alt or event.meta { return }
   match event.key {
-    "ArrowLeft" => steer(Vector(-1.0, 0.0))
-    "ArrowRight" => steer(Vector(1.0, 0.0))
-    "ArrowUp" => steer(Vector(0.0, -1.0))
-    "ArrowDown" => steer(Vector(0.0, 1.0))
+    "ArrowLeft" => steer(:left)
+    "ArrowRight" => steer(:right)
+    "ArrowUp" => steer(:up)
+    "ArrowDown" => steer(:down)
     " " | "Enter" => if not event.repeat { take_or_leave() }
     "Escape" => game.let_go()
     else => return
@@ -66,17 +66,21 @@ pub fn press_key(event: KeyEvent) {
   event.prevent_default()
 }
 
-fn steer(direction: Vector) {
-  if game.holding is not none { return game.rock(2.0 * direction.x) }
+fn steer(arrow: Arrow) {
+  if game.holding is not none {
+    if arrow == :left { game.rock(-2.0) }
+    if arrow == :right { game.rock(2.0) }
+    return
+  }
 
   // With no brick chosen, an arrow finds the one that's nearest to the last, or to the door's
   // middle.
   bricks = game.wall.bricks
-  from = bricks.get(@pointed_at else -1)?.motion.position else Vector(0.0, -64.0)
-  found = if @chosen is none {
-    neighbors.nearest(bricks, from)
+  found = if @chosen is some(index) {
+    neighbors.next(bricks, index, arrow)
   } else {
-    neighbors.next(bricks, from, direction)
+    last = bricks.get(@pointed_at else -1)?.motion.position
+    neighbors.nearest(bricks, last else Vector(0.0, -64.0))
   }
 
   if found is not none { @pointed_at = found }

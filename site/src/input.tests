@@ -72,3 +72,15 @@ test "random presses after a pull lose no brick" {
   numbers = tab.texts(css(".brick")).filter_map(it => it.to_int()).sorted()
   expect numbers.size > 60 and numbers == List.filled_by(numbers.size, i => i + 1)
 }
+
+test "Left and Right go along a course, and on from its ends" {
+  set_time_limit(2m)
+  tab = open_door()
+  for key in ["tab", "right"] { tab.press(key) }
+  for (key, numbers) in [("right", [44, 45, 46]), ("left", [45, 44, 43])] {
+    for number in numbers {
+      tab.press(key)
+      expect tab.texts(css(".gauge b")) == ["Brick {number}"]
+    }
+  }
+}

@@ -6,7 +6,7 @@ import ./brick { Brick }
 import ./kiln
 import ./wall { Wall }
 
-const brick_height = 8.4
+pub const brick_height = 8.4
 
 // A brick shows its long side or its end, and a few have been cut.
 const lengths = [22.5, 22.5, 22.5, 17.0, 11.0, 11.0]

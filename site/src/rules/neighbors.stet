@@ -1,6 +1,7 @@
 // Finds the brick that an arrow key should move to.
 import ../physics/vector { Vector }
 import ./brick { Brick }
+import ./laying { brick_height }
 
 pub fn nearest(bricks: [Brick], point: Vector) -> Int? {
   bricks
@@ -9,15 +10,34 @@ pub fn nearest(bricks: [Brick], point: Vector) -> Int? {
     ?.index()
 }
 
-// Bricks are wide and their courses are staggered, so straying matters more across than up or down.
-pub fn next(bricks: [Brick], from: Vector, direction: Vector) -> Int? {
-  ahead =
-    bricks.filter(it => it.place != :stack and (it.motion.position - from).dot(direction) > 2.0)
-  best = try ahead.min_by(it => {
-    offset = it.motion.position - from
-    offset.dot(direction)
-      + offset.cross(direction).abs() * (if direction.y == 0.0 { 3.0 } else { 0.7 })
-  })
+pub type Arrow = left | right | up | down
+
+// Up and Down go to whichever brick lies best that way, and some bricks of a heap are nobody's
+// best.
+// So Left and Right pass through them all: along a course, and from its end to the next one.
+pub fn next(bricks: [Brick], index: Int, arrow: Arrow) -> Int? {
+  from = bricks[index]
+  in_reach = bricks.filter(it => it.place != :stack)
+  best = try match arrow {
+    :left => in_reach.filter(it => turn_of(it) < turn_of(from)).max_by(turn_of)
+    :right => in_reach.filter(it => turn_of(it) > turn_of(from)).min_by(turn_of)
+    :up => best_toward(in_reach, from.motion.position, Vector(0.0, -1.0))
+    :down => best_toward(in_reach, from.motion.position, Vector(0.0, 1.0))
+  }
 
   best.index()
+}
+
+// No two bricks have the same turn.
+fn turn_of(it: Brick) -> (F64, F64, Int) {
+  course = (-it.motion.position.y / brick_height).floor()
+  (course, it.motion.position.x, it.identity.number)
+}
+
+// Courses are staggered, so straying to one side counts for less than going further.
+fn best_toward(bricks: [Brick], from: Vector, direction: Vector) -> Brick? {
+  bricks.filter(it => (it.motion.position - from).dot(direction) > 2.0).min_by(it => {
+    offset = it.motion.position - from
+    offset.dot(direction) + 0.7 * offset.cross(direction).abs()
+  })
 }

@@ -4,24 +4,28 @@ import ./samples { pull_out, settled, wall_of }
 
 test "the arrows go along a course or to the next one, and skip a hole" {
   var wall = settled([(-31.0, 0), (-10.0, 0), (11.0, 0), (-24.0, 1), (-31.0, 2)])
-  from = wall.bricks[0].motion.position
-  expect next(wall.bricks, from, Vector(1.0, 0.0)) == 1
-  expect next(wall.bricks, from, Vector(0.0, -1.0)) == 3
-  expect next(wall.bricks, from, Vector(-1.0, 0.0)) is none
+  expect next(wall.bricks, 0, :right) == 1
+  expect next(wall.bricks, 0, :up) == 3
+  expect next(wall.bricks, 0, :left) is none
   _ = pull_out(edit wall, 1)
-  expect next(wall.bricks, from, Vector(1.0, 0.0)) != 1
-  expect nearest([], from) is none
+  expect next(wall.bricks, 0, :right) == 2
+  expect nearest([], Vector {}) is none
 }
 
-const arrows = [Vector(1.0, 0.0), Vector(-1.0, 0.0), Vector(0.0, 1.0), Vector(0.0, -1.0)]
+test "in a new door, Right counts up through the numbers and Left counts down" {
+  bricks = lay_wall(each(1..=6)).bricks
+  for i in 1..bricks.size {
+    expect next(bricks, i - 1, :right) == i and next(bricks, i, :left) == i - 1
+  }
+}
 
 // The numbers of the bricks that no run of arrows leads to from this one.
 fn out_of_reach(bricks: [Brick], start: Int) -> List<Int> {
   var reached = Set.of([start])
   var waiting: List<Int> = [start]
   while waiting.pop() is some(from) {
-    for arrow in arrows {
-      found = next(bricks, bricks[from].motion.position, arrow) else continue
+    for arrow in Arrow.all {
+      found = next(bricks, from, arrow) else continue
       expect bricks[found].place != :stack
       if reached.has(found) { continue }
       reached.add(found)
