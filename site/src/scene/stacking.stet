@@ -7,27 +7,36 @@ const pallet_width = 63.0
 const pallet_top = -4.0
 const row_height = 8.5
 
+// Another row on a pallet would be out of the picture.
+const most_rows = 18
+const foreground = 37.0
+
 pub data Stacked { key index: Int, position: Vector }
+
+data Pile { base: F64 = pallet_top, rows: List<F64> = [] }
 
 // Each brick goes to the nearer pallet, and later ones never move it.
 pub fn arrange(bricks: [Brick]) -> List<Stacked> {
-  var left_rows = List<F64>(), right_rows = List<F64>(), stacked = List<Stacked>()
+  var left = Pile {}, right = Pile {}, stacked = List<Stacked>()
   for it in bricks.filter(it => it.place == :stack).sorted_by(it => it.slot) {
     bounds = it.identity.solid.outline.bounds()
     width = bounds.right - bounds.left
     is_left = it.motion.position.x < 0.0
-    (row, start) = if is_left {
-      find_room(edit left_rows, width)
-    } else {
-      find_room(edit right_rows, width)
-    }
-
+    (bed, start) = if is_left { left.add(width) } else { right.add(width) }
     x = if is_left { -inner_edge - start - bounds.right } else { inner_edge + start - bounds.left }
-    y = pallet_top - F64(row) * row_height - bounds.bottom
-    stacked.push(Stacked { index: it.index(), position: Vector(x, y) })
+    stacked.push(Stacked { index: it.index(), position: Vector(x, bed - bounds.bottom) })
   }
 
   stacked
+}
+
+// Gives the y of the brick's bed, and how far along the row it is. Once a pile is full, another is
+// begun on the ground in front of it.
+fn Pile.add(edit self, width: F64) -> (F64, F64) {
+  (row, start) = find_room(edit @rows, width)
+  if row < most_rows { return (@base - F64(row) * row_height, start) }
+  self = Pile { base: foreground }
+  @add(width)
 }
 
 // `rows` has each row's length so far. This takes the lowest place that has something under its
