@@ -21,3 +21,9 @@ test "the report tells a slip from a collapse" {
   expect after_dropping(7) == "7 bricks fell into the pit."
   expect after_dropping(8).starts_with("The wall let go, and 8 bricks came down.")
 }
+
+test "once the pit has been cleared, the report doesn't send you there" {
+  var wall = settled([(-40.0, 0), (0.0, 3)])
+  expect pull_out(edit wall, 1) is not none
+  expect report(wall, wall) == "1 brick out, and the pit is clear."
+}
