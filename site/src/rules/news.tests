@@ -27,3 +27,49 @@ test "once the pit has been cleared, the report doesn't send you there" {
   expect pull_out(edit wall, 1) is not none
   expect report(wall, wall) == "1 brick out, and the pit is clear."
 }
+
+type Fate = standing | pulled | in_pit | picked_up
+type Fates = List<Fate> where 1 <= it.size <= 10
+
+fn wall_after(fates: [Fate]) -> Wall {
+  var bricks = copy wall_of(fates.map(_ => (0.0, 0))).bricks
+  for i, fate in fates {
+    bricks[i].has_fallen = fate is :in_pit | :picked_up
+    bricks[i].place = match fate {
+      :standing => :doorway
+      :in_pit => :pit
+      :pulled | :picked_up => :stack
+    }
+  }
+
+  Wall(bricks)
+}
+
+test "whatever has become of the bricks, all that the report says is so" (
+  fates: Fates,
+  shows_every_pot: Bool,
+) {
+  // The latest pull began with this many of them already gone.
+  for earlier in 0..=fates.size {
+    before =
+      wall_after(List.filled_by(fates.size, i => if i < earlier { fates[i] } else { :standing }))
+    said = report(before, wall_after(fates), shows_every_pot: shows_every_pot)
+    figure = said.split(' ').list().filter_map(word => word.to_int()).first()
+    fell = fates[earlier..].count(it => it is :in_pit | :picked_up)
+    none_fell = not fates.any(it => it is :in_pit | :picked_up)
+    for (words, is_so) in [
+      ("came down", figure == fell),
+      ("fell into the pit", figure == fell),
+      ("kiln is open", not fates.has(:standing)),
+      ("not one brick fell", none_fell),
+      ("none has fallen", none_fell),
+      ("on the way", figure == fates.count(it => it is :in_pit | :picked_up)),
+      ("Every pot", shows_every_pot and figure == fates.count(it => it == :standing)),
+      (" out", figure == fates.count(it => it is :pulled | :picked_up)),
+      ("pick fallen ones", fates.has(:in_pit)),
+      ("pit is clear", not fates.has(:in_pit)),
+    ] {
+      expect is_so or not said.contains(words)
+    }
+  }
+}
