@@ -28,6 +28,10 @@ pub fn report(before: Wall, now: Wall, shows_every_pot: Bool = false) -> Text {
     return "{stacked.with_noun("brick", "bricks")} out, and none has fallen."
   }
 
+  if now.count_in(:pit) == 0 {
+    return "{stacked.with_noun("brick", "bricks")} out, and the pit is clear."
+  }
+
   "{stacked.with_noun("brick", "bricks")} out. You can pick fallen ones from the pit too."
 }
 
