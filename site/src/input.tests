@@ -84,3 +84,14 @@ test "Left and Right go along a course, and on from its ends" {
     }
   }
 }
+
+test "R takes back one pull, even if it's held down until it repeats" {
+  set_time_limit(2m)
+  tab = open_door()
+  for number in [38, 28] { hold(tab, number, 1s) }
+  tab.key_down("r")
+  tab.key_repeat("r")
+  tab.key_up("r")
+  wait(2s)
+  expect tab.texts(css(".stacks .brick")) == ["38"]
+}
