@@ -95,3 +95,23 @@ test "R takes back one pull, even if it's held down until it repeats" {
   wait(2s)
   expect tab.texts(css(".stacks .brick")) == ["38"]
 }
+
+test "holding down a key that gives a command does just what a press of it does" {
+  set_time_limit(3m)
+  key = each("r", "p", "space", "enter")
+  [pressed, held] = [0, 1].map(repeats => {
+    tab = open_door()
+    for number in [38, 28, 75] { hold(tab, number, 200ms) }
+    tab.press("r")
+    wait(1s)
+    tab.key_down(key)
+    for _ in 0..repeats { tab.key_repeat(key) }
+    tab.key_up(key)
+    wait(1s)
+    outcome = tab.screen()
+    tab.close()
+    outcome
+  }) else panic("there are two tries")
+
+  expect held == pressed
+}
