@@ -20,6 +20,7 @@ pub fn open() {
 }
 
 pub fn run_shortcut(event: KeyEvent) {
+  if event.repeat { return }
   command = @listener.press(event, commands) else return
   match command {
     :rewind => game.rewind()
