@@ -105,3 +105,11 @@ test "a brick that's thrown hard along the ground is stopped inside the picture"
   wall.settle(600)
   expect 110.0 < wall.bricks[0].motion.position.x.abs() < 150.0
 }
+
+test "a brick that's thrown higher than the yard's wall doesn't leave the picture" {
+  var thrown = Brick { ..wall_of([(110.0, 7)]).bricks[0], place: :pit }
+  thrown.motion.velocity.x = 250.0
+  var wall = Wall([thrown])
+  wall.settle(600)
+  expect wall.bricks[0].outline().bounds().right < 150.0
+}
