@@ -1,3 +1,4 @@
+import ../physics/vector { Vector }
 import ./audit { expect_balance, expect_sound_dismantling, expect_to_stay }
 import ./laying { lay_wall }
 import ./samples { column, pull_out, settled, wall_of }
@@ -112,4 +113,17 @@ test "a brick that's thrown higher than the yard's wall doesn't leave the pictur
   var wall = Wall([thrown])
   wall.settle(600)
   expect wall.bricks[0].outline().bounds().right < 150.0
+}
+
+// A drop from the top of the arch gives a speed of 370, and a knock can add to that.
+test "however a brick is thrown, it ends up in the picture" {
+  (side, height) = (each(-1.0, 1.0), each(0, 4, 8, 12))
+  (speed, slant) = (each(100.0, 300.0, 600.0), each(-1.2, -0.6, 0.0, 0.6))
+  var thrown = Brick { ..wall_of([(50.0 * side - 10.0, height)]).bricks[0], place: :pit }
+  thrown.motion.velocity = Vector(side * slant.cos(), slant.sin()) * speed
+  var wall = Wall([thrown])
+  wall.settle(900)
+  bounds = wall.bricks[0].outline().bounds()
+  expect wall.is_at_rest() and -150.0 < bounds.left and bounds.right < 150.0
+  expect -0.1 < bounds.bottom < kiln.pit_depth + 0.1
 }
