@@ -96,6 +96,7 @@ with the sound on, but nobody has listened to it.
   Rarely, a brick on a slope that's only just too steep creeps down it for over 20 seconds first.
 - Contacts are found 120 times a second. In between, a hard knock can drive a brick a couple of
   centimeters into its neighbor, and it's then eased out.
+- The yard's walls go on up unseen, to turn back the rare brick that's thrown over them.
 - A pot is in view when about a third of it is uncovered.
 - A narrow screen crops the stacks, and any brick that has been thrown past the pit.
 

@@ -12,12 +12,6 @@ pub const arch_stones = 17
 pub const pit_half_width = 76.0
 pub const pit_depth = 30.0
 
-// These stop a brick that's thrown along the ground from leaving the picture.
-pub const yard_walls: List<Polygon> = [
-  Polygon.rectangle(-2000.0, -48.0, -146.5, 0.0),
-  Polygon.rectangle(146.5, -48.0, 2000.0, 0.0),
-]
-
 // A brick only meets those that are in the same place.
 pub type Place = doorway | pit | stack
 
@@ -58,6 +52,14 @@ pub fn trim_to_arch(take outline: Polygon) -> Polygon {
   trimmed
 }
 
+// These stop a thrown brick from leaving the picture. Only their foot is drawn.
+pub fn yard_walls(height: F64) -> List<Polygon> {
+  [
+    Polygon.rectangle(-2000.0, -height, -146.5, 0.0),
+    Polygon.rectangle(146.5, -height, 2000.0, 0.0),
+  ]
+}
+
 // A floor between two banks, which are wider than any brick could be thrown.
 fn trough(half: F64, top: F64, floor: F64) -> List<Polygon> {
   [
@@ -75,7 +77,7 @@ fn doorway_masonry() -> List<Body> {
 }
 
 fn pit_masonry() -> List<Body> {
-  (trough(pit_half_width, 0.0, pit_depth) + yard_walls).map(
+  (trough(pit_half_width, 0.0, pit_depth) + yard_walls(2000.0)).map(
     it => Body.fixed(it, layer: Int(Place.pit))
   )
 }

@@ -117,7 +117,7 @@ view Yard() {
   pit = path_of(Polygon.rectangle(-kiln.pit_half_width, 0.0, kiln.pit_half_width, kiln.pit_depth))
 
   <rect x="-900" y="0" width="1800" height="600" fill="url(#ground)"/>
-  for i, outline in kiln.yard_walls key i {
+  for i, outline in kiln.yard_walls(48.0) key i {
     <path d={path_of(outline)} fill="#2c1c1e" stroke="#3a2b2c" stroke-width="0.8"/>
     <path d={path_of(outline)} fill="url(#brickwork)"/>
   }
