@@ -64,6 +64,10 @@ test "friction holds a block on a slope of under 0.7 without creeping, and on no
   expect slid_down(0.76, 3) > 10.0
 }
 
+test "nothing but friction holds back a block on a slope that's only just too steep" {
+  expect slid_down(0.701, 10) > 20.0
+}
+
 test "a block doesn't stick to a ceiling or a wall that it touches" {
   outcome = run([block(0.0, 0)], [block(0.0, 1), block(20.0, 0)], 1)
   expect 0.93 * gravity / 2.0 < outcome.moved[0].y <= gravity / 2.0
