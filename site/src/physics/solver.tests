@@ -68,6 +68,15 @@ test "nothing but friction holds back a block on a slope that's only just too st
   expect slid_down(0.701, 10) > 20.0
 }
 
+test "on any steeper slope, a block slides as far as gravity and friction say" {
+  slope = each(0.701, 0.703, 0.71, 0.72, 0.76, 0.8)
+  acceleration = gravity * (slope - 0.7) * slope.atan().cos()
+  due = acceleration * 2.0 * 2.0 / 2.0
+
+  // It gets a slight start as it beds down.
+  expect slid_down(slope, 2).is_near(due, 0.15 + due * 0.01)
+}
+
 test "a block doesn't stick to a ceiling or a wall that it touches" {
   outcome = run([block(0.0, 0)], [block(0.0, 1), block(20.0, 0)], 1)
   expect 0.93 * gravity / 2.0 < outcome.moved[0].y <= gravity / 2.0
