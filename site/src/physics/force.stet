@@ -14,6 +14,8 @@ pub type Force { pub readonly pressure: F64, pub readonly friction: F64 }
 
 pub fn Force.new() -> Force { Force { pressure: 0.0, friction: 0.0 } }
 
+pub fn Force.has_friction_to_spare(self) -> Bool { @friction.abs() < roughness * @pressure }
+
 // Gives as much of the force that's asked for as a dry joint can.
 pub fn Force.supply(edit self, pressure: F64, friction: F64) {
   claim @pressure == if pressure > 0.0 { pressure } else { 0.0 }

@@ -79,7 +79,9 @@ test "on any steeper slope, a block slides as far as gravity and friction say" {
 
 test "a block doesn't stick to a ceiling or a wall that it touches" {
   outcome = run([block(0.0, 0)], [block(0.0, 1), block(20.0, 0)], 1)
-  expect 0.93 * gravity / 2.0 < outcome.moved[0].y <= gravity / 2.0
+
+  // Each of the second's 1,440 instants is covered at the speed that it ends with.
+  expect outcome.moved[0].y.is_near(gravity / 2.0 * 1441.0 / 1440.0, 1e-6)
 }
 
 test "a block that finds itself deep in the floor is eased out, and not thrown" {

@@ -19,15 +19,15 @@ fn rewind(edit history: History) { history.seek(history.mark_before(history.curs
 
 test "a rewound collapse is undone to the last bit, and happens the same way again" {
   var history = History(lay_wall(1))
-  for index in [19, 18, 17] { pull_and_watch(edit history, index) }
+  for index in [17, 19, 20] { pull_and_watch(edit history, index) }
   standing = history.shown()
-  pull_and_watch(edit history, 20)
+  pull_and_watch(edit history, 18)
   fallen = history.shown()
   expect fallen.count_in(:pit) > standing.count_in(:pit) + 10
 
   rewind(edit history)
   expect history.shown() == standing
-  pull_and_watch(edit history, 20)
+  pull_and_watch(edit history, 18)
   expect history.shown() == fallen
 }
 

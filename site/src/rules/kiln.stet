@@ -54,10 +54,7 @@ pub fn trim_to_arch(take outline: Polygon) -> Polygon {
 
 // These stop a thrown brick from leaving the picture. Only their foot is drawn.
 pub fn yard_walls(height: F64) -> List<Polygon> {
-  [
-    Polygon.rectangle(-2000.0, -height, -146.5, 0.0),
-    Polygon.rectangle(146.5, -height, 2000.0, 0.0),
-  ]
+  [Polygon.rectangle(-2000.0, -height, -146.5, 0.0), Polygon.rectangle(146.5, -height, 2000.0, 0.0)]
 }
 
 // A floor between two banks, which are wider than any brick could be thrown.

@@ -42,8 +42,10 @@ fn Model.step(edit self, hand: Hand?) {
 
   start = @bricks.map(it => Body { ..it.body(), push: pushes[it.index()] }) + kiln.masonry
 
-  // The drag only ever slows a brick.
+  // The drag only ever slows a brick, and leaves alone one that's flying or sliding.
+  holding_fast = @contacts.filter(it => it.force.friction.abs() < 0.7 * it.force.pressure)
   for edit it in @bricks {
+    if not holding_fast.any(joint => joint.involves(it.index())) { continue }
     kept = 1.0 - 14.0 * step_seconds / (1.0 + it.motion.speed() / 0.7)
     it.motion.velocity *= kept
     it.motion.spin *= kept
