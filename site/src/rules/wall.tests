@@ -71,10 +71,10 @@ test "a door that's taken down in a random order comes to rest after each pull, 
   expect_sound_dismantling(each(1, 2, 3, 4, 6), :shuffled)
 }
 
-// Door 59 once threw a brick out of the picture, and door 85 left one buzzing.
+// Door 59 once threw a brick out of the picture, door 85 left one buzzing, and door 74 never rested.
 test "so does one that's taken down from the bottom" {
   set_time_limit(4m)
-  expect_sound_dismantling(each(59, 85), :from_the_bottom)
+  expect_sound_dismantling(each(59, 74, 85), :from_the_bottom)
 }
 
 // In each of these, a brick was once knocked deep into another, and flung out again.
