@@ -69,10 +69,17 @@ pub fn Wall.tick(edit self, hand: Hand?) {
 
   if hand is some(holding) { @draw_out(holding) }
   @spill_into_pit(hand)
+  before = @bricks.map(it => it.motion)
   @step(hand)
   @step(hand)
-  is_calm = hand is none and @bricks.all(it => it.motion.speed() < calm_speed)
+  is_calm = hand is none and @bricks.all(it => has_kept_still(before[it.index()], it.motion))
   @calm_ticks = if is_calm { min(@calm_ticks + 1, ticks_to_rest) } else { 0 }
+}
+
+// This goes by how far a brick got in a tick, since a squeezed one can have a speed and go nowhere.
+fn has_kept_still(before: Motion, now: Motion) -> Bool {
+  in_a_tick = Motion { velocity: now.position - before.position, spin: now.angle - before.angle }
+  in_a_tick.speed() * F64(ticks_a_second) < calm_speed
 }
 
 pub fn Wall.settle(edit self, most_ticks: Int) {

@@ -71,7 +71,8 @@ test "a door that's taken down in a random order comes to rest after each pull, 
   expect_sound_dismantling(each(1, 2, 3, 4, 6), :shuffled)
 }
 
-// Door 59 once threw a brick out of the picture, door 85 left one buzzing, and door 74 never rested.
+// Door 59 once threw a brick out of the picture, door 85 left one buzzing, and door 74 never
+// rested.
 test "so does one that's taken down from the bottom" {
   set_time_limit(4m)
   expect_sound_dismantling(each(59, 74, 85), :from_the_bottom)
