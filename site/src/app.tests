@@ -114,3 +114,22 @@ test "the page fits a phone, with the whole door and Rewind on the first screen"
   expect door.x > 0.0 and door.x + door.width < 390.0 and door.width > 250.0
   expect tab.bounding_box("Rewind").y < 750.0
 }
+
+fn expect_fallen_bricks_on_stage(tab: BrowserTab) {
+  stage = tab.bounding_box(css(".stage"))
+  for box in tab.bounding_boxes(css(".pit .brick")) {
+    expect stage.x < box.x + box.width / 2.0 < stage.x + stage.width
+    expect stage.y < box.y + box.height / 2.0 < stage.y + stage.height
+  }
+}
+
+test "bricks that are thrown past the pit can be seen on a narrow screen" {
+  set_time_limit(5m)
+  tab = open_door(address: "/?door=307")
+  tab.resize(390, 800)
+  for number in 1..=5 { wiggle_out(tab, number) }
+  wait(4s)
+  numbers = tab.texts(css(".pit .brick")).filter_map(it => it.to_int())
+  expect numbers.any(number => brick_position(tab, number).0.abs() > 90.0)
+  expect_fallen_bricks_on_stage(tab)
+}
