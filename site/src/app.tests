@@ -123,13 +123,22 @@ fn expect_fallen_bricks_on_stage(tab: BrowserTab) {
   }
 }
 
-test "bricks that are thrown past the pit can be seen on a narrow screen" {
+test "bricks that are thrown past the pit can be seen in a window of any shape" {
   set_time_limit(5m)
   tab = open_door(address: "/?door=307")
-  tab.resize(390, 800)
   for number in 1..=5 { wiggle_out(tab, number) }
   wait(4s)
   numbers = tab.texts(css(".pit .brick")).filter_map(it => it.to_int())
   expect numbers.any(number => brick_position(tab, number).0.abs() > 90.0)
-  expect_fallen_bricks_on_stage(tab)
+  for (width, height) in [
+    (1280, 800), (800, 360), (1024, 768), (900, 1200), (320, 560), (390, 800),
+  ] {
+    tab.resize(width, height)
+    expect_fallen_bricks_on_stage(tab)
+  }
+
+  // The door is large again once they're back.
+  tab.type("Time", "0")
+  wait(1s)
+  expect tab.bounding_box(css(".doorway")).width > 250.0
 }
