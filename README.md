@@ -98,7 +98,8 @@ with the sound on, but nobody has listened to it.
   centimeters into its neighbor, and it's then eased out.
 - The yard's walls go on up unseen, to turn back the rare brick that's thrown over them.
 - A pot is in view when about a third of it is uncovered.
-- A narrow screen crops the stacks, and any brick that has been thrown past the pit.
+- A narrow screen crops the stacks. While a brick lies past the pit, it draws back to show it, and the
+  door is then as little as half its size.
 
 ## The code
 

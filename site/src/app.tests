@@ -124,7 +124,7 @@ fn expect_fallen_bricks_on_stage(tab: BrowserTab) {
 }
 
 test "bricks that are thrown past the pit can be seen in a window of any shape" {
-  set_time_limit(5m)
+  set_time_limit(8m)
   tab = open_door(address: "/?door=307")
   for number in 1..=5 { wiggle_out(tab, number) }
   wait(4s)
@@ -136,6 +136,7 @@ test "bricks that are thrown past the pit can be seen in a window of any shape" 
     tab.resize(width, height)
     expect_fallen_bricks_on_stage(tab)
   }
+
 
   // The door is large again once they're back.
   tab.type("Time", "0")

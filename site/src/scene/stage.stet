@@ -1,6 +1,7 @@
 // The picture of the kiln. What moves has an <svg> of its own, so the scenery is painted only once.
 import ../game
 import ../input
+import ../rules/brick { Brick }
 import ../rules/pull
 import ./bricks { FlushBrick, RaisedBrick, StackedBrick }
 import ./drawing
@@ -14,7 +15,7 @@ import ./strain { Strain }
 
 pub view Stage() {
   <div class="stage">
-    <div class="frame">
+    <div class="frame" style.--reach={reach_needed(game.wall.bricks)}>
       <svg viewBox={drawing.view_box} aria-hidden="true">
         <Scenery><Shelves firing={game.firing}/></Scenery>
       </svg>
@@ -46,6 +47,13 @@ pub view Stage() {
       </svg>
     </div>
   </div>
+}
+
+// How far a narrow window has to see each way, to show every brick that can be picked up. It goes in
+// steps, so that the picture isn't resized on every frame of a fall.
+fn reach_needed(bricks: [Brick]) -> F64 {
+  furthest = bricks.filter(it => it.place != :stack).map(it => it.motion.position.x.abs()).max()
+  [77.0, 100.0, 125.0].first_where(reach => (furthest else 0.0) < reach - 3.0) else 150.0
 }
 
 view Doorway() {
