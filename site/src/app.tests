@@ -137,7 +137,6 @@ test "bricks that are thrown past the pit can be seen in a window of any shape" 
     expect_fallen_bricks_on_stage(tab)
   }
 
-
   // The door is large again once they're back.
   tab.type("Time", "0")
   wait(1s)

@@ -73,6 +73,7 @@ pub fn History.tick(edit self, hand: Hand?) {
   // However long a collapse goes on, no mark is changed or lost.
   claim identical(marks(@frames), marks(old @frames))
   claim if old @is_in_past() { identical(self, old self) }
+  claim if not old @is_in_past() { @shown().is_fairly_pulled((old @shown()).value, hand) }
 
   if @is_in_past() { return }
   var next = @frames[@cursor].wall.value

@@ -49,6 +49,7 @@ pub fn Session.grab(edit self, index: Int) {
   spec is_refused =
     (old @playback) is :rewinding(_) or (old @past).shown().bricks[index].place == :stack
   claim if is_refused { identical(self, old self) } else { @holding?.brick == index }
+  claim if not is_refused { @holding?.wiggle == 0 }
 
   // The moment is saved just as it was shown, and so is all that came before it.
   claim if not is_refused { @past.frames[@past.cursor].is_mark }
@@ -106,6 +107,20 @@ pub fn Session.scrub(edit self, frame: Int) {
 pub fn Session.tick(edit self) {
   claim identical(history.marks(@past.frames), history.marks(old @past.frames))
   claim if (old @holding) is none { @holding is none }
+
+  // The hand stays on its brick until that's stacked, and only the person can make it wiggle more.
+  claim if (old @holding) is some(before) {
+    if @holding is some(now) {
+      now.brick == before.brick and now.wiggle <= max(before.wiggle - 1, 0)
+    } else {
+      @past.shown().bricks[before.brick].place == :stack
+    }
+  }
+
+  // In the present, the wall that's shown has had just one tick of that hand's pull.
+  claim if (old @playback) == :stopped and not old @past.is_in_past() {
+    @past.shown().is_fairly_pulled((old @past.shown()).value, old @holding)
+  }
 
   // Winding either way only shows what was saved.
   claim if old @playback != :stopped { identical(@past.frames, old @past.frames) }

@@ -57,15 +57,23 @@ spec fn stays_in(now: Brick, before: Brick) -> Bool {
   now.drawn <= before.drawn and (now.place == :stack) == (before.place == :stack)
 }
 
+// A held brick comes out by the distance that its own load allows, and is stacked only when it's
+// all the way out. No other brick comes out at all.
+pub spec fn Wall.is_fairly_pulled(self, before: Wall, hand: Hand?) -> Bool {
+  every i in 0..@bricks.size {
+    if hand is some(holding) and holding.brick == i {
+      @bricks[i].drawn == before.depth_after(holding)
+        and (@bricks[i].place == :stack)
+          == (before.bricks[i].place == :stack or @bricks[i].drawn == pull.all_the_way)
+    } else {
+      stays_in(@bricks[i], before.bricks[i])
+    }
+  }
+}
+
 pub fn Wall.tick(edit self, hand: Hand?) {
   claim are_same_bricks(@bricks, old @bricks)
-
-  // A held brick comes out by the distance that its own load allows, and no other brick does.
-  claim if hand is some(holding) {
-    @bricks[holding.brick].drawn == (old self).depth_after(holding)
-  }
-
-  claim every i in 0..@bricks.size { hand?.brick == i or stays_in(@bricks[i], (old @bricks)[i]) }
+  claim @is_fairly_pulled(old self, hand)
 
   if hand is some(holding) { @draw_out(holding) }
   @spill_into_pit(hand)
@@ -91,6 +99,7 @@ pub fn Wall.settle(edit self, most_ticks: Int) {
 
 fn Wall.draw_out(edit self, hand: Hand) {
   claim are_same_bricks(@bricks, old @bricks)
+  claim @is_fairly_pulled(old self, hand)
 
   distance = pull.slide(@grip_on(hand.brick), hand.wiggle)
   slot = @count_in(:stack)
@@ -105,6 +114,10 @@ fn Wall.draw_out(edit self, hand: Hand) {
 
 fn Wall.spill_into_pit(edit self, hand: Hand?) {
   claim are_same_bricks(@bricks, old @bricks)
+  claim every i in 0..@bricks.size {
+    stays_in(@bricks[i], (old @bricks)[i])
+      and (hand?.brick != i or @bricks[i].drawn == (old @bricks)[i].drawn)
+  }
 
   for i in 0..@bricks.size {
     if hand?.brick == i or not spill.is_spilling(i, @bricks, @contacts) { continue }
@@ -117,6 +130,9 @@ fn Wall.spill_into_pit(edit self, hand: Hand?) {
 
 fn Wall.step(edit self, hand: Hand?) {
   claim are_same_bricks(@bricks, old @bricks)
+  claim every i in 0..@bricks.size {
+    identical(@bricks[i], Brick { ..(old @bricks)[i], motion: @bricks[i].motion })
+  }
 
   var bodies = @bricks.map(it => it.body())
   if hand is some(holding) {
