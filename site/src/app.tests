@@ -77,6 +77,21 @@ test "a finger pulls a brick as the mouse does" {
   expect tab.texts(css(".sticking-out .brick")) == ["38"]
 }
 
+test "a finger wiggles out a pinned brick on a phone" {
+  set_time_limit(3m)
+  tab = open_door()
+  tab.resize(390, 800)
+  (x, y) = brick_position(tab, 2)
+  tab.finger_down(css("#door"), x, y)
+  for turn in 0..40 {
+    if is_stacked(tab, 2) { break }
+    tab.finger_move(css("#door"), x + (if turn % 2 == 0 { 6.0 } else { -6.0 }), y)
+    wait(150ms)
+  }
+
+  expect is_stacked(tab, 2)
+}
+
 test "each brick goes to the pallet on its own side" {
   set_time_limit(2m)
   tab = open_door()

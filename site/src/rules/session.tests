@@ -53,3 +53,19 @@ test "a replay shows every frame in order, at the speed at which it happened" {
 
   expect session.playback == :stopped and not session.past.is_in_past()
 }
+
+// This is the case that undoing.stet leaves out.
+test "Rewind passes over a click that ended before any time had passed" {
+  var session = Session(column(3))
+  laid = session.past.shown()
+  session.grab(2)
+  session.wait(255)
+  pulled = session.past.shown()
+  session.grab(1)
+  session.let_go()
+  session.wait(60)
+  expect session.past.shown() == pulled and pulled != laid
+  session.rewind()
+  session.wait(180)
+  expect session.past.shown() == laid
+}
