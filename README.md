@@ -9,15 +9,26 @@ It's written in Stet, whose pages are experimental. It has been tried only in Ch
     stet run --watch                  # serves it at http://127.0.0.1:8080
     stet prove --thorough
     stet test --thorough --scripts    # needs Chromium, and takes a few minutes
-    slow/doors.sh                     # after changing the physics, and takes about ten minutes
+    slow/doors.sh                     # after changing the physics, and takes about 20 minutes
+
+## Questions for the owner
+
+- **Should a door be kept?** A reload, New door or the browser's Back forgets every pull, without
+  asking. The door's pulls could be saved in the browser.
+- **Should a mere tap count as a pull?** On a touch screen it's the only way to read a brick's load.
+  Yet it draws a loose brick out a little, costs a press of Rewind, and in the past forgets what came
+  after. Taking hold could wait for a quarter of a second, which would make every pull feel late.
+- **May a hard knock sink a brick into its neighbor for a moment?** It does, by up to about 2 cm.
+  Finding contacts more often would stop that, and slow the page.
 
 ## Using it
 
 - **Point** at a brick to read its load, and **press and hold** to pull it. If it takes 15 kg or
   more, **wiggle** from side to side as you hold. Fallen bricks can be picked up in the same way.
 - **Rewind** (R) goes back to the moment before you last took hold of a brick, and then to the one
-  before that. **Replay** (P) and the slider show the latest 20 seconds of movement, and earlier
-  pulls a step at a time. Taking hold of a brick in the past forgets what came after it.
+  before that. It passes over a click that was too quick to move anything. **Replay** (P) and the
+  slider show the latest 20 seconds in which a brick was moving or held, and earlier pulls a step at
+  a time. Taking hold of a brick in the past forgets what came after it.
 - **With a keyboard,** Tab to the door and choose a brick with the arrows. Left and Right go on from
   the end of one course to the next, so they pass through every brick. Space takes hold or lets go,
   and Left and Right then wiggle.
@@ -33,8 +44,8 @@ button or a key calls the right rule.
 **Bricks hold each other only by pressure and friction.**
 - Proved: no contact ever pulls, and its friction is never more than 0.7 of its pressure.
 - Only tested: that contacts are found in the right places, and that bricks move as their forces say.
-  The solver is compared with a column, a lever, an overhang and a slope. Doors are also taken down
-  brick by brick, and on every tick:
+  The solver is compared with a column, a lever, an overhang and several slopes, and a pinched wedge
+  has to come to rest. Doors are also taken down brick by brick, and on every tick:
   - Each brick's speed, spin and position have to match a plain model, which knows only gravity, the
     contacts, the hand and the drag. It takes the sizes of the contacts' forces and the hand's push
     from the real code, and checks that a contact is at a point that both bodies can reach.
@@ -52,9 +63,11 @@ button or a key calls the right rule.
 
 **How hard a brick is to pull depends on the load it carries.**
 - Proved: a brick's grip is 0.7 of the pressures at all of its own contacts, to about a gram. In each
-  tick a held brick comes out by just the distance that its grip at that moment allows, and no other
-  brick is drawn out or stacked. More grip is never easier, and more wiggling never hurts. A steady
-  pull moves a brick only if its grip is under 15 kg, and a wiggle always moves it.
+  tick a held brick comes out by just the distance that its grip at that moment allows, and is
+  stacked when it's all the way out and no sooner. No other brick is drawn out or stacked. More grip
+  is never easier, and more wiggling never hurts. A pull begins with no wiggle, and time only lessens
+  one. A steady pull moves a brick only if its grip is under 15 kg, and a wiggle always moves it. No
+  speed is promised: just under 15 kg, a steady pull can take half a minute or more.
 - Only tested: turning a gesture into a wiggle. Also that a brick that's partly out sheds its load
   onto other paths with none going missing, and keeps it all if there's no other path.
 
@@ -78,13 +91,14 @@ button or a key calls the right rule.
   tested too.
 
 The glowing lines and the gauge are only tested: on a new door, with a brick partly out, after a fall
-and after a rewind. The tally and which pots are in view are only tested too. A test pulls a brick
+and after a rewind. These are only tested too: the tally, the news, which pots are in view, that the
+arrows reach every brick, and that stacked and thrown bricks stay in the picture. A test pulls a brick
 with the sound on, but nobody has listened to it.
 
 | Doors that are tested | In the gate | In slow/doors.sh |
 |-|-|-|
 | Standing | 102 | all 9,999 |
-| Taken down, resting after each pull | 9 | 1 to 200 |
+| Taken down, resting after each pull | 10 | 1 to 200 |
 | Taken down without waiting | 3 | 201 to 300 |
 
 ## What's simplified
@@ -97,6 +111,7 @@ with the sound on, but nobody has listened to it.
 - Contacts are found 120 times a second. In between, a hard knock can drive a brick a couple of
   centimeters into its neighbor, and it's then eased out.
 - The yard's walls go on up unseen, to turn back the rare brick that's thrown over them.
+- Once a pallet has 18 rows, its bricks are piled on the ground in front of it.
 - A pot is in view when about a third of it is uncovered.
 - A narrow screen crops the stacks. While a brick lies past the pit, it draws back to show it, and the
   door is then as little as half its size.
