@@ -77,6 +77,15 @@ test "on any steeper slope, a block slides as far as gravity and friction say" {
   expect slid_down(slope, 2).is_near(due, 0.15 + due * 0.01)
 }
 
+test "so does a wedge with any number of blocks riding on it" {
+  (slope, riders) = (each(0.701, 0.71), each(1, 2))
+  wedge = shape([(-20.0, -14.0), (20.0, -14.0), (20.0, 20.0 * slope), (-18.0, -18.0 * slope)])
+  blocks = List.filled_by(riders, i => block(-5.0, i).placed(Vector(0.0, -14.0)))
+  ramp = floor.placed(Vector {}, angle: slope.atan())
+  due = gravity * (slope - 0.7) * slope.atan().cos() * 4.0 * 4.0 / 2.0
+  for moved in run([wedge].list() + blocks, [ramp], 4).moved { expect moved.length() > 0.9 * due }
+}
+
 test "a block doesn't stick to a ceiling or a wall that it touches" {
   outcome = run([block(0.0, 0)], [block(0.0, 1), block(20.0, 0)], 1)
 
