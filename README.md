@@ -105,9 +105,9 @@ with the sound on, but nobody has listened to it.
 
 - The physics is flat. A brick that falls or topples fast enough moves to a second layer, the pit in
   front of the door, if there's room for it. The arch, the pots and the two stacks aren't simulated.
-- Gravity is weakened so that a collapse can be followed. A slight drag stills the trembling of any
-  brick that friction has a grip on, so a few bricks that slide or tip together are slow to start.
-  The simulation stops once nothing has moved faster than 0.01 mm a second for a fifth of a second.
+- Gravity is weakened so that a collapse can be followed. A slight drag stills the trembling of
+  bricks that aren't sliding or flying, so one that tips is slow to start. The simulation stops once
+  nothing has moved faster than 0.01 mm a second for a fifth of a second.
 - Contacts are found 120 times a second. In between, a hard knock can drive a brick a couple of
   centimeters into its neighbor, and it's then eased out.
 - The yard's walls go on up unseen, to turn back the rare brick that's thrown over them.

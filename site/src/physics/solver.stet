@@ -29,7 +29,7 @@ const stiffness = 1500.0
 const damping = 0.005
 
 // Drag stills a wall's trembling. It fades as a body speeds up, and is nothing at rest. A body that
-// no joint has a grip on gets none, or it would be held back as it began to slide.
+// isn't anchored gets none, or it would be held back as it began to slide.
 const drag = 14.0
 
 // A body's movement, in flat fields because this is the page's inner loop. `ease` is the speed that
@@ -67,8 +67,8 @@ pub fn step(edit bodies: List<Body>, edit contacts: List<Contact>) {
 
 // A step leaves only the forces of its last instant. This shows `watch` those of every instant.
 pub fn watch_step(edit bodies: List<Body>, edit contacts: List<Contact>, watch: fn([Contact])) {
-  gripped = find_gripped(bodies.size, contacts)
-  var movers = List.filled_by(bodies.size, i => mover_for(bodies[i], gripped[i]))
+  anchored = find_anchored(bodies, contacts)
+  var movers = List.filled_by(bodies.size, i => mover_for(bodies[i], anchored[i]))
   contacts = contact.find_all(bodies, contacts, step_seconds)
   springs = contacts.map(it => spring_for(it, bodies, movers))
   on_offcuts = contacts_of_offcuts(bodies, contacts)
@@ -106,20 +106,27 @@ fn contacts_of_offcuts(bodies: [Body], contacts: [Contact]) -> List<Int> {
   indexes
 }
 
-// Whether each body has a contact that bears on it without slipping.
-fn find_gripped(count: Size, contacts: [Contact]) -> List<Bool> {
-  var gripped = List.filled(count, false)
-  for it in contacts {
-    if not it.force.has_friction_to_spare() { continue }
-    gripped[it.first] = true
-    gripped[it.second] = true
+// Whether each body is tied to a fixed one by a chain of contacts that bear without slipping.
+fn find_anchored(bodies: [Body], contacts: [Contact]) -> List<Bool> {
+  var anchored = bodies.map(it => it.is_fixed()), has_spread = true
+  while has_spread {
+    has_spread = false
+    for it in contacts {
+      if anchored[it.first] == anchored[it.second] or not it.force.has_friction_to_spare() {
+        continue
+      }
+
+      anchored[it.first] = true
+      anchored[it.second] = true
+      has_spread = true
+    }
   }
 
-  gripped
+  anchored
 }
 
-fn mover_for(it: Body, is_gripped: Bool) -> Mover {
-  kept = if is_gripped { 1.0 - drag * step_seconds / (1.0 + it.motion.speed() / 0.7) } else { 1.0 }
+fn mover_for(it: Body, is_anchored: Bool) -> Mover {
+  kept = if is_anchored { 1.0 - drag * step_seconds / (1.0 + it.motion.speed() / 0.7) } else { 1.0 }
   ease = it.inverse_mass * gravity * instant
   Mover {
     speed_x: it.motion.velocity.x * kept,

@@ -43,9 +43,9 @@ fn Model.step(edit self, hand: Hand?) {
   start = @bricks.map(it => Body { ..it.body(), push: pushes[it.index()] }) + kiln.masonry
 
   // The drag only ever slows a brick, and leaves alone one that's flying or sliding.
-  holding_fast = @contacts.filter(it => it.force.friction.abs() < 0.7 * it.force.pressure)
+  anchored = @anchored()
   for edit it in @bricks {
-    if not holding_fast.any(joint => joint.involves(it.index())) { continue }
+    if not anchored.has(it.index()) { continue }
     kept = 1.0 - 14.0 * step_seconds / (1.0 + it.motion.speed() / 0.7)
     it.motion.velocity *= kept
     it.motion.spin *= kept
@@ -54,6 +54,24 @@ fn Model.step(edit self, hand: Hand?) {
   var bodies = copy start, contacts = @contacts
   solver.watch_step(edit bodies, edit contacts, now => @pass_instant(start, now, pushes))
   @contacts = contacts
+}
+
+// The bodies that can be reached from the kiln's masonry through joints that aren't slipping.
+// The joints are the last step's, so a brick that has only now been stacked counts as masonry.
+fn Model.anchored(self) -> Set<Int> {
+  fast = @contacts.filter(it => it.force.friction.abs() < 0.7 * it.force.pressure)
+  var waiting = List.filled_by(kiln.masonry.size, i => @bricks.size + i), reached = Set<Int>()
+  waiting.append(@bricks.filter(it => it.place == :stack).map(it => it.index()))
+  while waiting.pop() is some(index) {
+    if reached.has(index) { continue }
+    reached.add(index)
+    for it in fast {
+      if it.first == index { waiting.push(it.second) }
+      if it.second == index { waiting.push(it.first) }
+    }
+  }
+
+  reached
 }
 
 fn Model.pass_instant(edit self, start: [Body], contacts: [Contact], pushes: [F64]) {
