@@ -9,7 +9,7 @@ It's written in Stet, whose pages are experimental. It has been tried only in Ch
     stet run --watch                  # serves it at http://127.0.0.1:8080
     stet prove --thorough
     stet test --thorough --scripts    # needs Chromium, and takes a few minutes
-    slow/doors.sh                     # after changing the physics, and takes about 20 minutes
+    slow/doors.sh                     # after changing the physics, and takes about 15 minutes
 
 ## Questions for the owner
 
@@ -90,10 +90,10 @@ button or a key calls the right rule.
   frames have been dropped. Replay's pace, and that the same pull brings the same collapse, are only
   tested too.
 
-The glowing lines and the gauge are only tested: on a new door, with a brick partly out, after a fall
-and after a rewind. These are only tested too: the tally, the news, which pots are in view, that the
-arrows reach every brick, and that stacked and thrown bricks stay in the picture. A test pulls a brick
-with the sound on, but nobody has listened to it.
+The glowing lines and the gauge are only tested: on a new door, with a brick partly out, after a
+fall and after a rewind. These are only tested too: the tally, the news, which pots are in view,
+that the arrows reach every brick, and that stacked and thrown bricks stay in the picture. A test
+pulls a brick with the sound on, but nobody has listened to it.
 
 | Doors that are tested | In the gate | In slow/doors.sh |
 |-|-|-|

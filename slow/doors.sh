@@ -14,8 +14,7 @@ test "each of the 9,999 doors stands in balance and hides its pots" {
   expect_sound_door(each(1..=9999))
 }
 
-// A brick on a slope that's only just too steep can creep down it for longer than the 20 seconds
-// that the gate's doors get.
+// Among so many doors, a heap may go on shifting for longer than the 20 seconds that the gate allows.
 const seconds_to_rest = 60
 
 test "the even doors up to 200 are taken down in a random order" {
