@@ -13,8 +13,7 @@ pub fn nearest(bricks: [Brick], point: Vector) -> Int? {
 pub type Arrow = left | right | up | down
 
 // Up and Down go to whichever brick lies best that way, and some bricks of a heap are nobody's
-// best.
-// So Left and Right pass through them all: along a course, and from its end to the next one.
+// best. So Left and Right pass through them all: along a course, and from its end to the next one.
 pub fn next(bricks: [Brick], index: Int, arrow: Arrow) -> Int? {
   from = bricks[index]
   in_reach = bricks.filter(it => it.place != :stack)
