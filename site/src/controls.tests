@@ -1,21 +1,8 @@
-import test_tabs { BrowserTab, becomes_true, css, wait }
-import ./player { brick_position, hold, is_stacked, open_door, point_at_brick, wiggle_out }
+import test_tabs { css, wait }
+import ./player { brick_position, hold, is_stacked, open_door, point_at_brick, start_a_fall, undermine }
 import ./reading { count_in_pit, placements }
 
 with test_tabs
-
-// Takes out a course until one pull brings down more than ten bricks. Gives the bricks' placements
-// before that pull, and how many were in the pit by then.
-fn undermine(tab: BrowserTab) -> (List<Text>, Int) {
-  for number in [43, 45, 41, 44, 42] {
-    (standing, fallen) = (placements(tab), count_in_pit(tab))
-    wiggle_out(tab, number)
-    wait(5s)
-    if count_in_pit(tab) > fallen + 10 { return (standing, fallen) }
-  }
-
-  panic("the wall never let go")
-}
 
 test "Rewind puts every brick of a collapse back, and Replay brings it down again" {
   set_time_limit(5m)
@@ -75,17 +62,6 @@ test "a press on a brick doesn't stop a rewind halfway" {
   tab.pointer_down()
   wait(2s)
   expect tab.count(css(".doorway .brick")) == 76
-}
-
-// In door 138, a steady pull on brick 21 takes three seconds, and then three others fall.
-fn start_a_fall(tab: BrowserTab) {
-  point_at_brick(tab, 21)
-  tab.pointer_down()
-  expect becomes_true(5s, () => count_in_pit(tab) > 0)
-  tab.pointer_up()
-  earlier = placements(tab)
-  wait(50ms)
-  expect placements(tab) != earlier
 }
 
 test "Rewind while bricks are in the air puts them back, and Replay lets them finish falling" {

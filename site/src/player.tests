@@ -1,5 +1,6 @@
 // What a person does with the door, for the page tests.
-import test_tabs { BrowserTab, css, open_tab, wait }
+import test_tabs { BrowserTab, becomes_true, css, open_tab, wait }
+import ./reading { count_in_pit, placements }
 
 // The wall goes at its full speed at 20 frames a second, and the tests have less to draw.
 pub fn open_door(address: Str = "/") -> BrowserTab {
@@ -27,6 +28,18 @@ pub fn hold(tab: BrowserTab, number: Int, time: Duration) {
   tab.pointer_up()
 }
 
+// The centimeters of the picture that one of the screen's pixels covers.
+pub fn pixel(tab: BrowserTab) -> F64 { 300.0 / tab.bounding_box(css("#door")).width }
+
+// The finger slips to the right by `slip` pixels.
+pub fn touch(tab: BrowserTab, number: Int, time: Duration, slip: F64 = 0.0) {
+  (x, y) = brick_position(tab, number)
+  tab.finger_down(css("#door"), x, y)
+  if slip != 0.0 { tab.finger_move(css("#door"), x + slip * pixel(tab), y) }
+  wait(time)
+  tab.finger_up()
+}
+
 pub fn is_stacked(tab: BrowserTab, number: Int) -> Bool {
   tab.count(css(".stacks [data-number='{number}']")) == 1
 }
@@ -43,4 +56,28 @@ pub fn wiggle_out(tab: BrowserTab, number: Int) {
 
   tab.pointer_up()
   expect is_stacked(tab, number)
+}
+
+// Takes out a course until one pull brings down more than ten bricks. Gives the bricks' placements
+// before that pull, and how many were in the pit by then.
+pub fn undermine(tab: BrowserTab) -> (List<Text>, Int) {
+  for number in [43, 45, 41, 44, 42] {
+    (standing, fallen) = (placements(tab), count_in_pit(tab))
+    wiggle_out(tab, number)
+    wait(5s)
+    if count_in_pit(tab) > fallen + 10 { return (standing, fallen) }
+  }
+
+  panic("the wall never let go")
+}
+
+// In door 138, a steady pull on brick 21 takes three seconds, and then three others fall.
+pub fn start_a_fall(tab: BrowserTab) {
+  point_at_brick(tab, 21)
+  tab.pointer_down()
+  expect becomes_true(5s, () => count_in_pit(tab) > 0)
+  tab.pointer_up()
+  earlier = placements(tab)
+  wait(50ms)
+  expect placements(tab) != earlier
 }
