@@ -1,6 +1,6 @@
 // In door 1, brick 38 is loose, and brick 2 is pinned.
-import test_tabs { css, wait }
-import ./player { hold, is_stacked, open_door, touch, undermine, wiggle_out }
+import test_tabs { BrowserTab, css, wait }
+import ./player { brick_position, hold, is_stacked, open_door, pixel, touch, undermine, wiggle_out }
 import ./reading { placements }
 
 with test_tabs
@@ -49,4 +49,57 @@ test "a look leaves a rewound collapse for Replay, and a wiggle forgets it" {
   wait(3s)
   wiggle_out(tab, 2)
   expect tab.is_disabled("Replay")
+}
+
+type Way = tap_loose | tap_pinned | slipping_finger | slipping_mouse | space
+
+fn look(tab: BrowserTab, way: Way) {
+  match way {
+    :tap_loose => touch(tab, 75, 250ms, slip: -3.9)
+    :tap_pinned => touch(tab, 2, 0s)
+    :slipping_finger => touch(tab, 2, 600ms, slip: 3.9)
+    :slipping_mouse => {
+      (x, y) = brick_position(tab, 2)
+      tab.point_at(css("#door"), x, y)
+      tab.pointer_down()
+      for slip in [3.9, -3.9, 3.9] {
+        tab.point_at(css("#door"), x + slip * pixel(tab), y)
+        wait(100ms)
+      }
+
+      tab.pointer_up()
+    }
+    :space => for _ in 0..2 {
+      tab.press_in(css("#door"), "space")
+      wait(300ms)
+    }
+  }
+}
+
+fn wall_and_past(tab: BrowserTab) -> List<Text> {
+  placements(tab)
+    + tab.texts(css(".news"))
+    + [tab.value("Time"), tab.attribute("Time", "max") else ""]
+}
+
+type When = untouched | after_a_pull | rewound | paused
+
+test "no way of looking changes the wall or its past, at any kind of moment" {
+  set_time_limit(4m)
+  tab = open_door()
+  when = each(When.all)
+  if when != :untouched {
+    hold(tab, 38, 1s)
+    wait(3s)
+  }
+
+  if when == :rewound { tab.click("Rewind") }
+  if when == :paused { tab.type("Time", "10") }
+  wait(3s)
+  before = wall_and_past(tab)
+  for way in Way.all {
+    look(tab, way)
+    wait(500ms)
+    expect wall_and_past(tab) == before
+  }
 }

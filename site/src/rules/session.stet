@@ -51,6 +51,9 @@ pub fn Session.grab(edit self, index: Int) {
   claim if is_refused { identical(self, old self) } else { @holding?.brick == index }
   claim if not is_refused { @holding?.wiggle == 0 }
 
+  // A brick that can't move costs nothing to take hold of.
+  claim if (old @past).shown().grip_on(index) >= 15_000 { identical(@past, old @past) }
+
   // The moment is saved just as it was shown, and so is all that came before it.
   claim if not is_refused { @past.frames[@past.cursor].is_mark }
   claim @past.cursor == old @past.cursor and identical(@past.shown(), old @past.shown())
