@@ -15,20 +15,22 @@ It's written in Stet, whose pages are experimental. It has been tried only in Ch
 
 - **Should a door be kept?** A reload, New door or the browser's Back forgets every pull, without
   asking. The door's pulls could be saved in the browser.
-- **Should a mere tap count as a pull?** On a touch screen it's the only way to read a brick's load.
-  Yet it draws a loose brick out a little, costs a press of Rewind, and in the past forgets what came
-  after. Taking hold could wait for a quarter of a second, which would make every pull feel late.
 - **May a hard knock sink a brick into its neighbor for a moment?** It does, by up to about 2 cm.
   Finding contacts more often would stop that, and slow the page.
 
 ## Using it
 
-- **Point** at a brick to read its load, and **press and hold** to pull it. If it takes 15 kg or
-  more, **wiggle** from side to side as you hold. Fallen bricks can be picked up in the same way.
-- **Rewind** (R) goes back to the moment before you last took hold of a brick, and then to the one
-  before that. It passes over a click that was too quick to move anything. **Replay** (P) and the
-  slider show the latest 20 seconds in which a brick was moving or held, and earlier pulls a step at
-  a time. Taking hold of a brick in the past forgets what came after it.
+- **Point** at a brick or **tap** it to read its load, and **press and hold** to pull it. If it takes
+  15 kg or more, **wiggle** from side to side as you hold. Fallen bricks can be picked up in the same
+  way.
+- **A look isn't a pull.** A finger pulls once it has wiggled, or been down for over a quarter of a
+  second. A pinned brick that's held only strains, until it's wiggled or its load eases. A wiggle
+  begins more than 4 pixels to the left or right of the press, so moving straight up or down isn't
+  one. Replay plays on under a look, and a load that eases in it starts no pull.
+- **Rewind** (R) goes back to the moment before your last pull began, and then to the one before
+  that. It passes over a click that was too quick to move anything. **Replay** (P) and the slider show
+  the latest 20 seconds in which a brick was moving or being pulled, and earlier pulls a step at a
+  time. A pull in the past forgets what came after it.
 - **With a keyboard,** Tab to the door and choose a brick with the arrows. Left and Right go on from
   the end of one course to the next, so they pass through every brick. Space takes hold or lets go,
   and Left and Right then wiggle.
@@ -65,8 +67,8 @@ button or a key calls the right rule.
 - Proved: a brick's grip is 0.7 of the pressures at all of its own contacts, to about a gram. In each
   tick a held brick comes out by just the distance that its grip at that moment allows, and is
   stacked when it's all the way out and no sooner. No other brick is drawn out or stacked. More grip
-  is never easier, and more wiggling never hurts. A pull begins with no wiggle, and time only lessens
-  one. A steady pull moves a brick only if its grip is under 15 kg, and a wiggle always moves it. No
+  is never easier, and more wiggling never hurts. A pull has no wiggle until you give it one, and time only
+  lessens that. A steady pull moves a brick only if its grip is under 15 kg, and a wiggle always moves it. No
   speed is promised: just under 15 kg, a steady pull can take half a minute or more.
 - Only tested: turning a gesture into a wiggle. Also that a brick that's partly out sheds its load
   onto other paths with none going missing, and keeps it all if there's no other path.
@@ -78,13 +80,20 @@ button or a key calls the right rule.
   color and specks in the door, partly out, in the pit, on a stack and after a rewind. Those tests read
   the SVG, and not the pixels.
 
+**Looking at a brick never changes the wall, its past, or what Replay can show.**
+- Proved, in rules/undoing.stet: after a tap, or a still hold on a pinned brick, everything is bit for
+  bit as it would have been with no hand there, unless the hold has become a pull. It becomes one only
+  by a wiggle, or when its grip falls below 15 kg in the present, and in that case it always does.
+- Only tested: the quarter of a second, and the 4 pixels.
+
 **Rewinding puts each brick back exactly.**
-- Proved: taking hold of a brick saves the wall as it stood, bit for bit, and is refused only for a
-  stacked brick or during a rewind. Nothing else puts a brick in the hand. No amount of passing time
-  changes or drops a saved moment. A rewind makes for the latest one behind it and gets nearer with
-  each tick. Unless Replay, the slider or another Rewind takes over, it stops there and nowhere else.
-- Proved as a whole, in rules/undoing.stet: take hold at any moment, let a tick pass, then wiggle, let
-  go and wait in any order, and Rewind ends on the very wall that you began with.
+- Proved: each way of beginning a pull saves the wall as it stood, bit for bit. Taking hold is refused
+  only for a stacked brick or during a rewind. No amount of passing time changes or drops a saved
+  moment. A rewind makes for the latest one behind it and gets nearer with each tick. Unless Replay,
+  the slider or another Rewind takes over, it stops there and nowhere else.
+- Proved as a whole, in rules/undoing.stet: take hold at any moment, wiggle if the brick is pinned, let
+  a tick pass, then wiggle, let go and wait in any order, and Rewind ends on the very wall that you
+  began with.
 - Only tested: that the mouse, a finger, the keys and the buttons reach those rules, and that the page
   keeps time going until a rewind ends. That's tried while bricks are falling, and after the oldest
   frames have been dropped. Replay's pace, and that the same pull brings the same collapse, are only

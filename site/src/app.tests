@@ -1,5 +1,5 @@
 import test_tabs { BrowserTab, css, wait }
-import ./player { brick_position, hold, is_stacked, open_door, point_at_brick, wiggle_out }
+import ./player { brick_position, hold, is_stacked, open_door, point_at_brick, touch, wiggle_out }
 import ./rules/laying { lay_wall }
 
 with test_tabs
@@ -66,13 +66,10 @@ test "pressing where there's no brick takes hold of nothing, even when dragged o
   expect tab.count(css(".doorway .brick")) == 76
 }
 
-test "a finger pulls a brick as the mouse does" {
+test "after a quarter of a second, a finger pulls a brick as the mouse does" {
   set_time_limit(2m)
   tab = open_door()
-  (x, y) = brick_position(tab, 38)
-  tab.finger_down(css("#door"), x, y)
-  wait(300ms)
-  tab.finger_up()
+  touch(tab, 38, 550ms)
   wait(1s)
   expect tab.texts(css(".sticking-out .brick")) == ["38"]
 }

@@ -1,5 +1,7 @@
 import test_tabs { css, wait }
-import ./player { brick_position, hold, is_stacked, open_door, point_at_brick, start_a_fall, undermine }
+import ./player {
+  brick_position, hold, is_stacked, open_door, point_at_brick, start_a_fall, undermine,
+}
 import ./reading { count_in_pit, placements }
 
 with test_tabs
@@ -96,7 +98,10 @@ test "each way of taking hold saves its moment, even in the middle of a fall" {
       tab.point_at(css("#door"), x, y)
       tab.pointer_down()
     }
-    :finger => tab.finger_down(css("#door"), x, y)
+    :finger => {
+      tab.finger_down(css("#door"), x, y)
+      tab.finger_move(css("#door"), x + 3.0, y)
+    }
     :keys => for key in ["up", "enter"] { tab.press_in(css("#door"), key) }
   }
 
@@ -113,11 +118,18 @@ test "Rewind still goes back through every pull once the oldest frames have been
   tab = open_door()
   var before = List<List<Text>>()
 
-  // Brick 2 is pinned, so time goes on for as long as it's held.
-  for (number, time) in [(38, 1s), (28, 1s), (2, 22s)] {
+  for number in [38, 28] {
     before.push(placements(tab))
-    hold(tab, number, time)
+    hold(tab, number, 1s)
   }
+
+  // Brick 2 is still pinned after one wiggle, so time goes on for as long as it's held.
+  before.push(placements(tab))
+  point_at_brick(tab, 2)
+  tab.pointer_down()
+  tab.press("right")
+  wait(22s)
+  tab.pointer_up()
 
   // That leaves 600 frames and the three marks, which are counted from 0.
   expect tab.attribute("Time", "max") == "602"

@@ -1,17 +1,17 @@
 // The page's state, and the ways in which it changes.
 import router
-import ./rules/hand { Hand }
 import ./rules/knocks
 import ./rules/laying { lay_wall }
 import ./rules/news
 import ./rules/pots
 import ./rules/pull
-import ./rules/session as sessions { Session }
+import ./rules/session as sessions { Look, Session }
 import ./rules/wall as walls
 import ./scene/dust
 import ./sound
 
 const doors = 9999
+const longest_tap = 250ms
 const tick_ms = 1000.0 / F64(walls.ticks_a_second)
 
 // The address has the door's number, so a link gives someone else the same door.
@@ -23,7 +23,7 @@ pub var door = @door_in_address
 var session = Session(lay_wall(@door))
 
 pub live playback = @session.playback
-pub live holding: Hand? = @session.holding
+pub live in_hand = @session.in_hand()
 pub live wall = @session.past.shown()
 pub live firing = pots.load_kiln(@door)
 pub live pots_in_view = @firing.filter(pot => pot.is_in_view(@wall.bricks))
@@ -40,7 +40,8 @@ pub live report = news.report(@before_pull, @wall, shows_every_pot: @pots_in_vie
 pub live straining = resisting_brick()
 
 fn resisting_brick() -> Int? {
-  held = try @holding?.brick
+  if @session.looking?.is_light == true { return none }
+  held = try @in_hand
   if pull.feel_of(@wall.grip_on(held)) == :loose { none } else { held }
 }
 
@@ -57,6 +58,15 @@ task follow_address {
   @session = Session(lay_wall(@door))
 }
 
+// A finger takes hold only once it's been down for too long to be a tap.
+pub action touch(index: Int) {
+  restart if running
+
+  @session.touch(index)
+  await sleep(longest_tap + 1ms)
+  if @session.looking == Look { brick: index, is_light: true } { grab(index) }
+}
+
 pub fn grab(index: Int) { @session.grab(index) }
 pub fn rock(change: F64) { @session.rock(change) }
 pub fn let_go() { @session.let_go() }
@@ -68,7 +78,7 @@ pub fn scrub(frame: Int) { @session.scrub(frame) }
 fn tick() {
   if @playback != :stopped { return @session.tick() }
   before = @session.past.shown()
-  was_held = @holding?.brick
+  was_held = @session.holding?.brick
   @session.tick()
   for knock in knocks.between(before, @wall) {
     dust.raise(knock)
@@ -96,6 +106,7 @@ task keep_time {
     last_time = now
     while owed_ms >= tick_ms and @is_moving {
       tick()
+      @session.feel_again()
       owed_ms -= tick_ms
     }
   }

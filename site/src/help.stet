@@ -44,6 +44,10 @@ pub view Help() {
         " it from side to side as you hold."
       </p>
       <p>
+        <b>"Point or tap"</b>
+        " to read a brick's load. That changes nothing, and nor does holding a pinned brick still."
+      </p>
+      <p>
         <b>"Rewind"</b>
         " goes back to the moment before your last pull, and the slider moves through the fall. Pull a brick there to try another way."
       </p>

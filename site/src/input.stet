@@ -8,13 +8,19 @@ import ./scene/perspective
 // Moving the pointer this far rocks a brick from the middle to one side.
 const rock_pixels = 16.0
 
+// A pointer can slip this far to either side of where it was pressed, and not be wiggling.
+const slip_pixels = 4.0
+
 var pointed_at: Int? = none
 
 // This is the pointer that has hold of a brick. A second finger is ignored.
 var holder: Int? = none
 
+// Where across the window it was pressed, until it has gone further than a slip.
+var pressed_at: F64? = none
+
 // The index of the brick that's held, or else of the one that's pointed at.
-pub live chosen: Int? = game.holding?.brick else within_reach(@pointed_at)
+pub live chosen: Int? = game.in_hand else within_reach(@pointed_at)
 
 fn within_reach(index: Int?) -> Int? {
   if (try game.wall.bricks.get(try index)).place == :stack { none } else { index }
@@ -26,18 +32,27 @@ fn brick_under(event: PointerEvent) -> Int? {
 }
 
 pub fn press(event: PointerEvent) {
-  if event.button != 0 or (game.holding is not none and @holder is not none) { return }
+  if event.button != 0 or (game.in_hand is not none and @holder is not none) { return }
   @pointed_at = brick_under(event)
   @holder = event.id
-  game.grab(@pointed_at else return)
+  @pressed_at = event.client_x
+  index = @pointed_at else return
+  if event.touch { game.touch(index) } else { game.grab(index) }
 }
 
 pub fn move(event: PointerEvent) {
-  if game.holding is none {
+  if game.in_hand is none {
     @pointed_at = brick_under(event)
   } else if @holder == event.id {
-    game.rock(event.dx / rock_pixels)
+    wiggle(event)
   }
+}
+
+fn wiggle(event: PointerEvent) {
+  start = @pressed_at else return game.rock(event.dx / rock_pixels)
+  if (event.client_x - start).abs() <= slip_pixels { return }
+  @pressed_at = none
+  game.rock((event.client_x - start) / rock_pixels)
 }
 
 pub fn release(event: PointerEvent) {
@@ -67,7 +82,7 @@ pub fn press_key(event: KeyEvent) {
 }
 
 fn steer(arrow: Arrow) {
-  if game.holding is not none {
+  if game.in_hand is not none {
     if arrow == :left { game.rock(-2.0) }
     if arrow == :right { game.rock(2.0) }
     return
@@ -88,5 +103,5 @@ fn steer(arrow: Arrow) {
 
 fn take_or_leave() {
   @holder = none
-  if game.holding is none { game.grab(@chosen else return) } else { game.let_go() }
+  if game.in_hand is none { game.grab(@chosen else return) } else { game.let_go() }
 }

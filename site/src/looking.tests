@@ -1,6 +1,8 @@
 // In door 1, brick 38 is loose, and brick 2 is pinned.
 import test_tabs { BrowserTab, css, wait }
-import ./player { brick_position, hold, is_stacked, open_door, pixel, touch, undermine, wiggle_out }
+import ./player {
+  brick_position, hold, is_stacked, open_door, pixel, point_at_brick, touch, undermine, wiggle_out,
+}
 import ./reading { placements }
 
 with test_tabs
@@ -102,4 +104,54 @@ test "no way of looking changes the wall or its past, at any kind of moment" {
     wait(500ms)
     expect wall_and_past(tab) == before
   }
+}
+
+test "a move of over four pixels is a wiggle, and pulls even in a tap or on a pinned brick" {
+  set_time_limit(2m)
+  tab = open_door()
+  number = each(38, 2)
+  touch(tab, number, 200ms, slip: each(-4.5, 4.5))
+  expect tab.texts(css(".sticking-out .brick")) == ["{number}"]
+  tab.click("Rewind")
+  wait(1s)
+  expect tab.count(css(".sticking-out .brick")) == 0 and tab.is_disabled("Rewind")
+}
+
+test "a tap's quarter of a second starts afresh with the next tap" {
+  set_time_limit(2m)
+  tab = open_door()
+  for _ in 0..3 { touch(tab, 38, 200ms) }
+  wait(1s)
+  expect tab.is_disabled("Rewind")
+}
+
+test "Replay plays on under a tap, and under a hand on a pinned brick" {
+  set_time_limit(2m)
+  tab = open_door()
+  hold(tab, 38, 1s)
+  wait(3s)
+  pulled = wall_and_past(tab)
+  tab.type("Time", "0")
+  tab.click("Replay")
+  touch(tab, 75, 120ms)
+  point_at_brick(tab, 2)
+  tab.pointer_down()
+  wait(4s)
+  expect wall_and_past(tab) == pulled
+}
+
+test "a pinned brick that's held still comes out once a collapse has taken its load away" {
+  set_time_limit(5m)
+  tab = open_door()
+  for number in [43, 45, 41] {
+    wiggle_out(tab, number)
+    wait(5s)
+  }
+
+  wiggle_out(tab, 44)
+  point_at_brick(tab, 37)
+  tab.pointer_down()
+  expect tab.texts(css(".gauge strong")) == ["Pinned: wiggle it"]
+  wait(6s)
+  expect is_stacked(tab, 37)
 }

@@ -6,14 +6,24 @@ import ./wall { Wall }
 
 pub type Playback = stopped | rewinding(to: Int) | replaying
 
+// A hand that's on a brick and isn't pulling it. It's light while it may yet be a finger's tap.
+pub data Look { brick: Int, is_light: Bool }
+
 pub type Session {
   pub readonly past: History,
   pub readonly playback: Playback,
+  // The hand, while it pulls.
   pub readonly holding: Hand?,
+  pub readonly looking: Look?,
   // The ticks for which a replay has shown its frame.
   ticks_on_frame: Int,
 }
-  // A brick is only ever held in the present, and the latest mark is where the hand found it.
+  claim if @looking is some(it) {
+    @holding is none
+      and @playback is not :rewinding(_)
+      and 0 <= it.brick < @past.shown().bricks.size
+  }
+  // A brick is only ever pulled in the present, and the latest mark is where the hand found it.
   claim if @holding is not none { @playback == :stopped and not @past.is_in_past() }
   claim if @holding is some(it) {
     history.marks(@past.frames).last() is some(mark) and it.began_among(mark.wall.bricks)
@@ -24,9 +34,15 @@ pub type Session {
 
 pub fn Session.new(take start: Wall) -> Session {
   claim identical(result.past.shown().value, start)
-  claim result.holding is none and result.playback == :stopped and not result.can_rewind()
+  claim result.in_hand() is none and result.playback == :stopped and not result.can_rewind()
 
-  Session { past: History(start), playback: :stopped, holding: none, ticks_on_frame: 0 }
+  Session {
+    past: History(start),
+    playback: :stopped,
+    holding: none,
+    looking: none,
+    ticks_on_frame: 0,
+  }
 }
 
 // A second Rewind goes on from where the first one will stop.
@@ -43,43 +59,123 @@ pub fn Session.is_moving(self) -> Bool {
     or not (@past.is_in_past() or @past.shown().is_at_rest())
 }
 
+// The index of the brick that the hand is on, whether or not it's pulling.
+pub fn Session.in_hand(self) -> Int? {
+  if @holding is some(it) { it.brick } else { @looking?.brick }
+}
+
+pub fn Session.can_reach(self, index: Int) -> Bool {
+  @playback is not :rewinding(_) and @past.shown().bricks[index].place != :stack
+}
+
+// A pull has just begun. The moment is saved as it was shown, and so is all that came before it.
+spec fn Session.has_begun_pull(self, before: Session, index: Int) -> Bool {
+  @holding?.brick == index
+    and @past.frames[@past.cursor].is_mark
+    and @past.cursor == before.past.cursor
+    and identical(@past.shown(), before.past.shown())
+    and identical(@past.frames[..@past.cursor], before.past.frames[..@past.cursor])
+}
+
+pub spec fn Session.without_look(self) -> Session { Session { ..self, looking: none } }
+
+// A finger lands on a brick.
+pub fn Session.touch(edit self, index: Int) {
+  require 0 <= index < @past.shown().bricks.size
+
+  claim if old @can_reach(index) {
+    @is_only_looking(old self, Look { brick: index, is_light: true })
+  } else {
+    identical(self, old self)
+  }
+
+  if not @can_reach(index) { return }
+  @holding = none
+  @looking = Look { brick: index, is_light: true }
+}
+
+spec fn Session.is_only_looking(self, before: Session, look: Look) -> Bool {
+  identical(self, Session { ..before, holding: none, looking: look })
+}
+
+// The mouse or the keys take hold of a brick, or a finger has stayed on it for longer than a tap.
 pub fn Session.grab(edit self, index: Int) {
   require 0 <= index < @past.shown().bricks.size
 
   spec is_refused =
     (old @playback) is :rewinding(_) or (old @past).shown().bricks[index].place == :stack
-  claim if is_refused { identical(self, old self) } else { @holding?.brick == index }
-  claim if not is_refused { @holding?.wiggle == 0 }
+  claim if is_refused {
+    identical(self, old self)
+  } else if (old @past).shown().grip_on(index) >= 15_000 {
+    @is_only_looking(old self, Look { brick: index, is_light: false })
+  } else {
+    @has_begun_pull(old self, index) and @holding?.wiggle == 0
+  }
 
-  // A brick that can't move costs nothing to take hold of.
-  claim if (old @past).shown().grip_on(index) >= 15_000 { identical(@past, old @past) }
-
-  // The moment is saved just as it was shown, and so is all that came before it.
-  claim if not is_refused { @past.frames[@past.cursor].is_mark }
-  claim @past.cursor == old @past.cursor and identical(@past.shown(), old @past.shown())
-  claim identical(@past.frames[..@past.cursor], (old @past.frames)[..@past.cursor])
-
-  if @playback is :rewinding(_) or @past.shown().bricks[index].place == :stack { return }
-  @playback = :stopped
-  @past.mark()
-  @holding = Hand(@past.shown().bricks[index])
+  if not @can_reach(index) { return }
+  if @past.shown().is_pinned(index) {
+    @holding = none
+    @looking = Look { brick: index, is_light: false }
+  } else {
+    @begin_pull(Hand(@past.shown().bricks[index]))
+  }
 }
 
+fn Session.begin_pull(edit self, hand: Hand) {
+  proved require hand.began_among(@past.shown().bricks)
+
+  @playback = :stopped
+  @looking = none
+  @past.mark()
+  @holding = hand
+}
+
+// The first wiggle turns a look into a pull.
 pub fn Session.rock(edit self, change: F64) {
-  claim identical(self, Session { ..old self, holding: @holding })
-  claim @holding?.brick == (old @holding)?.brick
+  claim @in_hand() == old @in_hand()
+  claim if (old @looking) is some(look) and @looking is none {
+    @has_begun_pull(old self, look.brick) and @holding?.wiggle != 0
+  } else {
+    identical(self, Session { ..old self, holding: @holding })
+  }
 
   if edit @holding is some(it) { it.rock(change) }
+  look = @looking else return
+  var hand = Hand(@past.shown().bricks[look.brick])
+  hand.rock(change)
+  if hand.wiggle > 0 { @begin_pull(hand) }
+}
+
+// So does a load that has eased. That doesn't count in a replay, since a pull would forget the rest
+// of it. A look ends if the replay has stacked its brick.
+pub fn Session.feel_again(edit self) {
+  claim if (old @looking) is some(look)
+      and not look.is_light
+      and not old @past.is_in_past()
+      and old @can_reach(look.brick)
+      and (old @past).shown().grip_on(look.brick) < 15_000 {
+    @has_begun_pull(old self, look.brick) and @holding?.wiggle == 0
+  } else {
+    identical(self, Session { ..old self, looking: @looking })
+  }
+
+  look = @looking else return
+  if not @can_reach(look.brick) {
+    @looking = none
+  } else if not look.is_light and not @past.is_in_past() {
+    @grab(look.brick)
+  }
 }
 
 pub fn Session.let_go(edit self) {
-  claim identical(self, Session { ..old self, holding: none })
+  claim identical(self, Session { ..old self, holding: none, looking: none })
 
   @holding = none
+  @looking = none
 }
 
 pub fn Session.rewind(edit self) {
-  claim identical(@past, old @past) and @holding is none
+  claim identical(@past, old @past) and @in_hand() is none
 
   // It makes for the latest mark that's behind it, and skips none.
   spec start = if (old @playback) is :rewinding(earlier) { earlier } else { old @past.cursor }
@@ -88,21 +184,23 @@ pub fn Session.rewind(edit self) {
     and every later in to + 1..start { not @past.frames[later].is_mark }
 
   to = @past.mark_before(@rewind_start())
-  @holding = none
+  @let_go()
   @playback = :rewinding(to)
 }
 
 pub fn Session.replay_or_pause(edit self) {
-  claim identical(self, Session { ..old self, playback: @playback })
+  claim identical(self, Session { ..old self, playback: @playback, looking: @looking })
+  claim identical(@looking, if @past.is_in_past() { none } else { old @looking })
 
+  if @past.is_in_past() { @looking = none }
   @playback = if @past.is_in_past() and @playback != :replaying { :replaying } else { :stopped }
 }
 
 pub fn Session.scrub(edit self, frame: Int) {
-  claim identical(@past.frames, old @past.frames) and @holding is none and @playback == :stopped
+  claim identical(@past.frames, old @past.frames) and @in_hand() is none and @playback == :stopped
   claim if 0 <= frame < @past.frames.size { @past.cursor == frame }
 
-  @holding = none
+  @let_go()
   @playback = :stopped
   @past.seek(frame.clamp(0, @past.frames.size - 1))
 }
@@ -110,6 +208,7 @@ pub fn Session.scrub(edit self, frame: Int) {
 pub fn Session.tick(edit self) {
   claim identical(history.marks(@past.frames), history.marks(old @past.frames))
   claim if (old @holding) is none { @holding is none }
+  claim identical(@looking, old @looking)
 
   // The hand stays on its brick until that's stacked, and only the person can make it wiggle more.
   claim if (old @holding) is some(before) {

@@ -1,17 +1,29 @@
-import ./samples { column }
+import ./samples { column, wall_of }
 
 type BrickIndex = Int where 0 <= it <= 2
-type Move = grab(BrickIndex) | rock(Bool) | let_go | rewind | replay | scrub(u8) | wait(u8)
+
+type Move =
+  | touch(BrickIndex)
+  | grab(BrickIndex)
+  | rock(Bool)
+  | let_go
+  | rewind
+  | replay
+  | scrub(u8)
+  | wait(u8)
+
 type Moves = List<Move> where it.size <= 24
 
 fn Session.wait(edit self, ticks: Int) {
   for _ in 0..ticks {
     if @is_moving() { @tick() }
+    @feel_again()
   }
 }
 
 fn Session.play(edit self, move: Move) {
   match move {
+    :touch(index) => @touch(index)
     :grab(index) => @grab(index)
     :rock(is_left) => @rock(if is_left { -2.0 } else { 2.0 })
     :let_go => @let_go()
@@ -68,4 +80,39 @@ test "Rewind passes over a click that ended before any time had passed" {
   session.rewind()
   session.wait(180)
   expect session.past.shown() == laid
+}
+
+// The lowest brick is pinned only while the top one is on the column, and that's toppling off.
+fn toppling_column() -> Wall {
+  var wall = wall_of([(0.0, 0), (0.0, 1), (0.0, 2), (10.5, 3)])
+  wall.settle(10)
+  expect wall.is_pinned(0)
+  wall
+}
+
+test "a hand on a pinned brick leaves a fall alone, and begins to pull when the load eases" {
+  var session = Session(toppling_column()), untouched = Session(toppling_column())
+  session.grab(0)
+  while untouched.past.shown().is_pinned(0) {
+    expect session.past == untouched.past and session.holding is none
+    session.wait(1)
+    untouched.wait(1)
+  }
+
+  session.wait(600)
+  expect session.past.shown().bricks[0].place == :stack
+  session.rewind()
+  session.wait(180)
+  expect session.past.shown() == untouched.past.shown()
+}
+
+test "a load that eases in a replay starts no pull until the replay is over" {
+  var session = Session(toppling_column())
+  session.wait(600)
+  fallen = session.past.shown()
+  session.scrub(0)
+  session.replay_or_pause()
+  session.grab(0)
+  while session.holding is none { session.wait(1) }
+  expect session.past.shown() == fallen
 }

@@ -1,12 +1,13 @@
-// Puts a session's claims together into Rewind's whole promise. The page doesn't call this.
+// Puts a session's claims together into the whole promises of Rewind and of a look. The page
+// doesn't call these.
 import ./history { History, marks }
 import ./session as sessions { Session }
 
 // What can happen in the course of one pull.
 pub type Event = tick | rock(F64) | let_go
 
-// Someone takes hold of a brick, at any moment. Time begins to pass, they do what they like with
-// the brick for as long as they like, and they press Rewind.
+// Someone takes hold of a brick at any moment, and wiggles it if it's pinned. Time begins to pass,
+// they do what they like with the brick for as long as they like, and they press Rewind.
 pub fn pull_and_rewind(start: Session, index: Int, events: [Event]) -> Session {
   require 0 <= index < start.past.shown().bricks.size
   require start.past.shown().bricks[index].place != :stack and start.playback is not :rewinding(_)
@@ -16,12 +17,13 @@ pub fn pull_and_rewind(start: Session, index: Int, events: [Event]) -> Session {
 
   var session = start
   session.grab(index)
+  if session.holding is none { session.rock(2.0) }
   spec saved = marks(session.past.frames)
   session.tick()
   for event in events {
     invariant identical(marks(session.past.frames), saved)
     invariant session.playback == :stopped and not session.past.is_in_past()
-    invariant not session.past.frames[session.past.cursor].is_mark
+    invariant session.looking is none and not session.past.frames[session.past.cursor].is_mark
 
     match event {
       :tick => session.tick()
@@ -35,7 +37,7 @@ pub fn pull_and_rewind(start: Session, index: Int, events: [Event]) -> Session {
   spec goal = session.past.mark_before(session.past.cursor)
   session.rewind()
   while session.playback != :stopped {
-    invariant identical(session.past.frames, frames) and session.holding is none
+    invariant identical(session.past.frames, frames) and session.in_hand() is none
     invariant session.playback == :rewinding(goal)
       or (session.playback == :stopped and session.past.cursor == goal)
 
@@ -56,4 +58,35 @@ proof fn finds_the_last_mark(past: History) {
 
   // So the marks are those of the frames up to it.
   filter_join(past.frames[..found + 1], past.frames[found + 1..], frame => frame.is_mark)
+}
+
+// Someone looks at a brick for any length of time, while a twin session is left alone. The wall may
+// be resting, falling, paused or being replayed.
+pub fn look_beside_twin(
+  start: Session,
+  index: Int,
+  is_tap: Bool,
+  ticks: Int,
+) -> (Session, Session) {
+  require 0 <= index < start.past.shown().bricks.size and start.in_hand() is none
+  require is_tap or start.past.shown().grip_on(index) >= 15_000
+
+  // Unless the load eased and they began to pull, nothing tells the two apart.
+  claim result.0.holding is not none or identical(result.0, result.1)
+  claim if is_tap { result.0.holding is none }
+
+  var session = start, twin = start
+  if is_tap { session.touch(index) } else { session.grab(index) }
+  for _ in 0..ticks {
+    invariant session.holding is none and identical(session.without_look(), twin)
+    invariant if is_tap and session.looking is some(look) { look.is_light }
+
+    session.tick()
+    twin.tick()
+    session.feel_again()
+    if session.holding is not none { return (session, twin) }
+  }
+
+  session.let_go()
+  (session, twin)
 }

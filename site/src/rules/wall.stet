@@ -37,6 +37,7 @@ pub fn Wall.count_in(self, place: Place) -> Int { @bricks.count(it => it.place =
 pub fn Wall.fallen_count(self) -> Int { @bricks.count(it => it.has_fallen) }
 pub fn Wall.load_on(self, index: Int) -> Load { Load.on(index, @contacts) }
 pub fn Wall.grip_on(self, index: Int) -> Grip { pull.grip_of(@load_on(index)) }
+pub fn Wall.is_pinned(self, index: Int) -> Bool { pull.feel_of(@grip_on(index)) == :pinned }
 
 pub spec fn are_same_bricks(now: [Brick], before: [Brick]) -> Bool {
   now.size == before.size

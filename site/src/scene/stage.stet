@@ -26,7 +26,7 @@ pub view Stage() {
         aria-label="The kiln door"
         tabindex="0"
         class.can-grab={input.chosen is not none}
-        class.holding={game.holding is not none}
+        class.holding={game.in_hand is not none}
         on.pointerdown={input.press(event)}
         on.pointermove={input.move(event)}
         on.pointerup={input.release(event)}
@@ -34,7 +34,7 @@ pub view Stage() {
         on.pointerleave={input.leave(event)}
         on.keydown={input.press_key(event)}
         on.blur={game.let_go()}
-        on.contextmenu={if game.holding is not none { event.prevent_default() }}
+        on.contextmenu={if game.in_hand is not none { event.prevent_default() }}
       >
         <Doorway/>
         <Glow wall={game.wall} place={:doorway}/>
