@@ -1,6 +1,6 @@
 // Compares the gauge with the contacts of a wall that has had the same pull.
 import test_tabs { BrowserTab, css, wait }
-import ./player { hold, open_door, point_at_brick }
+import ./player { hold, is_stacked, open_door, point_at_brick }
 import ./rules/laying { lay_wall }
 import ./rules/samples { pull_out }
 import ./rules/wall { Wall }
@@ -79,4 +79,15 @@ test "the gauge falls as a laden brick is wiggled, and Rewind restores it" with 
   tab.press("r")
   wait(2s)
   expect tab.texts(css(".gauge p")) == untouched
+}
+
+test "a brick that drags comes out within five seconds, or the gauge says to wiggle"
+    with test_tabs {
+  set_time_limit(2m)
+  tab = open_door(address: "/?door=11")
+  point_at_brick(tab, 59)
+  tab.pointer_down()
+  says_to_wiggle = tab.has_text(css(".gauge strong"), "wiggle")
+  wait(5s)
+  expect says_to_wiggle or is_stacked(tab, 59)
 }
