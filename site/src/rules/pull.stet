@@ -35,6 +35,9 @@ pub fn feel_of(grip: Grip) -> Feel {
   // A loose brick comes out in a second, which is 60 ticks.
   claim if result == :loose { 60 * slide(grip, 0) >= all_the_way }
 
+  // Any other does in five, with half a second to spare for taking hold, or it asks for a wiggle.
+  claim result.label.contains("wiggle") or 270 * slide(grip, 0) >= all_the_way
+
   if grip >= strength { :pinned } else if grip > 6000 { :snug } else { :loose }
 }
 
