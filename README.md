@@ -21,8 +21,8 @@ It's written in Stet, whose pages are experimental. It has been tried only in Ch
 ## Using it
 
 - **Point** at a brick or **tap** it to read its load, and **press and hold** to pull it. If it takes
-  15 kg or more, **wiggle** from side to side as you hold. Fallen bricks can be picked up in the same
-  way.
+  15 kg or more it's pinned, so **wiggle** from side to side as you hold. The gauge asks for that from
+  13 kg, where a steady pull gets slow. Fallen bricks can be picked up in the same way.
 - **A look isn't a pull.** A finger pulls once it has wiggled, or been down for over a quarter of a
   second. A pinned brick that's held only strains, until it's wiggled or its load eases. A wiggle
   begins more than 4 pixels to the left or right of the press, so moving straight up or down isn't
@@ -68,8 +68,9 @@ button or a key calls the right rule.
   tick a held brick comes out by just the distance that its grip at that moment allows, and is
   stacked when it's all the way out and no sooner. No other brick is drawn out or stacked. More grip
   is never easier, and more wiggling never hurts. A pull has no wiggle until you give it one, and time only
-  lessens that. A steady pull moves a brick only if its grip is under 15 kg, and a wiggle always moves it. No
-  speed is promised: just under 15 kg, a steady pull can take half a minute or more.
+  lessens that. A steady pull moves a brick only if its grip is under 15 kg, and a wiggle always moves it. For
+  as long as the gauge doesn't say to wiggle, it comes at a pace that has it out in 4.5 seconds of the
+  wall's time.
 - Only tested: turning a gesture into a wiggle. Also that a brick that's partly out sheds its load
   onto other paths with none going missing, and keeps it all if there's no other path.
 

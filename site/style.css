@@ -11,6 +11,7 @@
 
 .feel-loose { --feel: #8fe3b0 }
 .feel-snug { --feel: #ffd166 }
+.feel-stubborn { --feel: #ffab66 }
 .feel-pinned { --feel: #ff8a70 }
 
 html, body { background: var(--night) }

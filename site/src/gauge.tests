@@ -15,6 +15,8 @@ fn expect_reading(tab: BrowserTab, twin: Wall, index: Int) {
 
   feel = if grip >= 15.0 {
     "Pinned: wiggle it"
+  } else if grip > 13.0 {
+    "Drags hard: wiggle it"
   } else if grip > 6.0 {
     "Drags"
   } else {

@@ -39,7 +39,7 @@ pub view Help() {
       </p>
       <p>
         <b>"Press and hold"</b>
-        " a brick to pull it. Your fingers can manage {pull.strength / 1000} kg. If it takes more, "
+        " a brick to pull it. Your fingers can manage {pull.strength / 1000} kg. If it takes more, or nearly that, "
         <b>"wiggle"</b>
         " it from side to side as you hold."
       </p>

@@ -102,7 +102,7 @@ pub fn expect_sound_door(door: Int) {
   expect_no_overlaps(laid)
   expect pots.load_kiln(door).all(pot => not pot.is_in_view(laid.bricks))
   feels = laid.bricks.map(it => pull.feel_of(laid.grip_on(it.index())))
-  expect pull.Feel.all.all(feel => feels.has(feel))
+  expect [pull.Feel.loose, :snug, :pinned].all(feel => feels.has(feel))
   expect_to_stay(laid)
 }
 

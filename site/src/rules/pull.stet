@@ -19,6 +19,7 @@ pub const strength = 15_000
 pub table Feel | label: Str {
   loose        | "Slides freely"
   snug         | "Drags"
+  stubborn     | "Drags hard: wiggle it"
   pinned       | "Pinned: wiggle it"
 }
 
@@ -38,7 +39,8 @@ pub fn feel_of(grip: Grip) -> Feel {
   // Any other does in five, with half a second to spare for taking hold, or it asks for a wiggle.
   claim result.label.contains("wiggle") or 270 * slide(grip, 0) >= all_the_way
 
-  if grip >= strength { :pinned } else if grip > 6000 { :snug } else { :loose }
+  if grip >= strength { return :pinned }
+  if grip > 13_000 { :stubborn } else if grip > 6000 { :snug } else { :loose }
 }
 
 // How far a held brick comes out in one tick. A steady pull moves it by whatever strength the grip
