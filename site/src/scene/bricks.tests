@@ -55,3 +55,12 @@ test "a brick looks the same in the door, partly out, in the pit, on a stack and
   expect tab.count(css(".doorway .brick")) == 74
   expect looks(tab) == as_laid
 }
+
+// What comes later in the picture is painted on top.
+fn over_lines_of(place: Str) -> Text { css(".glow-{place} ~ * .stamp") }
+
+test "the brightest lines don't cover the numbers of the bricks that they run through" {
+  set_time_limit(2m)
+  on_top = open_door().texts(over_lines_of("doorway"))
+  expect on_top.has("2") and on_top.has("31") and on_top.has("37")
+}
