@@ -64,3 +64,23 @@ test "the brightest lines don't cover the numbers of the bricks that they run th
   on_top = open_door().texts(over_lines_of("doorway"))
   expect on_top.has("2") and on_top.has("31") and on_top.has("37")
 }
+
+// Each of these bricks has its own number in its middle, and over the lines of that place.
+fn expect_numbers_on_top(tab: BrowserTab, group: Str, place: Str) {
+  (numbers, stamps) = (tab.texts(over_lines_of(place)), tab.bounding_boxes(over_lines_of(place)))
+  faces = tab.bounding_boxes(css(".{group} .brick .stamp"))
+  for i, number in tab.texts(css(".{group} .brick")) {
+    found = numbers.find_last_where(it => it == number) else panic("a line can cover {number}")
+    expect stamps[found].x.is_near(faces[i].x, 0.5) and stamps[found].y.is_near(faces[i].y, 0.5)
+  }
+}
+
+test "every number is over the lines, in the door, in the pit, partly out and on a stack" {
+  set_time_limit(3m)
+  tab = open_door(address: "/?door=138")
+  hold(tab, 21, 4s)
+  hold(tab, 74, 200ms)
+  wait(3s)
+  for group in ["doorway", "stacks"] { expect_numbers_on_top(tab, group, "doorway") }
+  for group in ["pit", "sticking-out"] { expect_numbers_on_top(tab, group, "pit") }
+}
