@@ -78,8 +78,8 @@ button or a key calls the right rule.
 - Proved: every moment of a door's history has the bricks that it began with, each with the same
   number, shape, weight and seed for its color. No number is missing or repeated.
 - Only tested: that the page draws each of them once, with its own outline, and with the same outline,
-  color and specks in the door, partly out, in the pit, on a stack and after a rewind. Those tests read
-  the SVG, and not the pixels.
+  color and specks in the door, partly out, in the pit, on a stack and after a rewind. Also that its
+  number is drawn over the glowing lines. Those tests read the SVG, and not the pixels.
 
 **Looking at a brick never changes the wall, its past, or what Replay can show.**
 - Proved, in rules/undoing.stet: after a tap, or a still hold on a pinned brick, everything is bit for

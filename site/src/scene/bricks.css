@@ -3,12 +3,13 @@
 .lit-edge { stroke: rgb(255 235 205 / 0.2) }
 .shaded-edge { stroke: rgb(20 8 4 / 0.3) }
 .specks { stroke: rgb(35 18 10 / 0.35); stroke-width: 0.35; stroke-linecap: round }
-.stamp { font: 700 3.1px var(--font-heading); text-anchor: middle; fill: rgb(22 10 5 / 0.7); text-rendering: geometricPrecision }
+.stamp { font: 700 3.5px var(--font-heading); font-variant-numeric: lining-nums; text-anchor: middle; text-rendering: geometricPrecision }
+.stamp { fill: #ffe9c7; stroke: #2b170e; stroke-width: 0.9; stroke-linejoin: round; paint-order: stroke }
 .shadow { fill: rgb(10 5 5 / 0.4) }
 .scorched { fill: #b3835a; stroke: #4a2c1a; stroke-width: 0.25; stroke-linejoin: round }
 
 @media (prefers-reduced-motion: no-preference) {
-  .straining { animation: shudder 0.07s infinite alternate }
+  .straining, .shuddering { animation: shudder 0.07s infinite alternate }
   .carried { animation: carry 0.7s cubic-bezier(0.45, 0, 0.2, 1) }
 }
 

@@ -60,7 +60,16 @@ view Face(identity: Frozen<Identity>) {
   <path class="lit-edge" d={edges_facing(identity, Vector(-0.5, -0.8))}/>
   <path class="shaded-edge" d={edges_facing(identity, Vector(0.5, 0.8))}/>
   <path class="specks" d={specks(identity)}/>
-  <text class="stamp" y="1.1">"{identity.number}"</text>
+  <Stamp number={identity.number}/>
+}
+
+view Stamp(number: Int) { <text class="stamp" y="1.2">"{number}"</text> }
+
+// The lines run over a flush brick's face, so its number is drawn again on top of them.
+pub view NumberOnTop(it: Brick, is_straining: Bool) {
+  <g class.shuddering={is_straining} transform={placement(it.motion.position, it.motion.angle)}>
+    <Stamp number={it.identity.number}/>
+  </g>
 }
 
 fn edges_facing(identity: Identity, direction: Vector) -> Text {

@@ -2,8 +2,9 @@
 import ../game
 import ../input
 import ../rules/brick { Brick }
+import ../rules/kiln { Place }
 import ../rules/pull
-import ./bricks { FlushBrick, RaisedBrick, StackedBrick }
+import ./bricks { FlushBrick, NumberOnTop, RaisedBrick, StackedBrick }
 import ./drawing
 import ./dust { Dust }
 import ./glow { Glow }
@@ -38,9 +39,11 @@ pub view Stage() {
       >
         <Doorway/>
         <Glow wall={game.wall} place={:doorway}/>
+        <Numbers place={:doorway}/>
         <Stacks/>
         <Pit/>
         <Glow wall={game.wall} place={:pit}/>
+        <Numbers place={:pit}/>
         <StickingOut/>
         <Dust/>
         <Highlight/>
@@ -76,6 +79,16 @@ view Pit() {
     for it in game.wall.bricks key it.identity.number {
       if it.place == :pit and it.drawn == 0 {
         <FlushBrick it={it} is_straining={game.straining == it.index()}/>
+      }
+    }
+  </g>
+}
+
+view Numbers(place: Place) {
+  <g class="numbers-{place.name}" aria-hidden="true">
+    for it in game.wall.bricks key it.identity.number {
+      if it.place == place and it.drawn == 0 {
+        <NumberOnTop it={it} is_straining={game.straining == it.index()}/>
       }
     }
   </g>
