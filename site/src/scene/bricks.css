@@ -5,6 +5,7 @@
 .specks { stroke: rgb(35 18 10 / 0.35); stroke-width: 0.35; stroke-linecap: round }
 .stamp { font: 700 3.5px var(--font-heading); font-variant-numeric: lining-nums; text-anchor: middle; text-rendering: geometricPrecision }
 .stamp { fill: #ffe9c7; stroke: #2b170e; stroke-width: 0.9; stroke-linejoin: round; paint-order: stroke }
+.flush .stamp { fill: none; stroke: none }
 .shadow { fill: rgb(10 5 5 / 0.4) }
 .scorched { fill: #b3835a; stroke: #4a2c1a; stroke-width: 0.25; stroke-linejoin: round }
 

@@ -6,7 +6,7 @@ import ./perspective
 
 pub view FlushBrick(it: Brick, is_straining: Bool) {
   <g
-    class="brick"
+    class="brick flush"
     class.straining={is_straining}
     data-number={it.identity.number}
     transform={placement(it.motion.position, it.motion.angle)}
@@ -65,7 +65,7 @@ view Face(identity: Frozen<Identity>) {
 
 view Stamp(number: Int) { <text class="stamp" y="1.2">"{number}"</text> }
 
-// The lines run over a flush brick's face, so its number is drawn again on top of them.
+// The lines run over a flush brick's face, so its number is painted apart from it, on top of them.
 pub view NumberOnTop(it: Brick, is_straining: Bool) {
   <g class.shuddering={is_straining} transform={placement(it.motion.position, it.motion.angle)}>
     <Stamp number={it.identity.number}/>
