@@ -9,8 +9,11 @@ pub const ticks_a_frame = 2
 // seconds.
 const most_unmarked = 600
 
-// A mark is the moment before a brick was taken hold of.
+// A mark is the moment before a pull began.
 pub data Frame { wall: Frozen<Wall>, is_mark: Bool = false }
+
+// The other frames are only the motion in between.
+pub fn Frame.is_worth_keeping(self) -> Bool { @is_mark or @wall.is_at_rest() }
 
 pub type History {
   pub readonly frames: List<Frame>,
@@ -36,6 +39,13 @@ pub fn History.new(take start: Wall) -> History {
   }
 }
 
+pub fn History.of(take frames: List<Frame>, cursor: Int) -> History {
+  proved require 0 <= cursor < frames.size and frames[0].is_mark
+  proved require every frame in frames { are_same_bricks(frame.wall.bricks, frames[0].wall.bricks) }
+
+  History { frames, cursor, ticks_in_last_frame: ticks_a_frame }
+}
+
 pub fn History.shown(self) -> Frozen<Wall> { @frames[@cursor].wall }
 pub fn History.is_in_past(self) -> Bool { @cursor < @frames.size - 1 }
 
@@ -56,6 +66,35 @@ pub fn History.seek(edit self, index: Int) {
   claim identical(@shown(), @frames[index].wall)
 
   @cursor = index
+}
+
+// This history without its motion, and showing the frame at `index`.
+pub fn History.abridged(self, index: Int) -> History {
+  require 0 <= index < @frames.size
+
+  claim identical(result.frames[result.cursor], @frames[index])
+
+  // Rewind goes back through the same moments, and no pull that came after is lost either.
+  claim identical(marks(result.frames[..result.cursor]), marks(@frames[..index]))
+  claim identical(marks(result.frames[result.cursor + 1..]), marks(@frames[index + 1..]))
+
+  // Every moment really happened.
+  claim every kept in result.frames {
+    any frame in @frames { identical(kept, frame) }
+  }
+
+  var frames = @frames[..index].filter(frame => frame.is_mark)
+  cursor = frames.size
+  frames.push(@frames[index])
+  frames.append(@frames[index + 1..].filter(frame => frame.is_worth_keeping()))
+  proof every_mark_is_worth_keeping(@frames[index + 1..])
+  History.of(frames, cursor)
+}
+
+proof fn every_mark_is_worth_keeping(frames: [Frame]) {
+  claim identical(marks(frames.filter(frame => frame.is_worth_keeping())), marks(frames))
+
+  if frames.size > 0 { every_mark_is_worth_keeping(frames[..frames.size - 1]) }
 }
 
 // Begins a pull from the moment that's shown, and forgets what came after it.
@@ -88,6 +127,19 @@ pub fn History.tick(edit self, hand: Hand?) {
     @frames[@cursor] = frame
     @ticks_in_last_frame += 1
   }
+}
+
+// Adds the moment that would come next if nobody touched the wall, and doesn't go on to it.
+pub fn History.look_ahead(edit self) {
+  require not @is_in_past()
+
+  claim @is_in_past() and @cursor == old @cursor
+  claim identical(@frames[..@cursor + 1], old @frames)
+
+  var next = @frames[@cursor].wall.value
+  next.tick(none)
+  @frames.push(Frame { wall: Frozen.of(next) })
+  @ticks_in_last_frame = 1
 }
 
 fn thin_out(edit frames: List<Frame>) {

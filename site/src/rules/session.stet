@@ -45,6 +45,43 @@ pub fn Session.new(take start: Wall) -> Session {
   }
 }
 
+// Takes up a history that was kept.
+pub fn Session.resume(take kept: History) -> Session {
+  claim identical(result.past.shown(), kept.shown())
+  claim identical(result.past.frames[..kept.cursor], kept.frames[..kept.cursor])
+  claim result.past.cursor == kept.cursor
+  claim result.in_hand() is none and not result.is_moving()
+
+  // Time only stands still in the past, so bricks that were left in mid-air are given a next
+  // moment.
+  var past = kept
+  if not past.is_in_past() and not past.shown().is_at_rest() { past.look_ahead() }
+  Session { past, playback: :stopped, holding: none, looking: none, ticks_on_frame: 0 }
+}
+
+// What to come back to if the person left now.
+pub fn Session.as_left(self) -> History {
+  claim identical(
+    result,
+    @past.abridged(if @playback is :rewinding(to) { to } else { @past.cursor }),
+  )
+
+  @past.abridged(@rewind_start())
+}
+
+// The same, except that while bricks move it's the moment before the pull. So it seldom changes.
+pub fn Session.to_keep(self) -> History {
+  claim if not @is_moving() or @playback is :rewinding(_) { identical(result, @as_left()) }
+  claim identical(result, @as_left())
+    or identical(result, @past.abridged(@past.mark_before(@past.cursor)))
+
+  if @is_moving() and not @past.frames[@rewind_start()].is_worth_keeping() {
+    return @past.abridged(@past.mark_before(@past.cursor))
+  }
+
+  @as_left()
+}
+
 // A second Rewind goes on from where the first one will stop.
 fn Session.rewind_start(self) -> Int {
   if @playback is :rewinding(to) { to } else { @past.cursor }

@@ -116,3 +116,50 @@ test "a load that eases in a replay starts no pull until the replay is over" {
   while session.holding is none { session.wait(1) }
   expect session.past.shown() == fallen
 }
+
+// The walls that Rewind stops at, from here to the start.
+fn Session.rewind_stops(take self) -> List<Frozen<Wall>> {
+  var session = self, stops = List<Frozen<Wall>>()
+  while session.can_rewind() {
+    session.rewind()
+    session.wait(300)
+    stops.push(session.past.shown())
+  }
+
+  stops
+}
+
+test "whatever came before, a session resumes where it was left, and rewinds the same way" (
+  moves: Moves,
+) {
+  var session = Session(column(4))
+  for move in moves { session.play(move) }
+  var resumed = Session.resume(session.as_left())
+  expect resumed.to_keep() == session.as_left()
+  resumed.wait(10)
+  while session.playback is :rewinding(_) { session.tick() }
+  expect resumed.past.shown() == session.past.shown()
+  expect resumed.rewind_stops() == session.rewind_stops()
+}
+
+test "what's kept is the moment before a pull, until the wall is at rest again" {
+  var session = Session(column(3))
+  laid = session.to_keep()
+  session.grab(1)
+  while session.is_moving() {
+    expect session.to_keep() == laid
+    session.wait(1)
+  }
+
+  expect session.to_keep().frames.map(it => it.wall) == [laid.shown(), session.past.shown()]
+}
+
+test "a fall that was left in mid-air ends as it would have" {
+  var session = Session(toppling_column())
+  session.wait(15)
+  var resumed = Session.resume(session.as_left())
+  resumed.replay_or_pause()
+  resumed.wait(600)
+  session.wait(600)
+  expect resumed.past.shown() == session.past.shown() and resumed.past.shown().fallen_count() == 1
+}
