@@ -1,5 +1,6 @@
 // The law of a dry joint. Every force that one brick puts on another is a Force, and only this file
 // can write one.
+import bytes { Bytes }
 
 // The friction of one firebrick on another, as a share of the pressure between them.
 pub const roughness = 0.7
@@ -11,6 +12,9 @@ pub type Force { pub readonly pressure: F64, pub readonly friction: F64 }
   claim @friction.abs() <= 0.7 * @pressure
   // Bricks that aren't pressed together don't cling to each other.
   claim if @pressure == 0.0 { @friction == 0.0 }
+
+// One that breaks the law can't be read.
+pub Force is Bytes
 
 pub fn Force.new() -> Force { Force { pressure: 0.0, friction: 0.0 } }
 

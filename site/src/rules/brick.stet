@@ -21,6 +21,9 @@ pub data Brick {
   has_fallen: Bool = false,
 }
 
+// All of a brick but its identity.
+pub data Pose { motion: Motion, place: Place, drawn: Depth, slot: Int, has_fallen: Bool }
+
 // The outline is where the brick is put.
 pub fn Brick.new(number: Int, outline: Polygon, grain: Int = 0) -> Brick {
   Brick {
@@ -31,6 +34,15 @@ pub fn Brick.new(number: Int, outline: Polygon, grain: Int = 0) -> Brick {
 
 // Its place in the wall's list, which never changes.
 pub fn Brick.index(self) -> Int { @identity.number - 1 }
+
+pub fn Brick.pose(self) -> Pose {
+  Pose { motion: @motion, place: @place, drawn: @drawn, slot: @slot, has_fallen: @has_fallen }
+}
+
+pub fn Brick.in_pose(self, pose: Pose) -> Brick {
+  Pose { motion, place, drawn, slot, has_fallen } = pose
+  Brick { identity: @identity, motion, place, drawn, slot, has_fallen }
+}
 
 pub fn Brick.outline(self) -> Polygon {
   @identity.solid.outline.placed(@motion.position, angle: @motion.angle)

@@ -2,7 +2,7 @@
 import ../physics/body { Motion }
 import ../physics/contact { Contact }
 import ../physics/solver
-import ./brick { Brick }
+import ./brick { Brick, Pose }
 import ./hand { Hand }
 import ./kiln { Place }
 import ./load { Load }
@@ -29,6 +29,26 @@ pub fn Wall.new(take bricks: List<Brick>) -> Wall {
   require every i in 0..bricks.size { bricks[i].identity.number == i + 1 }
 
   Wall { bricks, contacts: [], calm_ticks: 0 }
+}
+
+// All of a wall but its bricks' identities, which are the same at every moment of a door.
+pub data Snapshot { poses: List<Pose>, contacts: List<Contact>, calm_ticks: Int }
+
+pub fn Wall.snapshot(self) -> Snapshot {
+  Snapshot { poses: @bricks.map(it => it.pose()), contacts: @contacts, calm_ticks: @calm_ticks }
+}
+
+// This wall's bricks, at the moment of the snapshot.
+pub fn Wall.restored(self, take snapshot: Snapshot) -> Wall? {
+  claim if result is some(wall) { are_same_bricks(wall.bricks, @bricks) }
+
+  Snapshot { poses, contacts, calm_ticks } = take snapshot
+  if poses.size != @bricks.size { return none }
+  Wall {
+    bricks: List.filled_by(poses.size, i => @bricks[i].in_pose(poses[i])),
+    contacts,
+    calm_ticks,
+  }
 }
 
 pub fn Wall.is_at_rest(self) -> Bool { @calm_ticks >= ticks_to_rest }

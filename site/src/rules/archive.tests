@@ -1,0 +1,81 @@
+import ./laying { lay_wall }
+import ./samples { column, wiggle_at }
+import ./session { Session }
+
+// Wiggles a brick for that long or until it's out, and then waits for that long or for rest.
+fn pull(edit session: Session, index: Int, ticks: Int) {
+  session.grab(index)
+  for tick in 0..ticks {
+    session.rock(wiggle_at(tick))
+    if session.is_moving() { session.tick() }
+  }
+
+  session.let_go()
+  for _ in 0..ticks {
+    if session.is_moving() { session.tick() }
+  }
+}
+
+// Unlike `==`, these tell 0.0 from -0.0.
+fn bits_of(past: History) -> List<List<u8>> { past.frames.map(write_frame) }
+
+test "a door that has been taken down reads back whole, from a file of under two megabytes" {
+  set_time_limit(4m)
+  laid = lay_wall(1)
+  var session = Session(laid), archive: Archive? = none
+  for index in 0..laid.bricks.size {
+    pull(edit session, index * 7 % 76, 600)
+    archive = Archive.of(session.to_keep(), archive)
+  }
+
+  expect session.past.shown().count_in(:stack) == 76 and session.past.shown().fallen_count() > 0
+  file = archive?.to_bytes() else panic("nothing was pulled")
+  read = Archive.read(file, laid) else panic("it can't be read")
+  expect read.past == session.to_keep() and bits_of(read.past) == bits_of(session.to_keep())
+  expect read.past.frames.size == 77 and file.size < 2_000_000
+}
+
+type BrickIndex = Int where 0 <= it <= 2
+type Step = pull(BrickIndex, u8) | scrub(u8)
+type Steps = List<Step> where it.size <= 10
+
+test "using pages again never changes a file, wherever the history has branched" (steps: Steps) {
+  var session = Session(column(3))
+  var archive = Archive.of(session.to_keep(), none)
+  for step in steps {
+    match step {
+      :pull(index, ticks) => pull(edit session, index, ticks)
+      :scrub(frame) => session.scrub(frame)
+    }
+
+    archive = Archive.of(session.as_left(), archive)
+    expect archive.to_bytes() == Archive.of(session.as_left(), none).to_bytes()
+  }
+
+  expect Archive.read(archive.to_bytes(), column(3))?.past == session.as_left()
+}
+
+fn small_file() -> List<u8> {
+  var session = Session(column(2))
+  pull(edit session, 1, 20)
+  Archive.of(session.to_keep(), none).to_bytes()
+}
+
+test "a file that's cut short, or has any one bit wrong, isn't read" {
+  set_time_limit(2m)
+  (laid, file) = (column(2), small_file())
+  expect Archive.read(file, laid) is not none
+  for at in 0..file.size {
+    expect Archive.read(file[..at], laid) is none
+    for bit in 0..8 {
+      var damaged = copy file
+      damaged[at] ^= 1 << bit
+      expect Archive.read(damaged, laid) is none
+    }
+  }
+}
+
+test "another door's file isn't read, even if it has as many bricks" {
+  expect Archive.read(small_file(), column(3)) is none
+  expect Archive.read(small_file(), samples.settled([(0.0, 0), (30.0, 0)])) is none
+}
