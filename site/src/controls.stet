@@ -1,8 +1,14 @@
 // The bar under the picture.
 import icons { Icon }
 import ./game
+import ./keeping
 
 pub view Controls() {
+  <div class="unkept" role="status">
+    if keeping.has_failed {
+      <p>"This door isn't being kept, as the browser won't save it."</p>
+    }
+  </div>
   <div class="controls">
     <p class="news" role="status">
       if game.is_frozen_in_motion {

@@ -68,14 +68,14 @@ test "a press on a brick doesn't stop a rewind halfway" {
 
 test "Rewind while bricks are in the air puts them back, and Replay lets them finish falling" {
   set_time_limit(3m)
-  tab = open_door(address: "/?door=138")
-  standing = placements(tab)
-  start_a_fall(tab)
+  twin = open_door(address: "/?door=138", browser: "twin")
+  standing = placements(twin)
+  start_a_fall(twin)
   wait(3s)
-  landed = placements(tab)
+  landed = placements(twin)
+  twin.close()
 
-  tab.reload()
-  tab.set_frame_rate(20)
+  tab = open_door(address: "/?door=138")
   start_a_fall(tab)
   tab.click("Rewind")
   wait(3s)

@@ -1,5 +1,6 @@
 // The page's state, and the ways in which it changes.
 import router
+import ./keeping
 import ./rules/knocks
 import ./rules/laying { lay_wall }
 import ./rules/news
@@ -12,6 +13,7 @@ import ./sound
 
 const doors = 9999
 const longest_tap = 250ms
+const longest_opening = 5s
 const tick_ms = 1000.0 / F64(walls.ticks_a_second)
 
 // The address has the door's number, so a link gives someone else the same door.
@@ -22,6 +24,11 @@ live door_in_address: Int = Door.of(router.query("door")?.to_int() else 1) else 
 pub var door = @door_in_address
 var session = Session(lay_wall(@door))
 
+// Until the browser has said what it kept, the door is hidden and can't be touched.
+pub var is_opening = true
+var opened_on = @session.past.shown()
+
+pub live is_as_opened = @wall == @opened_on
 pub live playback = @session.playback
 pub live in_hand = @session.in_hand()
 pub live wall = @session.past.shown()
@@ -56,18 +63,51 @@ task follow_address {
   if @door == @door_in_address { return }
   @door = @door_in_address
   @session = Session(lay_wall(@door))
+  @is_opening = true
+}
+
+task open_door {
+  run while @is_opening
+  restart on @door
+
+  if await keeping.open(@door, @wall.value) is some(kept) { @session = Session.resume(kept) }
+  @opened_on = @wall
+  @is_opening = false
+}
+
+// Storage that never answers mustn't stop the toy.
+task give_up_opening {
+  run while @is_opening
+  restart on @door
+
+  await sleep(longest_opening)
+  @is_opening = false
+}
+
+live to_keep = @session.to_keep()
+live is_pulling = @session.holding is not none
+
+task keep_door {
+  run while not @is_opening
+  restart on @to_keep, @is_pulling
+
+  keeping.keep(@to_keep, @is_pulling)
 }
 
 // A finger takes hold only once it's been down for too long to be a tap.
 pub action touch(index: Int) {
   restart if running
 
+  if @is_opening { return }
   @session.touch(index)
   await sleep(longest_tap + 1ms)
   if @session.looking == Look { brick: index, is_light: true } { grab(index) }
 }
 
-pub fn grab(index: Int) { @session.grab(index) }
+pub fn grab(index: Int) {
+  if not @is_opening { @session.grab(index) }
+}
+
 pub fn rock(change: F64) { @session.rock(change) }
 pub fn let_go() { @session.let_go() }
 pub fn rewind() { @session.rewind() }

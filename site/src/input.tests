@@ -100,7 +100,7 @@ test "holding down a key that gives a command does just what a press of it does"
   set_time_limit(3m)
   key = each("r", "p", "space", "enter")
   [pressed, held] = [0, 1].map(repeats => {
-    tab = open_door()
+    tab = open_door(browser: "{repeats}")
     for number in [38, 28, 75] { hold(tab, number, 200ms) }
     tab.press("r")
     wait(1s)

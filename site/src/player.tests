@@ -3,8 +3,8 @@ import test_tabs { BrowserTab, becomes_true, css, open_tab, wait }
 import ./reading { count_in_pit, placements }
 
 // The wall goes at its full speed at 20 frames a second, and the tests have less to draw.
-pub fn open_door(address: Str = "/") -> BrowserTab {
-  tab = open_tab(address)
+pub fn open_door(address: Str = "/", browser: Str = "tab") -> BrowserTab {
+  tab = open_tab(address, browser: browser)
   tab.set_frame_rate(20)
   tab
 }

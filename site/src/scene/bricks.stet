@@ -31,13 +31,15 @@ pub view RaisedBrick(it: Brick, is_straining: Bool) {
   </g>
 }
 
-// The style sheet carries it over from where it came out.
-pub view StackedBrick(it: Brick, position: Vector) {
+// The style sheet carries it over from where it came out, unless it was here when the door opened.
+pub view StackedBrick(it: Brick, position: Vector, is_arriving: Bool) {
+  var is_carried = is_arriving
+
   from = perspective.front_center(it) - position
 
   <g class="brick" data-number={it.identity.number} transform={placement(position, 0.0)}>
     <g
-      class="carried"
+      class.carried={@is_carried}
       style.--from-x="{from.x}px"
       style.--from-y="{from.y}px"
       style.--from-angle="{it.motion.angle}rad"

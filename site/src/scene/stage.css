@@ -4,7 +4,8 @@
 @property --reach { syntax: "<number>"; inherits: false; initial-value: 77 }
 .frame { position: absolute; left: 50%; bottom: 0; translate: -50% 0; width: min(150cqh, 100cqw); aspect-ratio: 3 / 2 }
 @container (aspect-ratio < 1.1) { .frame { width: min(150cqh, 15000cqw / var(--reach)) } }
-@media (prefers-reduced-motion: no-preference) { .frame { transition: --reach 0.5s } }
+@media (prefers-reduced-motion: no-preference) { .frame { transition: --reach 0.5s, opacity 0.15s } }
+[aria-busy="true"] .frame { opacity: 0; transition: none }
 
 svg { position: absolute; inset: 0; width: 100%; height: 100%; max-width: none; overflow: visible }
 #door { will-change: transform; touch-action: none; -webkit-tap-highlight-color: transparent }

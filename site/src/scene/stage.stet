@@ -15,7 +15,7 @@ import ./stacking
 import ./strain { Strain }
 
 pub view Stage() {
-  <div class="stage">
+  <div class="stage" aria-busy={game.is_opening}>
     <div class="frame" style.--reach={reach_needed(game.wall.bricks)}>
       <svg viewBox={drawing.view_box} aria-hidden="true">
         <Scenery><Shelves firing={game.firing}/></Scenery>
@@ -105,7 +105,11 @@ view StickingOut() {
 view Stacks() {
   <g class="stacks">
     for stacked in stacking.arrange(game.wall.bricks) {
-      <StackedBrick it={game.wall.bricks[stacked.index]} position={stacked.position}/>
+      <StackedBrick
+        it={game.wall.bricks[stacked.index]}
+        position={stacked.position}
+        is_arriving={not game.is_as_opened}
+      />
     }
   </g>
 }

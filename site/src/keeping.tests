@@ -1,0 +1,118 @@
+import test_tabs { BrowserTab, css, wait }
+import ./player { hold, open_door, point_at_brick, undermine, wiggle_out }
+import ./reading { placements }
+
+with test_tabs
+
+fn tally(tab: BrowserTab) -> Text { tab.texts(css(".tally dd")).join(" ") }
+
+fn pull_and_rest(tab: BrowserTab, numbers: [Int]) {
+  for number in numbers { wiggle_out(tab, number) }
+  wait(4s)
+}
+
+fn rewind(tab: BrowserTab) {
+  tab.click("Rewind")
+  wait(3s)
+}
+
+test "a reload keeps the pulls, and the moment before each" {
+  set_time_limit(3m)
+  tab = open_door()
+  laid = placements(tab)
+  pull_and_rest(tab, [38, 28, 75])
+  expect tab.count(css(".carried")) == 3
+  tab.reload()
+  expect tally(tab) == "73 3 0" and tab.count(css(".carried")) == 0
+  rewind(tab)
+  tab.reload()
+  expect tally(tab) == "74 2 0" and tab.texts(css(".stacks .brick")) == ["38", "28"]
+  for _ in 0..2 { rewind(tab) }
+  expect placements(tab) == laid and tab.is_disabled("Rewind")
+}
+
+test "Back shows a collapse as it lay, and Rewind still undoes it" {
+  set_time_limit(5m)
+  tab = open_door()
+  (standing, _) = undermine(tab)
+  hold(tab, 1, 200ms)
+  wait(4s)
+  expect tab.texts(css(".sticking-out .brick")) == ["1"]
+  (fallen, screen) = (placements(tab), tab.texts(css(".news, .tally, .pots")))
+  tab.click("New door")
+  expect tab.count(css(".pit .brick")) == 0
+  tab.back()
+  expect placements(tab) == fallen and tab.texts(css(".news, .tally, .pots")) == screen
+  for _ in 0..2 { rewind(tab) }
+  expect placements(tab) == standing
+}
+
+test "sliding to the start loses nothing until a pull begins the door afresh" {
+  set_time_limit(3m)
+  tab = open_door()
+  pull_and_rest(tab, [38, 28])
+  tab.type("Time", "0")
+  tab.reload()
+  expect tally(tab) == "76 0 0" and tab.attribute("Time", "max") == "2"
+  pull_and_rest(tab, [75])
+  tab.reload()
+  expect tab.texts(css(".stacks .brick")) == ["75"] and tab.attribute("Time", "max") == "1"
+}
+
+test "a link gives someone else the untouched door" {
+  set_time_limit(2m)
+  tab = open_door()
+  pull_and_rest(tab, [38])
+  expect tally(open_door(address: tab.address(), browser: "friend")) == "76 0 0"
+}
+
+test "of two tabs, the later save wins whole, and neither wall changes" {
+  set_time_limit(3m)
+  (first, second) = (open_door(), open_door())
+  point_at_brick(first, 38)
+  first.pointer_down()
+  pull_and_rest(second, [28, 75])
+  first.pointer_up()
+  expect first.texts(css(".stacks .brick")) == ["38"]
+  expect open_door().texts(css(".stacks .brick")) == ["28", "75"]
+
+  pull_and_rest(first, [1])
+  expect second.texts(css(".stacks .brick")) == ["28", "75"]
+
+  // Neither looking nor leaving is a save.
+  hold(second, 2, 1s)
+  second.reload()
+  expect second.texts(css(".stacks .brick")) == ["38", "1"]
+  rewind(second)
+  expect second.texts(css(".stacks .brick")) == ["38"]
+}
+
+test "with storage full the toy works on, and says so until it can save again" {
+  set_time_limit(2m)
+  tab = open_door()
+  tab.set_storage_full(true)
+  pull_and_rest(tab, [38])
+  expect tally(tab) == "75 1 0" and tab.has_text(css(".unkept"), "This door isn't being kept")
+  rewind(tab)
+  expect tally(tab) == "76 0 0"
+
+  tab.set_storage_full(false)
+  pull_and_rest(tab, [28])
+  expect tab.count(css(".unkept p")) == 0
+  tab.reload()
+  expect tab.texts(css(".stacks .brick")) == ["28"]
+}
+
+test "a damaged save gives the door afresh, which is then kept as usual" {
+  set_time_limit(2m)
+  tab = open_door()
+  pull_and_rest(tab, [38])
+  var file = copy tab.stored_file("door/1")?.body else panic("nothing was saved")
+  if each(true, false) { file[file.size / 2] ^= 1 } else { file.truncate(100) }
+  tab.store_file("door/1", file)
+  tab.reload()
+  expect tally(tab) == "76 0 0" and tab.is_disabled("Rewind")
+  pull_and_rest(tab, [28])
+  tab.reload()
+  expect tab.texts(css(".stacks .brick")) == ["28"]
+}
