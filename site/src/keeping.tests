@@ -1,5 +1,5 @@
 import test_tabs { BrowserTab, css, wait }
-import ./player { hold, open_door, point_at_brick, undermine, wiggle_out }
+import ./player { hold, open_door, point_at_brick, touch, undermine, wiggle_out }
 import ./reading { placements }
 
 with test_tabs
@@ -115,4 +115,38 @@ test "a damaged save gives the door afresh, which is then kept as usual" {
   pull_and_rest(tab, [28])
   tab.reload()
   expect tab.texts(css(".stacks .brick")) == ["28"]
+}
+
+fn visit(tab: BrowserTab, door: Int) {
+  tab.visit("/?door={door}")
+  tab.set_frame_rate(20)
+}
+
+fn stacked_at(tab: BrowserTab, doors: [Int]) -> List<Int> {
+  doors.map(door => {
+    visit(tab, door)
+    tab.count(css(".stacks .brick"))
+  })
+}
+
+test "the three doors that were last pulled at are kept, and a look or a rewind doesn't count" {
+  set_time_limit(4m)
+  tab = open_door()
+  for door in 1..=4 {
+    visit(tab, door)
+    pull_and_rest(tab, [70])
+  }
+
+  visit(tab, 5)
+  touch(tab, 70, 120ms)
+  expect stacked_at(tab, [1, 4, 3, 2]) == [0, 1, 1, 1]
+
+  // Door 2 gets a pull, and door 3 only a rewind, so door 3 is the next to go.
+  pull_and_rest(tab, [69])
+  visit(tab, 3)
+  rewind(tab)
+  expect tab.is_enabled("Replay")
+  visit(tab, 5)
+  pull_and_rest(tab, [70])
+  expect stacked_at(tab, [2, 4, 5, 3]) == [2, 1, 1, 0] and tab.is_disabled("Replay")
 }
