@@ -61,6 +61,7 @@ task follow_address {
   restart on @door_in_address
 
   if @door == @door_in_address { return }
+  leave()
   @door = @door_in_address
   @session = Session(lay_wall(@door))
   @is_opening = true
@@ -92,6 +93,18 @@ task keep_door {
   restart on @to_keep, @is_pulling
 
   keeping.keep(@to_keep, @is_pulling)
+}
+
+fn leave() {
+  if not @is_opening { keeping.leave(@session.as_left()) }
+}
+
+// A phone may close a hidden page without telling it.
+task keep_on_leaving {
+  loop {
+    await Window.wait_for(["pagehide", "visibilitychange"])
+    leave()
+  }
 }
 
 // A finger takes hold only once it's been down for too long to be a tap.

@@ -1,5 +1,6 @@
 // Keeps doors in the browser. Each is one file, so a save is whole or doesn't happen. A file is
 // read only as its door opens, so another tab's save never changes the wall in this one.
+import codec
 import ./rules/archive { Archive }
 import ./rules/history { History }
 import ./rules/recent { Kept }
@@ -11,6 +12,9 @@ data Save { door: Int, archive: Archive, is_pulled: Bool }
 // been pulled at.
 var door = 0
 var latest: Archive? = none
+
+// What was last known to be in its file.
+var saved: Archive? = none
 pub var has_failed = false
 
 // Of the saves that are asked for during a write, only the last is made.
@@ -24,10 +28,14 @@ fn key_of(number: Int) -> Text { "{prefix}{number}" }
 pub fn open(number: Int, laid: Wall) -> History? {
   @door = number
   @latest = none
+  @saved = none
   @has_failed = false
   while write.running { await sleep(10ms) }
   :found(file) = await Storage.get_file(key_of(number)) else return none
-  @latest = Archive.read(try await Files.read_bytes(file), laid)
+  contents = try await Files.read_bytes(file)
+  postscript = codec.from_base64(Storage.get(:local, key_of(number)) else "") else []
+  @latest = Archive.read(contents, laid, postscript: postscript)
+  @saved = @latest
   @latest?.past
 }
 
@@ -42,12 +50,26 @@ pub fn keep(past: History, is_pulled: Bool) {
   write()
 }
 
+// A page that's closing has no time to write a file, and a wall goes on trembling unseen for a
+// second or so after a pull. So whatever the file lacks goes in a short text, which is stored at
+// once.
+pub fn leave(past: History) {
+  if @latest?.past == past and not write.running and not @has_failed { return }
+  in_file = @saved else return
+  archive = Archive.of(past, @latest)
+  @latest = archive
+  _ = Storage.set(:local, key_of(@door), codec.base64(archive.postscript_to(in_file)))
+}
+
 action write() {
   skip if running
 
   while @due.take() is some(save) {
+    forget_postscript(save.door)
     is_stored = await store(save)
-    if save.door == @door { @has_failed = not is_stored }
+    if save.door != @door { continue }
+    @has_failed = not is_stored
+    if is_stored { @saved = save.archive }
   }
 }
 
@@ -58,11 +80,14 @@ fn store(save: Save) -> Bool {
   file = Files.from_bytes("{turn}", "application/octet-stream", save.archive.to_bytes())
   if not await Storage.set_file(key_of(save.door), file) { return false }
   for it in recent.to_forget(await kept_doors() else []) {
+    forget_postscript(it.door)
     _ = await Storage.set_file(key_of(it.door), none)
   }
 
   true
 }
+
+fn forget_postscript(number: Int) { _ = Storage.set(:local, key_of(number), none) }
 
 fn kept_doors() -> List<Kept>? {
   var kept = List<Kept>()

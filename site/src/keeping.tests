@@ -1,5 +1,5 @@
 import test_tabs { BrowserTab, css, wait }
-import ./player { hold, open_door, point_at_brick, touch, undermine, wiggle_out }
+import ./player { hold, open_door, point_at_brick, start_a_fall, touch, undermine, wiggle_out }
 import ./reading { placements }
 
 with test_tabs
@@ -149,4 +149,75 @@ test "the three doors that were last pulled at are kept, and a look or a rewind 
   visit(tab, 5)
   pull_and_rest(tab, [70])
   expect stacked_at(tab, [2, 4, 5, 3]) == [2, 1, 1, 0] and tab.is_disabled("Replay")
+}
+
+type Doing = holding | settling | falling | paused
+type Exit = reload | new_door | switch_away
+
+test "however a door is left in motion, it opens paused at that moment, with nothing in the hand" {
+  set_time_limit(6m)
+  tab = open_door(address: "/?door=138")
+  laid = placements(tab)
+  (doing, exit) = each(
+    (Doing.holding, Exit.reload),
+    (Doing.settling, Exit.new_door),
+    (Doing.falling, Exit.reload),
+    (Doing.falling, Exit.switch_away),
+    (Doing.paused, Exit.reload),
+  )
+
+  match doing {
+    :holding => {
+      point_at_brick(tab, 21)
+      tab.pointer_down()
+      wait(1s)
+    }
+    :settling => wiggle_out(tab, 74)
+    :falling | :paused => start_a_fall(tab)
+  }
+
+  if doing == :paused { tab.type("Time", "50") }
+  left = placements(tab)
+  match exit {
+    :reload => tab.reload()
+    :new_door => {
+      tab.click("New door")
+      tab.back()
+    }
+    :switch_away => tab.hide()
+  }
+
+  opened = if exit == :switch_away { open_door(address: "/?door=138") } else { tab }
+  wait(1s)
+  expect placements(opened) == left and left != laid and opened.count(css(".holding")) == 0
+  expect opened.has_text(css(".news"), "Time is paused.")
+  if doing == :holding { tab.pointer_up() }
+  rewind(opened)
+  opened.reload()
+  expect placements(opened) == laid and opened.is_disabled("Rewind")
+}
+
+test "a door that's left during a rewind opens at the rewound moment, even after being hidden" {
+  set_time_limit(2m)
+  tab = open_door(address: "/?door=138")
+  laid = placements(tab)
+  start_a_fall(tab)
+  tab.hide()
+  tab.show()
+  tab.click("Rewind")
+  tab.reload()
+  expect placements(tab) == laid
+}
+
+test "if the moment of leaving is lost or damaged, the door opens just before that pull" {
+  set_time_limit(2m)
+  tab = open_door()
+  pull_and_rest(tab, [38])
+  before = placements(tab)
+  wiggle_out(tab, 28)
+  tab.reload()
+  expect tally(tab) == "74 2 0"
+  tab.store(:local, "door/1", each(none, some("AAAA")))
+  tab.reload()
+  expect placements(tab) == before
 }

@@ -9,8 +9,9 @@ data Entry is Bytes { wall: Snapshot, is_mark: Bool }
 
 data Page { content: List<u8>, checksum: u32 }
 
-// The seal is the checksum of the pages' checksums and the cursor.
-data Volume is Bytes { pages: List<Frozen<Page>>, cursor: Int, seal: u32 }
+// A file has every page, and a postscript only those from `first_page` on. The seal is a checksum
+// of the cursor and of all the pages' checksums, including those that are left out.
+data Volume is Bytes { first_page: Size, pages: List<Frozen<Page>>, cursor: Int, seal: u32 }
 
 pub type Archive { pub readonly past: History, pages: List<Frozen<Page>> }
   claim @pages.size == @past.frames.size
@@ -28,16 +29,43 @@ pub fn Archive.of(take past: History, earlier: Archive?) -> Archive {
   Archive { past, pages }
 }
 
-pub fn Archive.to_bytes(self) -> List<u8> {
-  bytes.encode(Volume { pages: @pages, cursor: @past.cursor, seal: seal_of(@pages, @past.cursor) })
+pub fn Archive.to_bytes(self) -> List<u8> { @bytes_from(0) }
+
+// A few pages that turn the file of the `saved` archive into this one.
+pub fn Archive.postscript_to(self, saved: Archive) -> List<u8> {
+  var shared = 0
+  while shared < @pages.size and saved.pages.get(shared)?.checksum == @pages[shared].checksum {
+    shared += 1
+  }
+
+  @bytes_from(shared)
 }
 
-// Gives none if the file is damaged, or doesn't begin with the wall that was `laid`.
-pub fn Archive.read(file: [u8], laid: Wall) -> Archive? {
+fn Archive.bytes_from(self, first_page: Size) -> List<u8> {
+  seal = seal_of(@pages, @past.cursor)
+  bytes.encode(Volume { first_page, pages: @pages[first_page..], cursor: @past.cursor, seal })
+}
+
+// Gives none if the file is damaged, or doesn't begin with the wall that was `laid`. A postscript
+// that's damaged, or doesn't fit the file, is passed over.
+pub fn Archive.read(file: [u8], laid: Wall, postscript: [u8] = []) -> Archive? {
   claim if result is some(it) { are_same_bricks(it.past.shown().bricks, laid.bricks) }
 
-  Volume { pages, cursor, seal } = try bytes.try_decode<Volume>(file)
-  if seal != seal_of(pages, cursor) or not (0 <= cursor < pages.size) { return none }
+  volume = try bytes.try_decode<Volume>(file)
+  if bytes.try_decode<Volume>(postscript) is some(later)
+      and later.read(volume.pages, laid) is some(amended) {
+    return amended
+  }
+
+  volume.read([], laid)
+}
+
+fn Volume.read(self, earlier: [Frozen<Page>], laid: Wall) -> Archive? {
+  claim if result is some(it) { are_same_bricks(it.past.shown().bricks, laid.bricks) }
+
+  if @first_page > earlier.size { return none }
+  pages = earlier[..@first_page].list() + @pages
+  if @seal != seal_of(pages, @cursor) or not (0 <= @cursor < pages.size) { return none }
   var frames = List<Frame>()
   for page in pages {
     if page.checksum != crc.crc32(0, page.content) { return none }
@@ -45,7 +73,7 @@ pub fn Archive.read(file: [u8], laid: Wall) -> Archive? {
   }
 
   if not frames[0].is_mark or frames[0].wall.value != laid { return none }
-  Archive { past: History.of(frames, cursor), pages }
+  Archive { past: History.of(frames, @cursor), pages }
 }
 
 fn seal_of(pages: [Frozen<Page>], cursor: Int) -> u32 {

@@ -39,8 +39,11 @@ type BrickIndex = Int where 0 <= it <= 2
 type Step = pull(BrickIndex, u8) | scrub(u8)
 type Steps = List<Step> where it.size <= 10
 
-test "using pages again never changes a file, wherever the history has branched" (steps: Steps) {
-  var session = Session(column(3))
+test "wherever a history branches, old pages and a postscript give what a fresh file would" (
+  steps: Steps,
+) {
+  laid = column(3)
+  var session = Session(laid)
   var archive = Archive.of(session.to_keep(), none)
   for step in steps {
     match step {
@@ -48,11 +51,14 @@ test "using pages again never changes a file, wherever the history has branched"
       :scrub(frame) => session.scrub(frame)
     }
 
-    archive = Archive.of(session.as_left(), archive)
+    earlier = copy archive
+    archive = Archive.of(session.as_left(), earlier)
     expect archive.to_bytes() == Archive.of(session.as_left(), none).to_bytes()
+    postscript = archive.postscript_to(earlier)
+    expect Archive.read(earlier.to_bytes(), laid, postscript: postscript)?.past == session.as_left()
   }
 
-  expect Archive.read(archive.to_bytes(), column(3))?.past == session.as_left()
+  expect Archive.read(archive.to_bytes(), laid)?.past == session.as_left()
 }
 
 fn small_file() -> List<u8> {
@@ -78,4 +84,17 @@ test "a file that's cut short, or has any one bit wrong, isn't read" {
 test "another door's file isn't read, even if it has as many bricks" {
   expect Archive.read(small_file(), column(3)) is none
   expect Archive.read(small_file(), samples.settled([(0.0, 0), (30.0, 0)])) is none
+}
+
+test "a postscript is never joined to the file of another past" {
+  laid = column(3)
+  var mine = Session(laid), theirs = Session(laid)
+  pull(edit mine, 2, 200)
+  for index in [1, 0] { pull(edit theirs, index, 200) }
+  pull(edit mine, 1, 200)
+  saved = Archive.of(mine.to_keep(), none)
+  pull(edit mine, 0, 5)
+  postscript = Archive.of(mine.as_left(), saved).postscript_to(saved)
+  file = Archive.of(theirs.to_keep(), none).to_bytes()
+  expect Archive.read(file, laid, postscript: postscript)?.past == theirs.to_keep()
 }
