@@ -11,13 +11,6 @@ It's written in Stet, whose pages are experimental. It has been tried only in Ch
     stet test --thorough --scripts    # needs Chromium, and takes a few minutes
     slow/doors.sh                     # after changing the physics, and takes about 15 minutes
 
-## Questions for the owner
-
-- **Should a door be kept?** A reload, New door or the browser's Back forgets every pull, without
-  asking. The door's pulls could be saved in the browser.
-- **May a hard knock sink a brick into its neighbor for a moment?** It does, by up to about 2 cm.
-  Finding contacts more often would stop that, and slow the page.
-
 ## Using it
 
 - **Point** at a brick or **tap** it to read its load, and **press and hold** to pull it. If it takes
@@ -35,7 +28,23 @@ It's written in Stet, whose pages are experimental. It has been tried only in Ch
   the end of one course to the next, so they pass through every brick. Space takes hold or lets go,
   and Left and Right then wiggle.
 - **New door** lays another of 9,999 walls. Its number is in the address, so a link gives someone the
-  same one. Nothing else is saved. Sound starts off.
+  same one, untouched. Sound starts off.
+
+## Coming back to a door
+
+The browser keeps the three doors that were last pulled at. A look or a rewind doesn't count.
+
+- A door opens at the moment that it was left, with nothing in the hand. If it was left during a
+  rewind, that's the rewound moment. If the wall hadn't come to rest, which takes about a second after
+  a pull, it opens paused. If the browser had no chance to note that, it opens just before that pull.
+- The moment before each pull is kept, and the motion in between isn't. The pulls that came after a
+  Rewind are kept too, until a new pull replaces them. So to begin afresh, slide to the start and pull.
+- With a door in two tabs, the later save wins, whole. A tab saves when a pull begins, when the wall
+  comes to rest and when time is wound, and it reads only as a door opens.
+- The door is laid afresh if its save is damaged, or the browser takes over five seconds to hand it
+  over. The next pull replaces that save. A save also has to begin with the very wall that's laid, so
+  a change to the laying or the physics gives up every kept door.
+- If the browser won't save, the page says so until a save gets through.
 
 ## The rules
 
@@ -100,6 +109,17 @@ button or a key calls the right rule.
   frames have been dropped. Replay's pace, and that the same pull brings the same collapse, are only
   tested too.
 
+**A door that comes back is, bit for bit, a moment that really happened.**
+- Proved: what's chosen to be kept has only moments of the door's history, with the moment before
+  every pull, in order. Each moment reads back from its bytes bit for bit. A resumed door shows the
+  moment that was kept, with the same ones behind it, with time stopped and nothing in the hand.
+- Checked on every opening: the save's checksums, and that it begins with this door's wall.
+- Only tested: joining those moments into a file, that damage is noticed, which three doors are kept,
+  and all that's done with the browser's storage, including two tabs and a full device.
+- Only measured by hand, in Chromium on a desktop: after 276 pulls, a door opened in 0.3 seconds, or
+  0.9 with the processor slowed four times. A save takes 1 to 6 ms in an ordinary door, and about 10
+  after 250 pulls. The five-second limit was tried by hand too.
+
 The glowing lines and the gauge are only tested: on a new door, with a brick partly out, after a
 fall and after a rewind. These are only tested too: the tally, the news, which pots are in view,
 that the arrows reach every brick, and that stacked and thrown bricks stay in the picture. A test
@@ -129,9 +149,12 @@ pulls a brick with the sound on, but nobody has listened to it.
 ## The code
 
 In site/src, physics/ is the solver, and rules/ has the wall, the pull, the history and the session
-that ties them together. Neither has vars or views. game.stet keeps the session, scene/ draws the
-picture, and the rest are its controls. The checks on a moving wall begin in rules/audit.tests.
+that ties them together. Neither has vars or views. game.stet has the session, keeping.stet stores it,
+scene/ draws the picture, and the rest are its controls. The checks on a moving wall begin in
+rules/audit.tests. After changing a type that's saved, run `stet accept` and commit saved/.
 
 The page uses Stet's look, icons, dialog, shortcuts and tooltips. It leaves extra/zoomable, whose drag
 and arrow keys are needed here for wiggling, and widgets/toasts, since the line of news has to follow
-the slider backward as well as forward.
+the slider backward as well as forward, and the notice that a door isn't being kept has to go when a
+save gets through. It uses Storage's files, and not `storage.slot` or `storage.records`, since a door
+is a megabyte of exact numbers and mustn't follow another tab.

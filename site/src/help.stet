@@ -52,6 +52,10 @@ pub view Help() {
         " goes back to the moment before your last pull, and the slider moves through the fall. Pull a brick there to try another way."
       </p>
       <p>
+        <b>"Come back later."</b>
+        " This browser keeps the last three doors that you pulled at. To begin one afresh, slide to the start and pull."
+      </p>
+      <p>
         <b>"With a keyboard,"</b>
         " Tab to the door and choose a brick with the arrows. Space takes hold or lets go, and Left and Right wiggle."
       </p>
