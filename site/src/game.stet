@@ -82,6 +82,7 @@ task give_up_opening {
   restart on @door
 
   await sleep(longest_opening)
+  keeping.give_up()
   @is_opening = false
 }
 

@@ -39,6 +39,9 @@ pub fn open(number: Int, laid: Wall) -> History? {
   @latest?.past
 }
 
+// The browser hasn't answered, so it's taken not to be saving until a save gets through.
+pub fn give_up() { @has_failed = true }
+
 pub fn keep(past: History, is_pulled: Bool) {
   if not is_pulled and (@latest is none or @latest?.past == past) { return }
   archive = Archive.of(past, @latest)
