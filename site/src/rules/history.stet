@@ -129,17 +129,14 @@ pub fn History.tick(edit self, hand: Hand?) {
   }
 }
 
-// Adds the moment that would come next if nobody touched the wall, and doesn't go on to it.
-pub fn History.look_ahead(edit self) {
+// Puts the present into the past, where time stands still, by adding the same wall after it.
+pub fn History.pause(edit self) {
   require not @is_in_past()
 
-  claim @is_in_past() and @cursor == old @cursor
-  claim identical(@frames[..@cursor + 1], old @frames)
+  claim @cursor == old @cursor
+  claim identical(@frames, old @frames + [Frame { wall: old @shown() }])
 
-  var next = @frames[@cursor].wall.value
-  next.tick(none)
-  @frames.push(Frame { wall: Frozen.of(next) })
-  @ticks_in_last_frame = 1
+  @frames.push(Frame { wall: @shown() })
 }
 
 fn thin_out(edit frames: List<Frame>) {

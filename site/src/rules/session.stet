@@ -45,17 +45,20 @@ pub fn Session.new(take start: Wall) -> Session {
   }
 }
 
-// Takes up a history that was kept.
+// Takes up a history that was kept. Bricks that were left in mid-air wait there for Replay.
 pub fn Session.resume(take kept: History) -> Session {
   claim identical(result.past.shown(), kept.shown())
   claim identical(result.past.frames[..kept.cursor], kept.frames[..kept.cursor])
   claim result.past.cursor == kept.cursor
   claim result.in_hand() is none and not result.is_moving()
 
-  // Time only stands still in the past, so bricks that were left in mid-air are given a next
-  // moment.
+  // No moment is made up.
+  claim every frame in result.past.frames {
+    any earlier in kept.frames { identical(frame.wall, earlier.wall) }
+  }
+
   var past = kept
-  if not past.is_in_past() and not past.shown().is_at_rest() { past.look_ahead() }
+  if not past.is_in_past() and not past.shown().is_at_rest() { past.pause() }
   Session { past, playback: :stopped, holding: none, looking: none, ticks_on_frame: 0 }
 }
 

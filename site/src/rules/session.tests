@@ -163,3 +163,14 @@ test "a fall that was left in mid-air ends as it would have" {
   session.wait(600)
   expect resumed.past.shown() == session.past.shown() and resumed.past.shown().fallen_count() == 1
 }
+
+test "resuming gives nothing new to keep, even one tick before the wall would have rested" {
+  var session = Session(column(4))
+  session.grab(1)
+  session.wait(1)
+  session.let_go()
+  while session.is_moving() {
+    expect Session.resume(session.as_left()).to_keep() == session.as_left()
+    session.wait(1)
+  }
+}
