@@ -19,7 +19,7 @@ It's written in Stet, whose pages are experimental. It has been tried only in Ch
 - **A look isn't a pull.** A finger pulls once it has wiggled, or been down for over a quarter of a
   second. A pinned brick that's held only strains, until it's wiggled or its load eases. A wiggle
   begins more than 4 pixels to the left or right of the press, so moving straight up or down isn't
-  one. Replay plays on under a look, and a load that eases in it starts no pull.
+  one. Replay plays on under a look, and a load that eases in it starts no pull until it ends.
 - **Rewind** (R) goes back to the moment before your last pull began, and then to the one before
   that. It passes over a click that was too quick to move anything. **Replay** (P) and the slider show
   the latest 20 seconds in which a brick was moving or being pulled, and earlier pulls a step at a
@@ -74,12 +74,12 @@ button or a key calls the right rule.
 
 **How hard a brick is to pull depends on the load it carries.**
 - Proved: a brick's grip is 0.7 of the pressures at all of its own contacts, to about a gram. In each
-  tick a held brick comes out by just the distance that its grip at that moment allows, and is
-  stacked when it's all the way out and no sooner. No other brick is drawn out or stacked. More grip
-  is never easier, and more wiggling never hurts. A pull has no wiggle until you give it one, and time only
-  lessens that. A steady pull moves a brick only if its grip is under 15 kg, and a wiggle always moves it. For
-  as long as the gauge doesn't say to wiggle, it comes at a pace that has it out in 4.5 seconds of the
-  wall's time.
+  tick a held brick comes out by just the distance that its grip at that moment allows, and is stacked
+  when it's all the way out and no sooner. No other brick is drawn out or stacked. More grip is never
+  easier, and more wiggling never hurts. A pull has no wiggle until you give it one, and time only
+  lessens that. A steady pull moves a brick only if its grip is under 15 kg, and a wiggle always moves
+  it. For as long as the gauge doesn't say to wiggle, a held brick comes at a pace that has it out in
+  4.5 seconds of the wall's time, which runs slow on a slow device.
 - Only tested: turning a gesture into a wiggle. Also that a brick that's partly out sheds its load
   onto other paths with none going missing, and keeps it all if there's no other path.
 
