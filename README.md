@@ -2,7 +2,7 @@
 
 A toy in HTML and SVG. A kiln's arched doorway is closed with loose, slightly uneven bricks, and
 glowing lines show the weight passing through every joint. Wiggle bricks out, watch the gaps bridge
-themselves, and try to bring all twelve pots into view before the wall lets go.
+themselves, and get all twelve pots out whole, stacking as few bricks as you can.
 
 It's written in Stet, whose pages are experimental. It has been tried only in Chromium.
 
@@ -30,9 +30,30 @@ It's written in Stet, whose pages are experimental. It has been tried only in Ch
 - **New door** lays another of 9,999 walls. Its number is in the address, so a link gives someone the
   same one, untouched. Sound starts off.
 
+## Unloading the kiln
+
+- **A pot can come out** if its upright outline, with handles, spout and lid, fits somewhere in the
+  doorway with no brick in front of it, and its foot within 30 cm of where it stands. Partly drawn
+  and fallen bricks are in the way, and shelves and other pots aren't. It needn't be in view.
+- **The tolerance** is under 1 cm. The outline is within 3 mm of the pot as it's drawn. No brick or
+  stone may overlap it at all, and an opening is always found if it has 4 mm to spare, all round and
+  in reach. A partly drawn brick blocks its own place in the wall, though it's drawn a little larger.
+- **Pots come out only at rest,** with no hand on a brick, and not during Rewind or Replay. A wall
+  that's paused in mid-fall isn't at rest. Choosing any other pot is only a look, which says why.
+- **A pot on its shelf breaks** in any tick in which a falling brick overlaps its outline while the
+  standing bricks leave it in view. A brick is *falling* while its middle is going down at over 70 cm
+  a second, which takes a free drop of about half a course. It's *standing* if it's in the door and
+  isn't falling, so the heap in the pit shields nothing.
+- **Taking a pot is a step,** like a pull. Rewind undoes it, and in the past it forgets what came after.
+- **A door is finished** when no pot is left whole inside. Its result is the pots that are out and the
+  bricks that are stacked in that very tick, even if the wall is still falling.
+- **Your best** at each door is kept, even once its wall is forgotten. More pots is better, and then
+  fewer bricks. A tie doesn't beat it, and a first result has nothing to beat.
+
 ## Coming back to a door
 
-The browser keeps the three doors that were last pulled at. A look or a rewind doesn't count.
+The browser keeps the three doors where a brick was last pulled or a pot taken. A look or a rewind
+doesn't count. A door that was kept before pots could be taken opens with all of them whole inside.
 
 - A door opens at the moment that it was left, with nothing in the hand. If it was left during a
   rewind, that's the rewound moment. If the wall hadn't come to rest, which takes about a second after
