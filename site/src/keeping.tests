@@ -221,3 +221,17 @@ test "if the moment of leaving is lost or damaged, the door opens just before th
   tab.reload()
   expect placements(tab) == before
 }
+
+// The last build in which pots couldn't be taken wrote this, at door 1 with 38, 28 and 75 stacked.
+const door_before_pots: [u8] = embed "door_before_pots.bin"
+
+test "a door that was kept before pots could be taken still opens" {
+  set_time_limit(2m)
+  tab = open_door()
+  laid = placements(tab)
+  tab.store_file("door/1", door_before_pots)
+  tab.reload()
+  expect tally(tab) == "73 3 0"
+  for _ in 0..3 { rewind(tab) }
+  expect placements(tab) == laid and tab.is_disabled("Rewind")
+}
