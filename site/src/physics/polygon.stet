@@ -24,6 +24,15 @@ pub fn Bounds.is_within(self, distance: F64, other: Bounds) -> Bool {
     and other.left - distance <= @right
 }
 
+pub fn Bounds.moved(self, offset: Vector) -> Bounds {
+  Bounds {
+    left: @left + offset.x,
+    top: @top + offset.y,
+    right: @right + offset.x,
+    bottom: @bottom + offset.y,
+  }
+}
+
 pub fn Polygon.rectangle(left: F64, top: F64, right: F64, bottom: F64) -> Polygon {
   Polygon {
     corners: [Vector(left, top), Vector(right, top), Vector(right, bottom), Vector(left, bottom)],

@@ -12,6 +12,13 @@ pub fn Hull.new(outline: Polygon) -> Hull {
   Hull { sides: outline.sides(), bounds: outline.bounds() }
 }
 
+pub fn Hull.moved(self, offset: Vector) -> Hull {
+  Hull {
+    sides: @sides.map(it => Side { ..it, from: it.from + offset, to: it.to + offset }),
+    bounds: @bounds.moved(offset),
+  }
+}
+
 pub fn Hull.covers(self, point: Vector, margin: F64) -> Bool {
   @sides.all(side => side.distance_to(point) <= margin)
 }

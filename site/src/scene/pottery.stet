@@ -1,5 +1,6 @@
 import random
 import ../physics/vector { Vector }
+import ../rules/outline { Curve }
 import ../rules/pots { Form, Pot }
 import ./drawing { coordinates }
 
@@ -36,7 +37,7 @@ pub view Vessel(pot: Pot) {
     d={fittings(pot.form)}
     fill="none"
     stroke={pot.glaze.color}
-    stroke-width="1.4"
+    stroke-width={outline.fitting_width}
     stroke-linecap="round"
   />
   <path d={lid(pot.form)} fill={pot.glaze.color}/>
@@ -45,36 +46,26 @@ pub view Vessel(pot: Pot) {
   <path d={body} fill="url(#roundness)" stroke="#24100a" stroke-width="0.25"/>
 }
 
-// These are handles and spouts.
-table fittings(form: Form) -> Str {
-  :jug     => "M4 -21.5C12 -24 12 -13 7 -10M-4 -23.6l-1.6 -0.8"
-  :amphora => "M3 -24C10 -26 9 -20 7 -17M-3 -24C-10 -26 -9 -20 -7 -17"
-  :teapot  => "M-5 -11C-8 -24 8 -24 5 -11M-7 -4C-10 -5 -9 -9 -11 -11C-9 -10 -9 -6 -7 -6"
-  :mug     => "M4.6 -10.6C10.5 -12 10.5 -3 5 -3.2"
-  else     => ""
+fn silhouette(form: Form) -> Text { both_sides(outline.body(form)) }
+fn lid(form: Form) -> Text { both_sides(outline.lid(form)) }
+
+fn fittings(form: Form) -> Text {
+  outline.fittings(form).map(it => "M{trace_curves([it])}").join("")
 }
 
-table lid(form: Form) -> Str {
-  :crock  => "M-7 -21Q-5 -23.6 -1 -23.8a1.6 1.6 0 1 1 2 0Q5 -23.6 7 -21Z"
-  :teapot => "M-4 -13Q-3 -14.6 -0.7 -14.7a1.1 1.1 0 1 1 1.4 0Q3 -14.6 4 -13Z"
-  else    => ""
+fn both_sides(right: [Curve]) -> Text {
+  if right.is_empty() { return "" }
+  left = right.reversed()
+    .map(it => Curve { points: it.points.reversed().map(point => Vector(-point.x, point.y)) })
+  "M{trace_curves(right)}L{trace_curves(left)}Z"
 }
 
-fn silhouette(form: Form) -> Text {
-  right = form.profile()
-  left = right.reversed().map(point => Vector(-point.x, point.y))
-  "M{smooth(right)}L{smooth(left)}Z"
-}
-
-// A curve from the first point to the last, which is drawn toward each of the others.
-fn smooth(points: [Vector]) -> Text {
-  var path = coordinates(points[0])
-  for i in 1..points.size - 1 {
-    end = if i + 2 == points.size { points[i + 1] } else { (points[i] + points[i + 1]) / 2.0 }
-    path.add("Q{coordinates(points[i])} {coordinates(end)}")
-  }
-
-  path
+// Each curve begins where the one before it ends.
+fn trace_curves(curves: [Curve]) -> Text {
+  steps = curves.map(
+    it => "{["L", "Q", "C"][it.points.size - 2]}{it.points[1..].map(coordinates).join(" ")}"
+  )
+  coordinates(curves[0].points[0]) + steps.join("")
 }
 
 fn drips(pot: Pot) -> Text {
@@ -84,5 +75,5 @@ fn drips(pot: Pot) -> Text {
     Vector(1.2 * F64(i - 10), -pot.form.height * (0.7 - run))
   })
 
-  "M{smooth(edge)}V-40H-12Z"
+  "M{trace_curves(outline.smooth(edge))}V-40H-12Z"
 }
