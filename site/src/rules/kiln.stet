@@ -2,6 +2,7 @@
 import math { pi }
 import ../physics/body { Body }
 import ../physics/polygon { Polygon, Side }
+import ../physics/touch { Hull }
 import ../physics/vector { Vector }
 
 pub const half_width = 52.0
@@ -16,6 +17,7 @@ pub const pit_depth = 30.0
 pub type Place = doorway | pit | stack
 
 pub const masonry: List<Body> = doorway_masonry() + pit_masonry()
+pub const doorway_stones: List<Hull> = doorway_masonry().map(it => it.hull)
 
 // The joints between the arch's stones are counted from 0, on the left.
 pub fn arch_point(joint: F64, radius: F64) -> Vector {
