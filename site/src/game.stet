@@ -4,7 +4,6 @@ import ./keeping
 import ./rules/knocks
 import ./rules/laying { lay_wall }
 import ./rules/news
-import ./rules/pots
 import ./rules/pull
 import ./rules/session as sessions { Look, Session }
 import ./rules/wall as walls
@@ -32,7 +31,7 @@ pub live is_as_opened = @wall == @opened_on
 pub live playback = @session.playback
 pub live in_hand = @session.in_hand()
 pub live wall = @session.past.shown()
-pub live firing = pots.load_kiln(@door)
+pub live firing = @wall.firing.pots.value
 pub live pots_in_view = @firing.filter(pot => pot.is_in_view(@wall.bricks))
 pub live cursor = @session.past.cursor
 pub live last_frame = @session.past.frames.size - 1

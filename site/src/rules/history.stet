@@ -1,5 +1,6 @@
 // A door's past, kept as whole walls. Going back shows a wall that was saved, with its speeds and
 // its forces, so nothing is worked out again and nothing can drift.
+import ../physics/vector { Vector }
 import ./hand { Hand }
 import ./wall { Wall, are_same_bricks }
 
@@ -9,7 +10,7 @@ pub const ticks_a_frame = 2
 // seconds.
 const most_unmarked = 600
 
-// A mark is the moment before a pull began.
+// A mark is the moment before a pull began, or a pot was taken.
 pub data Frame { wall: Frozen<Wall>, is_mark: Bool = false }
 
 // The other frames are only the motion in between.
@@ -105,6 +106,17 @@ pub fn History.mark(edit self) {
 
   @frames.truncate(@cursor + 1)
   @frames[@cursor].is_mark = true
+}
+
+// Takes a pot out in one step from the moment that's shown, and forgets what came after that.
+pub fn History.unload(edit self, pot: Int) -> Vector? {
+  var next = @shown().value
+  foot = try next.unload(pot)
+  @mark()
+  @frames.push(Frame { wall: Frozen.of(next) })
+  @cursor += 1
+  @ticks_in_last_frame = ticks_a_frame
+  foot
 }
 
 // Time stands still in the past.

@@ -3,7 +3,9 @@ import random { Rng }
 import ../physics/polygon { Polygon }
 import ../physics/vector { Vector }
 import ./brick { Brick }
+import ./firing { Firing }
 import ./kiln
+import ./pots
 import ./wall { Wall }
 
 pub const brick_height = 8.4
@@ -23,14 +25,14 @@ data Span { left: F64, right: F64 }
 
 pub fn lay_wall(seed: Int) -> Wall {
   var rng = random.new(u64.wrap(seed))
-  var wall = Wall([])
+  var wall = Wall([], firing: Firing(pots.load_kiln(seed)))
   var spans = List<Span>()
   loop {
     bed = top_of(wall.bricks, Span { left: -kiln.half_width, right: kiln.half_width })
     half_width = kiln.half_width_at(bed)
     if half_width < 20.0 { break }
     spans = best_bond(edit rng, half_width, spans)
-    wall = Wall(with_course(edit rng, wall.bricks, spans))
+    wall = Wall(with_course(edit rng, wall.bricks, spans), firing: wall.firing)
     wall.settle(3)
   }
 

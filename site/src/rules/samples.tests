@@ -2,6 +2,8 @@
 import ../physics/polygon { Polygon }
 import ./brick { Brick }
 import ./hand { Hand }
+import ./laying { lay_wall }
+import ./session { Session }
 import ./wall { Wall }
 
 // Builds a wall from bricks of 20 by 10, which weigh 4 kg. Each is given by its left end and
@@ -51,4 +53,28 @@ pub fn pull_partway(edit wall: Wall, index: Int, percent: Int, wiggles: Bool = t
 
 pub fn wiggle_at(tick: Int) -> F64 {
   if tick / 8 % 2 == 0 { 0.25 } else { -0.25 }
+}
+
+// Wiggles out the bricks with these numbers, and lets the wall rest after each.
+pub fn pull_and_rest(edit session: Session, numbers: [Int]) {
+  for number in numbers {
+    session.grab(number - 1)
+    for tick in 0..3600 {
+      if not session.is_moving() and session.in_hand() is none { break }
+      session.rock(wiggle_at(tick))
+      session.tick()
+    }
+
+    expect session.past.shown().bricks[number - 1].place == :stack and not session.is_moving()
+  }
+}
+
+pub fn session_after(door: Int, numbers: [Int]) -> Session {
+  var session = Session(lay_wall(door))
+  pull_and_rest(edit session, numbers)
+  session
+}
+
+pub fn down_to(first: Int, last: Int) -> List<Int> {
+  List.filled_by(first - last + 1, i => first - i)
 }

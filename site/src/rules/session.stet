@@ -1,5 +1,6 @@
 // A person's time at one door: its history, their hand, and which way time is running. Only this
 // file can write them, so its claims hold whatever the page's handlers do.
+import ../physics/vector { Vector }
 import ./hand { Hand }
 import ./history { History }
 import ./wall { Wall }
@@ -212,6 +213,16 @@ pub fn Session.let_go(edit self) {
 
   @holding = none
   @looking = none
+}
+
+pub fn Session.can_unload(self) -> Bool {
+  @playback == :stopped and @in_hand() is none and @past.shown().is_at_rest()
+}
+
+// Takes a pot out if it can come, and gives where its foot was as it came through the wall.
+pub fn Session.unload(edit self, pot: Int) -> Vector? {
+  if not @can_unload() { return none }
+  @past.unload(pot)
 }
 
 pub fn Session.rewind(edit self) {

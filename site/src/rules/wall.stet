@@ -1,11 +1,15 @@
-// The door at one moment: every brick, wherever it has got to, and the forces between them.
+// The door at one moment: every brick, wherever it has got to, the forces between them, and the
+// pots behind.
 import ../physics/body { Motion }
 import ../physics/contact { Contact }
 import ../physics/solver
+import ../physics/vector { Vector }
 import ./brick { Brick, Pose }
+import ./firing { Fate, Firing }
 import ./hand { Hand }
 import ./kiln { Place }
 import ./load { Load }
+import ./opening
 import ./pull { Grip }
 import ./spill
 
@@ -20,33 +24,46 @@ pub type Wall {
   pub readonly bricks: List<Brick>,
   // A contact names a brick by its index. Higher indexes are the kiln's masonry.
   pub readonly contacts: List<Contact>,
+  pub readonly firing: Firing,
   calm_ticks: Int,
 }
   // No number is ever missing, or on two bricks.
   claim every i in 0..@bricks.size { @bricks[i].identity.number == i + 1 }
 
-pub fn Wall.new(take bricks: List<Brick>) -> Wall {
+pub fn Wall.new(take bricks: List<Brick>, take firing: Firing = Firing([])) -> Wall {
   require every i in 0..bricks.size { bricks[i].identity.number == i + 1 }
 
-  Wall { bricks, contacts: [], calm_ticks: 0 }
+  Wall { bricks, contacts: [], firing, calm_ticks: 0 }
 }
 
-// All of a wall but its bricks' identities, which are the same at every moment of a door.
-pub data Snapshot { poses: List<Pose>, contacts: List<Contact>, calm_ticks: Int }
+// All of a wall but who its bricks and pots are, which is the same at every moment of a door.
+pub data Snapshot {
+  poses: List<Pose>,
+  contacts: List<Contact>,
+  calm_ticks: Int,
+  // A save from before pots could be taken has none.
+  fates: List<Fate>? = none,
+}
 
 pub fn Wall.snapshot(self) -> Snapshot {
-  Snapshot { poses: @bricks.map(it => it.pose()), contacts: @contacts, calm_ticks: @calm_ticks }
+  Snapshot {
+    poses: @bricks.map(it => it.pose()),
+    contacts: @contacts,
+    calm_ticks: @calm_ticks,
+    fates: @firing.fates,
+  }
 }
 
 // This wall's bricks, at the moment of the snapshot.
 pub fn Wall.restored(self, take snapshot: Snapshot) -> Wall? {
   claim if result is some(wall) { are_same_bricks(wall.bricks, @bricks) }
 
-  Snapshot { poses, contacts, calm_ticks } = take snapshot
+  Snapshot { poses, contacts, calm_ticks, fates } = take snapshot
   if poses.size != @bricks.size { return none }
   Wall {
     bricks: List.filled_by(poses.size, i => @bricks[i].in_pose(poses[i])),
     contacts,
+    firing: try @firing.restored(fates else @firing.fates),
     calm_ticks,
   }
 }
@@ -58,6 +75,19 @@ pub fn Wall.fallen_count(self) -> Int { @bricks.count(it => it.has_fallen) }
 pub fn Wall.load_on(self, index: Int) -> Load { Load.on(index, @contacts) }
 pub fn Wall.grip_on(self, index: Int) -> Grip { pull.grip_of(@load_on(index)) }
 pub fn Wall.is_pinned(self, index: Int) -> Bool { pull.feel_of(@grip_on(index)) == :pinned }
+
+// Where a pot's foot would be as it came out, if it's on its shelf and there's an opening for it.
+pub fn Wall.way_out(self, pot: Int) -> Vector? {
+  if @firing.fates[pot] != :on_shelf { return none }
+  opening.find(@firing.pots[pot], @bricks)
+}
+
+// Takes a pot out if it can come, and gives the way that it came.
+pub fn Wall.unload(edit self, pot: Int) -> Vector? {
+  foot = try @way_out(pot)
+  @firing.unload(pot)
+  foot
+}
 
 pub spec fn are_same_bricks(now: [Brick], before: [Brick]) -> Bool {
   now.size == before.size

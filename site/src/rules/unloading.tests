@@ -1,0 +1,100 @@
+// The ticket "Unload the kiln" has these cases, which the page's tests go through as well.
+import ./archive { Archive }
+import ./laying { lay_wall }
+import ./samples { down_to, pull_and_rest, session_after }
+import ./session { Session }
+
+fn index_of(session: Session, title: Str) -> Int {
+  session.past.shown().firing.pots.find_where(it => it.title() == title) else panic("no such pot")
+}
+
+fn ready(session: Session) -> List<Text> {
+  wall = session.past.shown()
+  wall.firing.pots
+    .filter(it => wall.way_out(index_of(session, it.title())) is not none)
+    .map(it => it.title())
+}
+
+fn rewind(edit session: Session) {
+  session.rewind()
+  while session.is_moving() { session.tick() }
+}
+
+test "taking door 1 down from the top frees the top shelf, and taking a pot moves no brick" {
+  var session = session_after(1, down_to(76, 72))
+  vase = index_of(session, "Tenmoku vase")
+  before = copy session
+  expect session.unload(vase) is none and session == before
+
+  pull_and_rest(edit session, down_to(71, 60))
+  expect ready(session) == ["Plum bottle", "Celadon bowl", "Jun blue goblet", "Tenmoku vase"]
+  wall = session.past.shown()
+  expect session.unload(vase) is not none and session.unload(vase) is none
+  now = session.past.shown()
+  expect now.firing.count_out() == 1 and now.firing.count_inside() == 11
+  expect now.bricks == wall.bricks and now.contacts == wall.contacts and not session.is_moving()
+  rewind(edit session)
+  expect session.past.shown() == wall and wall.count_in(:stack) == 17
+}
+
+const hole_in_door_2 = [38, 34, 28, 33, 24, 23, 18]
+
+test "a pot can come out through a hole that isn't in front of it" {
+  session = session_after(2, hole_in_door_2)
+  wall = session.past.shown()
+  expect wall.fallen_count() == 0
+  expect ready(session).has("Oribe vase") and ready(session).has("Jun blue lidded crock")
+  expect not ready(session).has("Turquoise mug")
+  expect not wall.firing.pots[index_of(session, "Jun blue lidded crock")].is_in_view(wall.bricks)
+}
+
+type Unrest = wiggling | looking | trembling | paused | rewinding | replaying
+
+test "no pot comes out while a brick is in hand, or the wall or time is moving" {
+  var session = session_after(2, hole_in_door_2)
+  vase = index_of(session, "Oribe vase")
+  pull_and_rest(edit session, [70])
+  match each(Unrest.all) {
+    :wiggling => {
+      session.grab(38)
+      session.rock(2.0)
+    }
+    :looking => session.touch(38)
+    :trembling => {
+      session.grab(70)
+      session.rock(2.0)
+      session.tick()
+      session.let_go()
+    }
+    :paused => session.scrub(session.past.mark_before(session.past.cursor) + 1)
+    :rewinding => session.rewind()
+    :replaying => {
+      rewind(edit session)
+      session.replay_or_pause()
+    }
+  }
+
+  before = copy session
+  expect session.past.shown().way_out(vase) is not none
+  expect session.unload(vase) is none and session == before
+}
+
+test "taking a pot in the past forgets what came after, and each pot is a step of its own" {
+  var session = session_after(2, hole_in_door_2)
+  holed = session.past.shown()
+  pull_and_rest(edit session, [70])
+  rewind(edit session)
+  for title in ["Oribe vase", "Jun blue lidded crock"] {
+    expect session.unload(index_of(session, title)) is not none
+  }
+
+  expect not session.past.is_in_past() and session.past.shown().count_in(:stack) == 7
+  file = Archive.of(session.to_keep(), none).to_bytes()
+  session = Session.resume(Archive.read(file, lay_wall(2))?.past else panic("it's unread"))
+  expect session.past.shown().firing.count_out() == 2
+  rewind(edit session)
+  expect session.past.shown().firing.fates.find(:out(0)) == index_of(session, "Oribe vase")
+  expect session.past.shown().firing.count_out() == 1
+  rewind(edit session)
+  expect session.past.shown() == holed
+}
