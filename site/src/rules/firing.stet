@@ -1,4 +1,6 @@
 // What has become of a kiln's pots, at one moment.
+import ./breaking
+import ./brick { Brick }
 import ./pots { Pot }
 
 // A pot's turn is how many were out before it.
@@ -34,4 +36,10 @@ pub fn Firing.unload(edit self, index: Int) {
   require 0 <= index < @fates.size and @fates[index] == :on_shelf
 
   @fates[index] = :out(@count_out())
+}
+
+pub fn Firing.break_behind(edit self, bricks: [Brick]) {
+  for i in 0..@fates.size {
+    if @fates[i] == :on_shelf and breaking.is_struck(@pots[i], bricks) { @fates[i] = :broken }
+  }
 }

@@ -6,7 +6,7 @@ import ./brick { Brick }
 import ./load { Load }
 
 // This is the speed after a drop of about half a course.
-const falling_speed = 70.0
+pub const falling_speed = 70.0
 
 const toppling_speed = 40.0
 const toppling_angle = 0.4

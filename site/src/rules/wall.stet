@@ -131,6 +131,7 @@ pub fn Wall.tick(edit self, hand: Hand?) {
   before = @bricks.map(it => it.motion)
   @step(hand)
   @step(hand)
+  @firing.break_behind(@bricks)
   is_calm = hand is none and @bricks.all(it => has_kept_still(before[it.index()], it.motion))
   @calm_ticks = if is_calm { min(@calm_ticks + 1, ticks_to_rest) } else { 0 }
 }

@@ -1,0 +1,19 @@
+// Which pots the falling bricks break.
+import ../physics/touch { Hull }
+import ./brick { Brick }
+import ./outline
+import ./pots { Pot }
+import ./spill
+
+// A brick that only shifts or settles never goes down this fast.
+fn is_falling(it: Brick) -> Bool {
+  it.place != :stack and it.motion.velocity.y > spill.falling_speed
+}
+
+fn is_standing(it: Brick) -> Bool { it.place == :doorway and not is_falling(it) }
+
+pub fn is_struck(pot: Pot, bricks: [Brick]) -> Bool {
+  shape = outline.of(pot.form)
+  bricks.any(it => is_falling(it) and shape.overlaps(pot.foot, Hull(it.outline())))
+    and pot.is_in_view(bricks.filter(is_standing))
+}
