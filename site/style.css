@@ -7,6 +7,7 @@
   --night: #171214;
   --line: #372c2b;
   --cream: #f3e5cf;
+  --gold: #ffd98a;
 }
 
 .feel-loose { --feel: #8fe3b0 }

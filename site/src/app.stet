@@ -1,3 +1,4 @@
+import ./choosing
 import ./controls { Controls }
 import ./gauge { Gauge }
 import ./help { Help }
@@ -5,7 +6,7 @@ import ./panel { Panel }
 import ./scene/stage { Stage }
 
 view Page() {
-  <main class="dark" on.keydown={help.run_shortcut(event)}>
+  <main class="dark" on.keydown={help.run_shortcut(event)} on.keydown.escape={choosing.look_away()}>
     <header>
       <h1>"The Kiln Door Bricks"</h1>
       <p>"There's no mortar in this door. Can you uncover every pot before it lets go?"</p>

@@ -1,13 +1,17 @@
 // The bar under the picture.
 import icons { Icon }
+import ./choosing { Verdict }
 import ./game
 import ./keeping
 
 pub view Controls() {
-  <div class="unkept" role="status">
-    if keeping.has_failed {
-      <p>"This door isn't being kept, as the browser won't save it."</p>
-    }
+  <div class="notices">
+    <Verdict/>
+    <div class="unkept" role="status">
+      if keeping.has_failed {
+        <p>"This door isn't being kept, as the browser won't save it."</p>
+      }
+    </div>
   </div>
   <div class="controls">
     <p class="news" role="status">

@@ -1,6 +1,7 @@
 // The page's state, and the ways in which it changes.
 import router
 import ./keeping
+import ./physics/vector { Vector }
 import ./rules/knocks
 import ./rules/laying { lay_wall }
 import ./rules/news
@@ -31,8 +32,8 @@ pub live is_as_opened = @wall == @opened_on
 pub live playback = @session.playback
 pub live in_hand = @session.in_hand()
 pub live wall = @session.past.shown()
-pub live firing = @wall.firing.pots.value
-pub live pots_in_view = @firing.filter(pot => pot.is_in_view(@wall.bricks))
+pub live firing = @wall.firing
+pub live pots_in_view = @firing.on_shelves().filter(pot => pot.is_in_view(@wall.bricks))
 pub live cursor = @session.past.cursor
 pub live last_frame = @session.past.frames.size - 1
 pub live is_in_past = @session.past.is_in_past()
@@ -40,7 +41,15 @@ pub live can_rewind = @session.can_rewind()
 pub live is_frozen_in_motion = @is_in_past and @playback == :stopped and not @wall.is_at_rest()
 
 live before_pull = @session.past.frames[@session.past.mark_before(@cursor)].wall
-pub live report = news.report(@before_pull, @wall, shows_every_pot: @pots_in_view == @firing)
+
+pub live report =
+  news.report(@before_pull, @wall, shows_every_pot: @pots_in_view.size == @firing.pots.size)
+
+// The way out of each pot that can be taken now.
+live can_unload = @session.can_unload()
+
+pub live ways_out: List<Vector?> =
+  List.filled_by(@firing.pots.size, i => if @can_unload { @wall.way_out(i) } else { none })
 
 // The index of the brick that's held, if it's resisting.
 pub live straining = resisting_brick()
@@ -119,6 +128,12 @@ pub action touch(index: Int) {
 
 pub fn grab(index: Int) {
   if not @is_opening { @session.grab(index) }
+}
+
+pub fn unload(pot: Int) -> Vector? {
+  foot = try @session.unload(pot)
+  keeping.keep(@to_keep, is_pulled: true)
+  foot
 }
 
 pub fn rock(change: F64) { @session.rock(change) }

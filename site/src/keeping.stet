@@ -42,6 +42,7 @@ pub fn open(number: Int, laid: Wall) -> History? {
 // The browser hasn't answered, so it's taken not to be saving until a save gets through.
 pub fn give_up() { @has_failed = true }
 
+// Taking a pot counts as a pull.
 pub fn keep(past: History, is_pulled: Bool) {
   if not is_pulled and (@latest is none or @latest?.past == past) { return }
   archive = Archive.of(past, @latest)

@@ -4,8 +4,8 @@ h2 { display: flex; justify-content: space-between; align-items: baseline; margi
 p { margin: 0.4rem 0 0; color: var(--muted-foreground) }
 ul { margin: 0; padding: 0; list-style: none }
 
-.tally { display: grid; grid-template-columns: repeat(3, 1fr); margin: 0 }
-.tally div { display: flex; flex-direction: column-reverse }
+.tally, .pot-tally { display: grid; grid-template-columns: repeat(3, 1fr); margin: 0 }
+dl div { display: flex; flex-direction: column-reverse }
 dt { color: var(--muted-foreground); font-size: 0.8rem }
 dd { margin: 0; font: 1.9rem / 1.1 var(--font-heading); font-variant-numeric: lining-nums tabular-nums }
 
@@ -13,11 +13,16 @@ dd { margin: 0; font: 1.9rem / 1.1 var(--font-heading); font-variant-numeric: li
 .legend li { display: flex; align-items: center; gap: 0.2rem }
 
 .pot-count { color: var(--primary-text) }
-.pots { display: grid; grid-template-columns: repeat(4, 1fr); row-gap: 0.15rem }
-.pots li { min-height: 4.6rem; font-size: 0.7rem; line-height: 1.15; text-align: center }
-.pots span { display: block; padding: 0.2rem 0.1rem 0 }
-.pots svg { display: block; width: 100%; height: 2.7rem; filter: brightness(0) invert(0.19); transition: filter 0.6s }
-.pots .seen svg { filter: brightness(1) invert(0) }
+.pots { display: grid; grid-template-columns: repeat(4, minmax(0, 1fr)); gap: 0.15rem; margin-bottom: 0.4rem }
+.pots button { position: relative; display: flex; flex-direction: column; width: 100%; height: 100%; min-height: 4.7rem; padding: 0.15rem 0 0; border-radius: 0.4rem; font-size: 0.7rem; line-height: 1.15; text-align: center }
+.pots button:hover, .pots .looked-at { background: rgb(255 240 215 / 0.08) }
+.pots span { display: block; width: 100%; padding: 0.15rem 0.1rem 0 }
+.likeness { display: block; width: 100%; height: 2.7rem; filter: brightness(0) invert(0.19); transition: filter 0.6s }
+:is(.seen, .ready, .gone) .likeness { filter: brightness(1) invert(0) }
+.gone .likeness { color: #5a4b48; fill: none }
+.gone span { color: var(--muted-foreground) }
+.pots .ready button { background: rgb(255 217 138 / 0.14); box-shadow: inset 0 0 0 1px var(--gold); color: var(--gold) }
+.pots i { position: absolute; top: 0.2rem; right: 0.2rem; font-size: 0.7rem }
 
 footer { display: flex; align-items: center; gap: 0.3rem; margin-top: auto }
 .door { flex: 1; margin: 0; font: 1.1rem var(--font-heading); color: var(--cream) }

@@ -1,10 +1,13 @@
 // The column beside the picture.
 import icons { Icon }
 import widgets/tooltips
+import ./choosing
 import ./game
 import ./help
+import ./rules/firing as firings { Fate }
+import ./rules/pots { Pot }
 import ./scene/glow { Swatch }
-import ./scene/pottery { Vessel }
+import ./scene/pottery { Tracing, Vessel }
 import ./sound
 
 pub view Panel() {
@@ -14,29 +17,72 @@ pub view Panel() {
       <div><dt>"Stacked"</dt><dd>"{game.wall.count_in(:stack)}"</dd></div>
       <div><dt>"In the pit"</dt><dd>"{game.wall.count_in(:pit)}"</dd></div>
     </dl>
-    <PotsInView/>
+    <Pots/>
     <Legend/>
     <Settings/>
   </aside>
 }
 
 // The pots are set out as they are in the kiln, so that a blank shows where to make a hole.
-view PotsInView() {
+view Pots() {
+  firing = game.firing
+
   <section>
     <h2>
       "Pots in view "
-      <span class="pot-count">"{game.pots_in_view.size} of {game.firing.size}"</span>
+      <span class="pot-count">"{game.pots_in_view.size} of {firing.count_inside()}"</span>
     </h2>
     <ul class="pots">
-      for pot in game.firing.sorted_by(pot => pot.foot.y) key pot.form {
-        is_seen = game.pots_in_view.has(pot)
-        <li class.seen={is_seen}>
-          <svg viewBox="-16 -31 32 31" aria-hidden="true"><Vessel pot={pot}/></svg>
-          if is_seen { <span>{pot.title()}</span> } else { <span class="sr-only">"Hidden"</span> }
-        </li>
+      for index in List.filled_by(firing.pots.size, i => i).sorted_by(i => firing.pots[i].foot.y) {
+        pot = firing.pots[index]
+        <PotButton
+          index={index}
+          pot={pot}
+          fate={firing.fates[index]}
+          is_seen={game.pots_in_view.has(pot)}
+          is_ready={game.ways_out[index] is not none}
+        />
       }
     </ul>
+    <dl class="pot-tally">
+      <div><dt>"Pots out"</dt><dd>"{firing.count_out()}"</dd></div>
+      <div><dt>"Broken"</dt><dd>"{firing.count_broken()}"</dd></div>
+      <div><dt>"Still inside"</dt><dd>"{firing.count_inside()}"</dd></div>
+    </dl>
   </section>
+}
+
+view PotButton(index: Int, pot: Pot, fate: Fate, is_seen: Bool, is_ready: Bool) {
+  // On a phone, the picture may have been scrolled away.
+  fn choose() {
+    Window.scroll_into_view("stage")
+    choosing.choose(index)
+  }
+
+  state = match fate {
+    :out(_) => "Out"
+    :broken => "Broken"
+    :on_shelf => if is_ready { "Can come out" } else if is_seen { "In view" } else { "Hidden" }
+  }
+
+  <li class.seen={is_seen} class.ready={is_ready} class.gone={fate != :on_shelf}>
+    <button
+      class="plain"
+      class.looked-at={choosing.looked_at == index}
+      aria-label="{pot.title()}: {state}"
+      on.click={choose()}
+    >
+      <svg class="likeness" viewBox="-16 -31 32 31" aria-hidden="true">
+        if fate == :on_shelf { <Vessel pot={pot}/> } else { <Tracing form={pot.form}/> }
+      </svg>
+      if is_ready { <i><Icon name={icons.hand}/></i> }
+      if is_seen or is_ready {
+        <span>{pot.title()}</span>
+      } else if fate != :on_shelf {
+        <span>{state}</span>
+      }
+    </button>
+  </li>
 }
 
 view Legend() {

@@ -1,6 +1,8 @@
 // What a person does with the door, for the page tests.
 import test_tabs { BrowserTab, becomes_true, css, open_tab, wait }
 import ./reading { count_in_pit, placements }
+import ./rules/archive { Archive }
+import ./rules/samples { session_after }
 
 // The wall goes at its full speed at 20 frames a second, and the tests have less to draw.
 pub fn open_door(address: Str = "/", browser: Str = "tab") -> BrowserTab {
@@ -8,6 +10,21 @@ pub fn open_door(address: Str = "/", browser: Str = "tab") -> BrowserTab {
   tab.set_frame_rate(20)
   tab
 }
+
+// The rules pull these bricks, which is much quicker than the page, and the page opens their save.
+pub fn open_door_after(door: Int, numbers: [Int]) -> BrowserTab {
+  tab = open_door(address: "/?door={door}")
+  tab.store_file("door/{door}", Archive.of(session_after(door, numbers).to_keep(), none).to_bytes())
+  tab.reload()
+  tab.set_frame_rate(20)
+  expect tab.count(css(".stacks .brick")) == numbers.size
+  tab
+}
+
+pub const hole_in_door_2: List<Int> = [38, 34, 28, 33, 24, 23, 18]
+
+pub fn pot_button(title: Str) -> Text { css(".pots [aria-label^='{title}:']") }
+pub fn choose_pot(tab: BrowserTab, title: Str) { tab.click(pot_button(title)) }
 
 pub fn brick_position(tab: BrowserTab, number: Int) -> (F64, F64) {
   transform = tab.attribute(css(".brick[data-number='{number}']"), "transform")

@@ -26,3 +26,8 @@ pub fn points_in(path: Str) -> List<Vector> {
     .map(it => it.to_float() else panic("it isn't a number"))
   List.filled_by(numbers.size / 2, i => Vector(numbers[2 * i], numbers[2 * i + 1]))
 }
+
+// The pots that are out, broken and still inside.
+pub fn pot_tally(tab: BrowserTab) -> Text { tab.texts(css(".pot-tally dd")).join(" ") }
+
+pub fn ready_pots(tab: BrowserTab) -> List<Text> { tab.texts(css(".pots .ready")) }

@@ -28,6 +28,10 @@ pub fn Firing.can_follow(self, before: Firing) -> Bool {
     and every i in 0..@fates.size { before.fates[i] == :on_shelf or @fates[i] == before.fates[i] }
 }
 
+pub fn Firing.on_shelves(self) -> List<Pot> {
+  List.filled_by(@fates.size, i => i).filter(i => @fates[i] == :on_shelf).map(i => @pots[i])
+}
+
 pub fn Firing.count_inside(self) -> Int { @fates.count(it => it == :on_shelf) }
 pub fn Firing.count_out(self) -> Int { @fates.count(it => it is :out(_)) }
 pub fn Firing.count_broken(self) -> Int { @fates.count(it => it == :broken) }

@@ -4,7 +4,7 @@ import ../rules/outline { Curve }
 import ../rules/pots { Form, Pot }
 import ./drawing { coordinates }
 
-pub view Shelves(firing: [Pot]) {
+pub view Shelves(on_shelves: [Pot]) {
   <defs>
     <linearGradient id="roundness">
       <stop offset="0" stop-color="#1a0603" stop-opacity="0.45"/>
@@ -24,9 +24,11 @@ pub view Shelves(firing: [Pot]) {
     <rect x="-52" y={shelf.y} width="104" height="2.6" fill="#3a180e"/>
     <rect x="-52" y={shelf.y} width="104" height="0.5" fill="#e8a160"/>
   }
-  for pot in firing key pot.form {
-    <g transform="translate({coordinates(pot.foot)})"><Vessel pot={pot}/></g>
-  }
+  <g class="shelves">
+    for pot in on_shelves key pot.form {
+      <g class="pot" transform="translate({coordinates(pot.foot)})"><Vessel pot={pot}/></g>
+    }
+  </g>
 }
 
 // Draws a pot with its foot at the origin.
@@ -44,6 +46,22 @@ pub view Vessel(pot: Pot) {
   <path d={body} fill={pot.glaze.color}/>
   <path d={drips(pot)} fill={pot.glaze.run} clip-path="url(#form-{Int(pot.form)})"/>
   <path d={body} fill="url(#roundness)" stroke="#24100a" stroke-width="0.25"/>
+}
+
+// A pot's outline, in the color and the fill of whatever holds it.
+pub view Tracing(form: Form) {
+  edge = silhouette(form) + lid(form)
+
+  <g class="tracing" stroke-linecap="round" stroke-linejoin="round">
+    <path d={edge + fittings(form)} fill="none" stroke="#1d110c" stroke-width="1.4"/>
+    <path
+      d={fittings(form)}
+      fill="none"
+      stroke="currentColor"
+      stroke-width={outline.fitting_width}
+    />
+    <path d={edge} stroke="currentColor" stroke-width="0.6"/>
+  </g>
 }
 
 fn silhouette(form: Form) -> Text { both_sides(outline.body(form)) }

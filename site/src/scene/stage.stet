@@ -8,6 +8,7 @@ import ./bricks { FlushBrick, NumberOnTop, RaisedBrick, StackedBrick }
 import ./drawing
 import ./dust { Dust }
 import ./glow { Glow }
+import ./marks { Plan }
 import ./perspective
 import ./pottery { Shelves }
 import ./scenery { Scenery }
@@ -15,10 +16,10 @@ import ./stacking
 import ./strain { Strain }
 
 pub view Stage() {
-  <div class="stage" aria-busy={game.is_opening}>
+  <div id="stage" class="stage" aria-busy={game.is_opening}>
     <div class="frame" style.--reach={reach_needed(game.wall.bricks)}>
       <svg viewBox={drawing.view_box} aria-hidden="true">
-        <Scenery><Shelves firing={game.firing}/></Scenery>
+        <Scenery><Shelves on_shelves={game.firing.on_shelves()}/></Scenery>
       </svg>
       <svg
         id="door"
@@ -46,6 +47,7 @@ pub view Stage() {
         <Numbers place={:pit}/>
         <StickingOut/>
         <Dust/>
+        <Plan/>
         <Highlight/>
       </svg>
     </div>

@@ -1,0 +1,84 @@
+import test_tabs { css, wait }
+import ./player {
+  choose_pot, hole_in_door_2, open_door, open_door_after, point_at_brick, pot_button, wiggle_out,
+}
+import ./reading { placements, pot_tally, ready_pots }
+import ./rules/samples { down_to }
+
+with test_tabs
+
+test "choosing a pot that has no opening is only a look, which shows its outline and reach" {
+  set_time_limit(2m)
+  tab = open_door()
+  expect ready_pots(tab) == [] and tab.count(css(".plan")) == 0
+  tab.click(css(".pots li:nth-child(2) button"))
+  expect tab.has_text(
+    css(".verdict"),
+    "The Celadon bowl needs an opening. It's 21 cm wide and 11 high",
+  )
+  expect tab.attribute(css(".plan"), "transform") == "translate(-11.5 -73)"
+  expect tab.attribute(css(".plan .reach"), "r") == "30" and tab.count(css(".plan .tracing")) == 1
+  expect pot_tally(tab) == "0 0 12" and tab.is_disabled("Rewind")
+
+  // Brick 55 is under the outline.
+  wiggle_out(tab, 55)
+  expect tab.count(css(".plan")) == 1
+  match each("escape", "Stop looking at this pot", "New door") {
+    "escape" => tab.press("escape")
+    button => tab.click(button)
+  }
+
+  expect tab.count(css(".plan")) == 0 and tab.count(css(".verdict p")) == 0
+}
+
+test "the pots that can come out are marked, and taking one moves no brick and is one step" {
+  set_time_limit(4m)
+  tab = open_door_after(1, down_to(76, 72))
+  choose_pot(tab, "Tenmoku vase")
+  expect tab.has_text(css(".verdict"), "needs an opening") and pot_tally(tab) == "0 0 12"
+  for number in down_to(71, 60) { wiggle_out(tab, number) }
+  wait(4s)
+  expect ready_pots(tab) == ["Plum bottle", "Celadon bowl", "Jun blue goblet", "Tenmoku vase"]
+  expect tab.has_text(css(".verdict"), "can come out now")
+
+  standing = placements(tab)
+  choose_pot(tab, "Tenmoku vase")
+  wait(1s)
+  expect pot_tally(tab) == "1 0 11" and tab.texts(css(".tally dd")) == ["59", "17", "0"]
+  expect placements(tab) == standing and tab.count(css(".shelves .pot")) == 11
+  tab.click("Rewind")
+  wait(1s)
+  expect pot_tally(tab) == "0 0 12" and tab.texts(css(".tally dd")) == ["59", "17", "0"]
+  expect tab.count(css(".shelves .pot")) == 12
+}
+
+test "no pot can be taken while a brick is in hand, nor until the wall has come to rest" {
+  set_time_limit(2m)
+  tab = open_door_after(2, hole_in_door_2)
+  expect ready_pots(tab).has("Oribe vase")
+  point_at_brick(tab, 39)
+  tab.pointer_down()
+  tab.press("right")
+  wait(100ms)
+  expect ready_pots(tab) == []
+  tab.finger_down(pot_button("Oribe vase"), 20.0, 20.0)
+  tab.finger_up()
+  expect pot_tally(tab) == "0 0 12" and tab.has_text(css(".verdict"), "can't come out")
+  tab.pointer_up()
+  choose_pot(tab, "Oribe vase")
+  expect pot_tally(tab) == "0 0 12" and tab.has_text(css(".verdict"), "until the wall is at rest")
+  tab.type("Time", "8")
+  choose_pot(tab, "Oribe vase")
+  expect pot_tally(tab) == "0 0 12" and tab.has_text(css(".verdict"), "paused in motion")
+}
+
+test "a look at a pot leaves the pulls that were rewound, and taking one forgets them" {
+  set_time_limit(2m)
+  tab = open_door_after(2, hole_in_door_2 + [70])
+  tab.click("Rewind")
+  wait(1s)
+  choose_pot(tab, "Turquoise mug")
+  expect tab.is_enabled("Replay")
+  choose_pot(tab, "Oribe vase")
+  expect tab.is_disabled("Replay") and pot_tally(tab) == "1 0 11"
+}
