@@ -1,8 +1,9 @@
-import test_tabs { css, wait }
+import test_tabs { BrowserTab, css, wait }
 import ./player {
-  choose_pot, hole_in_door_2, open_door, open_door_after, point_at_brick, pot_button, wiggle_out,
+  choose_pot, hole_in_door_2, open_door, open_door_after, pixel, point_at_brick, pot_button,
+  wiggle_out,
 }
-import ./reading { placements, pot_tally, ready_pots }
+import ./reading { count_in_pit, placements, pot_tally, ready_pots }
 import ./rules/samples { down_to }
 
 with test_tabs
@@ -10,7 +11,7 @@ with test_tabs
 test "choosing a pot that has no opening is only a look, which shows its outline and reach" {
   set_time_limit(2m)
   tab = open_door()
-  expect ready_pots(tab) == [] and tab.count(css(".plan")) == 0
+  expect ready_pots(tab) == [] and tab.count(css(".mark, .tag, .plan")) == 0
   tab.click(css(".pots li:nth-child(2) button"))
   expect tab.has_text(
     css(".verdict"),
@@ -39,10 +40,13 @@ test "the pots that can come out are marked, and taking one moves no brick and i
   for number in down_to(71, 60) { wiggle_out(tab, number) }
   wait(4s)
   expect ready_pots(tab) == ["Plum bottle", "Celadon bowl", "Jun blue goblet", "Tenmoku vase"]
-  expect tab.has_text(css(".verdict"), "can come out now")
+  expect ready_pots(tab).all(it => tab.count(css(".mark[data-pot='{it}']")) == 1)
+  expect tab.count(css(".mark")) == 4 and tab.has_text(css(".verdict"), "can come out now")
 
   standing = placements(tab)
-  choose_pot(tab, "Tenmoku vase")
+  tab.point_at(css("#door"), 30.0, -90.0)
+  tab.pointer_down()
+  tab.pointer_up()
   wait(1s)
   expect pot_tally(tab) == "1 0 11" and tab.texts(css(".tally dd")) == ["59", "17", "0"]
   expect placements(tab) == standing and tab.count(css(".shelves .pot")) == 11
@@ -60,7 +64,7 @@ test "no pot can be taken while a brick is in hand, nor until the wall has come 
   tab.pointer_down()
   tab.press("right")
   wait(100ms)
-  expect ready_pots(tab) == []
+  expect ready_pots(tab) == [] and tab.count(css(".mark, .tag")) == 0
   tab.finger_down(pot_button("Oribe vase"), 20.0, 20.0)
   tab.finger_up()
   expect pot_tally(tab) == "0 0 12" and tab.has_text(css(".verdict"), "can't come out")
@@ -81,4 +85,52 @@ test "a look at a pot leaves the pulls that were rewound, and taking one forgets
   expect tab.is_enabled("Replay")
   choose_pot(tab, "Oribe vase")
   expect tab.is_disabled("Replay") and pot_tally(tab) == "1 0 11"
+}
+
+// The tag has to be on the first screen, and large enough for a finger.
+fn tap_tag(tab: BrowserTab, title: Str) {
+  box = tab.bounding_box(css(".tag[data-pot='{title}']"))
+  expect box.y > 0.0 and box.y + box.height < 600.0 and box.width > 32.0
+  door = tab.bounding_box(css("#door"))
+  (x, y) = (box.x + box.width / 2.0 - door.x, box.y + box.height / 2.0 - door.y)
+  tab.finger_down(css("#door"), x * pixel(tab) - 150.0, y * pixel(tab) - 160.0)
+  tab.finger_up()
+}
+
+test "a finger takes a pot on a phone, and the keys another, and a reload keeps both steps" {
+  set_time_limit(4m)
+  tab = open_door(address: "/?door=2")
+  tab.resize(390, 800)
+  for number in hole_in_door_2 {
+    wiggle_out(tab, number)
+    wait(3s)
+  }
+
+  (vase, crock) = ("Oribe vase", "Jun blue lidded crock")
+  expect count_in_pit(tab) == 0 and not ready_pots(tab).has("Turquoise mug")
+  expect ready_pots(tab).has(vase) and ready_pots(tab).has(crock)
+  expect not tab.texts(css(".pots .seen")).has(crock)
+  tap_tag(tab, vase)
+  for _ in 0..20 {
+    if not tab.is_focused(pot_button(crock)) { tab.press("tab") }
+  }
+
+  tab.press("enter")
+  tab.reload()
+  expect pot_tally(tab) == "2 0 10"
+  tab.click("Rewind")
+  wait(1s)
+  expect tab.name_of(pot_button(vase)) == "{vase}: Out"
+  expect ready_pots(tab).has(crock) and pot_tally(tab) == "1 0 11"
+}
+
+test "a hidden pot is taken by its tag, and a press on the brick in front of it is for the brick" {
+  set_time_limit(2m)
+  tab = open_door_after(2, hole_in_door_2)
+  tab.resize(390, 800)
+  tab.finger_down(css("#door"), -13.0, -12.0)
+  tab.finger_up()
+  expect tab.count(css(".gauge")) == 1 and pot_tally(tab) == "0 0 12"
+  tap_tag(tab, "Jun blue lidded crock")
+  expect tab.name_of(pot_button("Jun blue lidded crock")) == "Jun blue lidded crock: Out"
 }

@@ -1,9 +1,11 @@
 // Turns what the pointer and the keys do over the door into moves of the hand.
+import ./choosing
 import ./game
 import ./physics/vector { Vector }
 import ./rules/neighbors { Arrow }
 import ./scene/drawing
 import ./scene/perspective
+import ./scene/tagging
 
 // Moving the pointer this far rocks a brick from the middle to one side.
 const rock_pixels = 16.0
@@ -12,6 +14,7 @@ const rock_pixels = 16.0
 const slip_pixels = 4.0
 
 var pointed_at: Int? = none
+pub var is_over_pot = false
 
 // This is the pointer that has hold of a brick. A second finger is ignored.
 var holder: Int? = none
@@ -26,9 +29,16 @@ fn within_reach(index: Int?) -> Int? {
   if (try game.wall.bricks.get(try index)).place == :stack { none } else { index }
 }
 
+fn point_of(event: PointerEvent) -> Vector {
+  Vector(event.x, event.y) * (drawing.width / event.width) + Vector(drawing.left, drawing.top)
+}
+
 fn brick_under(event: PointerEvent) -> Int? {
-  scaled = Vector(event.x, event.y) * (drawing.width / event.width)
-  perspective.brick_at(game.wall.bricks, scaled + Vector(drawing.left, drawing.top))
+  perspective.brick_at(game.wall.bricks, point_of(event))
+}
+
+fn pot_under(event: PointerEvent) -> Int? {
+  tagging.pot_at(game.firing, game.ways_out, point_of(event))
 }
 
 pub fn press(event: PointerEvent) {
@@ -36,13 +46,19 @@ pub fn press(event: PointerEvent) {
   @pointed_at = brick_under(event)
   @holder = event.id
   @pressed_at = event.client_x
-  index = @pointed_at else return
-  if event.touch { game.touch(index) } else { game.grab(index) }
+  if @pointed_at is some(index) {
+    if event.touch { game.touch(index) } else { game.grab(index) }
+  } else if pot_under(event) is some(pot) {
+    choosing.choose(pot)
+  } else {
+    choosing.look_away()
+  }
 }
 
 pub fn move(event: PointerEvent) {
   if game.in_hand is none {
     @pointed_at = brick_under(event)
+    @is_over_pot = @pointed_at is none and pot_under(event) is not none
   } else if @holder == event.id {
     wiggle(event)
   }

@@ -15,6 +15,7 @@ svg { position: absolute; inset: 0; width: 100%; height: 100%; max-width: none; 
 
 .inner-faces { fill: #4d1f0f }
 .can-grab { cursor: grab }
+.can-choose { cursor: pointer }
 .holding { cursor: grabbing }
 .highlight { fill: rgb(255 240 215 / 0.14); stroke: var(--feel); stroke-width: 0.5; stroke-linejoin: round }
 .heap-shadow { fill: none; stroke: rgb(14 6 5 / 0.7); stroke-width: 2.6; stroke-linejoin: round }

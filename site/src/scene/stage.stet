@@ -8,7 +8,7 @@ import ./bricks { FlushBrick, NumberOnTop, RaisedBrick, StackedBrick }
 import ./drawing
 import ./dust { Dust }
 import ./glow { Glow }
-import ./marks { Plan }
+import ./marks { Marks, Plan }
 import ./perspective
 import ./pottery { Shelves }
 import ./scenery { Scenery }
@@ -28,6 +28,7 @@ pub view Stage() {
         aria-label="The kiln door"
         tabindex="0"
         class.can-grab={input.chosen is not none}
+        class.can-choose={input.is_over_pot}
         class.holding={game.in_hand is not none}
         on.pointerdown={input.press(event)}
         on.pointermove={input.move(event)}
@@ -40,6 +41,7 @@ pub view Stage() {
       >
         <Doorway/>
         <Glow wall={game.wall} place={:doorway}/>
+        <Marks/>
         <Numbers place={:doorway}/>
         <Stacks/>
         <Pit/>
