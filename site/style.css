@@ -18,8 +18,9 @@
 html, body { background: var(--night) }
 
 main.dark {
+  position: relative;
   display: grid;
-  grid-template: "header stage" auto "panel stage" minmax(0, 1fr) "panel controls" auto / 19.5rem minmax(0, 1fr);
+  grid-template: "header stage" auto "panel stage" minmax(0, 1fr) "panel display" auto "panel controls" auto / 19.5rem minmax(0, 1fr);
   height: 100dvh;
   min-height: 22rem;
   background: var(--night);
@@ -32,7 +33,7 @@ h1 { margin: 0; font-size: 1.6rem; font-weight: 500; line-height: 1.1 }
 .stage { grid-area: stage }
 
 @media (width < 52rem) and (orientation: portrait) {
-  main.dark { grid-template: "header" "stage" "controls" "panel" / minmax(0, 1fr); height: auto }
+  main.dark { grid-template: "header" "stage" "display" "controls" "panel" / minmax(0, 1fr); height: auto }
   main > header { padding: 0.9rem 1rem }
   .stage { height: min(128vw, 72svh) }
 }

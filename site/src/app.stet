@@ -1,5 +1,6 @@
 import ./choosing
 import ./controls { Controls }
+import ./display { Display }
 import ./gauge { Gauge }
 import ./help { Help }
 import ./panel { Panel }
@@ -13,6 +14,7 @@ view Page() {
     </header>
     <Stage/>
     <Gauge/>
+    <Display/>
     <Controls/>
     <Panel/>
     <Help/>

@@ -1,5 +1,6 @@
 // Choosing a pot takes it if it can come out, and is otherwise only a look.
 import icons { Icon }
+import ./display
 import ./game
 import ./rules/opening
 import ./rules/outline
@@ -8,7 +9,10 @@ import ./rules/outline
 pub var looked_at: Int? = none
 
 pub fn choose(index: Int) {
-  @looked_at = if game.unload(index) is none { index } else { none }
+  @looked_at = index
+  through = game.unload(index) else return
+  look_away()
+  display.bring(index, through)
 }
 
 pub fn look_away() { @looked_at = none }

@@ -32,6 +32,11 @@ pub fn Firing.on_shelves(self) -> List<Pot> {
   List.filled_by(@fates.size, i => i).filter(i => @fates[i] == :on_shelf).map(i => @pots[i])
 }
 
+// In the order in which they were taken.
+pub fn Firing.taken(self) -> List<Pot> {
+  List.filled_by(@fates.size, turn => @fates.find(:out(turn))).filter_map(i => @pots[try i])
+}
+
 pub fn Firing.count_inside(self) -> Int { @fates.count(it => it == :on_shelf) }
 pub fn Firing.count_out(self) -> Int { @fates.count(it => it is :out(_)) }
 pub fn Firing.count_broken(self) -> Int { @fates.count(it => it == :broken) }

@@ -1,4 +1,5 @@
 // The picture of the kiln. What moves has an <svg> of its own, so the scenery is painted only once.
+import ../display { BehindTheWall }
 import ../game
 import ../input
 import ../rules/brick { Brick }
@@ -39,6 +40,7 @@ pub view Stage() {
         on.blur={game.let_go()}
         on.contextmenu={if game.in_hand is not none { event.prevent_default() }}
       >
+        <BehindTheWall/>
         <Doorway/>
         <Glow wall={game.wall} place={:doorway}/>
         <Marks/>
