@@ -33,7 +33,7 @@ pub live playback = @session.playback
 pub live in_hand = @session.in_hand()
 pub live wall = @session.past.shown()
 pub live firing = @wall.firing
-pub live pots_in_view = @firing.on_shelves().filter(pot => pot.is_in_view(@wall.bricks))
+pub live pots_in_view = @firing.with_fate(:on_shelf).filter(pot => pot.is_in_view(@wall.bricks))
 pub live cursor = @session.past.cursor
 pub live last_frame = @session.past.frames.size - 1
 pub live is_in_past = @session.past.is_in_past()
@@ -42,8 +42,12 @@ pub live is_frozen_in_motion = @is_in_past and @playback == :stopped and not @wa
 
 live before_pull = @session.past.frames[@session.past.mark_before(@cursor)].wall
 
-pub live report =
-  news.report(@before_pull, @wall, shows_every_pot: @pots_in_view.size == @firing.pots.size)
+pub live report = news.report(
+  @before_pull,
+  @wall,
+  shows_every_pot: @pots_in_view.size == @firing.pots.size,
+  ready: @ways_out.count(it => it is not none),
+)
 
 // The way out of each pot that can be taken now.
 live can_unload = @session.can_unload()

@@ -8,6 +8,7 @@ import ./rules/firing as firings { Fate }
 import ./rules/pots { Pot }
 import ./scene/glow { Swatch }
 import ./scene/pottery { Tracing, Vessel }
+import ./scene/shards { Shards }
 import ./sound
 
 pub view Panel() {
@@ -73,7 +74,11 @@ view PotButton(index: Int, pot: Pot, fate: Fate, is_seen: Bool, is_ready: Bool) 
       on.click={choose()}
     >
       <svg class="likeness" viewBox="-16 -31 32 31" aria-hidden="true">
-        if fate == :on_shelf { <Vessel pot={pot}/> } else { <Tracing form={pot.form}/> }
+        match fate {
+          :on_shelf => <Vessel pot={pot}/>
+          :out(_) => <Tracing form={pot.form}/>
+          :broken => <Shards pot={pot}/>
+        }
       </svg>
       if is_ready { <i><Icon name={icons.hand}/></i> }
       if is_seen or is_ready {

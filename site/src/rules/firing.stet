@@ -28,8 +28,8 @@ pub fn Firing.can_follow(self, before: Firing) -> Bool {
     and every i in 0..@fates.size { before.fates[i] == :on_shelf or @fates[i] == before.fates[i] }
 }
 
-pub fn Firing.on_shelves(self) -> List<Pot> {
-  List.filled_by(@fates.size, i => i).filter(i => @fates[i] == :on_shelf).map(i => @pots[i])
+pub fn Firing.with_fate(self, fate: Fate) -> List<Pot> {
+  List.filled_by(@fates.size, i => i).filter(i => @fates[i] == fate).map(i => @pots[i])
 }
 
 // In the order in which they were taken.

@@ -1,10 +1,38 @@
-// One sentence about how the door stands, and what the latest pull did to it.
+// A line about how the door stands, and what the latest step did to it.
+import ./pots { Pot }
 import ./wall { Wall }
 
 // This many bricks falling together is a collapse.
 const collapse_size = 8
 
-pub fn report(before: Wall, now: Wall, shows_every_pot: Bool = false) -> Text {
+pub fn report(before: Wall, now: Wall, shows_every_pot: Bool = false, ready: Int = 0) -> Text {
+  taken = now.firing.taken().filter(it => not before.firing.taken().has(it))
+  broken = now.firing.with_fate(:broken).filter(it => not before.firing.with_fate(:broken).has(it))
+  main = if taken.is_empty() {
+    about_bricks(before, now, shows_every_pot)
+  } else {
+    "You took {names(taken)}."
+  }
+
+  if not broken.is_empty() { return "{main} You broke {names(broken)}." }
+  if ready == 0 {
+    main
+  } else {
+    "{main} {ready.with_noun("pot", "pots")} can come out: choose a gold tag."
+  }
+}
+
+fn names(listed: [Pot]) -> Text {
+  titles = listed.map(it => it.title())
+  last = titles[titles.size - 1]
+  if titles.size == 1 {
+    "the {last}"
+  } else {
+    "the {titles[..titles.size - 1].join(", ")} and {last}"
+  }
+}
+
+fn about_bricks(before: Wall, now: Wall, shows_every_pot: Bool) -> Text {
   fell = now.fallen_count() - before.fallen_count()
   stacked = now.count_in(:stack)
   if fell >= collapse_size {
@@ -36,9 +64,7 @@ pub fn report(before: Wall, now: Wall, shows_every_pot: Bool = false) -> Text {
 }
 
 fn farewell(fallen: Int) -> Text {
-  if fallen == 0 {
-    return "The kiln is open, and not one brick fell. A potter couldn't do better."
-  }
+  if fallen == 0 { return "The kiln is open, and not one brick fell." }
 
   "The kiln is open, and {fallen.with_noun("brick", "bricks")} fell on the way."
 }

@@ -1,3 +1,4 @@
+import ./firing { Firing }
 import ./samples { column, pull_out, settled, wall_of }
 
 test "the report follows a careful dismantling to its end" {
@@ -72,4 +73,21 @@ test "whatever has become of the bricks, all that the report says is so" (
       expect is_so or not said.contains(words)
     }
   }
+}
+
+// Two bricks stand, and the first few of door 1's pots have met these fates.
+fn with_fates(fates: [firing.Fate]) -> Wall {
+  loaded = Firing(pots.load_kiln(1)[..fates.size + 1].list())
+  Wall(column(2).bricks, firing: loaded.restored(fates.list() + [:on_shelf]) else panic("no fit"))
+}
+
+test "the report names the pots that the latest step took or broke, and no others" {
+  before = with_fates([:broken, :out(0), :on_shelf, :on_shelf, :on_shelf])
+  expect not report(before, before).contains("You")
+  expect report(before, with_fates([:broken, :out(0), :on_shelf, :out(1), :on_shelf]), ready: 2)
+    == "You took the Shino gourd flask. 2 pots can come out: choose a gold tag."
+  expect report(before, with_fates([:broken, :out(0), :broken, :on_shelf, :on_shelf]))
+    .ends_with(". You broke the Turquoise mug.")
+  expect report(before, with_fates([:broken, :out(0), :broken, :broken, :broken]))
+    .ends_with(". You broke the Turquoise mug, Shino gourd flask and Oribe beaker.")
 }

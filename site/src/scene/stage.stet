@@ -13,6 +13,7 @@ import ./marks { Marks, Plan }
 import ./perspective
 import ./pottery { Shelves }
 import ./scenery { Scenery }
+import ./shards { Shards }
 import ./stacking
 import ./strain { Strain }
 
@@ -20,7 +21,7 @@ pub view Stage() {
   <div id="stage" class="stage" aria-busy={game.is_opening}>
     <div class="frame" style.--reach={reach_needed(game.wall.bricks)}>
       <svg viewBox={drawing.view_box} aria-hidden="true">
-        <Scenery><Shelves on_shelves={game.firing.on_shelves()}/></Scenery>
+        <Scenery><Shelves on_shelves={game.firing.with_fate(:on_shelf)}/></Scenery>
       </svg>
       <svg
         id="door"
@@ -40,6 +41,7 @@ pub view Stage() {
         on.blur={game.let_go()}
         on.contextmenu={if game.in_hand is not none { event.prevent_default() }}
       >
+        <BrokenPots/>
         <BehindTheWall/>
         <Doorway/>
         <Glow wall={game.wall} place={:doorway}/>
@@ -63,6 +65,15 @@ pub view Stage() {
 fn reach_needed(bricks: [Brick]) -> F64 {
   furthest = bricks.filter(it => it.place != :stack).map(it => it.motion.position.x.abs()).max()
   [77.0, 100.0, 125.0].first_where(reach => (furthest else 0.0) < reach - 3.0) else 150.0
+}
+
+view BrokenPots() {
+  for index, pot in game.firing.pots key pot.form {
+    if game.firing.fates[index] != :broken { continue }
+    <g class="broken" data-pot={pot.title()} transform={drawing.placement(pot.foot, 0.0)}>
+      <Shards pot={pot} is_breaking={not game.is_as_opened}/>
+    </g>
+  }
 }
 
 view Doorway() {
