@@ -15,7 +15,8 @@ It's written in Stet, whose pages are experimental. It has been tried only in Ch
 
 - **Point** at a brick or **tap** it to read its load, and **press and hold** to pull it. If it takes
   15 kg or more it's pinned, so **wiggle** from side to side as you hold. The gauge asks for that from
-  13 kg, where a steady pull gets slow. Fallen bricks can be picked up in the same way.
+  13 kg, where a steady pull gets slow. Fallen bricks are pale with ash, and can be picked up in the
+  same way.
 - **A look isn't a pull.** A finger pulls once it has wiggled, or been down for over a quarter of a
   second. A pinned brick that's held only strains, until it's wiggled or its load eases. A wiggle
   begins more than 4 pixels to the left or right of the press, so moving straight up or down isn't

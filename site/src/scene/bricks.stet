@@ -11,7 +11,7 @@ pub view FlushBrick(it: Brick, is_straining: Bool) {
     data-number={it.identity.number}
     transform={placement(it.motion.position, it.motion.angle)}
   >
-    <Face identity={it.identity}/>
+    <Face identity={it.identity} is_ashen={it.place == :pit}/>
   </g>
 }
 
@@ -27,7 +27,7 @@ pub view RaisedBrick(it: Brick, is_straining: Bool) {
     data-number={it.identity.number}
     transform="{placement(center, it.motion.angle)} scale({perspective.magnification(it)})"
   >
-    <Face identity={it.identity}/>
+    <Face identity={it.identity} is_ashen={it.place == :pit}/>
   </g>
 }
 
@@ -49,8 +49,9 @@ pub view StackedBrick(it: Brick, position: Vector, is_arriving: Bool) {
   </g>
 }
 
-// A brick looks the same wherever it goes, since its face is drawn from its identity alone.
-view Face(identity: Frozen<Identity>) {
+// A brick looks the same wherever it goes, since its face is drawn from its identity alone. One
+// that lies where it fell has a film of ash over that.
+view Face(identity: Frozen<Identity>, is_ashen: Bool = false) {
   grain = identity.grain
   outline = identity.solid.outline
 
@@ -61,6 +62,7 @@ view Face(identity: Frozen<Identity>) {
   />
   <path class="lit-edge" d={edges_facing(identity, Vector(-0.5, -0.8))}/>
   <path class="shaded-edge" d={edges_facing(identity, Vector(0.5, 0.8))}/>
+  if is_ashen { <path class="ash" d={path_of(outline)}/> }
   <path class="specks" d={specks(identity)}/>
   <Stamp number={identity.number}/>
 }

@@ -84,3 +84,22 @@ test "every number is over the lines, in the door, in the pit, partly out and on
   for group in ["doorway", "stacks"] { expect_numbers_on_top(tab, group, "doorway") }
   for group in ["pit", "sticking-out"] { expect_numbers_on_top(tab, group, "pit") }
 }
+
+fn ashen(tab: BrowserTab) -> List<Text> { tab.texts(css(".brick:has(.ash)")).sorted() }
+
+test "a fallen brick is pale with ash until it's stacked or put back, and no other is" {
+  set_time_limit(3m)
+  tab = open_door(address: "/?door=138")
+  hold(tab, 21, 4s)
+  wait(2s)
+  fallen = tab.texts(css(".pit .brick")).sorted()
+  expect fallen.size == 3 and ashen(tab) == fallen
+
+  first = fallen[0].to_int() else panic("it has no number")
+  hold(tab, first, 200ms)
+  expect tab.count(css(".sticking-out .brick")) == 1 and ashen(tab) == fallen
+  hold(tab, first, 3s)
+  expect is_stacked(tab, first) and ashen(tab) == fallen[1..]
+  tab.type("Time", "0")
+  expect ashen(tab) == []
+}
