@@ -2,29 +2,46 @@
 import ./breaking
 import ./brick { Brick }
 import ./pots { Pot }
+import ./score { Score }
 
 // A pot's turn is how many were out before it.
 pub type Fate = on_shelf | out(turn: Int) | broken
 
-pub type Firing { pub readonly pots: Frozen<List<Pot>>, pub readonly fates: List<Fate> }
+pub type Firing {
+  pub readonly pots: Frozen<List<Pot>>,
+  pub readonly fates: List<Fate>,
+  pub readonly score: Score?,
+}
   // Each pot has exactly one fate.
   claim @fates.size == @pots.size
-  // A pot that has left its shelf stays as it is.
+  // There's a result just when the last pot has left its shelf, and it counts those that are out.
+  claim is_right(@score, @fates)
+  // A pot that has left its shelf stays as it is, and so does a result.
   claim every method { @can_follow(old self) }
 
+fn is_right(score: Score?, fates: [Fate]) -> Bool {
+  is_finished = not fates.is_empty() and not fates.has(:on_shelf)
+  if score is some(it) {
+    is_finished and it.pots == fates.count(fate => fate is :out(_))
+  } else {
+    not is_finished
+  }
+}
+
 pub fn Firing.new(take loaded: List<Pot>) -> Firing {
-  Firing { fates: List.filled(loaded.size, Fate.on_shelf), pots: Frozen.of(loaded) }
+  Firing { fates: List.filled(loaded.size, Fate.on_shelf), pots: Frozen.of(loaded), score: none }
 }
 
 // These pots, as they were at a moment that was saved.
-pub fn Firing.restored(self, take fates: List<Fate>) -> Firing? {
-  if fates.size != @pots.size { return none }
-  Firing { pots: @pots, fates }
+pub fn Firing.restored(self, take fates: List<Fate>, score: Score? = none) -> Firing? {
+  if fates.size != @pots.size or not is_right(score, fates) { return none }
+  Firing { pots: @pots, fates, score }
 }
 
 // Whether this can come later than `before`, without going back in time.
 pub fn Firing.can_follow(self, before: Firing) -> Bool {
   @fates.size == before.fates.size
+    and (before.score is none or @score == before.score)
     and every i in 0..@fates.size { before.fates[i] == :on_shelf or @fates[i] == before.fates[i] }
 }
 
@@ -41,14 +58,22 @@ pub fn Firing.count_inside(self) -> Int { @fates.count(it => it == :on_shelf) }
 pub fn Firing.count_out(self) -> Int { @fates.count(it => it is :out(_)) }
 pub fn Firing.count_broken(self) -> Int { @fates.count(it => it == :broken) }
 
-pub fn Firing.unload(edit self, index: Int) {
-  require 0 <= index < @fates.size and @fates[index] == :on_shelf
-
-  @fates[index] = :out(@count_out())
+pub fn Firing.unload(edit self, index: Int, bricks: [Brick]) {
+  @clear_shelf(index, :out(@count_out()), bricks)
 }
 
 pub fn Firing.break_behind(edit self, bricks: [Brick]) {
   for i in 0..@fates.size {
-    if @fates[i] == :on_shelf and breaking.is_struck(@pots[i], bricks) { @fates[i] = :broken }
+    if @fates[i] == :on_shelf and breaking.is_struck(@pots[i], bricks) {
+      @clear_shelf(i, :broken, bricks)
+    }
   }
+}
+
+fn Firing.clear_shelf(edit self, index: Int, fate: Fate, bricks: [Brick]) {
+  require 0 <= index < @fates.size and @fates[index] == :on_shelf
+
+  @fates[index] = fate
+  if @fates.has(:on_shelf) { return }
+  @score = Score { pots: @count_out(), bricks: bricks.count(it => it.place == :stack) }
 }

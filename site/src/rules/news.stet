@@ -8,14 +8,18 @@ const collapse_size = 8
 pub fn report(before: Wall, now: Wall, shows_every_pot: Bool = false, ready: Int = 0) -> Text {
   taken = now.firing.taken().filter(it => not before.firing.taken().has(it))
   broken = now.firing.with_fate(:broken).filter(it => not before.firing.with_fate(:broken).has(it))
-  main = if taken.is_empty() {
+  var main = if taken.is_empty() {
     about_bricks(before, now, shows_every_pot)
   } else {
     "You took {names(taken)}."
   }
 
-  if not broken.is_empty() { return "{main} You broke {names(broken)}." }
-  if ready == 0 {
+  if not broken.is_empty() { main.add(" You broke {names(broken)}.") }
+  if before.firing.score is none and now.firing.score is some(it) {
+    return "{main} The door is finished: {it.label()}."
+  }
+
+  if ready == 0 or not broken.is_empty() {
     main
   } else {
     "{main} {ready.with_noun("pot", "pots")} can come out: choose a gold tag."

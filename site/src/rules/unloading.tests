@@ -2,6 +2,7 @@
 import ./archive { Archive }
 import ./laying { lay_wall }
 import ./samples { down_to, pull_and_rest, session_after }
+import ./score { Score }
 import ./session { Session }
 
 fn index_of(session: Session, title: Str) -> Int {
@@ -97,4 +98,33 @@ test "taking a pot in the past forgets what came after, and each pot is a step o
   expect session.past.shown().firing.count_out() == 1
   rewind(edit session)
   expect session.past.shown() == holed
+}
+
+test "the result is fixed as the last pot comes out, and only going back changes it" {
+  set_time_limit(2m)
+  var session = session_after(1, down_to(76, 18))
+  for pot in 0..12 {
+    expect session.past.shown().firing.score is none
+    expect session.unload(pot) is not none
+  }
+
+  pull_and_rest(edit session, [17])
+  expect session.past.shown().firing.score == Score { pots: 12, bricks: 59 }
+  for _ in 0..2 { rewind(edit session) }
+  pull_and_rest(edit session, [17])
+  expect session.past.shown().firing.score is none and session.unload(11) is not none
+  expect session.past.shown().firing.score == Score { pots: 12, bricks: 60 }
+  file = Archive.of(session.to_keep(), none).to_bytes()
+  expect Archive.read(file, lay_wall(1))?.past == session.to_keep()
+}
+
+test "a door is finished too when its last pot breaks" {
+  set_time_limit(2m)
+  var session = session_after(307, [1, 2, 3, 4, 5])
+  expect session.past.shown().firing.count_broken() == 12
+  finished = session.past.frames.first_where(it => it.wall.firing.count_inside() == 0)?.wall
+    else panic("it never finished")
+  expect not finished.is_at_rest()
+  pull_and_rest(edit session, [73])
+  expect session.past.shown().firing.score == Score { pots: 0, bricks: finished.count_in(:stack) }
 }

@@ -11,6 +11,7 @@ import ./kiln { Place }
 import ./load { Load }
 import ./opening
 import ./pull { Grip }
+import ./score { Score }
 import ./spill
 
 pub const ticks_a_second = 60
@@ -43,6 +44,7 @@ pub data Snapshot {
   calm_ticks: Int,
   // A save from before pots could be taken has none.
   fates: List<Fate>? = none,
+  score: Score? = none,
 }
 
 pub fn Wall.snapshot(self) -> Snapshot {
@@ -51,6 +53,7 @@ pub fn Wall.snapshot(self) -> Snapshot {
     contacts: @contacts,
     calm_ticks: @calm_ticks,
     fates: @firing.fates,
+    score: @firing.score,
   }
 }
 
@@ -58,12 +61,12 @@ pub fn Wall.snapshot(self) -> Snapshot {
 pub fn Wall.restored(self, take snapshot: Snapshot) -> Wall? {
   claim if result is some(wall) { are_same_bricks(wall.bricks, @bricks) }
 
-  Snapshot { poses, contacts, calm_ticks, fates } = take snapshot
+  Snapshot { poses, contacts, calm_ticks, fates, score } = take snapshot
   if poses.size != @bricks.size { return none }
   Wall {
     bricks: List.filled_by(poses.size, i => @bricks[i].in_pose(poses[i])),
     contacts,
-    firing: try @firing.restored(fates else @firing.fates),
+    firing: try @firing.restored(fates else @firing.fates, score: score),
     calm_ticks,
   }
 }
@@ -85,7 +88,7 @@ pub fn Wall.way_out(self, pot: Int) -> Vector? {
 // Takes a pot out if it can come, and gives the way that it came.
 pub fn Wall.unload(edit self, pot: Int) -> Vector? {
   foot = try @way_out(pot)
-  @firing.unload(pot)
+  @firing.unload(pot, @bricks)
   foot
 }
 
