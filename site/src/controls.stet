@@ -1,5 +1,6 @@
 // The bar under the picture.
 import icons { Icon }
+import ./bests
 import ./choosing { Verdict }
 import ./game
 import ./keeping
@@ -10,6 +11,9 @@ pub view Controls() {
     <div class="unkept" role="status">
       if keeping.has_failed {
         <p>"This door isn't being kept, as the browser won't save it."</p>
+      }
+      if bests.has_failed {
+        <p>"Your best result couldn't be saved, and may be lost when you leave."</p>
       }
     </div>
   </div>

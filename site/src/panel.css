@@ -9,6 +9,11 @@ dl div { display: flex; flex-direction: column-reverse }
 dt { color: var(--muted-foreground); font-size: 0.8rem }
 dd { margin: 0; font: 1.9rem / 1.1 var(--font-heading); font-variant-numeric: lining-nums tabular-nums }
 
+.results { display: block; margin: 0 }
+.results div { flex-direction: row; justify-content: space-between; align-items: baseline }
+.results dd { font-size: 1.1rem; line-height: 1.3 }
+.beaten { color: var(--gold) }
+
 .legend { display: flex; justify-content: space-between }
 .legend li { display: flex; align-items: center; gap: 0.2rem }
 

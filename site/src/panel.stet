@@ -1,6 +1,7 @@
 // The column beside the picture.
 import icons { Icon }
 import widgets/tooltips
+import ./bests
 import ./choosing
 import ./game
 import ./help
@@ -19,6 +20,7 @@ pub view Panel() {
       <div><dt>"In the pit"</dt><dd>"{game.wall.count_in(:pit)}"</dd></div>
     </dl>
     <Pots/>
+    <Results/>
     <Legend/>
     <Settings/>
   </aside>
@@ -88,6 +90,18 @@ view PotButton(index: Int, pot: Pot, fate: Fate, is_seen: Bool, is_ready: Bool) 
       }
     </button>
   </li>
+}
+
+view Results() {
+  best = bests.best else return
+
+  <section>
+    <dl class="results">
+      if game.firing.score is some(it) { <div><dt>"Result"</dt><dd>{it.label()}</dd></div> }
+      <div><dt>"Your best"</dt><dd>{best.label()}</dd></div>
+    </dl>
+    if bests.beaten is some(it) { <p class="beaten">"A new best! It was {it.label()}."</p> }
+  </section>
 }
 
 view Legend() {

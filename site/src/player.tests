@@ -1,6 +1,6 @@
 // What a person does with the door, for the page tests.
 import test_tabs { BrowserTab, becomes_true, css, open_tab, wait }
-import ./reading { count_in_pit, placements }
+import ./reading { count_in_pit, placements, pot_tally, ready_pots }
 import ./rules/archive { Archive }
 import ./rules/samples { session_after }
 
@@ -25,6 +25,12 @@ pub const hole_in_door_2: List<Int> = [38, 34, 28, 33, 24, 23, 18]
 
 pub fn pot_button(title: Str) -> Text { css(".pots [aria-label^='{title}:']") }
 pub fn choose_pot(tab: BrowserTab, title: Str) { tab.click(pot_button(title)) }
+
+pub fn take_every_pot(tab: BrowserTab) {
+  for title in ready_pots(tab) { choose_pot(tab, title) }
+  expect pot_tally(tab) == "12 0 0"
+  wait(2s)
+}
 
 pub fn brick_position(tab: BrowserTab, number: Int) -> (F64, F64) {
   transform = tab.attribute(css(".brick[data-number='{number}']"), "transform")
