@@ -1,6 +1,7 @@
 import ./choosing
 import ./controls { Controls }
 import ./display { Display }
+import ./ending { Ending }
 import ./gauge { Gauge }
 import ./help { Help }
 import ./panel { Panel }
@@ -14,6 +15,7 @@ view Page() {
     </header>
     <Stage/>
     <Gauge/>
+    <Ending/>
     <Display/>
     <Controls/>
     <Panel/>

@@ -19,6 +19,8 @@ var journeys: List<Journey> = []
 // A Rewind or another door cuts a journey short.
 pub live under_way = @journeys.filter(it => game.firing.taken().has(it.pot))
 
+pub live is_busy = bring.running
+
 pub action bring(index: Int, through: Vector) {
   restart if running for index
 

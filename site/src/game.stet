@@ -99,7 +99,7 @@ task give_up_opening {
 }
 
 live to_keep = @session.to_keep()
-live is_pulling = @session.holding is not none
+pub live is_pulling = @session.holding is not none
 
 task keep_door {
   run while not @is_opening
@@ -161,7 +161,7 @@ fn tick() {
   if @wall.bricks[held].drawn > before.bricks[held].drawn { sound.grind(before.grip_on(held)) }
 }
 
-live is_moving = @session.is_moving()
+pub live is_moving = @session.is_moving()
 
 task keep_time {
   run while @is_moving

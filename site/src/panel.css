@@ -1,4 +1,4 @@
-aside { grid-area: panel; display: flex; flex-direction: column; gap: 0.9rem; padding: 1rem 1.4rem 0.7rem; overflow-y: auto }
+aside { grid-area: panel; display: flex; flex-direction: column; gap: 0.9rem; padding: 1rem 1.4rem 0; overflow-y: auto }
 section, .tally { padding-top: 0.8rem; border-top: 1px solid var(--line) }
 h2 { display: flex; justify-content: space-between; align-items: baseline; margin: 0 0 0.5rem; font-size: 1.1rem; font-weight: 500 }
 p { margin: 0.4rem 0 0; color: var(--muted-foreground) }
@@ -29,5 +29,6 @@ dd { margin: 0; font: 1.9rem / 1.1 var(--font-heading); font-variant-numeric: li
 .pots .ready button { background: rgb(255 217 138 / 0.14); box-shadow: inset 0 0 0 1px var(--gold); color: var(--gold) }
 .pots i { position: absolute; top: 0.2rem; right: 0.2rem; font-size: 0.7rem }
 
-footer { display: flex; align-items: center; gap: 0.3rem; margin-top: auto }
+footer { display: flex; align-items: center; gap: 0.3rem; margin-top: auto; padding-block: 0.4rem 0.7rem; background: var(--night) }
+@media (height >= 32rem) and (orientation: landscape) { footer { position: sticky; bottom: 0 } }
 .door { flex: 1; margin: 0; font: 1.1rem var(--font-heading); color: var(--cream) }
