@@ -32,6 +32,10 @@ main > header p { margin: 0.5rem 0 0; color: var(--muted-foreground) }
 h1 { margin: 0; font-size: 1.6rem; font-weight: 500; line-height: 1.1 }
 .stage { grid-area: stage }
 
+@media (height < 32rem) and (orientation: landscape) {
+  main.dark { grid-template: "header stage display" auto "panel stage display" minmax(0, 1fr) "panel controls controls" auto / 19.5rem minmax(0, 1fr) auto }
+}
+
 @media (width < 52rem) and (orientation: portrait) {
   main.dark { grid-template: "header" "stage" "display" "controls" "panel" / minmax(0, 1fr); height: auto }
   main > header { padding: 0.9rem 1rem }

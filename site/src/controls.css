@@ -8,6 +8,10 @@ input[type="range"] { flex: 1 1 7rem; width: auto; min-width: 0 }
 .notices { grid-area: stage; place-self: end center; display: grid; justify-items: center; margin-inline: 0.5rem; z-index: 1; pointer-events: none }
 .unkept p { margin: 0; padding: 0.1rem 0.7rem; border-radius: 0.7rem; background: rgb(18 14 20 / 0.88); color: #ffd166; font-size: 0.8rem; text-align: center }
 
+@media (height < 32rem) and (orientation: landscape) {
+  .news { font-size: 0.9rem }
+}
+
 @media (width < 36rem) {
   .news { min-height: 2.9rem }
 }

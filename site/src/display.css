@@ -4,24 +4,26 @@
   grid-area: display;
   display: grid;
   grid-template-columns: minmax(0, 1fr);
-  height: calc(var(--pot-height) + 2.2rem);
+  height: calc(var(--pot-height) + 2.5rem);
   margin-inline: 1rem;
   background: linear-gradient(#8a6844, #5d452f 0.12rem) 0 var(--pot-height) / 100% 0.35rem no-repeat;
 }
 
 p, ul { grid-area: 1 / 1; margin: 0 }
 p { padding-top: calc(var(--pot-height) - 1.3rem); color: var(--muted-foreground); font-size: 0.8rem; text-align: center }
-ul { display: flex; padding: 0; list-style: none; overflow: auto hidden; scrollbar-width: none }
-li { flex: 0 0 max(4.1rem, 100% / 12); font-size: 0.68rem; line-height: 1.15; text-align: center }
+ul { display: flex; padding: 0; list-style: none; overflow: auto hidden; scrollbar-width: thin }
+li { flex: 0 0 max(4.4rem, 100% / 12); padding-inline: 0.2rem; font-size: 0.68rem; line-height: 1.15; text-align: center }
 li svg { display: block; width: 100%; height: var(--pot-height); margin-bottom: 0.5rem; filter: drop-shadow(0 0 1px rgb(255 225 180 / 0.5)) }
 
 .behind, .in-front { visibility: hidden }
 .in-front { position: absolute; left: -16px; top: -31px; z-index: 2; width: 32px; height: 31px; transform-origin: 50% 100%; pointer-events: none }
 
+/* A phone on its side has no height to spare, so there the pots stand beside the picture. */
 @media (height < 32rem) and (orientation: landscape) {
-  .display { --pot-height: 1.3rem; height: 2.5rem }
-  li { flex-basis: auto; padding-inline: 0.4rem; white-space: nowrap }
-  li svg { margin-bottom: 0.35rem }
+  .display { grid-template-rows: minmax(0, 1fr); width: 4.6rem; height: auto; margin: 0.2rem; background: none }
+  ul { flex-direction: column; overflow: hidden auto }
+  li { flex-basis: auto }
+  li svg { margin-bottom: 0.1rem; border-bottom: 0.2rem solid #5d452f }
 }
 
 @media (prefers-reduced-motion: no-preference) {

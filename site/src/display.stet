@@ -27,7 +27,7 @@ pub action bring(index: Int, through: Vector) {
   pot = game.firing.pots[index]
   @journeys.retain(it => it.index != index)
   await next_draw()
-  Window.scroll("display", 9999, 0)
+  Window.scroll("display", 9999, 9999)
   (some(origin), some(door), some(place)) =
     (page.rect("main"), page.rect("#door"), page.rect("#display li:last-child svg")) else return
   scale = door.width / drawing.width

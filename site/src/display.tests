@@ -32,10 +32,11 @@ test "a pot goes through its opening to the display, where it's named, and the n
 test "a phone shows the newest pot on its first screen, however many are out" {
   set_time_limit(2m)
   tab = open_door_after(2, hole_in_door_2)
-  tab.resize(390, 800)
+  (width, height) = each((390, 800), (800, 360))
+  tab.resize(width, height)
   for title in reading.ready_pots(tab) { choose_pot(tab, title) }
   wait(2s)
   newest = tab.bounding_box(css(".display li:nth-child(7)"))
-  expect newest.x + newest.width <= 390.0 and 0.0 < newest.y < 800.0 - newest.height
+  expect newest.x + newest.width <= F64(width) and 0.0 < newest.y < F64(height) - newest.height
   expect not tab.overflows_horizontally(css("html"))
 }

@@ -32,7 +32,7 @@ footer { display: flex; justify-content: center; gap: 0.6rem }
 }
 
 @media (height < 32rem) and (orientation: landscape) {
-  .ending { grid-row: 1 / -1; grid-column: -2; padding-block: 0.4rem }
+  .ending { grid-area: 1 / 2 / -1 / -1; padding-block: 0.4rem }
   li svg { height: 2.6rem }
 }
 

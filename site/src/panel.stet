@@ -33,7 +33,7 @@ view Pots() {
   <section>
     <h2>
       "Pots in view "
-      <span class="pot-count">"{game.pots_in_view.size} of {firing.count_inside()}"</span>
+      <span class="pot-count">"{game.pots_in_view.size} of {firing.pots.size}"</span>
     </h2>
     <ul class="pots">
       for index in List.filled_by(firing.pots.size, i => i).sorted_by(i => firing.pots[i].foot.y) {
