@@ -1,6 +1,9 @@
 import test_tabs { BrowserTab, css, wait }
-import ./player { hold, open_door, point_at_brick, start_a_fall, touch, undermine, wiggle_out }
-import ./reading { placements }
+import ./player {
+  choose_pot, hold, hole_in_door_2, open_door, open_door_after, point_at_brick, start_a_fall, touch,
+  undermine, wiggle_out,
+}
+import ./reading { placements, pot_tally }
 
 with test_tabs
 
@@ -225,13 +228,29 @@ test "if the moment of leaving is lost or damaged, the door opens just before th
 // The last build in which pots couldn't be taken wrote this, at door 1 with 38, 28 and 75 stacked.
 const door_before_pots: [u8] = embed "door_before_pots.bin"
 
-test "a door that was kept before pots could be taken still opens" {
+test "a door that was kept before pots could be taken opens with them all inside" {
   set_time_limit(2m)
   tab = open_door()
   laid = placements(tab)
   tab.store_file("door/1", door_before_pots)
   tab.reload()
-  expect tally(tab) == "73 3 0"
+  expect tally(tab) == "73 3 0" and pot_tally(tab) == "0 0 12"
   for _ in 0..3 { rewind(tab) }
   expect placements(tab) == laid and tab.is_disabled("Rewind")
+}
+
+test "taking a pot counts towards which doors are kept, and a look at one doesn't" {
+  set_time_limit(4m)
+  tab = open_door_after(2, hole_in_door_2)
+  for door in [3, 4] {
+    visit(tab, door)
+    pull_and_rest(tab, [70])
+  }
+
+  visit(tab, 2)
+  (title, stacked) = each(("Oribe vase", [7, 0]), ("Turquoise mug", [0, 1]))
+  choose_pot(tab, title)
+  visit(tab, 5)
+  pull_and_rest(tab, [70])
+  expect stacked_at(tab, [2, 3]) == stacked
 }
