@@ -11,7 +11,7 @@ view Page() {
   <main class="dark" on.keydown={help.run_shortcut(event)} on.keydown.escape={choosing.look_away()}>
     <header>
       <h1>"The Kiln Door Bricks"</h1>
-      <p>"There's no mortar in this door. Can you uncover every pot before it lets go?"</p>
+      <p>"Can you get all twelve pots out whole, stacking as few bricks as you can?"</p>
     </header>
     <Stage/>
     <Gauge/>

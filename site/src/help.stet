@@ -1,6 +1,7 @@
 import widgets/dialog
 import widgets/shortcuts
 import ./game
+import ./rules/opening
 import ./rules/pull
 
 type Command = rewind | replay | help
@@ -35,7 +36,7 @@ pub view Help() {
     <div class="stack">
       <h2>"How to open a kiln"</h2>
       <p>
-        "Potters close a kiln with loose bricks, and take them down after the firing. No two are quite the same height, so a few carry most of the wall and others carry nothing."
+        "Potters close a kiln with loose bricks, and take them down after the firing. No two are quite the same height, so a few carry most of the wall and others carry nothing. Get all twelve pots out whole, and stack as few bricks as you can."
       </p>
       <p>
         <b>"Press and hold"</b>
@@ -48,16 +49,24 @@ pub view Help() {
         " to read a brick's load. That changes nothing, and nor does holding a pinned brick still."
       </p>
       <p>
+        <b>"Take a pot"</b>
+        " when it's marked in gold: click or tap it, its tag on the arch, or its place in the panel. It needs an opening that it fits upright, within {opening.reach.to_fixed(0)} cm, and a wall at rest. Choose any other pot in the panel to see its outline and reach."
+      </p>
+      <p>
+        <b>"A falling brick breaks"</b>
+        " each pot that it passes, unless the standing wall hides that pot. When none is left whole inside, the door is finished. More pots is better, and then fewer bricks."
+      </p>
+      <p>
         <b>"Rewind"</b>
-        " goes back to the moment before your last pull, and the slider moves through the fall. Pull a brick there to try another way."
+        " goes back to the moment before your last pull or pot, and mends what broke. The slider moves through the fall. Pull a brick there to try another way."
       </p>
       <p>
         <b>"Come back later."</b>
-        " This browser keeps the last three doors that you pulled at. To begin one afresh, slide to the start and pull."
+        " This browser keeps your best at every door, and the last three doors that you worked at. To begin one afresh, slide to the start and pull."
       </p>
       <p>
         <b>"With a keyboard,"</b>
-        " Tab to the door and choose a brick with the arrows. Space takes hold or lets go, and Left and Right wiggle."
+        " Tab to the door and choose a brick with the arrows. Space takes hold or lets go, and Left and Right wiggle. Tab on to the pots in the panel, where Enter chooses one and Escape hides its outline."
       </p>
       <shortcuts.Sheet commands={commands}/>
       <button class="primary" on.click={@is_open = false}>"Back to the kiln"</button>
