@@ -34,7 +34,7 @@ pub view Help() {
   if not @is_open { return }
   <dialog.Dialog aria-label="How to open a kiln" on.close={@is_open = false}>
     <div class="stack">
-      <h2>"How to open a kiln"</h2>
+      <h2 tabindex="-1" autofocus>"How to open a kiln"</h2>
       <p>
         "Potters close a kiln with loose bricks, and take them down after the firing. No two are quite the same height, so a few carry most of the wall and others carry nothing. Get all twelve pots out whole, and stack as few bricks as you can."
       </p>
