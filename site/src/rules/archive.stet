@@ -69,7 +69,9 @@ fn Volume.read(self, earlier: [Frozen<Page>], laid: Wall) -> Archive? {
   var frames = List<Frame>()
   for page in pages {
     if page.checksum != crc.crc32(0, page.content) { return none }
-    frames.push(try read_frame(page.content, laid))
+    frame = try read_frame(page.content, laid)
+    if not frames.all(it => frame.wall.firing.can_follow(it.wall.firing)) { return none }
+    frames.push(frame)
   }
 
   if not frames[0].is_mark or frames[0].wall.value != laid { return none }
@@ -91,6 +93,7 @@ fn read_frame(content: [u8], laid: Wall) -> Frame? {
 
 pub proof fn a_moment_reads_back_bit_for_bit(frame: Frame, laid: Wall) {
   require are_same_bricks(frame.wall.bricks, laid.bricks)
+  require identical(frame.wall.firing.pots, laid.firing.pots)
 
   claim identical(read_frame(write_frame(frame), laid), some(frame))
 }

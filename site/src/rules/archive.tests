@@ -98,3 +98,18 @@ test "a postscript is never joined to the file of another past" {
   file = Archive.of(theirs.to_keep(), none).to_bytes()
   expect Archive.read(file, laid, postscript: postscript)?.past == theirs.to_keep()
 }
+
+test "a file in which a pot comes back to its shelf isn't read, though its checksums are right" {
+  laid = lay_wall(1)
+  var fates = copy laid.firing.fates
+  fates[0] = :broken
+  broken = laid.restored(Snapshot { ..laid.snapshot(), fates }) else panic("it doesn't fit")
+  is_mended = each(true, false)
+  pages = [laid, broken, if is_mended { laid } else { broken }].map(wall => {
+    content = write_frame(Frame { wall: Frozen.of(wall), is_mark: true })
+    Frozen.of(Page { checksum: crc.crc32(0, content), content })
+  })
+
+  file = bytes.encode(Volume { first_page: 0, seal: seal_of(pages, 2), pages, cursor: 2 })
+  expect (Archive.read(file, laid) is none) == is_mended
+}

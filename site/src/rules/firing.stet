@@ -17,7 +17,7 @@ pub type Firing {
   // There's a result just when the last pot has left its shelf, and it counts those that are out.
   claim is_right(@score, @fates)
   // A pot that has left its shelf stays as it is, and so does a result.
-  claim every method { @can_follow(old self) }
+  claim every method { @can_follow(old self) and identical(@pots, old @pots) }
 
 fn is_right(score: Score?, fates: [Fate]) -> Bool {
   is_finished = not fates.is_empty() and not fates.has(:on_shelf)
@@ -58,12 +58,41 @@ pub fn Firing.count_inside(self) -> Int { @fates.count(it => it == :on_shelf) }
 pub fn Firing.count_out(self) -> Int { @fates.count(it => it is :out(_)) }
 pub fn Firing.count_broken(self) -> Int { @fates.count(it => it == :broken) }
 
+// A result that wasn't there before counts these bricks.
+pub spec fn Firing.is_scored_by(self, before: Firing, bricks: [Brick]) -> Bool {
+  if before.score is none and @score is some(it) {
+    it.bricks == bricks.count(brick => brick.place == :stack)
+  } else {
+    @score == before.score
+  }
+}
+
+// Just the pots that these bricks strike on their shelves have broken, and none has come out.
+pub spec fn Firing.is_after_blows(self, before: Firing, bricks: [Brick]) -> Bool {
+  identical(@pots, before.pots) and @is_scored_by(before, bricks) and every i in 0..@fates.size {
+    if before.fates[i] == :on_shelf and breaking.is_struck(@pots[i], bricks) {
+      @fates[i] == :broken
+    } else {
+      @fates[i] == before.fates[i]
+    }
+  }
+}
+
 pub fn Firing.unload(edit self, index: Int, bricks: [Brick]) {
   @clear_shelf(index, :out(@count_out()), bricks)
 }
 
 pub fn Firing.break_behind(edit self, bricks: [Brick]) {
+  claim @is_after_blows(old self, bricks)
+
+  spec before = self
   for i in 0..@fates.size {
+    invariant identical(@pots, before.pots) and @is_scored_by(before, bricks)
+    invariant every j in 0..@fates.size {
+      is_hit = j < i and before.fates[j] == :on_shelf and breaking.is_struck(@pots[j], bricks)
+      @fates[j] == (if is_hit { Fate.broken } else { before.fates[j] })
+    }
+
     if @fates[i] == :on_shelf and breaking.is_struck(@pots[i], bricks) {
       @clear_shelf(i, :broken, bricks)
     }
@@ -75,5 +104,8 @@ fn Firing.clear_shelf(edit self, index: Int, fate: Fate, bricks: [Brick]) {
 
   @fates[index] = fate
   if @fates.has(:on_shelf) { return }
-  @score = Score { pots: @count_out(), bricks: bricks.count(it => it.place == :stack) }
+  @score = Score {
+    pots: @fates.count(it => it is :out(_)),
+    bricks: bricks.count(it => it.place == :stack),
+  }
 }

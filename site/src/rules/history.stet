@@ -26,6 +26,19 @@ pub type History {
   claim @frames[0].is_mark
   // Every moment has the bricks that the door was laid with.
   claim every frame in @frames { are_same_bricks(frame.wall.bricks, @frames[0].wall.bricks) }
+  // And its pots. One that's out or broken stays so at every later moment, as does a result.
+  claim every frame in @frames {
+    identical(frame.wall.firing.pots, @frames[0].wall.firing.pots)
+  }
+  claim is_in_order(@frames)
+
+pub spec fn is_in_order(frames: [Frame]) -> Bool {
+  every later in 0..frames.size {
+    every earlier in 0..later {
+      frames[later].wall.firing.can_follow(frames[earlier].wall.firing)
+    }
+  }
+}
 
 // The walls that Rewind goes back to.
 pub spec fn marks(frames: [Frame]) -> [Frame] { frames.filter(frame => frame.is_mark) }
@@ -43,6 +56,11 @@ pub fn History.new(take start: Wall) -> History {
 pub fn History.of(take frames: List<Frame>, cursor: Int) -> History {
   proved require 0 <= cursor < frames.size and frames[0].is_mark
   proved require every frame in frames { are_same_bricks(frame.wall.bricks, frames[0].wall.bricks) }
+  proved require every frame in frames {
+    identical(frame.wall.firing.pots, frames[0].wall.firing.pots)
+  }
+
+  proved require is_in_order(frames)
 
   History { frames, cursor, ticks_in_last_frame: ticks_a_frame }
 }
@@ -110,6 +128,8 @@ pub fn History.mark(edit self) {
 
 // Takes a pot out in one step from the moment that's shown, and forgets what came after that.
 pub fn History.unload(edit self, pot: Int) -> Vector? {
+  require 0 <= pot < @shown().firing.fates.size
+
   var next = @shown().value
   foot = try next.unload(pot)
   @mark()

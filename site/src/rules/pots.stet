@@ -49,6 +49,8 @@ pub const shelves: List<Shelf> = [
 
 // A firing has one pot of each form, and uses each glaze once.
 pub fn load_kiln(seed: Int) -> List<Pot> {
+  claim result.size == 12
+
   var rng = random.stream(u64.wrap(seed), 1)
   var forms = Form.all.list(), glazes = Glaze.all.list()
   rng.shuffle(edit forms)

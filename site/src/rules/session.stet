@@ -2,7 +2,7 @@
 // file can write them, so its claims hold whatever the page's handlers do.
 import ../physics/vector { Vector }
 import ./hand { Hand }
-import ./history { History }
+import ./history { Frame, History }
 import ./wall { Wall }
 
 pub type Playback = stopped | rewinding(to: Int) | replaying
@@ -221,6 +221,23 @@ pub fn Session.can_unload(self) -> Bool {
 
 // Takes a pot out if it can come, and gives where its foot was as it came through the wall.
 pub fn Session.unload(edit self, pot: Int) -> Vector? {
+  require 0 <= pot < @past.shown().firing.fates.size
+
+  spec before = old @past
+  spec is_still = not old @is_moving() and (old @in_hand()) is none and before.shown().is_at_rest()
+  claim identical(result, if is_still { before.shown().way_out(pot) } else { none })
+  claim if result is none { identical(self, old self) }
+
+  // It's one step, after which there's nothing to replay and nothing is moving.
+  claim if result is some(foot) {
+    @past.shown().is_unloaded_from(before.shown().value, pot, foot)
+      and identical(@past.frames[..before.cursor], before.frames[..before.cursor])
+      and identical(@past.frames[before.cursor], Frame { wall: before.shown(), is_mark: true })
+      and @past.cursor == before.cursor + 1
+      and not @past.is_in_past()
+      and not @is_moving()
+  }
+
   if not @can_unload() { return none }
   @past.unload(pot)
 }
@@ -273,6 +290,7 @@ pub fn Session.tick(edit self) {
   // In the present, the wall that's shown has had just one tick of that hand's pull.
   claim if (old @playback) == :stopped and not old @past.is_in_past() {
     @past.shown().is_fairly_pulled((old @past.shown()).value, old @holding)
+      and @past.shown().firing.is_after_blows((old @past).shown().firing, @past.shown().bricks)
   }
 
   // Winding either way only shows what was saved.

@@ -47,6 +47,19 @@ pub fn pull_and_rewind(start: Session, index: Int, events: [Event]) -> Session {
   session
 }
 
+// Someone takes a pot out, at any moment at which they can, and presses Rewind.
+pub fn unload_and_rewind(start: Session, pot: Int) -> Session {
+  require 0 <= pot < start.past.shown().firing.fates.size
+
+  claim identical(result.past.shown(), start.past.shown())
+
+  var session = start
+  if session.unload(pot) is none { return session }
+  session.rewind()
+  session.tick()
+  session
+}
+
 proof fn finds_the_last_mark(past: History) {
   require not past.is_in_past() and not past.frames[past.cursor].is_mark
 

@@ -59,7 +59,9 @@ pub fn Wall.snapshot(self) -> Snapshot {
 
 // This wall's bricks, at the moment of the snapshot.
 pub fn Wall.restored(self, take snapshot: Snapshot) -> Wall? {
-  claim if result is some(wall) { are_same_bricks(wall.bricks, @bricks) }
+  claim if result is some(wall) {
+    are_same_bricks(wall.bricks, @bricks) and identical(wall.firing.pots, @firing.pots)
+  }
 
   Snapshot { poses, contacts, calm_ticks, fates, score } = take snapshot
   if poses.size != @bricks.size { return none }
@@ -85,8 +87,33 @@ pub fn Wall.way_out(self, pot: Int) -> Vector? {
   opening.find(@firing.pots[pot], @bricks)
 }
 
+// That pot has gone from its shelf through an opening that it fits, and nothing else has changed.
+pub spec fn Wall.is_unloaded_from(self, before: Wall, pot: Int, foot: Vector) -> Bool {
+  before.firing.fates[pot] == :on_shelf
+    and opening.fits(before.firing.pots[pot], foot, before.bricks)
+    and identical(self, Wall { ..before, firing: @firing })
+    and identical(@firing.pots, before.firing.pots)
+    and @firing.is_scored_by(before.firing, @bricks)
+    and every i in 0..@firing.fates.size {
+      if i == pot {
+        @firing.fates[i] is :out(_)
+      } else {
+        @firing.fates[i] == before.firing.fates[i]
+      }
+    }
+}
+
 // Takes a pot out if it can come, and gives the way that it came.
 pub fn Wall.unload(edit self, pot: Int) -> Vector? {
+  require 0 <= pot < @firing.fates.size
+
+  claim identical(result, old @way_out(pot))
+  claim if result is some(foot) {
+    @is_unloaded_from(old self, pot, foot)
+  } else {
+    identical(self, old self)
+  }
+
   foot = try @way_out(pot)
   @firing.unload(pot, @bricks)
   foot
@@ -128,6 +155,7 @@ pub spec fn Wall.is_fairly_pulled(self, before: Wall, hand: Hand?) -> Bool {
 pub fn Wall.tick(edit self, hand: Hand?) {
   claim are_same_bricks(@bricks, old @bricks)
   claim @is_fairly_pulled(old self, hand)
+  claim @firing.is_after_blows(old @firing, @bricks)
 
   if hand is some(holding) { @draw_out(holding) }
   @spill_into_pit(hand)
