@@ -27,8 +27,8 @@ task open_when_still {
   @showing = :open
 }
 
-task close_for_a_pull {
-  run while @showing == :open and game.is_pulling
+task make_way {
+  run while @showing == :open and (game.is_pulling or game.playback is :rewinding(_))
 
   @showing = :closed
 }

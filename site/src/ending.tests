@@ -46,3 +46,11 @@ test "a door whose pots all broke has an ending too, and a later pull closes it 
   expect tab.count(css(".ending")) == 0 and tab.texts(css(".tally dd"))[1] == "6"
   expect tab.texts(css(".results dd")) == ["0 pots with 5 bricks", "0 pots with 5 bricks"]
 }
+
+test "the card makes way for a Rewind that takes back only a later pull" {
+  set_time_limit(4m)
+  tab = open_door_after(307, [1, 2, 3, 4, 5, 57])
+  tab.click(css(".ending button", text: "Rewind"))
+  wait(3s)
+  expect tab.count(css(".ending")) == 0 and tab.texts(css(".tally dd"))[1] == "5"
+}
