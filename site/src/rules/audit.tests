@@ -8,6 +8,7 @@ import ./kiln
 import ./laying { lay_wall }
 import ./load
 import ./newton
+import ./opening
 import ./pots
 import ./pull
 import ./samples { wiggle_at }
@@ -101,6 +102,8 @@ pub fn expect_sound_door(door: Int) {
   expect_balance(laid)
   expect_no_overlaps(laid)
   expect pots.load_kiln(door).all(pot => not pot.is_in_view(laid.bricks))
+  expect laid.firing.count_inside() == 12
+  expect laid.firing.pots.all(pot => opening.find(pot, laid.bricks) is none)
   feels = laid.bricks.map(it => pull.feel_of(laid.grip_on(it.index())))
   expect [pull.Feel.loose, :snug, :pinned].all(feel => feels.has(feel))
   expect_to_stay(laid)

@@ -98,11 +98,10 @@ test "among tumbled bricks, the search agrees with trying every place" {
   }
 }
 
-test "no pot can come out of a new door, and every one can from an empty doorway" {
-  door = each(1..=20)
-  laid = lay_wall(door)
-  for pot in pots.load_kiln(door) {
-    expect find(pot, laid.bricks) is none
+test "every form of pot can come out of an empty doorway, from every place on the shelves" {
+  form = each(Form.all)
+  for loaded in pots.load_kiln(1) {
+    pot = Pot { ..loaded, form }
     expect find(pot, []) is some(foot) and is_clear(pot, foot, [], -0.001)
   }
 }
