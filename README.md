@@ -21,13 +21,13 @@ It's written in Stet, whose pages are experimental. It has been tried only in Ch
   second. A pinned brick that's held only strains, until it's wiggled or its load eases. A wiggle
   begins more than 4 pixels to the left or right of the press, so moving straight up or down isn't
   one. Replay plays on under a look, and a load that eases in it starts no pull until it ends.
-- **Rewind** (R) goes back to the moment before your last pull began, and then to the one before
+- **Rewind** (R) goes back to the moment before your last pull or pot, and then to the one before
   that. It passes over a click that was too quick to move anything. **Replay** (P) and the slider show
   the latest 20 seconds in which a brick was moving or being pulled, and earlier pulls a step at a
   time. A pull in the past forgets what came after it.
 - **With a keyboard,** Tab to the door and choose a brick with the arrows. Left and Right go on from
   the end of one course to the next, so they pass through every brick. Space takes hold or lets go,
-  and Left and Right then wiggle.
+  and Left and Right then wiggle. Tab goes on to the pots in the panel, where Enter chooses one.
 - **New door** lays another of 9,999 walls. Its number is in the address, so a link gives someone the
   same one, untouched. Sound starts off.
 
@@ -39,17 +39,25 @@ It's written in Stet, whose pages are experimental. It has been tried only in Ch
 - **The tolerance** is under 1 cm. The outline is within 3 mm of the pot as it's drawn. No brick or
   stone may overlap it at all, and an opening is always found if it has 4 mm to spare, all round and
   in reach. A partly drawn brick blocks its own place in the wall, though it's drawn a little larger.
-- **Pots come out only at rest,** with no hand on a brick, and not during Rewind or Replay. A wall
-  that's paused in mid-fall isn't at rest. Choosing any other pot is only a look, which says why.
+- **Pots come out only at rest,** which takes about a second after a pull, with no hand on a brick,
+  and not during Rewind or Replay. A wall that's paused in mid-fall isn't at rest.
+- **A pot that can come out is marked in gold,** and has a tag on the arch. Press the pot, its tag or
+  its place in the panel, and it travels to the board beside or under the picture. A press on a brick
+  is always for that brick.
+- **Choosing any other pot is only a look,** which names it and says why it can't come. Its outline
+  and reach stay over the wall while you pull, until Escape, the cross or a press on nothing.
 - **A pot on its shelf breaks** in any tick in which a falling brick overlaps its outline while the
   standing bricks leave it in view. A brick is *falling* while its middle is going down at over 70 cm
   a second, which takes a free drop of about half a course. It's *standing* if it's in the door and
   isn't falling, so the heap in the pit shields nothing.
-- **Taking a pot is a step,** like a pull. Rewind undoes it, and in the past it forgets what came after.
+- **Taking a pot is a step,** like a pull. Rewind undoes it, and in the past it forgets what came
+  after.
 - **A door is finished** when no pot is left whole inside. Its result is the pots that are out and the
-  bricks that are stacked in that very tick, even if the wall is still falling.
+  bricks that are stacked in that very tick, even if the wall is still falling. A card shows off the
+  pots once all is still, and its cross, a pull or Rewind puts it away.
 - **Your best** at each door is kept, even once its wall is forgotten. More pots is better, and then
-  fewer bricks. A tie doesn't beat it, and a first result has nothing to beat.
+  fewer bricks. A tie doesn't beat it, and a first result has nothing to beat. If the browser won't
+  save a best, the page says so, counts it while it's open, and tries again every two seconds.
 
 ## Coming back to a door
 
@@ -59,10 +67,11 @@ doesn't count. A door that was kept before pots could be taken opens with all of
 - A door opens at the moment that it was left, with nothing in the hand. If it was left during a
   rewind, that's the rewound moment. If the wall hadn't come to rest, which takes about a second after
   a pull, it opens paused. If the browser had no chance to note that, it opens just before that pull.
-- The moment before each pull is kept, and the motion in between isn't. The pulls that came after a
-  Rewind are kept too, until a new pull replaces them. So to begin afresh, slide to the start and pull.
+- The moment before each pull or pot is kept, and the motion in between isn't. The pulls that came
+  after a Rewind are kept too, until a new pull replaces them. So to begin afresh, slide to the start
+  and pull.
 - With a door in two tabs, the later save wins, whole. A tab saves when a pull begins, when the wall
-  comes to rest and when time is wound, and it reads only as a door opens.
+  comes to rest, when a pot is taken and when time is wound, and it reads only as a door opens.
 - The door is laid afresh if its save is damaged, or the browser takes over five seconds to hand it
   over. The next pull replaces that save. A save also has to begin with the very wall that's laid, so
   a change to the laying or the physics gives up every kept door.
@@ -91,8 +100,8 @@ button or a key calls the right rule.
   next brick without waiting leave that out.
 
 **A new door stands.**
-- Only tested: it's in balance, stays put in the same way, hides every pot, and has bricks that
-  slide, drag and are pinned.
+- Only tested: it's in balance, stays put in the same way, hides every pot and lets none out, and
+  has bricks that slide, drag and are pinned.
 
 **How hard a brick is to pull depends on the load it carries.**
 - Proved: a brick's grip is 0.7 of the pressures at all of its own contacts, to about a gram. In each
@@ -111,6 +120,29 @@ button or a key calls the right rule.
 - Only tested: that the page draws each of them once, with its own outline, and with the same outline,
   color and specks in the door, partly out, in the pit, on a stack and after a rewind. Also that its
   number is drawn over the glowing lines. Those tests read the SVG, and not the pixels.
+
+**A pot comes out only through an opening that it fits, within reach, and taking it moves no brick.**
+- Proved: a pot is taken only from its shelf, at rest, with no hand on a brick and time stopped, and
+  then it always is if the search finds an opening. Nothing but that pot and the result changes, it's
+  one step, and Rewind ends on the very wall that it was taken from. A refusal changes nothing.
+- Checked on every call: that the place which the search gives is within 30 cm, and that the outline
+  there overlaps no stone of the doorway and no brick that isn't stacked.
+- Only tested: the outlines, the test for an overlap, and that the search misses no opening, which is
+  compared with trying every centimeter. Also the marks, the tags and the journey to the board.
+- Only measured by hand, in Chromium on a desktop: searching for all twelve takes about 10 ms.
+
+**Each pot is on its shelf, out or broken, and only going back in time undoes the last two.**
+- Proved: a kiln is loaded with twelve pots. Every moment of a door's history has the pots that it
+  began with, each with exactly one fate. One that's out or broken is so at every later moment, in a
+  kept door too. A tick takes no pot out, and breaks just those that are struck on their shelves.
+- Only tested: which pots count as struck, that pots never push or hold a brick, and the shards.
+
+**A door's best is a result really reached there, and never gets worse.**
+- Proved: a moment has a result just when no pot is left on a shelf. It has the pots that are out and
+  the bricks that were stacked as the last one left, and every later moment has the same result. The
+  best of some results is one of them, and none has more pots, or as many with fewer bricks.
+- Only tested: that the page keeps each new best under its own door and never replaces or removes
+  one, with two tabs and a full device too, and that it tells you of a new best and not of a tie.
 
 **Looking at a brick never changes the wall, its past, or what Replay can show.**
 - Proved, in rules/undoing.stet: after a tap, or a still hold on a pinned brick, everything is bit for
@@ -135,17 +167,19 @@ button or a key calls the right rule.
 - Proved: what's chosen to be kept has only moments of the door's history, with the moment before
   every pull, in order. Each moment reads back from its bytes bit for bit. A resumed door shows the
   moment that was kept, with the same ones behind it, with time stopped and nothing in the hand.
-- Checked on every opening: the save's checksums, and that it begins with this door's wall.
-- Only tested: joining those moments into a file, that damage is noticed, which three doors are kept,
-  and all that's done with the browser's storage, including two tabs and a full device.
+- Checked on every opening: the save's checksums, that it begins with this door's wall, and that
+  no pot in it goes back to its shelf.
+- Only tested: joining those moments into a file, that damage is noticed, that a save from before pots
+  could be taken opens, which three doors are kept, and all that's done with the browser's storage,
+  including two tabs and a full device.
 - Only measured by hand, in Chromium on a desktop: after 276 pulls, a door opened in 0.3 seconds, or
   0.9 with the processor slowed four times. A save takes 1 to 6 ms in an ordinary door, and about 10
   after 250 pulls. The five-second limit was tried by hand too.
 
-The glowing lines and the gauge are only tested: on a new door, with a brick partly out, after a
-fall and after a rewind. These are only tested too: the tally, the news, which pots are in view,
-that the arrows reach every brick, and that stacked and thrown bricks stay in the picture. A test
-pulls a brick with the sound on, but nobody has listened to it.
+The glowing lines and the gauge are only tested: on a new door, with a brick partly out, after a fall
+and after a rewind. These are only tested too: the tallies, the news, the ending, which pots are in
+view, the ash on fallen bricks, that the arrows reach every brick, and that stacked and thrown bricks
+stay in the picture. A test pulls a brick with the sound on, but nobody has listened to it.
 
 | Doors that are tested | In the gate | In slow/doors.sh |
 |-|-|-|
@@ -165,18 +199,22 @@ pulls a brick with the sound on, but nobody has listened to it.
 - The yard's walls go on up unseen, to turn back the rare brick that's thrown over them.
 - Once a pallet has 18 rows, its bricks are piled on the ground in front of it.
 - A pot is in view when about a third of it is uncovered.
+- A pot's shattering and its journey are only drawn. Replay shows the first again, and not the second.
 - A narrow screen crops the stacks. While a brick lies past the pit, it draws back to show it, and the
   door is then as little as half its size.
 
 ## The code
 
-In site/src, physics/ is the solver, and rules/ has the wall, the pull, the history and the session
-that ties them together. Neither has vars or views. game.stet has the session, keeping.stet stores it,
-scene/ draws the picture, and the rest are its controls. The checks on a moving wall begin in
-rules/audit.tests. After changing a type that's saved, run `stet accept` and commit saved/.
+In site/src, physics/ is the solver, and rules/ has the wall, the pull, the pots, the history and the
+session that ties them together. Neither has vars or views. game.stet has the session, keeping.stet
+stores it, bests.stet stores the best results, scene/ draws the picture, and the rest are its
+controls. The checks on a moving wall begin in rules/audit.tests. After changing a type that's saved,
+run `stet accept` and commit saved/.
 
 The page uses Stet's look, icons, dialog, shortcuts and tooltips. It leaves extra/zoomable, whose drag
 and arrow keys are needed here for wiggling, and widgets/toasts, since the line of news has to follow
 the slider backward as well as forward, and the notice that a door isn't being kept has to go when a
 save gets through. It uses Storage's files, and not `storage.slot` or `storage.records`, since a door
-is a megabyte of exact numbers and mustn't follow another tab.
+is a megabyte of exact numbers and mustn't follow another tab. A best has a key of its own, since a
+slot can lose one of two tabs' changes. The ending isn't a widgets/dialog, which is modal and would
+block the slider and later pulls.
