@@ -45,7 +45,9 @@ It's written in Stet, whose pages are experimental. It has been tried only in Ch
   its place in the panel, and it travels to the board beside or under the picture. A press on a brick
   is always for that brick.
 - **Choosing any other pot is only a look,** which names it and says why it can't come. Its outline
-  and reach stay over the wall while you pull, until Escape, the cross or a press on nothing.
+  and reach stay over the wall while you pull, until Escape, the cross or a press on nothing. Its note
+  lies over the page's title, or on an upright phone has a row under the picture. Outlines and the
+  ring, white or gold, leave a gap around each brick's number.
 - **A pot on its shelf breaks** in any tick in which a falling brick overlaps its outline while the
   standing bricks leave it in view. A brick is *falling* while its middle is going down at over 70 cm
   a second, which takes a free drop of about half a course. It's *standing* if it's in the door and
@@ -58,6 +60,23 @@ It's written in Stet, whose pages are experimental. It has been tried only in Ch
 - **Your best** at each door is kept, even once its wall is forgotten. More pots is better, and then
   fewer bricks. A tie doesn't beat it, and a first result has nothing to beat. If the browser won't
   save a best, the page says so, counts it while it's open, and tries again every two seconds.
+
+## Take pots for me
+
+This switch in the panel starts off, and Space or Enter turns it from the keyboard.
+
+- **While it's on,** every pot that can come out is taken as soon as you could take it yourself: the
+  top shelf first, and left to right. The news names them all, after what your own last step did. A
+  look at a pot ends when that pot is taken, and a look at another goes on.
+- **Each pot is still a step of its own,** so Rewind puts them back one at a time, and then undoes the
+  pull. Turning the switch off puts none back.
+- **It waits while you're in the past,** or it would undo each Rewind and forget what came after. Pots
+  are marked there as usual. It goes on once you pull a brick, take a pot or return to the present.
+- **Turning it on takes the pots that are marked,** even in the past, where that forgets what came
+  after, as choosing them would. Opening a kept door takes them too, unless it was left in the past.
+- **The browser remembers it** for every door. If it can't, the switch works until you leave the page.
+  A tab that's already open keeps its own setting until it's reloaded. Otherwise it would take pots
+  unseen, and save its older wall over the one that you're working at.
 
 ## Coming back to a door
 
