@@ -1,7 +1,7 @@
-import test_tabs { BrowserTab, css, wait }
+import test_tabs { BoundingBox, BrowserTab, css, wait }
 import ./player {
   choose_pot, hole_in_door_2, open_door, open_door_after, pixel, point_at_brick, pot_button,
-  wiggle_out,
+  undermine, wiggle_out,
 }
 import ./reading { count_in_pit, placements, pot_tally, ready_pots }
 import ./rules/samples { down_to }
@@ -133,4 +133,34 @@ test "a hidden pot is taken by its tag, and a press on the brick in front of it 
   expect tab.count(css(".gauge")) == 1 and pot_tally(tab) == "0 0 12"
   tap_tag(tab, "Jun blue lidded crock")
   expect tab.name_of(pot_button("Jun blue lidded crock")) == "Jun blue lidded crock: Out"
+}
+
+// An element's box, measured from the corner of the page and not of the window.
+fn on_page(tab: BrowserTab, selector: Str) -> BoundingBox {
+  box = tab.bounding_box(css(selector))
+  BoundingBox { ..box, y: box.y - tab.bounding_box(css("main")).y }
+}
+
+test "a pot's note is on the screen and clear of the picture, which keeps its size and its place" {
+  set_time_limit(6m)
+  tab = open_door()
+  _ = undermine(tab)
+  for (width, height) in [
+    (1280, 800), (390, 800), (800, 390), (667, 375), (320, 560), (768, 1024),
+  ] {
+    tab.resize(width, height)
+    wait(1s)
+    picture = [".stage", "#door"].map(it => on_page(tab, it))
+    choose_pot(tab, "Honey jug")
+    expect tab.has_text(css(".verdict"), "The Honey jug needs an opening")
+    expect [".stage", "#door"].map(it => on_page(tab, it)) == picture
+    for other in [".stage", ".display", ".controls", "aside"] {
+      expect not on_page(tab, ".verdict").overlaps(on_page(tab, other))
+    }
+
+    note = tab.bounding_box(css(".verdict"))
+    expect 0.0 <= note.y <= F64(height) - note.height and 0.0 <= note.x <= F64(width) - note.width
+    tab.click("Stop looking at this pot")
+    expect tab.count(css(".verdict p")) == 0
+  }
 }

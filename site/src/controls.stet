@@ -6,8 +6,8 @@ import ./game
 import ./keeping
 
 pub view Controls() {
+  <Verdict/>
   <div class="notices">
-    <Verdict/>
     <div class="unkept" role="status">
       if keeping.has_failed {
         <p>"This door isn't being kept, as the browser won't save it."</p>
