@@ -9,7 +9,7 @@ import ./bricks { FlushBrick, NumberOnTop, RaisedBrick, StackedBrick }
 import ./drawing
 import ./dust { Dust }
 import ./glow { Glow }
-import ./marks { Marks, Plan }
+import ./marks { Marks, NumberGaps, Plan }
 import ./perspective
 import ./pottery { Shelves }
 import ./scenery { Scenery }
@@ -45,6 +45,7 @@ pub view Stage() {
         <BehindTheWall/>
         <Doorway/>
         <Glow wall={game.wall} place={:doorway}/>
+        <NumberGaps/>
         <Marks/>
         <Numbers place={:doorway}/>
         <Stacks/>
