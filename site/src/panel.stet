@@ -36,7 +36,7 @@ view Pots() {
       <span class="pot-count">"{game.pots_in_view.size} of {firing.pots.size}"</span>
     </h2>
     <ul class="pots">
-      for index in List.filled_by(firing.pots.size, i => i).sorted_by(i => firing.pots[i].foot.y) {
+      for index in firing.in_order() {
         pot = firing.pots[index]
         <PotButton
           index={index}

@@ -49,6 +49,11 @@ pub fn Firing.with_fate(self, fate: Fate) -> List<Pot> {
   List.filled_by(@fates.size, i => i).filter(i => @fates[i] == fate).map(i => @pots[i])
 }
 
+// The pots' indexes, with the top shelf first, and left to right.
+pub fn Firing.in_order(self) -> List<Int> {
+  List.filled_by(@pots.size, i => i).sorted_by(i => (@pots[i].foot.y, @pots[i].foot.x))
+}
+
 // In the order in which they were taken.
 pub fn Firing.taken(self) -> List<Pot> {
   List.filled_by(@fates.size, turn => @fates.find(:out(turn))).filter_map(i => @pots[try i])
