@@ -40,11 +40,8 @@ pub live is_in_past = @session.past.is_in_past()
 pub live can_rewind = @session.can_rewind()
 pub live is_frozen_in_motion = @is_in_past and @playback == :stopped and not @wall.is_at_rest()
 
-live before_pull = @session.past.frames[@session.past.mark_before(@cursor)].wall
-
-pub live report = news.report(
-  @before_pull,
-  @wall,
+pub live report = news.latest(
+  @session.past,
   shows_every_pot: @pots_in_view.size == @firing.pots.size,
   ready: @ways_out.count(it => it is not none),
 )

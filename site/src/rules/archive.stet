@@ -5,7 +5,7 @@ import crc
 import ./history { Frame, History }
 import ./wall { Snapshot, Wall, are_same_bricks }
 
-data Entry is Bytes { wall: Snapshot, is_mark: Bool }
+data Entry is Bytes { wall: Snapshot, is_mark: Bool, is_fetched: Bool = false }
 
 data Page { content: List<u8>, checksum: u32 }
 
@@ -83,12 +83,16 @@ fn seal_of(pages: [Frozen<Page>], cursor: Int) -> u32 {
 }
 
 fn write_frame(frame: Frame) -> List<u8> {
-  bytes.encode(Entry { wall: frame.wall.snapshot(), is_mark: frame.is_mark })
+  bytes.encode(Entry {
+    wall: frame.wall.snapshot(),
+    is_mark: frame.is_mark,
+    is_fetched: frame.is_fetched,
+  })
 }
 
 fn read_frame(content: [u8], laid: Wall) -> Frame? {
-  Entry { wall, is_mark } = try bytes.try_decode<Entry>(content)
-  Frame { wall: Frozen.of(try laid.restored(wall)), is_mark }
+  Entry { wall, is_mark, is_fetched } = try bytes.try_decode<Entry>(content)
+  Frame { wall: Frozen.of(try laid.restored(wall)), is_mark, is_fetched }
 }
 
 pub proof fn a_moment_reads_back_bit_for_bit(frame: Frame, laid: Wall) {

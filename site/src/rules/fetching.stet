@@ -18,7 +18,9 @@ pub fn fetch(edit session: Session, switch: Switch) -> List<Fetched> {
   var fetched = List<Fetched>()
   if not is_due(switch, session.past.is_in_past()) { return fetched }
   for pot in session.past.shown().firing.in_order() {
-    if session.unload(pot) is some(through) { fetched.push(Fetched { pot, through }) }
+    if session.unload(pot, is_fetched: true) is some(through) {
+      fetched.push(Fetched { pot, through })
+    }
   }
 
   fetched

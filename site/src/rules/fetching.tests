@@ -1,9 +1,17 @@
+import ./archive { Archive }
+import ./history { Frame }
 import ./laying { lay_wall }
+import ./news
 import ./samples { down_to, pull_and_rest, session_after, wiggle_at }
 import ./score { Score }
 
 fn titles_taken(session: Session) -> List<Text> {
   session.past.shown().firing.taken().map(it => it.title())
+}
+
+// All of each frame but who took its pot.
+fn steps(session: Session) -> List<Frame> {
+  session.past.frames.map(it => Frame { ..it, is_fetched: false })
 }
 
 fn rewind(edit session: Session) {
@@ -24,7 +32,7 @@ test "turning it on takes the marked pots in the panel's order, just as choosing
   fetched = fetch(edit session, :just_turned_on)
   expect titles_taken(session) == first_five and fetched.size == 5
   for it in fetched { expect by_hand.unload(it.pot) == it.through }
-  expect session == by_hand
+  expect steps(session) == steps(by_hand) and session.past.cursor == by_hand.past.cursor
 
   pull_and_rest(edit session, [18])
   expect fetch(edit session, :on).size == 2
@@ -79,4 +87,27 @@ test "a pot that Rewind puts back stays there, until the person goes on from tha
 
   _ = fetch(edit session, switch)
   expect titles_taken(session).sorted() == first_five.sorted() and not session.past.is_in_past()
+}
+
+test "the news names the fetched pots after the person's own step, in the past and from a save too" {
+  var session = session_after(2, hole_in_door_2)
+  _ = fetch(edit session, :on)
+  pulled = "6 bricks out, and none has fallen."
+  expect news.latest(session.past)
+    == "{pulled} Taken for you: the Porcelain bowl, Celadon beaker, Cobalt jug, Oribe vase and Tenmoku bottle."
+
+  for _ in 0..3 { rewind(edit session) }
+  file = Archive.of(session.to_keep(), none).to_bytes()
+  session = Session.resume(Archive.read(file, lay_wall(2))?.past else panic("it's unread"))
+  expect news.latest(session.past)
+    == "{pulled} Taken for you: the Porcelain bowl and Celadon beaker."
+
+  expect session.unload(5) is not none
+  expect news.latest(session.past) == "You took the Oribe vase."
+  _ = fetch(edit session, :on)
+  expect news.latest(session.past)
+    == "You took the Oribe vase. Taken for you: the Cobalt jug and Tenmoku bottle."
+
+  pull_and_rest(edit session, [18])
+  expect news.latest(session.past) == "7 bricks out, and none has fallen."
 }

@@ -10,8 +10,9 @@ pub const ticks_a_frame = 2
 // seconds.
 const most_unmarked = 600
 
-// A mark is the moment before a pull began, or a pot was taken.
-pub data Frame { wall: Frozen<Wall>, is_mark: Bool = false }
+// A mark is the moment before a pull began, or a pot was taken. A frame is fetched if it's the
+// moment after a pot was taken for the person, and not by them.
+pub data Frame { wall: Frozen<Wall>, is_mark: Bool = false, is_fetched: Bool = false }
 
 // The other frames are only the motion in between.
 pub fn Frame.is_worth_keeping(self) -> Bool { @is_mark or @wall.is_at_rest() }
@@ -78,6 +79,11 @@ pub fn History.mark_before(self, index: Int) -> Int {
   @frames[..index].find_last_where(frame => frame.is_mark) else 0
 }
 
+// The index of the frame that's shown, or of the one before the pots that were fetched to reach it.
+pub fn History.before_fetching(self) -> Int {
+  @frames[..@cursor + 1].find_last_where(frame => not frame.is_fetched) else 0
+}
+
 pub fn History.seek(edit self, index: Int) {
   require 0 <= index < @frames.size
 
@@ -127,13 +133,13 @@ pub fn History.mark(edit self) {
 }
 
 // Takes a pot out in one step from the moment that's shown, and forgets what came after that.
-pub fn History.unload(edit self, pot: Int) -> Vector? {
+pub fn History.unload(edit self, pot: Int, is_fetched: Bool) -> Vector? {
   require 0 <= pot < @shown().firing.fates.size
 
   var next = @shown().value
   foot = try next.unload(pot)
   @mark()
-  @frames.push(Frame { wall: Frozen.of(next) })
+  @frames.push(Frame { wall: Frozen.of(next), is_fetched })
   @cursor += 1
   @ticks_in_last_frame = ticks_a_frame
   foot

@@ -1,12 +1,35 @@
 // A line about how the door stands, and what the latest step did to it.
+import ./history { History }
 import ./pots { Pot }
 import ./wall { Wall }
 
 // This many bricks falling together is a collapse.
 const collapse_size = 8
 
-pub fn report(before: Wall, now: Wall, shows_every_pot: Bool = false, ready: Int = 0) -> Text {
-  taken = now.firing.taken().filter(it => not before.firing.taken().has(it))
+// Pots that were fetched are told with the person's own step that came before them.
+pub fn latest(past: History, shows_every_pot: Bool = false, ready: Int = 0) -> Text {
+  own = past.before_fetching()
+  report(
+    past.frames[past.mark_before(own)].wall,
+    past.shown(),
+    fetched: taken_since(past.frames[own].wall, past.shown()),
+    shows_every_pot: shows_every_pot,
+    ready: ready,
+  )
+}
+
+fn taken_since(before: Wall, now: Wall) -> List<Pot> {
+  now.firing.taken().filter(it => not before.firing.taken().has(it))
+}
+
+fn report(
+  before: Wall,
+  now: Wall,
+  fetched: [Pot] = [],
+  shows_every_pot: Bool = false,
+  ready: Int = 0,
+) -> Text {
+  taken = taken_since(before, now).filter(it => not fetched.has(it))
   broken = now.firing.with_fate(:broken).filter(it => not before.firing.with_fate(:broken).has(it))
   var main = if taken.is_empty() {
     about_bricks(before, now, shows_every_pot)
@@ -15,6 +38,7 @@ pub fn report(before: Wall, now: Wall, shows_every_pot: Bool = false, ready: Int
   }
 
   if not broken.is_empty() { main.add(" You broke {names(broken)}.") }
+  if not fetched.is_empty() { main.add(" Taken for you: {names(fetched)}.") }
   if before.firing.score is none and now.firing.score is some(it) {
     return "{main} The door is finished: {it.label()}."
   }

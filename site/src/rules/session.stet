@@ -220,7 +220,7 @@ pub fn Session.can_unload(self) -> Bool {
 }
 
 // Takes a pot out if it can come, and gives where its foot was as it came through the wall.
-pub fn Session.unload(edit self, pot: Int) -> Vector? {
+pub fn Session.unload(edit self, pot: Int, is_fetched: Bool = false) -> Vector? {
   require 0 <= pot < @past.shown().firing.fates.size
 
   spec before = old @past
@@ -232,14 +232,14 @@ pub fn Session.unload(edit self, pot: Int) -> Vector? {
   claim if result is some(foot) {
     @past.shown().is_unloaded_from(before.shown().value, pot, foot)
       and identical(@past.frames[..before.cursor], before.frames[..before.cursor])
-      and identical(@past.frames[before.cursor], Frame { wall: before.shown(), is_mark: true })
+      and identical(@past.frames[before.cursor], Frame { ..before.frames[before.cursor], is_mark: true })
       and @past.cursor == before.cursor + 1
       and not @past.is_in_past()
       and not @is_moving()
   }
 
   if not @can_unload() { return none }
-  @past.unload(pot)
+  @past.unload(pot, is_fetched)
 }
 
 pub fn Session.rewind(edit self) {
