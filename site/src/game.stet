@@ -2,6 +2,7 @@
 import router
 import ./keeping
 import ./physics/vector { Vector }
+import ./rules/fetching { Fetched, Switch }
 import ./rules/knocks
 import ./rules/laying { lay_wall }
 import ./rules/news
@@ -28,7 +29,8 @@ var session = Session(lay_wall(@door))
 pub var is_opening = true
 var opened_on = @session.past.shown()
 
-pub live is_as_opened = @wall == @opened_on
+// This goes by the bricks, since pots may be taken for the person before the door is first drawn.
+pub live is_as_opened = @wall.bricks == @opened_on.bricks
 pub live playback = @session.playback
 pub live in_hand = @session.in_hand()
 pub live wall = @session.past.shown()
@@ -135,6 +137,12 @@ pub fn unload(pot: Int) -> Vector? {
   foot = try @session.unload(pot)
   keeping.keep(@to_keep, is_pulled: true)
   foot
+}
+
+pub fn fetch(switch: Switch) -> List<Fetched> {
+  fetched = fetching.fetch(edit @session, switch)
+  if not fetched.is_empty() { keeping.keep(@to_keep, is_pulled: true) }
+  fetched
 }
 
 pub fn rock(change: F64) { @session.rock(change) }

@@ -53,6 +53,10 @@ pub view Help() {
         " when it's marked in gold: click or tap it, its tag on the arch, or its place in the panel. It needs an opening that it fits upright, within {opening.reach.to_fixed(0)} cm, and a wall at rest. Choose any other pot in the panel to see its outline and reach."
       </p>
       <p>
+        <b>"Take pots for me,"</b>
+        " the switch in the panel, takes each pot as soon as it can come out, and this browser remembers it. Rewind puts those pots back one at a time, and the switch then waits until you pull a brick or take a pot."
+      </p>
+      <p>
         <b>"A falling brick breaks"</b>
         " each pot that it passes, unless the standing wall hides that pot. When none is left whole inside, the door is finished. More pots is better, and then fewer bricks."
       </p>

@@ -232,7 +232,10 @@ pub fn Session.unload(edit self, pot: Int, is_fetched: Bool = false) -> Vector? 
   claim if result is some(foot) {
     @past.shown().is_unloaded_from(before.shown().value, pot, foot)
       and identical(@past.frames[..before.cursor], before.frames[..before.cursor])
-      and identical(@past.frames[before.cursor], Frame { ..before.frames[before.cursor], is_mark: true })
+      and identical(@past.frames[before.cursor], Frame {
+        ..before.frames[before.cursor],
+        is_mark: true,
+      })
       and @past.cursor == before.cursor + 1
       and not @past.is_in_past()
       and not @is_moving()

@@ -1,0 +1,45 @@
+// The switch "Take pots for me".
+import ./choosing
+import ./display
+import ./game
+import ./rules/fetching { Switch }
+
+const storage_key = "take-pots-for-me"
+
+// It's read only once. A tab that followed another would take pots unseen, and save its older wall.
+var is_on = Storage.get(:local, storage_key) == "on"
+live switch = if @is_on { Switch.on } else { Switch.off }
+
+fn turn(to_on: Bool) {
+  @is_on = to_on
+
+  // Off is stored as nothing, which even a full device can do.
+  _ = Storage.set(:local, storage_key, if to_on { "on" } else { none })
+  if to_on { take_pots(:just_turned_on) }
+}
+
+task take_when_ready {
+  run while fetching.is_due(@switch, game.is_in_past) and game.ways_out.any(it => it is not none)
+
+  take_pots(@switch)
+}
+
+fn take_pots(switch: Switch) {
+  for it in game.fetch(switch) {
+    if choosing.looked_at == it.pot { choosing.look_away() }
+    display.bring(it.pot, it.through)
+  }
+}
+
+pub view TakingSwitch() {
+  <label>
+    <input
+      type="checkbox"
+      role="switch"
+      checked={@is_on}
+      on.change={turn(checked)}
+      on.keydown.enter={if not event.repeat { turn(not @is_on) }}
+    />
+    "Take pots for me"
+  </label>
+}
