@@ -26,17 +26,24 @@ pub action bring(index: Int, through: Vector) {
 
   pot = game.firing.pots[index]
   @journeys.retain(it => it.index != index)
-  await next_draw()
+
+  // The scroll is made with the next draw, so the board is measured after that.
   Window.scroll("display", 9999, 9999)
-  (some(origin), some(door), some(place)) =
-    (page.rect("main"), page.rect("#door"), page.rect("#display li:last-child svg")) else return
+  await next_draw()
+  turn = game.firing.taken().find(pot) else return
+  (some(origin), some(door), some(board), some(place)) = (
+    page.rect("main"),
+    page.rect("#door"),
+    page.rect("#display"),
+    page.rect("#display li:nth-child({turn + 1}) svg"),
+  ) else return
   scale = door.width / drawing.width
   corner = Vector(door.x - origin.x, door.y - origin.y)
   from = Spot { point: corner + (through - Vector(drawing.left, drawing.top)) * scale, scale }
-  to = Spot {
-    point: Vector(place.x - origin.x + place.width / 2.0, place.y - origin.y + place.height),
-    scale: place.height / 31.0,
-  }
+
+  // When many come at once, the first ones' places have scrolled off the near end of the board.
+  near = Vector(max(place.x, board.x) - origin.x, max(place.y, board.y) - origin.y)
+  to = Spot { point: near + Vector(place.width / 2.0, place.height), scale: place.height / 31.0 }
 
   @journeys.push(Journey { index, pot, through, from, to })
   await sleep(journey_time)

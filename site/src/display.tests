@@ -1,4 +1,4 @@
-import test_tabs { css, wait }
+import test_tabs { BrowserTab, css, wait }
 import ./player { choose_pot, hole_in_door_2, open_door_after }
 import ./reading
 import ./rules/samples
@@ -39,4 +39,30 @@ test "a phone shows the newest pot on its first screen, however many are out" {
   newest = tab.bounding_box(css(".display li:nth-child(7)"))
   expect newest.x + newest.width <= F64(width) and 0.0 < newest.y < F64(height) - newest.height
   expect not tab.overflows_horizontally(css("html"))
+}
+
+// Where the foot of each pot that's on its way is bound for.
+fn destinations(tab: BrowserTab) -> List<Vector> {
+  List.filled_by(tab.count(css(".in-front")), i => {
+    style = tab.attribute(css("main > .in-front:nth-of-type({i + 1})"), "style") else ""
+    to = style.cut_text("--to:").1 else panic("it has nowhere to go")
+    reading.points_in(to.cut(';').0.replace("px", ""))[0]
+  })
+}
+
+test "pots that are taken together each go to their own place, or to the board's end if that's hidden" {
+  set_time_limit(3m)
+  tab = open_door_after(2, hole_in_door_2)
+  (width, height) = each((1280, 800), (390, 800), (800, 390))
+  tab.resize(width, height)
+  tab.click("Take pots for me")
+  wait(100ms)
+  (top, board) = (tab.bounding_box(css("main")).y, tab.bounding_box(css("#display")))
+  (places, bound_for) = (tab.bounding_boxes(css(".display li")), destinations(tab))
+  expect bound_for.size == 7 and tab.count(css(".behind")) == 7
+  for i, foot in bound_for {
+    is_hidden = places[i].x < board.x or places[i].y < board.y
+    goal = if is_hidden { board } else { places[i] }
+    expect goal.x < foot.x < goal.x + goal.width and goal.y < foot.y + top < goal.y + goal.height
+  }
 }
