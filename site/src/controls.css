@@ -12,6 +12,15 @@ input[type="range"] { flex: 1 1 7rem; width: auto; min-width: 0 }
   .news { font-size: 0.9rem }
 }
 
+/* A list of pots keeps to the same height, or the picture would shrink as they came out. */
+.news.longest { max-height: 2.25rem; overflow-y: auto; scrollbar-width: thin; align-content: safe center; font-size: 0.82rem }
+@media (width < 72rem) { .news.longest { font-size: 0.75rem; line-height: 1 } }
+
+/* Here it only moves what's under the picture. */
+@media (width < 52rem) and (orientation: portrait) {
+  .news.longest { max-height: none; line-height: 1.15 }
+}
+
 @media (width < 36rem) {
   .news { min-height: 2.9rem }
 }

@@ -1,4 +1,4 @@
-import test_tabs { BrowserTab, becomes_true, css, role, wait }
+import test_tabs { BoundingBox, BrowserTab, becomes_true, css, role, wait }
 import ./player { choose_pot, hole_in_door_2, open_door, open_door_after, wiggle_out }
 import ./reading { count_in_pit, placements, pot_tally, ready_pots }
 import ./rules/samples { down_to }
@@ -152,4 +152,23 @@ test "another tab's switch takes nothing here, until this door is opened again" 
   expect pot_tally(tab) == "0 0 12" and not tab.is_checked(the_switch)
   tab.reload()
   expect on_display(tab) == first_five and tab.count(css(".carried")) == 0
+}
+
+test "all twelve can go at once, and the news names them without taking room from the picture" {
+  set_time_limit(6m)
+  tab = open_door_after(1, down_to(76, 18))
+  titles = ready_pots(tab)
+  sizes = [(390, 800), (800, 390), (900, 900), (1280, 800)]
+  tab.click(the_switch)
+  wait(2s)
+  expect titles.size == 12 and on_display(tab) == titles and tab.texts(css(".ending li")) == titles
+  expect titles.all(it => tab.has_text(css(".news"), it))
+  pictures = sizes.map(size => picture_at(tab, size))
+  tab.type("Time", "0")
+  expect sizes.map(size => picture_at(tab, size)) == pictures
+}
+
+fn picture_at(tab: BrowserTab, size: (Int, Int)) -> BoundingBox {
+  tab.resize(size.0, size.1)
+  tab.bounding_box(css("#door"))
 }
