@@ -5,7 +5,12 @@ import ./ending { Ending }
 import ./gauge { Gauge }
 import ./help { Help }
 import ./panel { Panel }
+import ./rules/fetching
+import ./rules/session { Session }
 import ./scene/stage { Stage }
+
+// A pot comes out only by being chosen, or by the rule for the switch.
+claim never uses Session.unload except [choosing.choose, fetching.fetch]
 
 view Page() {
   <main class="dark" on.keydown={help.run_shortcut(event)} on.keydown.escape={choosing.look_away()}>

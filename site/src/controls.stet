@@ -18,7 +18,12 @@ pub view Controls() {
     </div>
   </div>
   <div class="controls">
-    <p class="news" class.long={game.report.size > 80} class.longest={game.report.size > 135} role="status">
+    <p
+      class="news"
+      class.long={game.report.size > 80}
+      class.longest={game.report.size > 135}
+      role="status"
+    >
       if game.is_frozen_in_motion {
         "Time is paused. Press Replay, or pull a brick from here."
       } else {

@@ -14,10 +14,55 @@ pub table is_due(switch: Switch, is_in_past: Bool) -> Bool {
   _               | _     => false
 }
 
+// `Session.unload` claims that choosing a pot takes it just when this holds.
+spec fn could_take_by_hand(session: Session, pot: Int) -> Bool {
+  wall = session.past.shown()
+  not session.is_moving()
+    and session.in_hand() is none
+    and wall.is_at_rest()
+    and wall.way_out(pot) is not none
+}
+
 pub fn fetch(edit session: Session, switch: Switch) -> List<Fetched> {
+  spec before = (old session).past.shown()
+  spec is_idle = switch == :off or (switch == :on and (old session).past.is_in_past())
+  claim if is_idle or result.is_empty() { identical(session, old session) and result.is_empty() }
+
+  // Otherwise just the pots that could have been taken by hand come out, and no brick moves.
+  claim every pot in 0..before.firing.fates.size {
+    if not is_idle and could_take_by_hand(old session, pot) {
+      session.past.shown().firing.fates[pot] is :out(_)
+    } else {
+      session.past.shown().firing.fates[pot] == before.firing.fates[pot]
+    }
+  }
+
+  claim identical(session.past.shown().bricks, before.bricks)
+
+  // Each is a step, and no earlier moment is lost.
+  spec start = (old session).past.cursor
+  claim session.past.cursor == start + result.size
+  claim identical(session.past.frames[..start], (old session).past.frames[..start])
+
   var fetched = List<Fetched>()
   if not is_due(switch, session.past.is_in_past()) { return fetched }
-  for pot in session.past.shown().firing.in_order() {
+  spec first = session
+  order = session.past.shown().firing.in_order()
+  for done, pot in order {
+    invariant if fetched.is_empty() { identical(session, first) }
+    invariant session.can_unload() == first.can_unload()
+    invariant identical(session.past.shown().bricks, before.bricks)
+    invariant identical(session.past.shown().firing.pots, before.firing.pots)
+    invariant session.past.cursor == start + fetched.size
+    invariant identical(session.past.frames[..start], first.past.frames[..start])
+    invariant every i in 0..before.firing.fates.size {
+      if order[..done].has(i) and could_take_by_hand(first, i) {
+        session.past.shown().firing.fates[i] is :out(_)
+      } else {
+        session.past.shown().firing.fates[i] == before.firing.fates[i]
+      }
+    }
+
     if session.unload(pot, is_fetched: true) is some(through) {
       fetched.push(Fetched { pot, through })
     }

@@ -51,6 +51,9 @@ pub fn Firing.with_fate(self, fate: Fate) -> List<Pot> {
 
 // The pots' indexes, with the top shelf first, and left to right.
 pub fn Firing.in_order(self) -> List<Int> {
+  claim every i in 0..@pots.size { result.has(i) }
+  claim every i in result { 0 <= i < @pots.size }
+
   List.filled_by(@pots.size, i => i).sorted_by(i => (@pots[i].foot.y, @pots[i].foot.x))
 }
 
