@@ -5,5 +5,3 @@
 
 .mark { color: var(--gold); fill: rgb(255 217 138 / 0.16) }
 .tag circle { fill: var(--gold); stroke: #1d110c; stroke-width: 0.5 }
-
-.gaps { stroke: #000; stroke-width: 4.2; stroke-linecap: round }

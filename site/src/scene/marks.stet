@@ -10,28 +10,41 @@ import ./perspective
 import ./pottery { Tracing, Vessel }
 import ./tagging
 
+const gap_radius = 2.7
+
 // Outlines and rings leave a gap at each brick's number. A pale number can't be read against a pale
-// line, even when it's painted on top.
+// line, even when it's painted on top. This isn't a mask, which would slow every frame of a pull.
 pub view NumberGaps() {
   if choosing.looked_at is none and game.ways_out.all(it => it is none) { return }
 
-  <mask id="clear-of-numbers" maskUnits="userSpaceOnUse" x={drawing.left} y={drawing.top}>
-    <rect x={drawing.left} y={drawing.top} width="100%" height="100%" fill="#fff"/>
+  <clipPath id="clear-of-numbers">
     <path
-      class="gaps"
-      d={game.wall.bricks.filter(it => it.place != :stack).map(through_number).join("")}
+      clip-rule="evenodd"
+      d="M-150 -160h300v200h-300z{numbers_in_sight(game.wall.bricks).map(gap_at).join("")}"
     />
-  </mask>
+  </clipPath>
 }
 
-fn through_number(it: Brick) -> Text {
-  (middle, half) = (perspective.front_center(it), Vector.at_angle(it.motion.angle) * 0.9)
-  "M{coordinates(middle - half)}L{coordinates(middle + half)}"
+// Two gaps in one place would cancel out, so a number that's behind a nearer one gets none.
+fn numbers_in_sight(bricks: [Brick]) -> List<Vector> {
+  var middles = List<Vector>()
+  for it in reverse bricks
+      .filter(it => it.place != :stack)
+      .sorted_by(it => (it.drawn, it.place == :pit)) {
+    middle = perspective.front_center(it)
+    if middles.all(nearer => (middle - nearer).length() > 1.6 * gap_radius) { middles.push(middle) }
+  }
+
+  middles
+}
+
+fn gap_at(middle: Vector) -> Text {
+  "M{middle.x.round_to(1)} {middle.y.round_to(1)}m0 {-gap_radius}a{gap_radius} {gap_radius} 0 1 0 0.01 0z"
 }
 
 // The pots that can come out.
 pub view Marks() {
-  <g class="marks" mask="url(#clear-of-numbers)">
+  <g class="marks" clip-path="url(#clear-of-numbers)">
     for index, pot in game.firing.pots key pot.form {
       if game.ways_out[index] is none { continue }
       <g class="mark" data-pot={pot.title()} transform="translate({coordinates(pot.foot)})">
@@ -59,7 +72,7 @@ pub view Plan() {
 
   pot = game.firing.pots[index]
 
-  <g mask="url(#clear-of-numbers)">
+  <g clip-path="url(#clear-of-numbers)">
     <g class="plan" transform="translate({coordinates(pot.foot)})">
       <circle class="reach-edge" r={opening.reach}/>
       <circle class="reach" r={opening.reach}/>
