@@ -32,6 +32,7 @@ pub fn pull_and_rewind(start: Session, index: Int, events: [Event]) -> Session {
     }
   }
 
+  // So the mark that Rewind makes for is the one that this pull saved.
   proof finds_the_last_mark(session.past)
   spec frames = session.past.frames
   spec goal = session.past.mark_before(session.past.cursor)
