@@ -254,3 +254,18 @@ test "taking a pot counts towards which doors are kept, and a look at one doesn'
   pull_and_rest(tab, [70])
   expect stacked_at(tab, [2, 3]) == stacked
 }
+
+test "a pot that's taken for you as its door opens counts towards which doors are kept" {
+  set_time_limit(4m)
+  tab = open_door_after(2, hole_in_door_2)
+  for door in [3, 4] {
+    visit(tab, door)
+    pull_and_rest(tab, [70])
+  }
+
+  tab.click("Take pots for me")
+  visit(tab, 2)
+  visit(tab, 5)
+  pull_and_rest(tab, [70])
+  expect stacked_at(tab, [2, 3]) == [7, 0]
+}

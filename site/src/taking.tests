@@ -69,7 +69,10 @@ test "no pot comes out of a collapse until it's over, and the news tells of both
   }
 
   wiggle_out(tab, 44)
-  expect becomes_true(15s, () => on_display(tab) != [])
+
+  // Pots would be marked as soon as the wall was at rest, and by then they have to be out.
+  expect becomes_true(15s, () => tab.count(css(".mark, .display li")) > 0)
+  expect ready_pots(tab) == [] and pot_tally(tab) == "4 3 5"
   landed = placements(tab)
   wait(2s)
   expect placements(tab) == landed and count_in_pit(tab) == 25
