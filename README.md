@@ -8,7 +8,7 @@ It's written in Stet, whose pages are experimental. It has been tried only in Ch
 
     stet run --watch                  # serves it at http://127.0.0.1:8080
     stet prove --thorough
-    stet test --thorough --scripts    # needs Chromium, and takes a few minutes
+    stet test --thorough --scripts    # needs Chromium, and takes about 12 minutes
     slow/doors.sh                     # after changing the physics, and takes about 15 minutes
 
 ## Using it
@@ -150,6 +150,14 @@ button or a key calls the right rule.
   compared with trying every centimeter. Also the marks, the tags and the journey to the board.
 - Only measured by hand, in Chromium on a desktop: searching for all twelve takes about 10 ms.
 
+**A pot that's taken for you is one that you could have taken, and with the switch off, none is.**
+- Proved, in rules/fetching.stet: the switch takes exactly the pots that choosing would have taken at
+  that moment. It moves no brick, adds one step for each pot, and loses no earlier moment. If it's off,
+  or was already on and you're in the past, it changes nothing.
+- Checked by the compiler: only that rule and the code for choosing a pot ask the session to take one.
+- Only tested: the order, that the page gives the rule the switch's real setting and calls it as soon
+  as the wall rests, that the setting is remembered, and the news.
+
 **Each pot is on its shelf, out or broken, and only going back in time undoes the last two.**
 - Proved: a kiln is loaded with twelve pots. Every moment of a door's history has the pots that it
   began with, each with exactly one fate. One that's out or broken is so at every later moment, in a
@@ -198,7 +206,9 @@ button or a key calls the right rule.
 The glowing lines and the gauge are only tested: on a new door, with a brick partly out, after a fall
 and after a rewind. These are only tested too: the tallies, the news, the ending, which pots are in
 view, the ash on fallen bricks, that the arrows reach every brick, and that stacked and thrown bricks
-stay in the picture. A test pulls a brick with the sound on, but nobody has listened to it.
+stay in the picture. So are the place of a pot's note, in six sizes of window, and the gaps at the
+numbers, which are read from the SVG. A test pulls a brick with the sound on, but nobody has listened
+to it.
 
 | Doors that are tested | In the gate | In slow/doors.sh |
 |-|-|-|
@@ -219,6 +229,8 @@ stay in the picture. A test pulls a brick with the sound on, but nobody has list
 - Once a pallet has 18 rows, its bricks are piled on the ground in front of it.
 - A pot is in view when about a third of it is uncovered.
 - A pot's shattering and its journey are only drawn. Replay shows the first again, and not the second.
+- Long news is set smaller. Except on an upright phone, it scrolls if it still doesn't fit, so as not
+  to shrink the picture.
 - A narrow screen crops the stacks. While a brick lies past the pit, it draws back to show it, and the
   door is then as little as half its size.
 
@@ -226,14 +238,14 @@ stay in the picture. A test pulls a brick with the sound on, but nobody has list
 
 In site/src, physics/ is the solver, and rules/ has the wall, the pull, the pots, the history and the
 session that ties them together. Neither has vars or views. game.stet has the session, keeping.stet
-stores it, bests.stet stores the best results, scene/ draws the picture, and the rest are its
-controls. The checks on a moving wall begin in rules/audit.tests. After changing a type that's saved,
-run `stet accept` and commit saved/.
+stores it, bests.stet stores the best results, taking.stet has the switch, scene/ draws the picture,
+and the rest are its controls. The checks on a moving wall begin in rules/audit.tests. After changing
+a type that's saved, run `stet accept` and commit saved/.
 
 The page uses Stet's look, icons, dialog, shortcuts and tooltips. It leaves extra/zoomable, whose drag
 and arrow keys are needed here for wiggling, and widgets/toasts, since the line of news has to follow
 the slider backward as well as forward, and the notice that a door isn't being kept has to go when a
 save gets through. It uses Storage's files, and not `storage.slot` or `storage.records`, since a door
 is a megabyte of exact numbers and mustn't follow another tab. A best has a key of its own, since a
-slot can lose one of two tabs' changes. The ending isn't a widgets/dialog, which is modal and would
-block the slider and later pulls.
+slot can lose one of two tabs' changes. The switch isn't in a slot either, since that follows other
+tabs. The ending isn't a widgets/dialog, which is modal and would block the slider and later pulls.
