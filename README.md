@@ -98,9 +98,16 @@ doesn't count. A door that was kept before pots could be taken opens with all of
 
 ## The rules
 
-A proof covers every call that returns, and says nothing about one that panics. Indexes, such as
-those of a brick or a frame, are checked at run time. No proof covers what the page draws, or that a
-button or a key calls the right rule.
+A *tick* is a sixtieth of a second of the wall's time. A *moment* is all the bricks and pots as they
+are at one time, and a brick's *grip* is the pull that the gauge says it takes.
+
+The proofs share these gaps:
+- None covers what the page draws, or that a button or a key calls the right rule.
+- It's only tested that a wall which counts as *at rest* has really stopped moving.
+- The proofs about looking, Rewind and coming back to a door leave out "Take pots for me". With it
+  on, a hand on a brick delays the pots, Rewind puts them back before it undoes the pull, and marked
+  pots may be taken as a door opens.
+- None says that the code can't panic. Indexes, such as a brick's, are checked as it runs.
 
 **Bricks hold each other only by pressure and friction.**
 - Proved: no contact ever pulls, and its friction is never more than 0.7 of its pressure.
@@ -123,13 +130,13 @@ button or a key calls the right rule.
   has bricks that slide, drag and are pinned.
 
 **How hard a brick is to pull depends on the load it carries.**
-- Proved: a brick's grip is 0.7 of the pressures at all of its own contacts, to about a gram. In each
-  tick a held brick comes out by just the distance that its grip at that moment allows, and is stacked
-  when it's all the way out and no sooner. No other brick is drawn out or stacked. More grip is never
-  easier, and more wiggling never hurts. A pull has no wiggle until you give it one, and time only
-  lessens that. A steady pull moves a brick only if its grip is under 15 kg, and a wiggle always moves
-  it. For as long as the gauge doesn't say to wiggle, a held brick comes at a pace that has it out in
-  4.5 seconds of the wall's time, which runs slow on a slow device.
+- Proved: a brick's grip is 0.7 of all the pressure on it, to about a gram. In each tick, a held brick
+  comes out just as far as its grip and your wiggle allow. It's stacked when it's all the way out, and
+  no sooner. No other brick is drawn out or stacked.
+- Proved: a steady pull moves a brick only if its grip is under 15 kg, and a wiggle always moves it.
+  More grip is never easier, and more wiggling never hurts. Only you can add wiggle to a pull.
+- Proved: while the gauge doesn't say to wiggle, a held brick comes fast enough to be out in 4.5
+  seconds of the wall's time, which runs slow on a slow device.
 - Only tested: turning a gesture into a wiggle. Also that a brick that's partly out sheds its load
   onto other paths with none going missing, and keeps it all if there's no other path.
 
@@ -141,20 +148,21 @@ button or a key calls the right rule.
   number is drawn over the glowing lines. Those tests read the SVG, and not the pixels.
 
 **A pot comes out only through an opening that it fits, within reach, and taking it moves no brick.**
-- Proved: a pot is taken only from its shelf, at rest, with no hand on a brick and time stopped, and
-  then it always is if the search finds an opening. Nothing but that pot and the result changes, it's
-  one step, and Rewind ends on the very wall that it was taken from. A refusal changes nothing.
-- Checked on every call: that the place which the search gives is within 30 cm, and that the outline
-  there overlaps no stone of the doorway and no brick that isn't stacked.
+- Proved: a pot is taken only from its shelf, with the wall at rest and no hand on a brick, and not
+  during Rewind or Replay. Choosing it then always takes it, if the search finds an opening.
+- Proved: taking it changes only that pot and the door's result, and one Rewind undoes it exactly. A
+  refusal changes nothing.
+- Checked on every call: that the opening is within 30 cm, and that the pot's outline there overlaps
+  no stone of the doorway and no brick in the door or the pit.
 - Only tested: the outlines, the test for an overlap, and that the search misses no opening, which is
   compared with trying every centimeter. Also the marks, the tags and the journey to the board.
 - Only measured by hand, in Chromium on a desktop: searching for all twelve takes about 10 ms.
 
 **A pot that's taken for you is one that you could have taken, and with the switch off, none is.**
 - Proved, in rules/fetching.stet: the switch takes exactly the pots that choosing would have taken at
-  that moment. It moves no brick, adds one step for each pot, and loses no earlier moment. If it's off,
-  or was already on and you're in the past, it changes nothing.
-- Checked by the compiler: only that rule and the code for choosing a pot ask the session to take one.
+  that moment. It moves no brick, and loses no earlier moment. While it's off it changes nothing. In
+  the past, it acts only as you turn it on.
+- Checked by the compiler: only the code for the switch and for choosing a pot can take one.
 - Only tested: the order, that the page gives the rule the switch's real setting and calls it as soon
   as the wall rests, that the setting is remembered, and the news.
 
@@ -165,35 +173,37 @@ button or a key calls the right rule.
 - Only tested: which pots count as struck, that pots never push or hold a brick, and the shards.
 
 **A door's best is a result really reached there, and never gets worse.**
-- Proved: a moment has a result just when no pot is left on a shelf. It has the pots that are out and
-  the bricks that were stacked as the last one left, and every later moment has the same result. The
-  best of some results is one of them, and none has more pots, or as many with fewer bricks.
+- Proved: a door has a result just when no pot is left on a shelf. It counts the pots that were out
+  and the bricks that were stacked as the last pot left, and later pulls don't change it. Of the
+  results that are compared, the best is one with the most pots, and then the fewest bricks.
 - Only tested: that the page keeps each new best under its own door and never replaces or removes
   one, with two tabs and a full device too, and that it tells you of a new best and not of a tie.
 
 **Looking at a brick never changes the wall, its past, or what Replay can show.**
-- Proved, in rules/undoing.stet: after a tap, or a still hold on a pinned brick, everything is bit for
-  bit as it would have been with no hand there, unless the hold has become a pull. It becomes one only
-  by a wiggle, or when its grip falls below 15 kg in the present, and in that case it always does.
+- Proved, in rules/undoing.stet: after a finger's tap, or a still hold on a pinned brick, everything is
+  bit for bit as it would have been with no hand there, unless the hold has become a pull. That happens
+  just when you wiggle, or when the brick's grip falls below 15 kg in the present. A mouse click on a
+  brick that isn't pinned is a pull, however short.
 - Only tested: the quarter of a second, and the 4 pixels.
 
 **Rewinding puts each brick back exactly.**
 - Proved: each way of beginning a pull saves the wall as it stood, bit for bit. Taking hold is refused
   only for a stacked brick or during a rewind. No amount of passing time changes or drops a saved
-  moment. A rewind makes for the latest one behind it and gets nearer with each tick. Unless Replay,
-  the slider or another Rewind takes over, it stops there and nowhere else.
-- Proved as a whole, in rules/undoing.stet: take hold at any moment, wiggle if the brick is pinned, let
-  a tick pass, then wiggle, let go and wait in any order, and Rewind ends on the very wall that you
-  began with.
+  moment. Rewind goes to the nearest such moment behind you, and stops there unless Replay, the
+  slider or another Rewind takes over.
+- Proved as a whole, in rules/undoing.stet: after any one pull that lasts at least a tick, however you
+  wiggle, let go or wait, Rewind ends on the very wall that you began with.
 - Only tested: that the mouse, a finger, the keys and the buttons reach those rules, and that the page
   keeps time going until a rewind ends. That's tried while bricks are falling, and after the oldest
   frames have been dropped. Replay's pace, and that the same pull brings the same collapse, are only
   tested too.
 
 **A door that comes back is, bit for bit, a moment that really happened.**
-- Proved: what's chosen to be kept has only moments of the door's history, with the moment before
-  every pull, in order. Each moment reads back from its bytes bit for bit. A resumed door shows the
-  moment that was kept, with the same ones behind it, with time stopped and nothing in the hand.
+- Proved: only real moments are chosen for a save, and they include the one before every pull, in
+  order. Each reads back from its bytes bit for bit. A door reopens at the moment that was saved, with
+  the same ones to rewind to, time stopped and nothing in the hand.
+- Only tested: that a door which was left in the past reopens in the past, with its later pulls. That
+  fails if the only later pull was rewound before the wall came to rest (see REVIEWS.md).
 - Checked on every opening: the save's checksums, that it begins with this door's wall, and that
   no pot in it goes back to its shelf.
 - Only tested: joining those moments into a file, that damage is noticed, that a save from before pots
