@@ -47,3 +47,61 @@ README.md gives each of these as a rule. I tried them, and each could cost someo
 - **Turning the switch on in the past forgets what came after, without asking.** After eight Rewinds
   on door 2, it took the five marked pots and dropped the later pull. Turning it off doesn't bring
   that back, and the help doesn't warn of it. Should a setting do that?
+
+## 2027-01-08, at 0d50bff
+
+The code is the same as in the review above, so its findings still stand. I played the built page in
+Chromium where that review didn't: double clicks, the ending's card in 13 sizes of window, the
+shortcuts with the focus in different places, a stylus, swipes, a hidden tab, taps with the processor
+slowed up to 20 times, and four quick presses of New door in mid-fall followed by Back. The sound gave
+a signal that never clipped in a collapse, though I couldn't listen to it. Through the rules alone, I
+played up to 25 pulls on each of doors 1000 to 1899: at random, leaving most bricks 85% out, or
+undermining the lowest courses. Nothing panicked, every wall rested within 25 seconds, and no brick
+ended out of the picture. Touch and the stylus were emulated, and I tried no other browser.
+
+### Bugs, worst first
+
+**1. A second click on a button of the ending's card pulls the brick behind it, and can cost a kept
+door.**
+- Input: at 1280 by 800 with a mouse and the switch off, wiggle out 38, 34 and 28 on door 2, and 70 on
+  door 3. On door 1, pull 76 down to 19 and take all twelve pots. Double-click the card's New door
+  (I left 150 ms between the clicks), and then open door 2.
+- Right: the new door is untouched, and door 2 has its three bricks out. Only a button was aimed at,
+  and README.md says that the browser keeps the three doors where a brick was last pulled.
+- Seen: the new door, 7722, had a pull in its history, and door 2 was laid afresh with no warning. The
+  new door is random, and the second click pulled a brick on 2 of 12. The other was door 8832.
+- Rewind needs no luck. On that finished door with the switch on, click the card's Rewind twice in the
+  same spot, as anyone might who has read that it puts pots back "one at a time". Two pots should go
+  back, or at least the first should stay back. Instead the first goes back, the second click pulls
+  the brick behind, the pot is taken again and the card returns. That happened with 0.15, 0.5 and 1 second
+  between the clicks. With the switch off, the second click draws brick 8 partly out, and Replay can
+  no longer bring back the finish. A brick is also behind both buttons at 1024 by 768, 1366 by 768,
+  1440 by 900 and 1920 by 1080.
+
+**2. On an upright tablet, ordinary news moves the picture as a finger lands on a brick.**
+- Input: at 834 by 1194 with touch and the switch off, wiggle out 38, 34 and 28 on door 2. Tap brick 50.
+- Right: the picture stays where it is. The help says that a tap "changes nothing", and the owner
+  has asked for the picture not to shift when a pot is looked at.
+- Seen: the picture drops 10 pixels, about a third of a course, as the finger lands and the news stops
+  saying "1 pot can come out". It jumps back as the finger lifts. It also drops after the first pull.
+  This is like bug 2 above, but the news here is short and names no pot. The same pulls moved nothing
+  at 1024 by 768, 900 by 700 or 844 by 390.
+
+### For the owner to decide
+
+The first three fit README.md's rules, and each lost pulls when I tried it.
+
+- **Only showing an old tab can save over a newer one.** This needs no press, unlike the case above. On
+  door 2, I wiggled out 38 and 34, and changed tabs before the wall rested. In the new tab I took out
+  four more, and closed it. The old tab came into view, came to rest and saved, and the four were
+  gone. Should a tab save a pull that's older than what is kept?
+- **A swipe to scroll a phone's page is a pull.** At 390 by 800, I pulled three bricks on door 1,
+  rewound two, and flicked up from brick 20 toward the panel, 200 pixels up and 12 across. The page
+  didn't scroll, and both later pulls were forgotten. The picture fills most of that screen. Should
+  a move that's nearly all vertical count as a wiggle?
+- **A stylus's tap is a pull, where a finger's is a look.** On door 1, I pulled 76, 75 and 74, rewound
+  them all, and tapped 76 with a pen for 80 ms. All three were forgotten. The help says that a tap
+  "changes nothing". Should a pen count as a finger?
+- **On small phones, the gauge hides a gold tag that the news says to choose.** After the steps of
+  bug 2, it covers all of the Celadon beaker's tag at 568 by 320, and about two thirds at 320 by 568
+  and 375 by 553. It stays after the finger lifts. Should it keep clear of the arch?
