@@ -1,9 +1,9 @@
-import test_tabs { BrowserTab, css, wait }
+import test_tabs { BrowserTab, becomes_true, css, wait }
 import ./player {
-  choose_pot, hold, hole_in_door_2, open_door, open_door_after, point_at_brick, start_a_fall, touch,
-  undermine, wiggle_out,
+  choose_pot, hold, hole_in_door_2, is_stacked, open_door, open_door_after, point_at_brick,
+  start_a_fall, touch, undermine, wiggle_out,
 }
-import ./reading { placements, pot_tally }
+import ./reading { count_in_pit, placements, pot_tally, ready_pots }
 
 with test_tabs
 
@@ -210,6 +210,34 @@ test "a door that's left during a rewind opens at the rewound moment, even after
   tab.click("Rewind")
   tab.reload()
   expect placements(tab) == laid
+}
+
+test "a pull that's rewound before the wall rests is still ahead after a reload, so no pot goes" {
+  set_time_limit(4m)
+  tab = open_door_after(2, hole_in_door_2[..6])
+  tab.click("Take pots for me")
+  for _ in 0..2 { tab.click("Rewind") }
+  wait(1s)
+  wiggle_out(tab, 18)
+  rewind(tab)
+  tab.reload()
+  wait(1s)
+  expect pot_tally(tab) == "3 0 9" and ready_pots(tab) == ["Oribe vase", "Tenmoku bottle"]
+  expect tab.is_enabled("Replay")
+}
+
+test "a collapse that's rewound in mid-fall can be replayed after a reload, as far as it had got" {
+  set_time_limit(4m)
+  tab = open_door_after(1, [43, 45, 41])
+  (standing, fallen) = (placements(tab), count_in_pit(tab))
+  wiggle_out(tab, 44)
+  expect becomes_true(5s, () => count_in_pit(tab) > fallen + 3)
+  in_the_air = placements(tab)
+  tab.click("Rewind")
+  tab.reload()
+  expect placements(tab) == standing and pot_tally(tab) == "0 0 12" and tab.is_enabled("Replay")
+  tab.click("Replay")
+  expect becomes_true(1s, () => is_stacked(tab, 44)) and placements(tab) == in_the_air
 }
 
 test "if the moment of leaving is lost or damaged, the door opens just before that pull" {
