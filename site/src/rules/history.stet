@@ -67,6 +67,7 @@ pub fn History.of(take frames: List<Frame>, cursor: Int) -> History {
 }
 
 pub fn History.shown(self) -> Frozen<Wall> { @frames[@cursor].wall }
+pub fn History.present(self) -> Frame { @frames[@frames.size - 1] }
 pub fn History.is_in_past(self) -> Bool { @cursor < @frames.size - 1 }
 
 // The index of the latest mark before this one, or else 0.

@@ -1,5 +1,5 @@
-// Puts a session's claims together into the whole promises of Rewind and of a look. The page
-// doesn't call these.
+// Puts a session's claims together into the whole promises of Rewind, of coming back and of a
+// look. The page doesn't call these.
 import ./history { History, marks }
 import ./session as sessions { Session }
 
@@ -72,6 +72,21 @@ proof fn finds_the_last_mark(past: History) {
 
   // So the marks are those of the frames up to it.
   filter_join(past.frames[..found + 1], past.frames[found + 1..], frame => frame.is_mark)
+}
+
+// Someone leaves a door at any moment, and comes back to what was saved. If they were in the past,
+// that may be the last save that the page made by itself.
+pub fn leave_and_come_back(start: Session, was_leaving_noted: Bool) -> Session {
+  require was_leaving_noted or start.past.is_in_past()
+
+  // The door has got as far as it ever had, and what was ahead of them still is.
+  spec reached = start.past.present().wall
+  spec ahead = result.past.present().wall
+  claim identical(ahead, reached) or ahead == reached
+  claim if start.past.is_in_past() { result.past.is_in_past() }
+  claim if start.playback is :rewinding(to) and to < start.past.cursor { result.past.is_in_past() }
+
+  Session.resume(if was_leaving_noted { start.as_left() } else { start.to_keep() })
 }
 
 // Someone looks at a brick for any length of time, while a twin session is left alone. The wall may
