@@ -88,7 +88,8 @@ doesn't count. A door that was kept before pots could be taken opens with all of
   a pull, it opens paused. If the browser had no chance to note that, it opens just before that pull.
 - The moment before each pull or pot is kept, and the motion in between isn't. The pulls that came
   after a Rewind are kept too, until a new pull replaces them. So to begin afresh, slide to the start
-  and pull.
+  and pull. A pull that was rewound before the wall rested is kept as far as it had got, and the fall
+  goes on from there after a Replay.
 - With a door in two tabs, the later save wins, whole. A tab saves when a pull begins, when the wall
   comes to rest, when a pot is taken and when time is wound, and it reads only as a door opens.
 - The door is laid afresh if its save is damaged, or the browser takes over five seconds to hand it
@@ -202,8 +203,8 @@ The proofs share these gaps:
 - Proved: only real moments are chosen for a save, and they include the one before every pull, in
   order. Each reads back from its bytes bit for bit. A door reopens at the moment that was saved, with
   the same ones to rewind to, time stopped and nothing in the hand.
-- Only tested: that a door which was left in the past reopens in the past, with its later pulls. That
-  fails if the only later pull was rewound before the wall came to rest (see REVIEWS.md).
+- Proved, in rules/undoing.stet: a door that was left in the past reopens in the past, and the latest
+  moment that it had reached is still ahead, even if that was in mid-fall.
 - Checked on every opening: the save's checksums, that it begins with this door's wall, and that
   no pot in it goes back to its shelf.
 - Only tested: joining those moments into a file, that damage is noticed, that a save from before pots

@@ -100,8 +100,9 @@ task give_up_opening {
 live to_keep = @session.to_keep()
 pub live is_pulling = @session.holding is not none
 
+// A fall that goes on after a Replay is in the save already, and `to_keep` would take it out.
 task keep_door {
-  run while not @is_opening
+  run while not @is_opening and not @session.is_settling()
   restart on @to_keep, @is_pulling
 
   keeping.keep(@to_keep, @is_pulling)

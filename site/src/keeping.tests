@@ -236,8 +236,15 @@ test "a collapse that's rewound in mid-fall can be replayed after a reload, as f
   tab.click("Rewind")
   tab.reload()
   expect placements(tab) == standing and pot_tally(tab) == "0 0 12" and tab.is_enabled("Replay")
+  tab.type("Time", "4")
+  expect placements(tab) == in_the_air
+  tab.type("Time", "3")
   tab.click("Replay")
-  expect becomes_true(1s, () => is_stacked(tab, 44)) and placements(tab) == in_the_air
+  wait(200ms)
+  expect is_stacked(tab, 44) and tab.is_disabled("Replay")
+
+  // The save still has the pull while the fall goes on, which is what a crash would leave.
+  expect open_door().is_enabled("Replay")
 }
 
 test "if the moment of leaving is lost or damaged, the door opens just before that pull" {

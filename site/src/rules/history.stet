@@ -94,7 +94,8 @@ pub fn History.seek(edit self, index: Int) {
   @cursor = index
 }
 
-// This history without its motion, and showing the frame at `index`.
+// This history without its motion, and showing the frame at `index`. It still ends on its present,
+// even in mid-fall, unless that's only the frame that `pause` adds.
 pub fn History.abridged(self, index: Int) -> History {
   require 0 <= index < @frames.size
 
@@ -103,6 +104,13 @@ pub fn History.abridged(self, index: Int) -> History {
   // Rewind goes back through the same moments, and no pull that came after is lost either.
   claim identical(marks(result.frames[..result.cursor]), marks(@frames[..index]))
   claim identical(marks(result.frames[result.cursor + 1..]), marks(@frames[index + 1..]))
+
+  // Nor is the latest one, however far it had got.
+  spec is_only_paused = index == @frames.size - 2
+    and not @present().is_worth_keeping()
+    and @present().wall == @frames[index].wall
+  claim is_only_paused or identical(result.present(), @present())
+  claim result.is_in_past() == (index < @frames.size - 1 and not is_only_paused)
 
   // Every moment really happened.
   claim every kept in result.frames {
@@ -114,7 +122,20 @@ pub fn History.abridged(self, index: Int) -> History {
   frames.push(@frames[index])
   frames.append(@frames[index + 1..].filter(frame => frame.is_worth_keeping()))
   proof every_mark_is_worth_keeping(@frames[index + 1..])
+  present = @present()
+  is_paused = index == @frames.size - 2 and present.wall == @frames[index].wall
+  if index < @frames.size - 1 and not present.is_worth_keeping() and not is_paused {
+    frames.push(present)
+  }
+
   History.of(frames, cursor)
+}
+
+// This history as it was when the frame at `index` was the present.
+pub fn History.up_to(self, index: Int) -> History {
+  require 0 <= index < @frames.size
+
+  History.of(@frames[..index + 1], index)
 }
 
 proof fn every_mark_is_worth_keeping(frames: [Frame]) {

@@ -73,17 +73,18 @@ pub fn Session.as_left(self) -> History {
   @past.abridged(@rewind_start())
 }
 
-// The same, except that while bricks move it's the moment before the pull. So it seldom changes.
+// The same, except that while bricks move it's the moment before the pull, and a present that's
+// still changing is left out. So it seldom changes.
 pub fn Session.to_keep(self) -> History {
+  spec before = @past.mark_before(@past.cursor)
   claim if not @is_moving() or @playback is :rewinding(_) { identical(result, @as_left()) }
   claim identical(result, @as_left())
-    or identical(result, @past.abridged(@past.mark_before(@past.cursor)))
+    or identical(result, @past.abridged(before))
+    or (not @past.is_in_past() and identical(result, @past.up_to(before).abridged(before)))
 
-  if @is_moving() and not @past.frames[@rewind_start()].is_worth_keeping() {
-    return @past.abridged(@past.mark_before(@past.cursor))
-  }
-
-  @as_left()
+  if not @is_moving() or @past.frames[@rewind_start()].is_worth_keeping() { return @as_left() }
+  mark = @past.mark_before(@past.cursor)
+  if @past.is_in_past() { @past.abridged(mark) } else { @past.up_to(mark).abridged(mark) }
 }
 
 // A second Rewind goes on from where the first one will stop.
@@ -98,6 +99,11 @@ pub fn Session.is_moving(self) -> Bool {
   @playback != :stopped
     or @holding is not none
     or not (@past.is_in_past() or @past.shown().is_at_rest())
+}
+
+// Whether the wall is moving by itself, in the present.
+pub fn Session.is_settling(self) -> Bool {
+  @is_moving() and @playback == :stopped and @holding is none
 }
 
 // The index of the brick that the hand is on, whether or not it's pulling.
