@@ -260,6 +260,21 @@ test "if the moment of leaving is lost or damaged, the door opens just before th
   expect placements(tab) == before
 }
 
+test "a Rewind that can't be saved doesn't lose a pull that was kept in motion" {
+  set_time_limit(3m)
+  tab = open_door()
+  wiggle_out(tab, 38)
+  tab.reload()
+  tab.set_storage_full(true)
+  tab.click("Rewind")
+  is_still_full = each(true, false)
+  tab.set_storage_full(is_still_full)
+  tab.reload()
+  expect tally(tab) == (if is_still_full { "75 1 0" } else { "76 0 0" })
+  tab.type("Time", "1")
+  expect tally(tab) == "75 1 0"
+}
+
 // The last build in which pots couldn't be taken wrote this, at door 1 with 38, 28 and 75 stacked.
 const door_before_pots: [u8] = embed "door_before_pots.bin"
 
