@@ -1,7 +1,12 @@
 // One door in two tabs.
+import codec
+import random
 import test_tabs { BrowserTab, becomes_true, css, wait }
 import ./player { open_door, wiggle_out }
 import ./reading { pot_tally, ready_pots }
+import ./rules/archive { Archive }
+import ./rules/laying { lay_wall }
+import ./rules/wall { Wall }
 
 with test_tabs
 
@@ -65,4 +70,62 @@ test "a pot that an old tab's switch takes unasked isn't saved" {
   expect becomes_true(5s, () => tab.texts(css(".display li")) == ["Celadon beaker"])
   tab.reload()
   expect tally(tab) == "67 6 0" and pot_tally(tab) == "5 0 7"
+}
+
+// Everything that can be done in a tab without pulling a brick or choosing a pot.
+type Idling = wait | hide | look | rewind | unsaved_rewind | replay | slide | reload | new_door
+
+fn idle(tab: BrowserTab, idling: Idling) {
+  match idling {
+    :wait => wait(2s)
+    :hide => tab.hide()
+    :look => player.touch(tab, 2, 100ms)
+    :rewind => tab.press("r")
+    :unsaved_rewind => {
+      tab.set_storage_full(true)
+      tab.press("r")
+      tab.set_storage_full(false)
+    }
+    :replay => tab.press("p")
+    :slide => if tab.is_enabled("Time") { tab.type("Time", "0") }
+    :reload => tab.reload()
+    :new_door => {
+      tab.click("New door")
+      tab.back()
+    }
+  }
+}
+
+// The numbers of the bricks that are stacked at the latest moment of what the browser has kept.
+fn kept_pulls(tab: BrowserTab, laid: Wall) -> List<Text> {
+  file = tab.stored_file("door/1")?.body else panic("nothing is kept")
+  postscript = codec.from_base64(tab.stored(:local, "door/1") else "") else panic("it's damaged")
+  past = Archive.read(file, laid, postscript: postscript)?.past else panic("it can't be read")
+  past.present().wall.bricks.filter(it => it.place == :stack).map(it => "{it.identity.number}")
+}
+
+test "whatever else is done in two tabs, what's kept is every pull of the one that pulled last" {
+  set_time_limit(8m)
+  var rng = random.new(u64(each(1..=3)))
+  (laid, tabs) = (lay_wall(1), [open_door(), open_door()])
+
+  // However the pull ends, it's kept. Nothing falls when these bricks go.
+  for (number, ending) in [(38, Idling.hide), (28, :rewind), (75, :wait)] {
+    puller = tabs[rng.below(2)]
+    puller.show()
+    wait(1s)
+    wiggle_out(puller, number)
+    pulled = puller.texts(css(".stacks .brick")).sorted()
+    idle(puller, ending)
+
+    var idlings = Idling.all.list()
+    rng.shuffle(edit idlings)
+    for idling in idlings {
+      tab = tabs[rng.below(2)]
+      tab.show()
+      idle(tab, idling)
+      wait(200ms)
+      expect kept_pulls(tab, laid).sorted() == pulled
+    }
+  }
 }
