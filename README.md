@@ -76,7 +76,7 @@ This switch in the panel starts off, and Space or Enter turns it from the keyboa
   after, as choosing them would. Opening a kept door takes them too, unless it was left in the past.
 - **The browser remembers it** for every door. If it can't, the switch works until you leave the page.
   A tab that's already open keeps its own setting until it's reloaded. Otherwise it would take pots
-  unseen, and save its older wall over the one that you're working at.
+  unseen.
 
 ## Coming back to a door
 
@@ -90,8 +90,13 @@ doesn't count. A door that was kept before pots could be taken opens with all of
   after a Rewind are kept too, until a new pull replaces them. So to begin afresh, slide to the start
   and pull. A pull that was rewound before the wall rested is kept as far as it had got, and the fall
   goes on from there after a Replay.
-- With a door in two tabs, the later save wins, whole. A tab saves when a pull begins, when the wall
-  comes to rest, when a pot is taken and when time is wound, and it reads only as a door opens.
+- A tab saves when a pull begins, when the wall comes to rest, when a pot is taken, when time is wound
+  and when it's left in motion. It reads only as a door opens.
+- Once another tab has saved a door, this one keeps its own wall, saves nothing of it but a best, and
+  says that reloading will open the newer one. That lasts until you begin a pull here, choose a pot
+  that comes out, or turn the switch on and it takes one there and then. This tab's save then wins,
+  whole. Resting, winding time, leaving and pots that the switch takes unasked don't count. If two tabs
+  save within a few milliseconds, either may win.
 - The door is laid afresh if its save is damaged, or the browser takes over five seconds to hand it
   over. The next pull replaces that save. A save also has to begin with the very wall that's laid, so
   a change to the laying or the physics gives up every kept door.
@@ -208,8 +213,9 @@ The proofs share these gaps:
 - Checked on every opening: the save's checksums, that it begins with this door's wall, and that
   no pot in it goes back to its shelf.
 - Only tested: joining those moments into a file, that damage is noticed, that a save from before pots
-  could be taken opens, which three doors are kept, and all that's done with the browser's storage,
-  including two tabs and a full device.
+  could be taken opens, which three doors are kept, and all that's done with the browser's storage.
+  That includes a full device, and that nothing but a pull or a pot in one of two tabs loses a pull
+  that the other has kept.
 - Only measured by hand, in Chromium on a desktop: after 276 pulls, a door opened in 0.3 seconds, or
   0.9 with the processor slowed four times. A save takes 1 to 6 ms in an ordinary door, and about 10
   after 250 pulls. The five-second limit was tried by hand too.
@@ -249,8 +255,8 @@ to it.
 
 In site/src, physics/ is the solver, and rules/ has the wall, the pull, the pots, the history and the
 session that ties them together. Neither has vars or views. game.stet has the session, keeping.stet
-stores it, bests.stet stores the best results, taking.stet has the switch, scene/ draws the picture,
-and the rest are its controls. The checks on a moving wall begin in rules/audit.tests. After changing
+stores it, stamping.stet tells whether another tab has stored it since, bests.stet stores the best
+results, taking.stet has the switch, scene/ draws the picture, and the rest are its controls. The checks on a moving wall begin in rules/audit.tests. After changing
 a type that's saved, run `stet accept` and commit saved/.
 
 The page uses Stet's look, icons, dialog, shortcuts and tooltips. It leaves extra/zoomable, whose drag

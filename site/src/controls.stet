@@ -9,6 +9,9 @@ pub view Controls() {
   <Verdict/>
   <div class="notices">
     <div class="unkept" role="status">
+      if keeping.is_behind {
+        <p>"Another tab has a newer wall, which reloading will open."</p>
+      }
       if keeping.has_failed {
         <p>"This door isn't being kept, as the browser won't save it."</p>
       }

@@ -105,7 +105,7 @@ task keep_door {
   run while not @is_opening and not @session.is_settling()
   restart on @to_keep, @is_pulling
 
-  keeping.keep(@to_keep, @is_pulling)
+  keeping.keep(@to_keep, if @is_pulling { :person } else { :time })
 }
 
 fn leave() {
@@ -136,13 +136,16 @@ pub fn grab(index: Int) {
 
 pub fn unload(pot: Int) -> Vector? {
   foot = try @session.unload(pot)
-  keeping.keep(@to_keep, is_pulled: true)
+  keeping.keep(@to_keep, :person)
   foot
 }
 
 pub fn fetch(switch: Switch) -> List<Fetched> {
   fetched = fetching.fetch(edit @session, switch)
-  if not fetched.is_empty() { keeping.keep(@to_keep, is_pulled: true) }
+  if not fetched.is_empty() {
+    keeping.keep(@to_keep, if switch == :just_turned_on { :person } else { :switch })
+  }
+
   fetched
 }
 

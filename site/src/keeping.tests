@@ -69,7 +69,7 @@ test "a link gives someone else the untouched door" {
   expect tally(open_door(address: tab.address(), browser: "friend")) == "76 0 0"
 }
 
-test "of two tabs, the later save wins whole, and neither wall changes" {
+test "of two tabs, the later pull's save wins whole, and neither wall changes" {
   set_time_limit(3m)
   (first, second) = (open_door(), open_door())
   point_at_brick(first, 38)

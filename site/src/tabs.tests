@@ -2,7 +2,7 @@
 import codec
 import random
 import test_tabs { BrowserTab, becomes_true, css, wait }
-import ./player { open_door, wiggle_out }
+import ./player { choose_pot, hole_in_door_2, open_door, open_door_after, wiggle_out }
 import ./reading { pot_tally, ready_pots }
 import ./rules/archive { Archive }
 import ./rules/laying { lay_wall }
@@ -42,8 +42,7 @@ test "an old tab keeps its wall, and saves it only once a brick is pulled there"
   work_in_another_tab([28, 33, 24, 23])
   tab.show()
   wait(2s)
-  expect tally(tab) == "71 2 0"
-  was_said = says_it_is_behind(tab)
+  expect tally(tab) == "71 2 0" and says_it_is_behind(tab)
   if each("rewind", "pull") == "rewind" {
     tab.click("Rewind")
     tab.reload()
@@ -55,7 +54,7 @@ test "an old tab keeps its wall, and saves it only once a brick is pulled there"
     expect tally(tab) == "70 3 0"
   }
 
-  expect was_said and not says_it_is_behind(tab)
+  expect not says_it_is_behind(tab)
 }
 
 test "a pot that an old tab's switch takes unasked isn't saved" {
@@ -70,6 +69,54 @@ test "a pot that an old tab's switch takes unasked isn't saved" {
   expect becomes_true(5s, () => tab.texts(css(".display li")) == ["Celadon beaker"])
   tab.reload()
   expect tally(tab) == "67 6 0" and pot_tally(tab) == "5 0 7"
+}
+
+test "choosing a pot or turning the switch on makes an old tab's save win, if a pot comes out" {
+  set_time_limit(4m)
+  tab = open_door_after(2, hole_in_door_2[..6])
+  other = open_door(address: door_2)
+  other.click("Rewind")
+  choose_pot(tab, "Turquoise mug")
+  expect says_it_is_behind(tab) and not says_it_is_behind(other)
+  is_switched = each(false, true)
+  if is_switched { tab.click("Take pots for me") } else { choose_pot(tab, "Oribe vase") }
+  expect says_it_is_behind(other) and not says_it_is_behind(tab)
+  tab.click("Rewind")
+  other.reload()
+  expect tally(other) == "67 6 0" and other.is_enabled("Replay")
+  expect pot_tally(other) == (if is_switched { "4 0 8" } else { "0 0 12" })
+}
+
+test "a tab that only opens the door, or saves another, or can't save, puts no tab behind" {
+  set_time_limit(4m)
+  tab = open_door(address: door_2)
+  wiggle_out(tab, 38)
+  tab.hide()
+  other = open_door(address: door_2)
+  other.reload()
+  other.set_storage_full(true)
+  other.click("Rewind")
+  other.close()
+  tab.set_storage_full(false)
+  pull_and_rest(open_door(address: "/?door=20"), [70])
+  tab.show()
+  wait(2s)
+  expect not says_it_is_behind(tab)
+  tab.reload()
+  expect tally(tab) == "72 1 0" and tab.is_disabled("Replay")
+}
+
+test "a tab that heard nothing of a newer save finds out before it saves" {
+  set_time_limit(4m)
+  tab = open_door(address: door_2)
+  wiggle_out(tab, 38)
+  kept = tab.stored_file("door/2")
+  stamp = tab.stored(:local, "stamp/2")?.to_int() else panic("there's no stamp")
+  tab.store(:local, "stamp/2", "{stamp + 1}", is_heard: false)
+  expect not says_it_is_behind(tab)
+  if each(true, false) { tab.hide() } else { wait(2s) }
+  expect says_it_is_behind(tab)
+  expect tab.stored_file("door/2") == kept and tab.stored(:local, "door/2") is none
 }
 
 // Everything that can be done in a tab without pulling a brick or choosing a pot.

@@ -6,7 +6,7 @@ import ./rules/fetching { Switch }
 
 const storage_key = "take-pots-for-me"
 
-// It's read only once. A tab that followed another would take pots unseen, and save its older wall.
+// It's read only once. A tab that followed another would take pots unseen.
 var is_on = Storage.get(:local, storage_key) == "on"
 live switch = if @is_on { Switch.on } else { Switch.off }
 
