@@ -1,6 +1,6 @@
-import test_tabs { css, wait }
-import ./player { choose_pot, open_door_after, take_every_pot, wiggle_out }
-import ./reading { pot_tally, ready_pots }
+import test_tabs { BrowserTab, css, wait }
+import ./player { choose_pot, open_door, open_door_after, take_every_pot, wiggle_out }
+import ./reading { placements, pot_tally, ready_pots }
 import ./rules/samples { down_to }
 
 with test_tabs
@@ -53,4 +53,83 @@ test "the card makes way for a Rewind that takes back only a later pull" {
   tab.click(css(".ending button", text: "Rewind"))
   wait(3s)
   expect tab.count(css(".ending")) == 0 and tab.texts(css(".tally dd"))[1] == "5"
+}
+
+fn finish_door_1() -> BrowserTab {
+  tab = open_door_after(1, down_to(76, 19))
+  tab.click("Take pots for me")
+  wait(2s)
+  tab
+}
+
+// Clicks or taps a point of the window, whatever is there.
+fn press_at(tab: BrowserTab, point: (F64, F64), is_finger: Bool = false) {
+  page = tab.bounding_box(css("main"))
+  (x, y) = (point.0 - page.x, point.1 - page.y)
+  if is_finger {
+    tab.finger_down(css("main"), x, y)
+    wait(100ms)
+    tab.finger_up()
+  } else {
+    tab.point_at(css("main"), x, y)
+    tab.pointer_down()
+    wait(100ms)
+    tab.pointer_up()
+  }
+}
+
+fn middle_of(tab: BrowserTab, button: Str) -> (F64, F64) {
+  box = tab.bounding_box(css(".ending button", text: button))
+  (box.x + box.width / 2.0, box.y + box.height / 2.0)
+}
+
+test "a second press on the card's Rewind leaves the last pot back, and a press elsewhere works" {
+  set_time_limit(8m)
+  tab = finish_door_1()
+  standing = placements(tab)
+  for (gap, is_finger, turns_off) in [
+    (150ms, false, false),
+    (500ms, true, false),
+    (1s, false, false),
+    (500ms, false, true),
+  ] {
+    if turns_off { tab.click("Take pots for me") }
+    spot = middle_of(tab, "Rewind")
+    press_at(tab, spot, is_finger: is_finger)
+    wait(gap)
+    press_at(tab, spot, is_finger: is_finger)
+    wait(5s)
+    expect pot_tally(tab) == "11 0 1" and ready_pots(tab) == ["Shino gourd flask"]
+    expect placements(tab) == standing and tab.count(css(".sticking-out .brick")) == 0
+    expect tab.is_enabled("Replay")
+    tab.click("Replay")
+    wait(1s)
+  }
+
+  press_at(tab, middle_of(tab, "Rewind"))
+  wiggle_out(tab, 18)
+}
+
+test "a double click on the card's New door pulls at no door, so the kept ones stay" {
+  set_time_limit(8m)
+  for (door, numbers) in [(2, [38, 34, 28].list()), (3, [70].list())] {
+    other = open_door(address: "/?door={door}")
+    for number in numbers { wiggle_out(other, number) }
+    wait(2s)
+    other.close()
+  }
+
+  tab = finish_door_1()
+  spot = middle_of(tab, "New door")
+  press_at(tab, spot)
+  wait(150ms)
+  tab.pointer_down()
+  expect tab.count(css(".holding")) == 0
+  wait(100ms)
+  tab.pointer_up()
+  expect tab.address() != "/?door=1" and tab.is_disabled("Rewind")
+  for (door, stacked) in [(2, 3), (3, 1)] {
+    tab.visit("/?door={door}")
+    expect tab.count(css(".stacks .brick")) == stacked
+  }
 }
