@@ -1,5 +1,5 @@
 import test_tabs { BrowserTab, css, wait }
-import ./player { choose_pot, open_door, open_door_after, take_every_pot, wiggle_out }
+import ./player { choose_pot, open_door, open_door_after, pixel, take_every_pot, wiggle_out }
 import ./reading { placements, pot_tally, ready_pots }
 import ./rules/samples { down_to }
 
@@ -131,5 +131,46 @@ test "a double click on the card's New door pulls at no door, so the kept ones s
   for (door, stacked) in [(2, 3), (3, 1)] {
     tab.visit("/?door={door}")
     expect tab.count(css(".stacks .brick")) == stacked
+  }
+}
+
+fn shown(tab: BrowserTab) -> List<Text> {
+  tab.texts(css(".tally, .pots, .controls, .verdict, .door")) + [tab.value("Time")]
+}
+
+// On a phone on its side, the card lies over the controls too.
+test "presses anywhere on a card's button that has gone do nothing, until they stop for 1.5 s" {
+  set_time_limit(8m)
+  tab = finish_door_1()
+  for (width, height) in [(1280, 800), (800, 360), (390, 800)] {
+    tab.resize(width, height)
+    for button in 0..3 {
+      wait(1s)
+      box = tab.bounding_boxes(css(".ending button"))[button]
+      spots = [(0.5, 0.5), (0.02, 0.04), (0.98, 0.04), (0.02, 0.96), (0.98, 0.96)].map(
+        ((x, y)) => (box.x + box.width * x, box.y + box.height * y)
+      )
+      press_at(tab, spots[0])
+      before = shown(tab)
+      for spot in spots {
+        wait(1300ms)
+        tab.point_at(css("main"), spot.0, spot.1)
+        tab.pointer_down()
+        expect tab.count(css(".holding")) == 0
+        tab.pointer_up()
+        expect shown(tab) == before
+      }
+
+      // Then the picture takes the pointer again.
+      wait(1510ms)
+      if height == 800 {
+        door = tab.bounding_box(css("#door"))
+        (x, y) = (spots[0].0 - door.x, spots[0].1 - door.y)
+        tab.point_at(css("#door"), x * pixel(tab) - 150.0, y * pixel(tab) - 160.0)
+      }
+
+      tab.visit("/?door=1")
+      tab.press("p")
+    }
   }
 }
