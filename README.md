@@ -56,7 +56,9 @@ It's written in Stet, whose pages are experimental. It has been tried only in Ch
   after.
 - **A door is finished** when no pot is left whole inside. Its result is the pots that are out and the
   bricks that are stacked in that very tick, even if the wall is still falling. A card shows off the
-  pots once all is still, and its cross, a pull or Rewind puts it away.
+  pots once all is still, and its cross, a pull or Rewind puts it away. For a second and a half
+  after one of its buttons is pressed, a press where that button was does nothing, and starts that time
+  afresh.
 - **Your best** at each door is kept, even once its wall is forgotten. More pots is better, and then
   fewer bricks. A tie doesn't beat it, and a first result has nothing to beat. If the browser won't
   save a best, the page says so, counts it while it's open, and tries again every two seconds.

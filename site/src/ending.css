@@ -15,6 +15,8 @@
   text-align: center;
 }
 
+.shield { position: fixed; z-index: 4; touch-action: none; user-select: none; -webkit-user-select: none; -webkit-tap-highlight-color: transparent }
+
 .close { position: absolute; top: 0.3rem; right: 0.3rem }
 h2 { margin: 0; font-size: 1.5rem; font-weight: 500 }
 p { margin: 0; color: var(--muted-foreground) }

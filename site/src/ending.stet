@@ -1,6 +1,7 @@
 // The card that shows off a finished door's pots. It isn't modal, so time can still be wound and
 // bricks pulled.
 import icons { Icon }
+import page
 import ./bests
 import ./display
 import ./game
@@ -33,14 +34,61 @@ task make_way {
   @showing = :closed
 }
 
+type Button = close | rewind | new_door
+
+// The card goes with the first press, so a second would land on whatever was behind the button. A
+// shield stays in the button's place until the presses have stopped.
+data Shield { key button: Button, box: page.Rect }
+
+const shield_time = 1500ms
+
+var shields: List<Shield> = []
+
+fn press(button: Button) {
+  if page.rect("#card-{button.name}") is some(box) { shield(button, box) }
+  match button {
+    :close => @showing = :closed
+    :rewind => game.rewind()
+    :new_door => game.choose_another_door()
+  }
+}
+
+action shield(button: Button, box: page.Rect) {
+  restart if running for button
+
+  @shields.retain(it => it.button != button)
+  @shields.push(Shield { button, box })
+  await sleep(shield_time)
+  @shields.retain(it => it.button != button)
+}
+
 pub view Ending() {
+  <Card/>
+  for it in @shields {
+    <div
+      class="shield"
+      style.left="{it.box.x}px"
+      style.top="{it.box.y}px"
+      style.width="{it.box.width}px"
+      style.height="{it.box.height}px"
+      on.pointerdown.prevent={shield(it.button, it.box)}
+    ></div>
+  }
+}
+
+view Card() {
   if @showing != :open { return }
 
   reached = @score else return
   taken = game.firing.taken()
 
   <section class="ending" aria-label="Your result">
-    <button class="ghost icon close" aria-label="Close the result" on.click={@showing = :closed}>
+    <button
+      id="card-close"
+      class="ghost icon close"
+      aria-label="Close the result"
+      on.click={press(:close)}
+    >
       <Icon name={icons.x}/>
     </button>
     <h2>{heading(taken.size)}</h2>
@@ -65,8 +113,10 @@ pub view Ending() {
       }
     </ul>
     <footer>
-      <button on.click={game.rewind()}><Icon name={icons.rewind}/>"Rewind"</button>
-      <button class="primary" on.click={game.choose_another_door()}>
+      <button id="card-rewind" on.click={press(:rewind)}>
+        <Icon name={icons.rewind}/>"Rewind"
+      </button>
+      <button id="card-new_door" class="primary" on.click={press(:new_door)}>
         <Icon name={icons.brick_wall}/>"New door"
       </button>
     </footer>

@@ -62,20 +62,20 @@ fn finish_door_1() -> BrowserTab {
   tab
 }
 
-// Clicks or taps a point of the window, whatever is there.
+// Clicks or taps a point of the window, whatever is there, and lets the page draw a frame or two.
 fn press_at(tab: BrowserTab, point: (F64, F64), is_finger: Bool = false) {
   page = tab.bounding_box(css("main"))
   (x, y) = (point.0 - page.x, point.1 - page.y)
   if is_finger {
     tab.finger_down(css("main"), x, y)
-    wait(100ms)
     tab.finger_up()
   } else {
     tab.point_at(css("main"), x, y)
     tab.pointer_down()
-    wait(100ms)
     tab.pointer_up()
   }
+
+  wait(100ms)
 }
 
 fn middle_of(tab: BrowserTab, button: Str) -> (F64, F64) {
@@ -96,7 +96,7 @@ test "a second press on the card's Rewind leaves the last pot back, and a press 
     if turns_off { tab.click("Take pots for me") }
     spot = middle_of(tab, "Rewind")
     press_at(tab, spot, is_finger: is_finger)
-    wait(gap)
+    wait(gap - 100ms)
     press_at(tab, spot, is_finger: is_finger)
     wait(5s)
     expect pot_tally(tab) == "11 0 1" and ready_pots(tab) == ["Shino gourd flask"]
@@ -122,7 +122,6 @@ test "a double click on the card's New door pulls at no door, so the kept ones s
   tab = finish_door_1()
   spot = middle_of(tab, "New door")
   press_at(tab, spot)
-  wait(150ms)
   tab.pointer_down()
   expect tab.count(css(".holding")) == 0
   wait(100ms)
