@@ -1,6 +1,7 @@
 // The news, as it's laid out on the page.
 import test_tabs { BoundingBox, BrowserTab, css, open_blank_tab, wait }
-import ./player { brick_position, hole_in_door_2, wiggle_out }
+import ./player { brick_position, hole_in_door_2, open_door_after, wiggle_out }
+import ./rules/samples { down_to }
 
 with test_tabs
 
@@ -52,4 +53,29 @@ test "the picture holds still on an upright tablet, between pulls and under a fi
   expect picture(tab) == untouched
   tab.finger_up()
   expect picture(tab) == untouched
+}
+
+// These lie on both sides of each size at which the layout changes.
+const widths = [320, 575, 576, 640, 831, 832, 1023, 1024, 1152, 1920]
+const heights = [320, 511, 512, 1194]
+
+test "in any window, the picture has one size and place whatever the news says" {
+  set_time_limit(8m)
+  tab = open_door_after(1, down_to(76, 18))
+  tab.click("Take pots for me")
+  wait(2s)
+  tab.click("Close the result")
+
+  // The news is short after one pull, and grows with each pot from the 60th moment on.
+  var pictures = Map<(Int, Int), BoundingBox>()
+  for moment in [0, 1, 59, 60, 61, 63, 66, 70] {
+    tab.type("Time", "{moment}")
+    for width in widths {
+      for height in heights {
+        tab.resize(width, height)
+        now = picture(tab)
+        expect (width, height, now) == (width, height, pictures.get_or_insert((width, height), now))
+      }
+    }
+  }
 }
