@@ -225,9 +225,9 @@ The proofs share these gaps:
 The glowing lines and the gauge are only tested: on a new door, with a brick partly out, after a fall
 and after a rewind. These are only tested too: the tallies, the news, the ending, which pots are in
 view, the ash on fallen bricks, that the arrows reach every brick, and that stacked and thrown bricks
-stay in the picture. So are the place of a pot's note, in six sizes of window, and the gaps at the
-numbers, which are read from the SVG. A test pulls a brick with the sound on, but nobody has listened
-to it.
+stay in the picture. So are the place of a pot's note, in six sizes of window, that the news leaves the
+picture alone, in forty, the presses that follow one on the ending's card, and the gaps at the numbers,
+which are read from the SVG. A test pulls a brick with the sound on, but nobody has listened to it.
 
 | Doors that are tested | In the gate | In slow/doors.sh |
 |-|-|-|
@@ -248,8 +248,8 @@ to it.
 - Once a pallet has 18 rows, its bricks are piled on the ground in front of it.
 - A pot is in view when about a third of it is uncovered.
 - A pot's shattering and its journey are only drawn. Replay shows the first again, and not the second.
-- Long news is set smaller. Except on an upright phone, it scrolls if it still doesn't fit, so as not
-  to shrink the picture.
+- The news never changes the picture's size, or its place on the page. Long news is set smaller, and
+  scrolls if it still doesn't fit. On an upright phone, it pushes down what's under it instead.
 - A narrow screen crops the stacks. While a brick lies past the pit, it draws back to show it, and the
   door is then as little as half its size.
 

@@ -37,6 +37,8 @@ h1 { margin: 0; font-size: 1.6rem; font-weight: 500; line-height: 1.1 }
 }
 
 @media (width < 52rem) and (orientation: portrait) {
+  /* A scroll bar that came with long news would narrow the picture. */
+  html { overflow-y: scroll }
   main.dark { grid-template: "header" "stage" "verdict" "display" "controls" "panel" / minmax(0, 1fr); height: auto }
   main > header { padding: 0.9rem 1rem }
   .stage { height: min(128vw, 72svh) }

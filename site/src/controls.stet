@@ -5,6 +5,18 @@ import ./choosing { Verdict }
 import ./game
 import ./keeping
 
+live news: Text = if game.is_frozen_in_motion {
+  "Time is paused. Press Replay, or pull a brick from here."
+} else {
+  game.report
+}
+
+task show_news_from_its_top {
+  restart on @news
+
+  Window.scroll("news", 0, 0)
+}
+
 pub view Controls() {
   <Verdict/>
   <div class="notices">
@@ -21,17 +33,8 @@ pub view Controls() {
     </div>
   </div>
   <div class="controls">
-    <p
-      class="news"
-      class.long={game.report.size > 80}
-      class.longest={game.report.size > 135}
-      role="status"
-    >
-      if game.is_frozen_in_motion {
-        "Time is paused. Press Replay, or pull a brick from here."
-      } else {
-        {game.report}
-      }
+    <p id="news" class="news" class.long={@news.size > 80} class.longest={@news.size > 135} role="status">
+      <span>{@news}</span>
     </p>
     <button class="primary" disabled={not game.can_rewind} on.click={game.rewind()}>
       <Icon name={icons.rewind}/>"Rewind"

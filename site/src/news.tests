@@ -20,6 +20,16 @@ fn picture(tab: BrowserTab) -> BoundingBox {
   BoundingBox { ..box, y: box.y - tab.bounding_box(css("main")).y }
 }
 
+// The first line shows as the news comes, and the last one does once it has been scrolled.
+fn expect_to_read_it_all(tab: BrowserTab) {
+  box = tab.bounding_box(css(".news"))
+  expect tab.bounding_box(css(".news span")).y > box.y - 2.0
+  tab.scroll_by(css(".news"), 0.0, 1000.0)
+  wait(500ms)
+  text = tab.bounding_box(css(".news span"))
+  expect text.y + text.height < box.y + box.height + 2.0 and text.width <= box.width
+}
+
 test "news of five pots leaves the picture as it was, on a small phone on its side" {
   set_time_limit(4m)
   (width, height) = each((640, 360), (667, 375))
@@ -36,6 +46,7 @@ test "news of five pots leaves the picture as it was, on a small phone on its si
     "Porcelain bowl, Celadon beaker, Cobalt jug, Oribe vase and Tenmoku bottle",
   )
   expect picture(tab) == untouched
+  expect_to_read_it_all(tab)
 }
 
 test "the picture holds still on an upright tablet, between pulls and under a finger" {
@@ -59,7 +70,7 @@ test "the picture holds still on an upright tablet, between pulls and under a fi
 const widths = [320, 575, 576, 640, 831, 832, 1023, 1024, 1152, 1920]
 const heights = [320, 511, 512, 1194]
 
-test "in any window, the picture has one size and place whatever the news says" {
+test "in any window, the picture has one size and place whatever the news says, which can be read" {
   set_time_limit(8m)
   tab = open_door_after(1, down_to(76, 18))
   tab.click("Take pots for me")
@@ -77,5 +88,8 @@ test "in any window, the picture has one size and place whatever the news says" 
         expect (width, height, now) == (width, height, pictures.get_or_insert((width, height), now))
       }
     }
+
+    tab.resize(640, 360)
+    expect_to_read_it_all(tab)
   }
 }
