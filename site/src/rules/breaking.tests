@@ -60,6 +60,14 @@ test "at door 1 a slip breaks nothing, and the collapse spares the bottom shelf"
   expect session.past.shown().firing.count_inside() == 12
 }
 
+test "at door 8100, bricks fall past a goblet that shows little but its foot, and it stays whole" {
+  session = session_after(8100, [14, 11, 19, 52, 17])
+  firing = session.past.shown().firing
+  goblet = firing.pots.first_where(it => it.title() == "Celadon goblet") else panic("it's missing")
+  expect firing.count_broken() == 0
+  expect session.past.frames.any(frame => is_struck(goblet, frame.wall.bricks.filter(is_falling)))
+}
+
 test "wiggling a door down from the top breaks nothing" {
   set_time_limit(2m)
   door = each(1, 2)
