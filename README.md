@@ -52,6 +52,10 @@ It's written in Stet, whose pages are experimental. It has been tried only in Ch
   standing bricks leave it in view. A brick is *falling* while its middle is going down at over 70 cm
   a second, which takes a free drop of about half a course. It's *standing* if it's in the door and
   isn't falling, so the heap in the pit shields nothing.
+- **A pot is in view** when about a third of the area of its body and lid is uncovered, for breaking and
+  for the panel alike. Under 28% is always hidden, and over 38% in view. Handles and spouts don't
+  count, and a joint, which is a gap of up to a centimeter between two bricks, uncovers nothing. A pot
+  that's broken in a kept door stays so, however little of it showed.
 - **Taking a pot is a step,** like a pull. Rewind undoes it, and in the past it forgets what came
   after.
 - **A door is finished** when no pot is left whole inside. Its result is the pots that are out and the
@@ -178,7 +182,8 @@ The proofs share these gaps:
 - Proved: a kiln is loaded with twelve pots. Every moment of a door's history has the pots that it
   began with, each with exactly one fate. One that's out or broken is so at every later moment, in a
   kept door too. A tick takes no pot out, and breaks just those that are struck on their shelves.
-- Only tested: which pots count as struck, that pots never push or hold a brick, and the shards.
+- Only tested: which pots count as struck, and so that a hidden one never breaks. Being in view is
+  compared with a slow model of the area. Also that pots never push or hold a brick, and the shards.
 
 **A door's best is a result really reached there, and never gets worse.**
 - Proved: a door has a result just when no pot is left on a shelf. It counts the pots that were out
@@ -223,7 +228,7 @@ The proofs share these gaps:
   after 250 pulls. The five-second limit was tried by hand too.
 
 The glowing lines and the gauge are only tested: on a new door, with a brick partly out, after a fall
-and after a rewind. These are only tested too: the tallies, the news, the ending, which pots are in
+and after a rewind. These are only tested too: the tallies, the news, the ending, the panel's pots in
 view, the ash on fallen bricks, that the arrows reach every brick, and that stacked and thrown bricks
 stay in the picture. So are the place of a pot's note, in six sizes of window, that the news leaves the
 picture alone, in forty, the presses that follow one on the ending's card, and the gaps at the numbers,
@@ -246,7 +251,6 @@ which are read from the SVG. A test pulls a brick with the sound on, but nobody 
   centimeters into its neighbor, and it's then eased out.
 - The yard's walls go on up unseen, to turn back the rare brick that's thrown over them.
 - Once a pallet has 18 rows, its bricks are piled on the ground in front of it.
-- A pot is in view when about a third of it is uncovered.
 - A pot's shattering and its journey are only drawn. Replay shows the first again, and not the second.
 - The news never changes the picture's size, or its place on the page. Long news is set smaller, and
   scrolls if it still doesn't fit. On an upright phone, it pushes down what's under it instead.

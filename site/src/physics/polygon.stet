@@ -24,6 +24,11 @@ pub fn Bounds.is_within(self, distance: F64, other: Bounds) -> Bool {
     and other.left - distance <= @right
 }
 
+pub fn Bounds.is_near(self, point: Vector, distance: F64) -> Bool {
+  @top - distance <= point.y <= @bottom + distance
+    and @left - distance <= point.x <= @right + distance
+}
+
 pub fn Bounds.moved(self, offset: Vector) -> Bounds {
   Bounds {
     left: @left + offset.x,

@@ -23,6 +23,13 @@ pub fn Hull.covers(self, point: Vector, margin: F64) -> Bool {
   @sides.all(side => side.distance_to(point) <= margin)
 }
 
+// How far the point is outside the side that keeps it furthest out. It's negative inside.
+pub fn Hull.distance_to(self, point: Vector) -> F64 {
+  var distance = -F64.infinity()
+  for side in @sides { distance = max(distance, side.distance_to(point)) }
+  distance
+}
+
 // Gives the two ends of the stretch where the shapes face each other, if they're within `reach`.
 pub fn between(first: Hull, second: Hull, reach: F64) -> List<Touch> {
   (first_side, first_gap) = widest_gap(first, second)

@@ -113,3 +113,15 @@ test "a file in which a pot comes back to its shelf isn't read, though its check
   file = bytes.encode(Volume { first_page: 0, seal: seal_of(pages, 2), pages, cursor: 2 })
   expect (Archive.read(file, laid) is none) == is_mended
 }
+
+test "a pot that was saved as broken opens so, even where the wall hides it" {
+  laid = lay_wall(8100)
+  var fates = copy laid.firing.fates
+  fates[0] = :broken
+  broken = laid.restored(Snapshot { ..laid.snapshot(), fates }) else panic("it doesn't fit")
+  frames = [laid, broken].map(wall => Frame { wall: Frozen.of(wall), is_mark: true })
+  file = Archive.of(History.of(frames, 1), none).to_bytes()
+  var session = Session.resume(Archive.read(file, laid)?.past else panic("it can't be read"))
+  pull(edit session, laid.bricks.size - 1, 60)
+  expect session.past.shown().firing.fates == fates
+}

@@ -77,21 +77,22 @@ pub fn fittings(form: Form) -> List<Curve> {
   }
 }
 
-// A whole pot, cut into convex pieces.
-pub data Outline { pieces: List<Hull>, bounds: Bounds }
+// A whole pot, cut into convex pieces. `side` is the lines up the right side of its body and lid.
+pub data Outline { pieces: List<Hull>, bounds: Bounds, side: List<(Vector, Vector)> }
 
 const outlines: List<Outline> = Form.all.map(cut_up)
 
 pub fn of(form: Form) -> read Outline { outlines[Int(form)] }
 
 fn cut_up(form: Form) -> Outline {
-  slices =
-    (body(form) + lid(form)).flat_map(it => it.chords(4)).map(((low, high)) => slice(low, high))
+  side = (body(form) + lid(form)).flat_map(it => it.chords(4))
+  slices = side.map(((low, high)) => slice(low, high))
   strips = fittings(form).flat_map(it => it.chords(10)).map(((from, to)) => strip(from, to))
   pieces = slices + strips
   Outline {
     pieces: pieces.map(it => Hull(it)),
     bounds: Polygon { corners: pieces.flat_map(it => it.corners) }.bounds(),
+    side,
   }
 }
 

@@ -3,6 +3,7 @@ import random
 import ../physics/touch { Hull }
 import ../physics/vector { Vector }
 import ./brick { Brick }
+import ./outline
 
 // A form's radii are evenly spaced, from its foot to its rim.
 pub table Form | label: Str     | height: F64 | radii: [F64] {
@@ -66,17 +67,52 @@ pub fn Form.profile(self) -> List<Vector> {
   List.filled_by(@radii.size, i => Vector(@radii[i], -@height * F64(i) / F64(@radii.size - 1)))
 }
 
-// A pot is in view if a third of some points that are spread over it have no brick in front.
+// Doors are laid with joints of 7 mm, which open a little as the bricks shift.
+const widest_joint = 1.0
+
+// Stepping across by this share of the width never falls in line with a brick's edge.
+const golden_step = 0.6180339887
+const points_a_slice = 10
+
+// A pot is in view if a third of the area of its body and lid is uncovered. That's measured at
+// points up the pot, each of which stands for a thin strip right across it.
 pub fn Pot.is_in_view(self, bricks: [Brick]) -> Bool {
-  middle = @foot - Vector(0.0, @form.height / 2.0)
-  near = bricks.filter_map(
-    it => if it.place != :stack and (it.motion.position - middle).length() < 30.0 {
+  shape = outline.of(@form)
+  (middle, bounds) = (@foot - Vector(0.0, @form.height / 2.0), shape.bounds.moved(@foot))
+  near = bricks
+    .filter_map(it => if it.place != :stack and (it.motion.position - middle).length() < 30.0 {
       some(Hull(it.outline()))
     } else {
       none
+    })
+    .filter(it => it.bounds.is_within(widest_joint, bounds))
+
+  var area = 0.0, uncovered = 0.0, across = 0.5
+  for (low, high) in shape.side {
+    for i in 0..points_a_slice {
+      edge = low + (high - low) * ((F64(i) + 0.5) / F64(points_a_slice))
+      strip = edge.x * (low.y - high.y)
+      across += golden_step
+      across -= across.floor()
+      area += strip
+      if not is_covered(@foot + Vector(edge.x * (2.0 * across - 1.0), edge.y), near) {
+        uncovered += strip
+      }
     }
-  )
-  points = @form.profile()
-    .flat_map(edge => [-0.7, 0.0, 0.7].map(share => @foot + Vector(edge.x * share, edge.y)))
-  3 * points.count(point => not near.any(hull => hull.covers(point, 0.5))) >= points.size
+  }
+
+  3.0 * uncovered >= area
+}
+
+// Whether a point is behind a brick, or in the joint between two.
+fn is_covered(point: Vector, bricks: [Hull]) -> Bool {
+  var nearest = F64.infinity()
+  for it in bricks {
+    if not it.bounds.is_near(point, widest_joint) { continue }
+    distance = it.distance_to(point)
+    if distance <= 0.0 or nearest + distance <= widest_joint { return true }
+    nearest = min(nearest, distance)
+  }
+
+  false
 }

@@ -1,7 +1,6 @@
 import ../physics/polygon { Polygon }
 import ./kiln { Place }
 import ./laying { lay_wall }
-import ./outline
 import ./samples { column, pull_out }
 
 test "a new door hides all twelve pots, which are all different" {
