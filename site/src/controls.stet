@@ -33,7 +33,13 @@ pub view Controls() {
     </div>
   </div>
   <div class="controls">
-    <p id="news" class="news" class.long={@news.size > 80} class.longest={@news.size > 135} role="status">
+    <p
+      id="news"
+      class="news"
+      class.long={@news.size > 80}
+      class.longest={@news.size > 135}
+      role="status"
+    >
       <span>{@news}</span>
     </p>
     <button class="primary" disabled={not game.can_rewind} on.click={game.rewind()}>
