@@ -256,6 +256,9 @@ which are read from the SVG. A test pulls a brick with the sound on, but nobody 
   scrolls if it still doesn't fit. On an upright phone, it pushes down what's under it instead.
 - A narrow screen crops the stacks. While a brick lies past the pit, it draws back to show it, and the
   door is then as little as half its size.
+- A swipe that begins on a brick doesn't scroll the page, and can be a pull.
+- A pen acts as a mouse, so its tap on a brick that isn't pinned is a pull.
+- On a small phone, the gauge may cover a gold tag. That pot can still be chosen in the panel.
 
 ## The code
 

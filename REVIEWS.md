@@ -1,5 +1,8 @@
 # Reviews
 
+Nothing below is still open. The four bugs are fixed, and an old tab no longer saves unasked. The owner
+settled the other questions as the page works, and README.md gives those rules and limits.
+
 ## 2027-01-08, at 10ec4e9
 
 I played the built page in Chromium by mouse, keys and emulated touch: the ticket's six cases or near

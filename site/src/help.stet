@@ -54,7 +54,7 @@ pub view Help() {
       </p>
       <p>
         <b>"Take pots for me,"</b>
-        " the switch in the panel, takes each pot as soon as it can come out, and this browser remembers it. Rewind puts those pots back one at a time, and the switch then waits until you pull a brick or take a pot."
+        " the switch in the panel, takes each pot as soon as it can come out, and this browser remembers it. Rewind puts those pots back one at a time, and the switch then waits until you pull a brick or take a pot. Turning it on in the past takes the pots that are marked there, and that forgets what came after."
       </p>
       <p>
         <b>"A falling brick breaks"</b>

@@ -8,4 +8,5 @@ test "the help opens at its top on a phone, though it's longer than the screen" 
   tab.click("Help")
   expect tab.bounding_box(css("dialog h2")).y > 0.0 and tab.has_text(css("dialog"), "Take a pot")
   expect tab.has_text(css("dialog"), "Take pots for me")
+  expect tab.has_text(css("dialog"), "Turning it on in the past")
 }
