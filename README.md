@@ -8,7 +8,7 @@ It's written in Stet, whose pages are experimental. It has been tried only in Ch
 
     stet run --watch                  # serves it at http://127.0.0.1:8080
     stet prove --thorough
-    stet test --thorough --scripts    # needs Chromium, and takes about 12 minutes
+    stet test --thorough --scripts    # needs Chromium, and takes about 20 minutes
     slow/doors.sh                     # after changing the physics, and takes about 15 minutes
 
 ## Using it

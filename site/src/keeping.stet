@@ -44,7 +44,7 @@ pub fn open(number: Int, laid: Wall) -> History? {
   contents = try await Files.read_bytes(file)
   postscript = codec.from_base64(postscript_of(number) else "") else []
   @latest = Archive.read(contents, laid, postscript: postscript)
-  @saved = if postscript.is_empty() { @latest } else { Archive.read(contents, laid) }
+  @saved = @latest?.part_in_file(postscript)
   @latest?.past
 }
 

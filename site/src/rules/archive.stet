@@ -41,6 +41,14 @@ pub fn Archive.postscript_to(self, saved: Archive) -> List<u8> {
   @bytes_from(shared)
 }
 
+// The part of this archive that's sure to be in its file, if it was read with that postscript.
+// Every file of a door begins with the same page.
+pub fn Archive.part_in_file(self, postscript: [u8]) -> Archive {
+  later = bytes.try_decode<Volume>(postscript) else return self
+  size = later.first_page.clamp(1, @pages.size)
+  Archive { past: @past.up_to(size - 1), pages: @pages[..size] }
+}
+
 fn Archive.bytes_from(self, first_page: Size) -> List<u8> {
   seal = seal_of(@pages, @past.cursor)
   bytes.encode(Volume { first_page, pages: @pages[first_page..], cursor: @past.cursor, seal })

@@ -61,6 +61,27 @@ test "wherever a history branches, old pages and a postscript give what a fresh 
   expect Archive.read(archive.to_bytes(), laid)?.past == session.as_left()
 }
 
+test "a door that's left again and again, with no file written, opens each time as it was left" (
+  steps: Steps,
+) {
+  laid = column(3)
+  var session = Session(laid), postscript = List<u8>()
+  pull(edit session, 2, 200)
+  file = Archive.of(session.to_keep(), none).to_bytes()
+  for step in steps {
+    opened = Archive.read(file, laid, postscript: postscript) else panic("it can't be read")
+    session = Session.resume(opened.past)
+    match step {
+      :pull(index, ticks) => pull(edit session, index, ticks)
+      :scrub(frame) => session.scrub(frame)
+    }
+
+    postscript =
+      Archive.of(session.as_left(), opened).postscript_to(opened.part_in_file(postscript))
+    expect Archive.read(file, laid, postscript: postscript)?.past == session.as_left()
+  }
+}
+
 fn small_file() -> List<u8> {
   var session = Session(column(2))
   pull(edit session, 1, 20)
