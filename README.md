@@ -265,8 +265,9 @@ which are read from the SVG. A test pulls a brick with the sound on, but nobody 
 In site/src, physics/ is the solver, and rules/ has the wall, the pull, the pots, the history and the
 session that ties them together. Neither has vars or views. game.stet has the session, keeping.stet
 stores it, stamping.stet tells whether another tab has stored it since, bests.stet stores the best
-results, taking.stet has the switch, scene/ draws the picture, and the rest are its controls. The checks on a moving wall begin in rules/audit.tests. After changing
-a type that's saved, run `stet accept` and commit saved/.
+results, taking.stet has the switch, scene/ draws the picture, and the rest are its controls. The
+checks on a moving wall begin in rules/audit.tests. After changing a type that's saved, run `stet
+accept` and commit saved/.
 
 The page uses Stet's look, icons, dialog, shortcuts and tooltips. It leaves extra/zoomable, whose drag
 and arrow keys are needed here for wiggling, and widgets/toasts, since the line of news has to follow
