@@ -1,26 +1,13 @@
 import test_tabs { BrowserTab, css, wait }
-import ./player { open_door, open_door_after, take_every_pot, wiggle_out }
-import ./reading { pot_tally }
+import ./player {
+  open_door, open_door_after, press_rewind, pull_and_rest, rewind, take_every_pot, visit,
+}
+import ./reading { pot_tally, tally }
 import ./rules/samples { down_to }
 
 with test_tabs
 
 fn results(tab: BrowserTab) -> List<Text> { tab.texts(css(".results dd")) }
-
-fn visit(tab: BrowserTab, door: Int) {
-  tab.visit("/?door={door}")
-  tab.set_frame_rate(20)
-}
-
-fn rewind(tab: BrowserTab) {
-  tab.click(css(".controls .primary"))
-  wait(2s)
-}
-
-fn pull_and_rest(tab: BrowserTab, number: Int) {
-  wiggle_out(tab, number)
-  wait(4s)
-}
 
 const with_59 = "12 pots with 59 bricks"
 const with_60 = "12 pots with 60 bricks"
@@ -33,17 +20,17 @@ test "a worse result leaves the best, which outlasts its wall and is only for it
   expect results(tab) == [with_59, with_59] and tab.count(css(".beaten")) == 0
   rewind(tab)
   expect results(tab) == [with_59]
-  pull_and_rest(tab, 17)
+  pull_and_rest(tab, [17])
   take_every_pot(tab)
   expect results(tab) == [with_60, with_59] and tab.count(css(".beaten")) == 0
 
   for door in 2..=4 {
     visit(tab, door)
-    pull_and_rest(tab, 70)
+    pull_and_rest(tab, [70])
   }
 
   visit(tab, 1)
-  expect tab.texts(css(".tally dd")) == ["76", "0", "0"] and pot_tally(tab) == "0 0 12"
+  expect tally(tab) == "76 0 0" and pot_tally(tab) == "0 0 12"
   expect tab.texts(css(".results div")) == ["Your best {with_59}"]
   tab.click("New door")
   expect results(tab) == []
@@ -57,7 +44,7 @@ test "beating the best is told, and a tie isn't" {
   set_time_limit(4m)
   tab = open_door_after(1, down_to(76, 17))
   take_every_pot(tab)
-  for _ in 0..13 { tab.click(css(".controls .primary")) }
+  for _ in 0..13 { press_rewind(tab) }
   wait(2s)
   take_every_pot(tab)
   expect results(tab) == [with_59, with_59]
@@ -71,7 +58,7 @@ test "of two tabs, the better result is the best, whichever comes last" {
   set_time_limit(4m)
   better = open_door_after(1, down_to(76, 18))
   worse = open_door()
-  pull_and_rest(worse, 17)
+  pull_and_rest(worse, [17])
   for tab in each([better, worse], [worse, better]) { take_every_pot(tab) }
   expect results(better) == [with_59, with_59] and results(worse) == [with_60, with_59]
   expect results(open_door()).last() == with_59

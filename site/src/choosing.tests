@@ -1,10 +1,9 @@
-import test_tabs { BoundingBox, BrowserTab, css, wait }
+import test_tabs { BrowserTab, css, wait }
 import ./player {
-  choose_pot, hole_in_door_2, open_door, open_door_after, pixel, point_at_brick, pot_button,
-  undermine, wiggle_out,
+  choose_pot, open_door, open_door_after, pixel, point_at_brick, pot_button, undermine, wiggle_out,
 }
-import ./reading { count_in_pit, placements, pot_tally, ready_pots }
-import ./rules/samples { down_to }
+import ./reading { box_on_page, count_in_pit, placements, pot_tally, ready_pots, tally }
+import ./rules/samples { down_to, large_hole_in_door_2 }
 
 with test_tabs
 
@@ -48,17 +47,17 @@ test "the pots that can come out are marked, and taking one moves no brick and i
   tab.pointer_down()
   tab.pointer_up()
   wait(1s)
-  expect pot_tally(tab) == "1 0 11" and tab.texts(css(".tally dd")) == ["59", "17", "0"]
+  expect pot_tally(tab) == "1 0 11" and tally(tab) == "59 17 0"
   expect placements(tab) == standing and tab.count(css(".shelves .pot")) == 11
   tab.click("Rewind")
   wait(1s)
-  expect pot_tally(tab) == "0 0 12" and tab.texts(css(".tally dd")) == ["59", "17", "0"]
+  expect pot_tally(tab) == "0 0 12" and tally(tab) == "59 17 0"
   expect tab.count(css(".shelves .pot")) == 12
 }
 
 test "no pot can be taken while a brick is in hand, nor until the wall has come to rest" {
   set_time_limit(2m)
-  tab = open_door_after(2, hole_in_door_2)
+  tab = open_door_after(2, large_hole_in_door_2)
   expect ready_pots(tab).has("Oribe vase")
   point_at_brick(tab, 39)
   tab.pointer_down()
@@ -78,7 +77,7 @@ test "no pot can be taken while a brick is in hand, nor until the wall has come 
 
 test "a look at a pot leaves the pulls that were rewound, and taking one forgets them" {
   set_time_limit(2m)
-  tab = open_door_after(2, hole_in_door_2 + [70])
+  tab = open_door_after(2, large_hole_in_door_2 + [70])
   tab.click("Rewind")
   wait(1s)
   choose_pot(tab, "Turquoise mug")
@@ -101,7 +100,7 @@ test "a finger takes a pot on a phone, and the keys another, and a reload keeps 
   set_time_limit(4m)
   tab = open_door(address: "/?door=2")
   tab.resize(390, 800)
-  for number in hole_in_door_2 {
+  for number in large_hole_in_door_2 {
     wiggle_out(tab, number)
     wait(3s)
   }
@@ -126,19 +125,13 @@ test "a finger takes a pot on a phone, and the keys another, and a reload keeps 
 
 test "a hidden pot is taken by its tag, and a press on the brick in front of it is for the brick" {
   set_time_limit(2m)
-  tab = open_door_after(2, hole_in_door_2)
+  tab = open_door_after(2, large_hole_in_door_2)
   tab.resize(390, 800)
   tab.finger_down(css("#door"), -13.0, -12.0)
   tab.finger_up()
   expect tab.count(css(".gauge")) == 1 and pot_tally(tab) == "0 0 12"
   tap_tag(tab, "Jun blue lidded crock")
   expect tab.name_of(pot_button("Jun blue lidded crock")) == "Jun blue lidded crock: Out"
-}
-
-// An element's box, measured from the corner of the page and not of the window.
-fn on_page(tab: BrowserTab, selector: Str) -> BoundingBox {
-  box = tab.bounding_box(css(selector))
-  BoundingBox { ..box, y: box.y - tab.bounding_box(css("main")).y }
 }
 
 test "a pot's note is on the screen and clear of the picture, which keeps its size and its place" {
@@ -150,12 +143,12 @@ test "a pot's note is on the screen and clear of the picture, which keeps its si
   ] {
     tab.resize(width, height)
     wait(1s)
-    picture = [".stage", "#door"].map(it => on_page(tab, it))
+    picture = [".stage", "#door"].map(it => box_on_page(tab, it))
     choose_pot(tab, "Honey jug")
     expect tab.has_text(css(".verdict"), "The Honey jug needs an opening")
-    expect [".stage", "#door"].map(it => on_page(tab, it)) == picture
+    expect [".stage", "#door"].map(it => box_on_page(tab, it)) == picture
     for other in [".stage", ".display", ".controls", "aside"] {
-      expect not on_page(tab, ".verdict").overlaps(on_page(tab, other))
+      expect not box_on_page(tab, ".verdict").overlaps(box_on_page(tab, other))
     }
 
     note = tab.bounding_box(css(".verdict"))

@@ -2,7 +2,7 @@ import test_tabs { css, wait }
 import ./player {
   brick_position, hold, is_stacked, open_door, point_at_brick, start_a_fall, undermine,
 }
-import ./reading { count_in_pit, placements }
+import ./reading { count_in_pit, placements, tally }
 
 with test_tabs
 
@@ -14,7 +14,7 @@ test "Rewind puts every brick of a collapse back, and Replay brings it down agai
   (in_pit, stacked) = (count_in_pit(tab), tab.count(css(".stacks .brick")))
   expect tab.texts(css(".brick")).filter_map(it => it.to_int()).sorted()
     == List.filled_by(76, i => i + 1)
-  expect tab.texts(css(".tally dd")) == ["{76 - stacked - in_pit}", "{stacked}", "{in_pit}"]
+  expect tally(tab) == "{76 - stacked - in_pit} {stacked} {in_pit}"
   expect tab.has_text(css(".news"), "let go, and {in_pit - fallen_before} bricks came down")
   expect tab.count(css(".puff")) > 0
 
@@ -79,10 +79,10 @@ test "Rewind while bricks are in the air puts them back, and Replay lets them fi
   start_a_fall(tab)
   tab.click("Rewind")
   wait(3s)
-  expect placements(tab) == standing and tab.texts(css(".tally dd")) == ["74", "0", "0"]
+  expect placements(tab) == standing and tally(tab) == "74 0 0"
   tab.click("Replay")
   wait(7s)
-  expect placements(tab) == landed and tab.texts(css(".tally dd")) == ["70", "1", "3"]
+  expect placements(tab) == landed and tally(tab) == "70 1 3"
 }
 
 type Grasp = mouse | finger | keys

@@ -1,13 +1,13 @@
 import test_tabs { BrowserTab, css, wait }
-import ./player { choose_pot, hole_in_door_2, open_door_after }
+import ./player { choose_pot, open_door_after }
 import ./reading
-import ./rules/samples
+import ./rules/samples { large_hole_in_door_2 }
 
 with test_tabs
 
 test "a pot goes through its opening to the display, where it's named, and the next needn't wait" {
   set_time_limit(2m)
-  tab = open_door_after(2, hole_in_door_2)
+  tab = open_door_after(2, large_hole_in_door_2)
   expect tab.texts(css(".display")) == ["Your pots will stand here."]
   door = tab.bounding_box(css("#door"))
   titles: List<Text> = ["Oribe vase", "Jun blue lidded crock"]
@@ -17,7 +17,8 @@ test "a pot goes through its opening to the display, where it's named, and the n
   expect tab.count(css(".behind")) == 2 and tab.count(css(".in-front")) == 2
 
   // The crock stands on the bottom shelf, and has to be lifted to the hole.
-  through = samples.session_after(2, hole_in_door_2).past.shown().way_out(1) else panic("no way")
+  through =
+    samples.session_after(2, large_hole_in_door_2).past.shown().way_out(1) else panic("no way")
   route = tab.attribute(css(".behind + .behind"), "style") else ""
   expect through.y < -25.0 and route.contains("-13px -3px")
   expect route.contains("{through.x}px {through.y}px")
@@ -31,7 +32,7 @@ test "a pot goes through its opening to the display, where it's named, and the n
 
 test "a phone shows the newest pot on its first screen, however many are out" {
   set_time_limit(2m)
-  tab = open_door_after(2, hole_in_door_2)
+  tab = open_door_after(2, large_hole_in_door_2)
   (width, height) = each((390, 800), (800, 360))
   tab.resize(width, height)
   for title in reading.ready_pots(tab) { choose_pot(tab, title) }
@@ -52,7 +53,7 @@ fn destinations(tab: BrowserTab) -> List<Vector> {
 
 test "pots that are taken together each go to their own place, or to the board's end if that's hidden" {
   set_time_limit(3m)
-  tab = open_door_after(2, hole_in_door_2)
+  tab = open_door_after(2, large_hole_in_door_2)
   (width, height) = each((1280, 800), (390, 800), (800, 390))
   tab.resize(width, height)
   tab.click("Take pots for me")

@@ -1,29 +1,19 @@
 import test_tabs { BrowserTab, becomes_true, css, wait }
 import ./player {
-  choose_pot, hold, hole_in_door_2, is_stacked, open_door, open_door_after, point_at_brick,
-  start_a_fall, touch, undermine, wiggle_out,
+  choose_pot, hold, is_stacked, open_door, open_door_after, point_at_brick, pull_and_rest, rest,
+  rewind, start_a_fall, touch, undermine, visit, wiggle_out,
 }
-import ./reading { count_in_pit, placements, pot_tally, ready_pots }
+import ./reading { count_in_pit, placements, pot_tally, ready_pots, tally }
+import ./rules/samples { large_hole_in_door_2, small_hole_in_door_2 }
 
 with test_tabs
-
-fn tally(tab: BrowserTab) -> Text { tab.texts(css(".tally dd")).join(" ") }
-
-fn pull_and_rest(tab: BrowserTab, numbers: [Int]) {
-  for number in numbers { wiggle_out(tab, number) }
-  wait(4s)
-}
-
-fn rewind(tab: BrowserTab) {
-  tab.click("Rewind")
-  wait(3s)
-}
 
 test "a reload keeps the pulls, and the moment before each" {
   set_time_limit(3m)
   tab = open_door()
   laid = placements(tab)
-  pull_and_rest(tab, [38, 28, 75])
+  for number in [38, 28, 75] { wiggle_out(tab, number) }
+  rest()
   expect tab.count(css(".carried")) == 3
   tab.reload()
   expect tally(tab) == "73 3 0" and tab.count(css(".carried")) == 0
@@ -53,7 +43,8 @@ test "Back shows a collapse as it lay, and Rewind still undoes it" {
 test "sliding to the start loses nothing until a pull begins the door afresh" {
   set_time_limit(3m)
   tab = open_door()
-  pull_and_rest(tab, [38, 28])
+  for number in [38, 28] { wiggle_out(tab, number) }
+  rest()
   tab.type("Time", "0")
   tab.reload()
   expect tally(tab) == "76 0 0" and tab.attribute("Time", "max") == "2"
@@ -74,7 +65,8 @@ test "of two tabs, the later pull's save wins whole, and neither wall changes" {
   (first, second) = (open_door(), open_door())
   point_at_brick(first, 38)
   first.pointer_down()
-  pull_and_rest(second, [28, 75])
+  for number in [28, 75] { wiggle_out(second, number) }
+  rest()
   first.pointer_up()
   expect first.texts(css(".stacks .brick")) == ["38"]
   expect open_door().texts(css(".stacks .brick")) == ["28", "75"]
@@ -118,11 +110,6 @@ test "a damaged save gives the door afresh, which is then kept as usual" {
   pull_and_rest(tab, [28])
   tab.reload()
   expect tab.texts(css(".stacks .brick")) == ["28"]
-}
-
-fn visit(tab: BrowserTab, door: Int) {
-  tab.visit("/?door={door}")
-  tab.set_frame_rate(20)
 }
 
 fn stacked_at(tab: BrowserTab, doors: [Int]) -> List<Int> {
@@ -214,7 +201,7 @@ test "a door that's left during a rewind opens at the rewound moment, even after
 
 test "a pull that's rewound before the wall rests is still ahead after a reload, so no pot goes" {
   set_time_limit(4m)
-  tab = open_door_after(2, hole_in_door_2[..6])
+  tab = open_door_after(2, small_hole_in_door_2)
   tab.click("Take pots for me")
   for _ in 0..2 { tab.click("Rewind") }
   wait(1s)
@@ -291,7 +278,7 @@ test "a door that was kept before pots could be taken opens with them all inside
 
 test "taking a pot counts towards which doors are kept, and a look at one doesn't" {
   set_time_limit(4m)
-  tab = open_door_after(2, hole_in_door_2)
+  tab = open_door_after(2, large_hole_in_door_2)
   for door in [3, 4] {
     visit(tab, door)
     pull_and_rest(tab, [70])
@@ -307,7 +294,7 @@ test "taking a pot counts towards which doors are kept, and a look at one doesn'
 
 test "a pot that's taken for you as its door opens counts towards which doors are kept" {
   set_time_limit(4m)
-  tab = open_door_after(2, hole_in_door_2)
+  tab = open_door_after(2, large_hole_in_door_2)
   for door in [3, 4] {
     visit(tab, door)
     pull_and_rest(tab, [70])

@@ -1,7 +1,8 @@
 // The news, as it's laid out on the page.
 import test_tabs { BoundingBox, BrowserTab, css, open_blank_tab, wait }
-import ./player { brick_position, hole_in_door_2, open_door_after, wiggle_out }
-import ./rules/samples { down_to }
+import ./player { brick_position, open_door_after, visit, wiggle_out }
+import ./reading { box_on_page }
+import ./rules/samples { down_to, small_hole_in_door_2 }
 
 with test_tabs
 
@@ -9,15 +10,8 @@ fn open_door_2_by_touch(width: Int, height: Int) -> BrowserTab {
   tab = open_blank_tab()
   tab.add_touch_screen()
   tab.resize(width, height)
-  tab.visit("/?door=2")
-  tab.set_frame_rate(20)
+  visit(tab, 2)
   tab
-}
-
-// The picture's box, measured from the corner of the page and not of the window.
-fn picture(tab: BrowserTab) -> BoundingBox {
-  box = tab.bounding_box(css("#door"))
-  BoundingBox { ..box, y: box.y - tab.bounding_box(css("main")).y }
 }
 
 // The first line shows as the news comes, and the last one does once it has been scrolled.
@@ -34,8 +28,8 @@ test "news of five pots leaves the picture as it was, on a small phone on its si
   set_time_limit(4m)
   (width, height) = each((640, 360), (667, 375))
   tab = open_door_2_by_touch(width, height)
-  untouched = picture(tab)
-  for number in hole_in_door_2[..6] {
+  untouched = box_on_page(tab, "#door")
+  for number in small_hole_in_door_2 {
     wiggle_out(tab, number)
     wait(2s)
   }
@@ -45,25 +39,25 @@ test "news of five pots leaves the picture as it was, on a small phone on its si
     css(".news"),
     "Porcelain bowl, Celadon beaker, Cobalt jug, Oribe vase and Tenmoku bottle",
   )
-  expect picture(tab) == untouched
+  expect box_on_page(tab, "#door") == untouched
   expect_to_read_it_all(tab)
 }
 
 test "the picture holds still on an upright tablet, between pulls and under a finger" {
   set_time_limit(3m)
   tab = open_door_2_by_touch(834, 1194)
-  untouched = picture(tab)
+  untouched = box_on_page(tab, "#door")
   for number in [38, 34, 28] {
     wiggle_out(tab, number)
     wait(2s)
-    expect picture(tab) == untouched
+    expect box_on_page(tab, "#door") == untouched
   }
 
   (x, y) = brick_position(tab, 50)
   tab.finger_down(css("#door"), x, y)
-  expect picture(tab) == untouched
+  expect box_on_page(tab, "#door") == untouched
   tab.finger_up()
-  expect picture(tab) == untouched
+  expect box_on_page(tab, "#door") == untouched
 }
 
 // These lie on both sides of each size at which the layout changes.
@@ -84,7 +78,7 @@ test "in any window, the picture has one size and place whatever the news says, 
     for width in widths {
       for height in heights {
         tab.resize(width, height)
-        now = picture(tab)
+        now = box_on_page(tab, "#door")
         expect (width, height, now) == (width, height, pictures.get_or_insert((width, height), now))
       }
     }

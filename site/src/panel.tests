@@ -1,5 +1,6 @@
 import test_tabs { css, open_tab, wait }
 import ./player { brick_position, hold, open_door, point_at_brick, wiggle_out }
+import ./reading { tally }
 import ./rules/pots
 
 with test_tabs
@@ -8,11 +9,11 @@ test "the tally and the news follow a pull, and a rewind" {
   set_time_limit(2m)
   tab = open_door()
   hold(tab, 38, 1s)
-  expect tab.texts(css(".tally dd")) == ["75", "1", "0"]
+  expect tally(tab) == "75 1 0"
   expect tab.texts(css(".news")) == ["1 brick out, and none has fallen."]
   tab.click("Rewind")
   wait(1s)
-  expect tab.texts(css(".tally dd")) == ["76", "0", "0"]
+  expect tally(tab) == "76 0 0"
 }
 
 test "the gauge reads the brick that's pointed at" {

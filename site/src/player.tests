@@ -5,10 +5,17 @@ import ./rules/archive { Archive }
 import ./rules/samples { session_after }
 
 // The wall goes at its full speed at 20 frames a second, and the tests have less to draw.
+const frame_rate = 20
+
 pub fn open_door(address: Str = "/", browser: Str = "tab") -> BrowserTab {
   tab = open_tab(address, browser: browser)
-  tab.set_frame_rate(20)
+  tab.set_frame_rate(frame_rate)
   tab
+}
+
+pub fn visit(tab: BrowserTab, door: Int) {
+  tab.visit("/?door={door}")
+  tab.set_frame_rate(frame_rate)
 }
 
 // The rules pull these bricks, which is much quicker than the page, and the page opens their save.
@@ -16,12 +23,10 @@ pub fn open_door_after(door: Int, numbers: [Int]) -> BrowserTab {
   tab = open_door(address: "/?door={door}")
   tab.store_file("door/{door}", Archive.of(session_after(door, numbers).to_keep(), none).to_bytes())
   tab.reload()
-  tab.set_frame_rate(20)
+  tab.set_frame_rate(frame_rate)
   expect tab.count(css(".stacks .brick")) == numbers.size
   tab
 }
-
-pub const hole_in_door_2: List<Int> = [38, 34, 28, 33, 24, 23, 18]
 
 pub fn pot_button(title: Str) -> Text { css(".pots [aria-label^='{title}:']") }
 pub fn choose_pot(tab: BrowserTab, title: Str) { tab.click(pot_button(title)) }
@@ -79,6 +84,24 @@ pub fn wiggle_out(tab: BrowserTab, number: Int) {
 
   tab.pointer_up()
   expect is_stacked(tab, number)
+}
+
+// This is long enough for any wall that isn't collapsing.
+pub fn rest() { wait(4s) }
+
+pub fn pull_and_rest(tab: BrowserTab, numbers: [Int]) {
+  for number in numbers {
+    wiggle_out(tab, number)
+    rest()
+  }
+}
+
+// The ending's card has a Rewind too.
+pub fn press_rewind(tab: BrowserTab) { tab.click(css(".controls button", text: "Rewind")) }
+
+pub fn rewind(tab: BrowserTab) {
+  press_rewind(tab)
+  wait(3s)
 }
 
 // Takes out a course until one pull brings down more than ten bricks. Gives the bricks' placements

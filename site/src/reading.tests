@@ -1,5 +1,5 @@
 // Reads the picture back, for the page tests.
-import test_tabs { BrowserTab, css }
+import test_tabs { BoundingBox, BrowserTab, css }
 import ./physics/vector { Vector }
 
 // Each of these has an item for each brick, in the order of their numbers.
@@ -27,7 +27,16 @@ pub fn points_in(path: Str) -> List<Vector> {
   List.filled_by(numbers.size / 2, i => Vector(numbers[2 * i], numbers[2 * i + 1]))
 }
 
+// The bricks that are in the door, stacked and in the pit.
+pub fn tally(tab: BrowserTab) -> Text { tab.texts(css(".tally dd")).join(" ") }
+
 // The pots that are out, broken and still inside.
 pub fn pot_tally(tab: BrowserTab) -> Text { tab.texts(css(".pot-tally dd")).join(" ") }
 
 pub fn ready_pots(tab: BrowserTab) -> List<Text> { tab.texts(css(".pots .ready")) }
+
+// An element's box, measured from the corner of the page and not of the window.
+pub fn box_on_page(tab: BrowserTab, selector: Str) -> BoundingBox {
+  box = tab.bounding_box(css(selector))
+  BoundingBox { ..box, y: box.y - tab.bounding_box(css("main")).y }
+}

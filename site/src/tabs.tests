@@ -2,27 +2,19 @@
 import codec
 import random
 import test_tabs { BrowserTab, becomes_true, css, wait }
-import ./player { choose_pot, hole_in_door_2, open_door, open_door_after, wiggle_out }
-import ./reading { pot_tally, ready_pots }
+import ./player { choose_pot, open_door, open_door_after, pull_and_rest, wiggle_out }
+import ./reading { pot_tally, ready_pots, tally }
 import ./rules/archive { Archive }
 import ./rules/laying { lay_wall }
+import ./rules/samples { small_hole_in_door_2 }
 import ./rules/wall { Wall }
 
 with test_tabs
 
 const door_2 = "/?door=2"
 
-fn tally(tab: BrowserTab) -> Text { tab.texts(css(".tally dd")).join(" ") }
-
 fn says_it_is_behind(tab: BrowserTab) -> Bool {
   tab.has_text(css(".notices"), "Another tab has a newer wall, which reloading will open.")
-}
-
-fn pull_and_rest(tab: BrowserTab, numbers: [Int]) {
-  for number in numbers {
-    wiggle_out(tab, number)
-    wait(2s)
-  }
 }
 
 fn work_in_another_tab(numbers: [Int]) {
@@ -73,7 +65,7 @@ test "a pot that an old tab's switch takes unasked isn't saved" {
 
 test "choosing a pot or turning the switch on makes an old tab's save win, if a pot comes out" {
   set_time_limit(4m)
-  tab = open_door_after(2, hole_in_door_2[..6])
+  tab = open_door_after(2, small_hole_in_door_2)
   other = open_door(address: door_2)
   other.click("Rewind")
   choose_pot(tab, "Turquoise mug")

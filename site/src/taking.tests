@@ -1,18 +1,14 @@
 import test_tabs { BoundingBox, BrowserTab, becomes_true, css, role, wait }
-import ./player { choose_pot, hole_in_door_2, open_door, open_door_after, wiggle_out }
-import ./reading { count_in_pit, placements, pot_tally, ready_pots }
-import ./rules/samples { down_to }
+import ./player { choose_pot, open_door, open_door_after, wiggle_out }
+import ./reading { count_in_pit, placements, pot_tally, ready_pots, tally }
+import ./rules/samples { down_to, first_five, small_hole_in_door_2 }
 
 with test_tabs
 
 const the_switch = "Take pots for me"
 
-const first_five: List<Text> = [
-  "Porcelain bowl", "Celadon beaker", "Cobalt jug", "Oribe vase", "Tenmoku bottle",
-]
-
 fn on_display(tab: BrowserTab) -> List<Text> { tab.texts(css(".display li")) }
-fn open_with_five_marked() -> BrowserTab { open_door_after(2, hole_in_door_2[..6]) }
+fn open_with_five_marked() -> BrowserTab { open_door_after(2, small_hole_in_door_2) }
 
 test "turning it on takes the marked pots, the next pull takes more, and a reload keeps it all" {
   set_time_limit(4m)
@@ -25,7 +21,7 @@ test "turning it on takes the marked pots, the next pull takes more, and a reloa
   tab.click(the_switch)
   wait(100ms)
   expect on_display(tab) == first_five and first_five.all(it => tab.has_text(css(".news"), it))
-  expect tab.texts(css(".tally dd")) == ["67", "6", "0"] and placements(tab) == standing
+  expect tally(tab) == "67 6 0" and placements(tab) == standing
 
   wiggle_out(tab, 18)
   wait(3s)
@@ -161,17 +157,19 @@ test "all twelve can go at once, and the news names them without taking room fro
   set_time_limit(6m)
   tab = open_door_after(1, down_to(76, 18))
   titles = ready_pots(tab)
-  sizes = [(390, 800), (800, 390), (900, 900), (1280, 800)]
   tab.click(the_switch)
   wait(2s)
   expect titles.size == 12 and on_display(tab) == titles and tab.texts(css(".ending li")) == titles
   expect titles.all(it => tab.has_text(css(".news"), it))
-  pictures = sizes.map(size => picture_at(tab, size))
-  tab.type("Time", "0")
-  expect sizes.map(size => picture_at(tab, size)) == pictures
-}
+  var pictures = Map<(Int, Int), BoundingBox>()
+  for (width, height) in [(390, 800), (800, 390), (900, 900), (1280, 800)] {
+    tab.resize(width, height)
+    pictures[(width, height)] = tab.bounding_box(css("#door"))
+  }
 
-fn picture_at(tab: BrowserTab, size: (Int, Int)) -> BoundingBox {
-  tab.resize(size.0, size.1)
-  tab.bounding_box(css("#door"))
+  tab.type("Time", "0")
+  for size, picture in pictures {
+    tab.resize(size.0, size.1)
+    expect tab.bounding_box(css("#door")) == picture
+  }
 }

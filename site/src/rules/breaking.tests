@@ -3,7 +3,7 @@ import ../physics/vector { Vector }
 import ./firing { Firing }
 import ./kiln { Place }
 import ./laying { lay_wall }
-import ./samples { down_to, pull_and_rest, pull_out, session_after }
+import ./samples { down_to, pull_and_rest, pull_out, rewind, session_after }
 import ./wall { Wall }
 
 // This stands from 3 to 16 above the sill, and its handle reaches to 9.8.
@@ -55,8 +55,7 @@ test "at door 1 a slip breaks nothing, and the collapse spares the bottom shelf"
   fallen = session.past.shown()
   expect fallen.firing.fates[10..].all(it => it == :broken) and fallen.way_out(11) is none
   expect fallen.firing.fates[..4].all(it => it == :on_shelf)
-  session.rewind()
-  while session.is_moving() { session.tick() }
+  rewind(edit session)
   expect session.past.shown().firing.count_inside() == 12
 }
 

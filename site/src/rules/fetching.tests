@@ -2,7 +2,9 @@ import ./archive { Archive }
 import ./history { Frame }
 import ./laying { lay_wall }
 import ./news
-import ./samples { down_to, pull_and_rest, session_after, wiggle_at }
+import ./samples {
+  down_to, first_five, pull_and_rest, rewind, session_after, small_hole_in_door_2, wiggle_at,
+}
 import ./score { Score }
 
 fn titles_taken(session: Session) -> List<Text> {
@@ -14,19 +16,8 @@ fn steps(session: Session) -> List<Frame> {
   session.past.frames.map(it => Frame { ..it, is_fetched: false })
 }
 
-fn rewind(edit session: Session) {
-  session.rewind()
-  while session.is_moving() { session.tick() }
-}
-
-const hole_in_door_2 = [38, 34, 28, 33, 24, 23]
-
-const first_five: List<Text> = [
-  "Porcelain bowl", "Celadon beaker", "Cobalt jug", "Oribe vase", "Tenmoku bottle",
-]
-
 test "turning it on takes the marked pots in the panel's order, just as choosing each would" {
-  var session = session_after(2, hole_in_door_2)
+  var session = session_after(2, small_hole_in_door_2)
   var by_hand = copy session
   expect fetch(edit session, :off) == [] and session == by_hand
   fetched = fetch(edit session, :just_turned_on)
@@ -56,7 +47,7 @@ test "taking door 1 down from the top finishes it with 58 bricks" {
 }
 
 test "nothing is taken from the moment that a hand lands until the wall is at rest" {
-  var session = session_after(2, hole_in_door_2)
+  var session = session_after(2, small_hole_in_door_2)
   session.touch(69)
   for tick in 0..3600 {
     if session.in_hand() is none and not session.is_moving() { break }
@@ -69,7 +60,7 @@ test "nothing is taken from the moment that a hand lands until the wall is at re
 }
 
 test "a pot that Rewind puts back stays there, until the person goes on from that moment" {
-  var session = session_after(2, hole_in_door_2)
+  var session = session_after(2, small_hole_in_door_2)
   _ = fetch(edit session, :on)
   for left in [4, 3, 2] {
     rewind(edit session)
@@ -90,7 +81,7 @@ test "a pot that Rewind puts back stays there, until the person goes on from tha
 }
 
 test "the news names the fetched pots after the person's own step, in the past and from a save too" {
-  var session = session_after(2, hole_in_door_2)
+  var session = session_after(2, small_hole_in_door_2)
   _ = fetch(edit session, :on)
   pulled = "6 bricks out, and none has fallen."
   expect news.latest(session.past)

@@ -15,8 +15,6 @@ fn pull_and_watch(edit history: History, index: Int) {
   for _ in 0..240 { history.tick(none) }
 }
 
-fn rewind(edit history: History) { history.seek(history.mark_before(history.cursor)) }
-
 test "a rewound collapse is undone to the last bit, and happens the same way again" {
   var history = History(lay_wall(1))
   for index in [17, 19, 20] { pull_and_watch(edit history, index) }
@@ -25,7 +23,7 @@ test "a rewound collapse is undone to the last bit, and happens the same way aga
   fallen = history.shown()
   expect fallen.count_in(:pit) > standing.count_in(:pit) + 10
 
-  rewind(edit history)
+  history.seek(history.mark_before(history.cursor))
   expect history.shown() == standing
   pull_and_watch(edit history, 18)
   expect history.shown() == fallen
@@ -41,7 +39,7 @@ test "a long history stays small, and still goes back through every pull" {
 
   expect history.frames.size == 600 + 8
   for wall in before.reversed() {
-    rewind(edit history)
+    history.seek(history.mark_before(history.cursor))
     expect history.shown() == wall
   }
 }

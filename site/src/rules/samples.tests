@@ -1,4 +1,4 @@
-// Small walls, and a patient hand, for the tests of the rules.
+// Small walls, known holes and a patient hand. They work on the rules, with no page.
 import ../physics/polygon { Polygon }
 import ./brick { Brick }
 import ./hand { Hand }
@@ -69,6 +69,11 @@ pub fn pull_and_rest(edit session: Session, numbers: [Int]) {
   }
 }
 
+pub fn rewind(edit session: Session) {
+  session.rewind()
+  while session.is_moving() { session.tick() }
+}
+
 pub fn session_after(door: Int, numbers: [Int]) -> Session {
   var session = Session(lay_wall(door))
   pull_and_rest(edit session, numbers)
@@ -78,3 +83,12 @@ pub fn session_after(door: Int, numbers: [Int]) -> Session {
 pub fn down_to(first: Int, last: Int) -> List<Int> {
   List.filled_by(first - last + 1, i => first - i)
 }
+
+// Five pots can come out through the small hole, and seven through the large one.
+pub const small_hole_in_door_2: List<Int> = [38, 34, 28, 33, 24, 23]
+pub const large_hole_in_door_2: List<Int> = small_hole_in_door_2 + [18]
+
+// The small hole's pots, in the panel's order.
+pub const first_five: List<Text> = [
+  "Porcelain bowl", "Celadon beaker", "Cobalt jug", "Oribe vase", "Tenmoku bottle",
+]

@@ -1,7 +1,7 @@
-// The ticket "Unload the kiln" has these cases, which the page's tests go through as well.
+// Taking pots out of whole doors, from the first opening to the result, by the rules alone.
 import ./archive { Archive }
 import ./laying { lay_wall }
-import ./samples { down_to, pull_and_rest, session_after }
+import ./samples { down_to, large_hole_in_door_2, pull_and_rest, rewind, session_after }
 import ./score { Score }
 import ./session { Session }
 
@@ -14,11 +14,6 @@ fn ready(session: Session) -> List<Text> {
   wall.firing.pots
     .filter(it => wall.way_out(index_of(session, it.title())) is not none)
     .map(it => it.title())
-}
-
-fn rewind(edit session: Session) {
-  session.rewind()
-  while session.is_moving() { session.tick() }
 }
 
 test "taking door 1 down from the top frees the top shelf, and taking a pot moves no brick" {
@@ -38,10 +33,8 @@ test "taking door 1 down from the top frees the top shelf, and taking a pot move
   expect session.past.shown() == wall and wall.count_in(:stack) == 17
 }
 
-const hole_in_door_2 = [38, 34, 28, 33, 24, 23, 18]
-
 test "a pot can come out through a hole that isn't in front of it" {
-  session = session_after(2, hole_in_door_2)
+  session = session_after(2, large_hole_in_door_2)
   wall = session.past.shown()
   expect wall.fallen_count() == 0
   expect ready(session).has("Oribe vase") and ready(session).has("Jun blue lidded crock")
@@ -52,7 +45,7 @@ test "a pot can come out through a hole that isn't in front of it" {
 type Unrest = wiggling | looking | trembling | paused | rewinding | replaying
 
 test "no pot comes out while a brick is in hand, or the wall or time is moving" {
-  var session = session_after(2, hole_in_door_2)
+  var session = session_after(2, large_hole_in_door_2)
   vase = index_of(session, "Oribe vase")
   pull_and_rest(edit session, [70])
   match each(Unrest.all) {
@@ -81,7 +74,7 @@ test "no pot comes out while a brick is in hand, or the wall or time is moving" 
 }
 
 test "taking a pot in the past forgets what came after, and each pot is a step of its own" {
-  var session = session_after(2, hole_in_door_2)
+  var session = session_after(2, large_hole_in_door_2)
   holed = session.past.shown()
   pull_and_rest(edit session, [70])
   rewind(edit session)
