@@ -117,6 +117,16 @@ test "a laden brick groans while it's held, and a loose one doesn't" {
   expect tab.count(css(".groan")) == 0
 }
 
+test "a brick that's less laden has a softer groan" {
+  set_time_limit(2m)
+  (door, number, groan) = each((11, 59, "scrrr"), (1, 43, "grrnk"))
+  tab = open_door(address: "/?door={door}")
+  point_at_brick(tab, number)
+  tab.pointer_down()
+  wait(100ms)
+  expect tab.texts(css(".groan")) == [groan]
+}
+
 test "the page fits a phone, with the whole door and Rewind on the first screen" {
   set_time_limit(2m)
   tab = open_door()

@@ -1,9 +1,10 @@
 import test_tabs { BrowserTab, css, wait }
 import ./player {
-  choose_pot, open_door, open_door_after, pixel, point_at_brick, pot_button, undermine, wiggle_out,
+  choose_pot, open_door, open_door_after, pixel, point_at_brick, pot_button, pull_and_rest, rewind,
+  undermine, wiggle_out,
 }
 import ./reading { box_on_page, count_in_pit, placements, pot_tally, ready_pots, tally }
-import ./rules/samples { down_to, large_hole_in_door_2 }
+import ./rules/samples { down_to, first_five, large_hole_in_door_2, small_hole_in_door_2 }
 
 with test_tabs
 
@@ -86,6 +87,35 @@ test "a look at a pot leaves the pulls that were rewound, and taking one forgets
   expect tab.is_disabled("Replay") and pot_tally(tab) == "1 0 11"
 }
 
+fn note(tab: BrowserTab) -> List<Text> { tab.texts(css(".verdict p")) }
+
+test "choosing a pot that's out is only a look, whose note follows a Rewind" {
+  set_time_limit(2m)
+  tab = open_door_after(2, small_hole_in_door_2)
+  for _ in 0..2 { choose_pot(tab, "Oribe vase") }
+  expect note(tab) == ["The Oribe vase is out already."] and pot_tally(tab) == "1 0 11"
+  rewind(tab)
+  expect note(tab) == ["The Oribe vase can come out now."] and pot_tally(tab) == "0 0 12"
+}
+
+test "choosing a pot during Replay is only a look, and Replay plays to its end" {
+  set_time_limit(3m)
+
+  // A save has no motion to replay, so the page makes the last pull.
+  tab = open_door_after(2, small_hole_in_door_2[..5])
+  pull_and_rest(tab, [23])
+  rewind(tab)
+  tab.click("Replay")
+  wait(200ms)
+  expect tab.texts(css(".sticking-out .brick")) == ["23"]
+  choose_pot(tab, "Celadon beaker")
+  expect note(tab) == ["The Celadon beaker can't come out during Rewind or Replay."]
+  wait(8s)
+  expect tab.is_disabled("Replay") and tally(tab) == "67 6 0" and pot_tally(tab) == "0 0 12"
+  expect ready_pots(tab) == first_five and tab.count(css(".mark")) == 5
+  expect note(tab) == ["The Celadon beaker can come out now."]
+}
+
 // The tag has to be on the first screen, and large enough for a finger.
 fn tap_tag(tab: BrowserTab, title: Str) {
   box = tab.bounding_box(css(".tag[data-pot='{title}']"))
@@ -151,8 +181,8 @@ test "a pot's note is on the screen and clear of the picture, which keeps its si
       expect not box_on_page(tab, ".verdict").overlaps(box_on_page(tab, other))
     }
 
-    note = tab.bounding_box(css(".verdict"))
-    expect 0.0 <= note.y <= F64(height) - note.height and 0.0 <= note.x <= F64(width) - note.width
+    box = tab.bounding_box(css(".verdict"))
+    expect 0.0 <= box.y <= F64(height) - box.height and 0.0 <= box.x <= F64(width) - box.width
     tab.click("Stop looking at this pot")
     expect tab.count(css(".verdict p")) == 0
   }

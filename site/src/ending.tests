@@ -1,5 +1,5 @@
 import test_tabs { BrowserTab, css, wait }
-import ./player { choose_pot, open_door, open_door_after, pixel, take_every_pot, wiggle_out }
+import ./player { choose_pot, open_door, open_door_after, take_every_pot, wiggle_out }
 import ./reading { placements, pot_tally, ready_pots }
 import ./rules/samples { down_to }
 
@@ -45,6 +45,36 @@ test "a door whose pots all broke has an ending too, and a later pull closes it 
   wait(4s)
   expect tab.count(css(".ending")) == 0 and tab.texts(css(".tally dd"))[1] == "6"
   expect tab.texts(css(".results dd")) == ["0 pots with 5 bricks", "0 pots with 5 bricks"]
+}
+
+test "a door that ends with some pots out and the rest broken shows those that are out" {
+  set_time_limit(8m)
+  tab = open_door(address: "/?door=8100")
+  tab.click("Take pots for me")
+  for number in 1..=5 {
+    wiggle_out(tab, number)
+    wait(20s)
+  }
+
+  expect tab.texts(css(".ending h2, .ending p")) == [
+    "The kiln is unloaded",
+    "2 pots with 5 bricks, and 10 broken",
+    "Your best at door 8100 is 2 pots with 5 bricks.",
+  ]
+  expect tab.texts(css(".ending li")) == ["Celadon goblet", "Oxblood beaker"]
+}
+
+test "the card says that a best couldn't be saved, until it has been" {
+  set_time_limit(4m)
+  tab = open_door_after(1, down_to(76, 19))
+  tab.set_storage_full(true)
+  tab.click("Take pots for me")
+  wait(2s)
+  lines: List<Text> = ["12 pots with 58 bricks", "Your best at door 1 is 12 pots with 58 bricks."]
+  expect tab.texts(css(".ending p")) == lines + ["Your best result couldn't be saved."]
+  tab.set_storage_full(false)
+  wait(3s)
+  expect tab.texts(css(".ending p")) == lines
 }
 
 test "the card makes way for a Rewind that takes back only a later pull" {
@@ -160,16 +190,22 @@ test "presses anywhere on a card's button that has gone do nothing, until they s
         expect shown(tab) == before
       }
 
-      // Then the picture takes the pointer again.
       wait(1510ms)
-      if height == 800 {
-        door = tab.bounding_box(css("#door"))
-        (x, y) = (spots[0].0 - door.x, spots[0].1 - door.y)
-        tab.point_at(css("#door"), x * pixel(tab) - 150.0, y * pixel(tab) - 160.0)
-      }
+      expect tab.count(css(".shield")) == 0
 
+      // This brings the card back for the next button.
       tab.visit("/?door=1")
       tab.press("p")
     }
   }
+}
+
+test "two seconds after a press on the card's Rewind, the picture takes the pointer there again" {
+  set_time_limit(4m)
+  tab = finish_door_1()
+  tab.resize(1280, 800)
+  press_at(tab, middle_of(tab, "Rewind"))
+  wait(2s)
+  tab.pointer_down()
+  expect tab.count(css(".holding")) == 1 and tab.texts(css(".gauge b")) == ["Brick 8"]
 }

@@ -74,6 +74,12 @@ test "an address that names no real door gives the first" {
   expect tab.texts(css(".door")) == ["No. 1"]
 }
 
+test "the doors go from 1 to 9999, and a number just past either end gives the first" {
+  set_time_limit(2m)
+  (asked, given) = each((9999, 9999), (10_000, 1), (0, 1))
+  expect open_tab("/?door={asked}").texts(css(".door")) == ["No. {given}"]
+}
+
 test "sound starts off, and bricks still come out with it on" {
   set_time_limit(2m)
   tab = open_door()
