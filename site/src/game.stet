@@ -82,7 +82,7 @@ task open_door {
   run while @is_opening
   restart on @door
 
-  if await keeping.open(@door, @wall.value) is some(kept) { @session = Session.resume(kept) }
+  if await keeping.load(@door, @wall.value) is some(kept) { @session = Session.resume(kept) }
   @opened_on = @wall
   @is_opening = false
 }
@@ -109,7 +109,7 @@ task keep_door {
 }
 
 fn leave() {
-  if not @is_opening { keeping.leave(@session.as_left()) }
+  if not @is_opening { keeping.keep_at_once(@session.as_left()) }
 }
 
 // A phone may close a hidden page without telling it.

@@ -31,22 +31,29 @@ pub fn Archive.of(take past: History, earlier: Archive?) -> Archive {
 
 pub fn Archive.to_bytes(self) -> List<u8> { @bytes_from(0) }
 
-// A few pages that turn the file of the `saved` archive into this one.
-pub fn Archive.postscript_to(self, saved: Archive) -> List<u8> {
+// The pages that a door's file is known to begin with. It may have more.
+pub type KnownPages { pages: List<Frozen<Page>> }
+
+// What's known once this archive has been written as the file.
+pub fn Archive.all_pages(self) -> KnownPages { KnownPages { pages: @pages } }
+
+// Every file of a door begins with the wall as it was laid, whoever wrote it.
+pub fn Archive.first_page(self) -> KnownPages { KnownPages { pages: @pages[..1] } }
+
+// What's known if this archive was read with that postscript.
+pub fn Archive.pages_before(self, postscript: [u8]) -> KnownPages {
+  later = bytes.try_decode<Volume>(postscript) else return @all_pages()
+  KnownPages { pages: @pages[..later.first_page.clamp(1, @pages.size)] }
+}
+
+// A few pages that turn a file that begins with the `known` ones into this archive.
+pub fn Archive.postscript_to(self, known: KnownPages) -> List<u8> {
   var shared = 0
-  while shared < @pages.size and saved.pages.get(shared)?.checksum == @pages[shared].checksum {
+  while shared < @pages.size and known.pages.get(shared)?.checksum == @pages[shared].checksum {
     shared += 1
   }
 
   @bytes_from(shared)
-}
-
-// The part of this archive that's sure to be in its file, if it was read with that postscript.
-// Every file of a door begins with the same page.
-pub fn Archive.part_in_file(self, postscript: [u8]) -> Archive {
-  later = bytes.try_decode<Volume>(postscript) else return self
-  size = later.first_page.clamp(1, @pages.size)
-  Archive { past: @past.up_to(size - 1), pages: @pages[..size] }
 }
 
 fn Archive.bytes_from(self, first_page: Size) -> List<u8> {

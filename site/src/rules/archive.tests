@@ -54,7 +54,7 @@ test "wherever a history branches, old pages and a postscript give what a fresh 
     earlier = copy archive
     archive = Archive.of(session.as_left(), earlier)
     expect archive.to_bytes() == Archive.of(session.as_left(), none).to_bytes()
-    postscript = archive.postscript_to(earlier)
+    postscript = archive.postscript_to(earlier.all_pages())
     expect Archive.read(earlier.to_bytes(), laid, postscript: postscript)?.past == session.as_left()
   }
 
@@ -77,7 +77,7 @@ test "a door that's left again and again, with no file written, opens each time 
     }
 
     postscript =
-      Archive.of(session.as_left(), opened).postscript_to(opened.part_in_file(postscript))
+      Archive.of(session.as_left(), opened).postscript_to(opened.pages_before(postscript))
     expect Archive.read(file, laid, postscript: postscript)?.past == session.as_left()
   }
 }
@@ -115,7 +115,7 @@ test "a postscript is never joined to the file of another past" {
   pull(edit mine, 1, 200)
   saved = Archive.of(mine.to_keep(), none)
   pull(edit mine, 0, 5)
-  postscript = Archive.of(mine.as_left(), saved).postscript_to(saved)
+  postscript = Archive.of(mine.as_left(), saved).postscript_to(saved.all_pages())
   file = Archive.of(theirs.to_keep(), none).to_bytes()
   expect Archive.read(file, laid, postscript: postscript)?.past == theirs.to_keep()
 }
