@@ -1,13 +1,16 @@
+// The page. `loading` and `ticking` draw nothing, and are imported so that their tasks run.
 import ./choosing
 import ./controls { Controls }
 import ./display { Display }
 import ./ending { Ending }
 import ./gauge { Gauge }
 import ./help { Help }
+import ./loading
 import ./panel { Panel }
 import ./rules/fetching
 import ./rules/session { Session }
 import ./scene/stage { Stage }
+import ./ticking
 
 // A pot comes out only by being chosen, or by the rule for the switch.
 claim never uses Session.unload except [choosing.choose, fetching.fetch]

@@ -4,6 +4,7 @@ import ./display
 import ./game
 import ./rules/opening
 import ./rules/outline
+import ./save_times
 
 // The index of the pot that's looked at. It stays while bricks are pulled, to plan a hole by.
 pub var looked_at: Int? = none
@@ -11,6 +12,7 @@ pub var looked_at: Int? = none
 pub fn choose(index: Int) {
   @looked_at = index
   through = game.unload(index) else return
+  save_times.on_taking_pots(:person)
   look_away()
   display.bring(index, through)
 }

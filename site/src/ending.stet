@@ -2,6 +2,7 @@
 // bricks pulled.
 import icons { Icon }
 import page
+import ./address
 import ./bests
 import ./display
 import ./game
@@ -49,7 +50,7 @@ fn press(button: Button) {
   match button {
     :close => @showing = :closed
     :rewind => game.rewind()
-    :new_door => game.choose_another_door()
+    :new_door => address.choose_another_door()
   }
 }
 

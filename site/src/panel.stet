@@ -1,6 +1,7 @@
 // The column beside the picture.
 import icons { Icon }
 import widgets/tooltips
+import ./address
 import ./bests
 import ./choosing
 import ./game
@@ -123,7 +124,9 @@ view Legend() {
 view Settings() {
   <footer>
     <p class="door">"No. {game.door}"</p>
-    <button on.click={game.choose_another_door()}><Icon name={icons.brick_wall}/>"New door"</button>
+    <button on.click={address.choose_another_door()}>
+      <Icon name={icons.brick_wall}/>"New door"
+    </button>
     <button
       class="ghost icon"
       aria-label="Sound"

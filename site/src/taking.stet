@@ -3,6 +3,7 @@ import ./choosing
 import ./display
 import ./game
 import ./rules/fetching { Switch }
+import ./save_times
 
 const storage_key = "take-pots-for-me"
 
@@ -25,7 +26,10 @@ task take_when_ready {
 }
 
 fn take_pots(switch: Switch) {
-  for it in game.fetch(switch) {
+  fetched = game.fetch(switch)
+  if fetched.is_empty() { return }
+  save_times.on_taking_pots(if switch == :just_turned_on { :person } else { :switch })
+  for it in fetched {
     if choosing.looked_at == it.pot { choosing.look_away() }
     display.bring(it.pot, it.through)
   }

@@ -18,7 +18,7 @@ import ./stacking
 import ./strain { Strain }
 
 pub view Stage() {
-  <div id="stage" class="stage" aria-busy={game.is_opening}>
+  <div id="stage" class="stage" aria-busy={game.is_loading}>
     <div class="frame" style.--reach={reach_needed(game.wall.bricks)}>
       <svg viewBox={drawing.view_box} aria-hidden="true">
         <Scenery><Shelves on_shelves={game.firing.with_fate(:on_shelf)}/></Scenery>
@@ -72,7 +72,7 @@ view BrokenPots() {
   for index, pot in game.firing.pots key pot.form {
     if game.firing.fates[index] != :broken { continue }
     <g class="broken" data-pot={pot.title()} transform={drawing.placement(pot.foot, 0.0)}>
-      <Shards pot={pot} is_breaking={not game.is_as_opened}/>
+      <Shards pot={pot} is_breaking={not game.is_as_loaded}/>
     </g>
   }
 }
@@ -126,7 +126,7 @@ view Stacks() {
       <StackedBrick
         it={game.wall.bricks[stacked.index]}
         position={stacked.position}
-        is_arriving={not game.is_as_opened}
+        is_arriving={not game.is_as_loaded}
       />
     }
   </g>
