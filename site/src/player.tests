@@ -2,7 +2,7 @@
 import test_tabs { BrowserTab, becomes_true, css, open_tab, wait }
 import ./reading { count_in_pit, placements, pot_tally, ready_pots }
 import ./rules/archive { Archive }
-import ./rules/samples { session_after }
+import ./rules/samples { save_of, session_after }
 
 // The wall goes at its full speed at 20 frames a second, and the tests have less to draw.
 const frame_rate = 20
@@ -21,7 +21,7 @@ pub fn visit(tab: BrowserTab, door: Int) {
 // The rules pull these bricks, which is much quicker than the page, and the page opens their save.
 pub fn open_door_after(door: Int, numbers: [Int]) -> BrowserTab {
   tab = open_door(address: "/?door={door}")
-  tab.store_file("door/{door}", Archive.of(session_after(door, numbers).to_keep(), none).to_bytes())
+  tab.store_file("door/{door}", Archive.of(save_of(session_after(door, numbers)), none).to_bytes())
   tab.reload()
   tab.set_frame_rate(frame_rate)
   expect tab.count(css(".stacks .brick")) == numbers.size

@@ -1,23 +1,28 @@
-// Every time at which a door is saved. No other file asks for a save.
+// Every time at which a door is saved. No other file asks for a save, and rules/saving.stet says
+// what each one has.
 import ./game
 import ./keeping { Cause }
+import ./rules/saving
 
-live to_keep = game.session.to_keep()
+live to_keep = saving.to_keep(game.session)
 
-// A pull begins, the wall comes to rest, or time is wound. A fall that goes on after a Replay is in
-// the save already, and `to_keep` would take it out.
-task on_change {
-  run while not game.is_loading and not game.session.is_settling()
-  restart on @to_keep, game.is_pulling
-
-  keeping.keep(@to_keep, if game.is_pulling { :person } else { :time })
+fn save(cause: Cause) {
+  if @to_keep is some(past) { keeping.keep(past, cause) }
 }
 
-// That task would see the change too, but couldn't tell who had made it.
-pub fn on_taking_pots(cause: Cause) { keeping.keep(@to_keep, cause) }
+// A pull begins, the wall comes to rest, or time is wound.
+task on_change {
+  run while not game.is_loading
+  restart on @to_keep, game.is_pulling
+
+  save(if game.is_pulling { :person } else { :time })
+}
+
+// That task would see this change too, but couldn't tell who had made it.
+pub fn on_taking_pots(cause: Cause) { save(cause) }
 
 pub fn on_leaving() {
-  if not game.is_loading { keeping.keep_at_once(game.session.as_left()) }
+  if not game.is_loading { keeping.keep_at_once(saving.as_left(game.session)) }
 }
 
 // A phone may close a hidden page without telling it.

@@ -1,5 +1,6 @@
 import ./laying { lay_wall }
-import ./samples { column, wiggle_at }
+import ./samples { column, save_of, wiggle_at }
+import ./saving { as_left }
 import ./session { Session }
 
 // Wiggles a brick for that long or until it's out, and then waits for that long or for rest.
@@ -25,13 +26,13 @@ test "a door that has been taken down reads back whole, from a file of under two
   var session = Session(laid), archive: Archive? = none
   for index in 0..laid.bricks.size {
     pull(edit session, index * 7 % 76, 600)
-    archive = Archive.of(session.to_keep(), archive)
+    archive = Archive.of(save_of(session), archive)
   }
 
   expect session.past.shown().count_in(:stack) == 76 and session.past.shown().fallen_count() > 0
   file = archive?.to_bytes() else panic("nothing was pulled")
   read = Archive.read(file, laid) else panic("it can't be read")
-  expect read.past == session.to_keep() and bits_of(read.past) == bits_of(session.to_keep())
+  expect read.past == save_of(session) and bits_of(read.past) == bits_of(save_of(session))
   expect read.past.frames.size == 77 and file.size < 2_000_000
 }
 
@@ -44,7 +45,7 @@ test "wherever a history branches, old pages and a postscript give what a fresh 
 ) {
   laid = column(3)
   var session = Session(laid)
-  var archive = Archive.of(session.to_keep(), none)
+  var archive = Archive.of(save_of(session), none)
   for step in steps {
     match step {
       :pull(index, ticks) => pull(edit session, index, ticks)
@@ -52,13 +53,13 @@ test "wherever a history branches, old pages and a postscript give what a fresh 
     }
 
     earlier = copy archive
-    archive = Archive.of(session.as_left(), earlier)
-    expect archive.to_bytes() == Archive.of(session.as_left(), none).to_bytes()
+    archive = Archive.of(as_left(session), earlier)
+    expect archive.to_bytes() == Archive.of(as_left(session), none).to_bytes()
     postscript = archive.postscript_to(earlier.all_pages())
-    expect Archive.read(earlier.to_bytes(), laid, postscript: postscript)?.past == session.as_left()
+    expect Archive.read(earlier.to_bytes(), laid, postscript: postscript)?.past == as_left(session)
   }
 
-  expect Archive.read(archive.to_bytes(), laid)?.past == session.as_left()
+  expect Archive.read(archive.to_bytes(), laid)?.past == as_left(session)
 }
 
 test "a door that's left again and again, with no file written, opens each time as it was left" (
@@ -67,7 +68,7 @@ test "a door that's left again and again, with no file written, opens each time 
   laid = column(3)
   var session = Session(laid), postscript = List<u8>()
   pull(edit session, 2, 200)
-  file = Archive.of(session.to_keep(), none).to_bytes()
+  file = Archive.of(save_of(session), none).to_bytes()
   for step in steps {
     opened = Archive.read(file, laid, postscript: postscript) else panic("it can't be read")
     session = Session.resume(opened.past)
@@ -76,16 +77,15 @@ test "a door that's left again and again, with no file written, opens each time 
       :scrub(frame) => session.scrub(frame)
     }
 
-    postscript =
-      Archive.of(session.as_left(), opened).postscript_to(opened.pages_before(postscript))
-    expect Archive.read(file, laid, postscript: postscript)?.past == session.as_left()
+    postscript = Archive.of(as_left(session), opened).postscript_to(opened.pages_before(postscript))
+    expect Archive.read(file, laid, postscript: postscript)?.past == as_left(session)
   }
 }
 
 fn small_file() -> List<u8> {
   var session = Session(column(2))
   pull(edit session, 1, 20)
-  Archive.of(session.to_keep(), none).to_bytes()
+  Archive.of(save_of(session), none).to_bytes()
 }
 
 test "a file that's cut short, or has any one bit wrong, isn't read" {
@@ -113,11 +113,11 @@ test "a postscript is never joined to the file of another past" {
   pull(edit mine, 2, 200)
   for index in [1, 0] { pull(edit theirs, index, 200) }
   pull(edit mine, 1, 200)
-  saved = Archive.of(mine.to_keep(), none)
+  saved = Archive.of(save_of(mine), none)
   pull(edit mine, 0, 5)
-  postscript = Archive.of(mine.as_left(), saved).postscript_to(saved.all_pages())
-  file = Archive.of(theirs.to_keep(), none).to_bytes()
-  expect Archive.read(file, laid, postscript: postscript)?.past == theirs.to_keep()
+  postscript = Archive.of(as_left(mine), saved).postscript_to(saved.all_pages())
+  file = Archive.of(save_of(theirs), none).to_bytes()
+  expect Archive.read(file, laid, postscript: postscript)?.past == save_of(theirs)
 }
 
 test "a file in which a pot comes back to its shelf isn't read, though its checksums are right" {

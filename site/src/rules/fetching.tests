@@ -3,7 +3,8 @@ import ./history { Frame }
 import ./laying { lay_wall }
 import ./news
 import ./samples {
-  down_to, first_five, pull_and_rest, rewind, session_after, small_hole_in_door_2, wiggle_at,
+  down_to, first_five, pull_and_rest, rewind, save_of, session_after, small_hole_in_door_2,
+  wiggle_at,
 }
 import ./score { Score }
 
@@ -88,7 +89,7 @@ test "the news names the fetched pots after the person's own step, in the past a
     == "{pulled} Taken for you: the Porcelain bowl, Celadon beaker, Cobalt jug, Oribe vase and Tenmoku bottle."
 
   for _ in 0..3 { rewind(edit session) }
-  file = Archive.of(session.to_keep(), none).to_bytes()
+  file = Archive.of(save_of(session), none).to_bytes()
   session = Session.resume(Archive.read(file, lay_wall(2))?.past else panic("it's unread"))
   expect news.latest(session.past)
     == "{pulled} Taken for you: the Porcelain bowl and Celadon beaker."

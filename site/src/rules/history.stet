@@ -14,13 +14,12 @@ const most_unmarked = 600
 // moment after a pot was taken for the person, and not by them.
 pub data Frame { wall: Frozen<Wall>, is_mark: Bool = false, is_fetched: Bool = false }
 
-// The other frames are only the motion in between.
-pub fn Frame.is_worth_keeping(self) -> Bool { @is_mark or @wall.is_at_rest() }
-
 pub type History {
   pub readonly frames: List<Frame>,
   // The index of the frame that's shown.
   pub readonly cursor: Int,
+  // Whether the last frame is the one that `pause` added.
+  pub readonly ends_on_pause: Bool = false,
   ticks_in_last_frame: Int,
 }
   claim 0 <= @cursor < @frames.size
@@ -32,6 +31,13 @@ pub type History {
     identical(frame.wall.firing.pots, @frames[0].wall.firing.pots)
   }
   claim is_in_order(@frames)
+  claim if @ends_on_pause { repeats_a_moving_wall(@frames) }
+
+spec fn repeats_a_moving_wall(frames: [Frame]) -> Bool {
+  frames.size >= 2
+    and identical(frames[frames.size - 1], Frame { wall: frames[frames.size - 2].wall })
+    and not frames[frames.size - 1].wall.is_at_rest()
+}
 
 pub spec fn is_in_order(frames: [Frame]) -> Bool {
   every later in 0..frames.size {
@@ -70,6 +76,11 @@ pub fn History.shown(self) -> Frozen<Wall> { @frames[@cursor].wall }
 pub fn History.present(self) -> Frame { @frames[@frames.size - 1] }
 pub fn History.is_in_past(self) -> Bool { @cursor < @frames.size - 1 }
 
+// The index of the frame in which the wall last moved on. A pause takes it no further.
+pub fn History.furthest(self) -> Int {
+  @frames.size - (if @ends_on_pause { 2 } else { 1 })
+}
+
 // The index of the latest mark before this one, or else 0.
 pub fn History.mark_before(self, index: Int) -> Int {
   require 0 <= index < @frames.size
@@ -94,62 +105,13 @@ pub fn History.seek(edit self, index: Int) {
   @cursor = index
 }
 
-// This history without its motion, and showing the frame at `index`. It still ends on its present,
-// even in mid-fall, unless that's only the frame that `pause` adds.
-pub fn History.abridged(self, index: Int) -> History {
-  require 0 <= index < @frames.size
-
-  claim identical(result.frames[result.cursor], @frames[index])
-
-  // Rewind goes back through the same moments, and no pull that came after is lost either.
-  claim identical(marks(result.frames[..result.cursor]), marks(@frames[..index]))
-  claim identical(marks(result.frames[result.cursor + 1..]), marks(@frames[index + 1..]))
-
-  // Nor is the latest one, however far it had got.
-  spec is_only_paused = index == @frames.size - 2
-    and not @present().is_worth_keeping()
-    and @present().wall == @frames[index].wall
-  claim is_only_paused or identical(result.present(), @present())
-  claim result.is_in_past() == (index < @frames.size - 1 and not is_only_paused)
-
-  // Every moment really happened.
-  claim every kept in result.frames {
-    any frame in @frames { identical(kept, frame) }
-  }
-
-  var frames = @frames[..index].filter(frame => frame.is_mark)
-  cursor = frames.size
-  frames.push(@frames[index])
-  frames.append(@frames[index + 1..].filter(frame => frame.is_worth_keeping()))
-  proof every_mark_is_worth_keeping(@frames[index + 1..])
-  present = @present()
-  is_paused = index == @frames.size - 2 and present.wall == @frames[index].wall
-  if index < @frames.size - 1 and not present.is_worth_keeping() and not is_paused {
-    frames.push(present)
-  }
-
-  History.of(frames, cursor)
-}
-
-// This history as it was when the frame at `index` was the present.
-pub fn History.up_to(self, index: Int) -> History {
-  require 0 <= index < @frames.size
-
-  History.of(@frames[..index + 1], index)
-}
-
-proof fn every_mark_is_worth_keeping(frames: [Frame]) {
-  claim identical(marks(frames.filter(frame => frame.is_worth_keeping())), marks(frames))
-
-  if frames.size > 0 { every_mark_is_worth_keeping(frames[..frames.size - 1]) }
-}
-
 // Begins a pull from the moment that's shown, and forgets what came after it.
 pub fn History.mark(edit self) {
   claim identical(@shown(), old @shown())
   claim @cursor == old @cursor and @frames.size == @cursor + 1 and @frames[@cursor].is_mark
   claim identical(@frames[..@cursor], (old @frames)[..@cursor])
 
+  @ends_on_pause = false
   @frames.truncate(@cursor + 1)
   @frames[@cursor].is_mark = true
 }
@@ -175,6 +137,7 @@ pub fn History.tick(edit self, hand: Hand?) {
   claim if not old @is_in_past() { @shown().is_fairly_pulled((old @shown()).value, hand) }
 
   if @is_in_past() { return }
+  @ends_on_pause = false
   var next = @frames[@cursor].wall.value
   next.tick(hand)
   frame = Frame { wall: Frozen.of(next) }
@@ -189,14 +152,15 @@ pub fn History.tick(edit self, hand: Hand?) {
   }
 }
 
-// Puts the present into the past, where time stands still, by adding the same wall after it.
+// Puts a moving present into the past, where time stands still, by adding the same wall after it.
 pub fn History.pause(edit self) {
-  require not @is_in_past()
+  require not @is_in_past() and not @shown().is_at_rest()
 
   claim @cursor == old @cursor
   claim identical(@frames, old @frames + [Frame { wall: old @shown() }])
 
   @frames.push(Frame { wall: @shown() })
+  @ends_on_pause = true
 }
 
 fn thin_out(edit frames: List<Frame>) {

@@ -2,7 +2,9 @@
 import ../physics/polygon { Polygon }
 import ./brick { Brick }
 import ./hand { Hand }
+import ./history { History }
 import ./laying { lay_wall }
+import ./saving
 import ./session { Session }
 import ./wall { Wall }
 
@@ -73,6 +75,8 @@ pub fn rewind(edit session: Session) {
   session.rewind()
   while session.is_moving() { session.tick() }
 }
+
+pub fn save_of(session: Session) -> History { saving.to_keep(session) else panic("it's settling") }
 
 pub fn session_after(door: Int, numbers: [Int]) -> Session {
   var session = Session(lay_wall(door))

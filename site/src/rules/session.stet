@@ -63,30 +63,6 @@ pub fn Session.resume(take kept: History) -> Session {
   Session { past, playback: :stopped, holding: none, looking: none, ticks_on_frame: 0 }
 }
 
-// What to come back to if the person left now.
-pub fn Session.as_left(self) -> History {
-  claim identical(
-    result,
-    @past.abridged(if @playback is :rewinding(to) { to } else { @past.cursor }),
-  )
-
-  @past.abridged(@rewind_start())
-}
-
-// The same, except that while bricks move it's the moment before the pull, and a present that's
-// still changing is left out. So it seldom changes.
-pub fn Session.to_keep(self) -> History {
-  spec before = @past.mark_before(@past.cursor)
-  claim if not @is_moving() or @playback is :rewinding(_) { identical(result, @as_left()) }
-  claim identical(result, @as_left())
-    or identical(result, @past.abridged(before))
-    or (not @past.is_in_past() and identical(result, @past.up_to(before).abridged(before)))
-
-  if not @is_moving() or @past.frames[@rewind_start()].is_worth_keeping() { return @as_left() }
-  mark = @past.mark_before(@past.cursor)
-  if @past.is_in_past() { @past.abridged(mark) } else { @past.up_to(mark).abridged(mark) }
-}
-
 // A second Rewind goes on from where the first one will stop.
 fn Session.rewind_start(self) -> Int {
   if @playback is :rewinding(to) { to } else { @past.cursor }
@@ -101,9 +77,16 @@ pub fn Session.is_moving(self) -> Bool {
     or not (@past.is_in_past() or @past.shown().is_at_rest())
 }
 
-// Whether the wall is moving by itself, in the present.
-pub fn Session.is_settling(self) -> Bool {
-  @is_moving() and @playback == :stopped and @holding is none
+// A wall is settling while it moves by itself, in the present.
+pub type Activity = still | pulling | settling | rewinding(to: Int) | replaying
+
+pub fn Session.activity(self) -> Activity {
+  match @playback {
+    :rewinding(to) => :rewinding(to)
+    :replaying => :replaying
+    :stopped if @holding is not none => :pulling
+    :stopped => if @is_moving() { :settling } else { :still }
+  }
 }
 
 // The index of the brick that the hand is on, whether or not it's pulling.

@@ -1,4 +1,5 @@
-import ./samples { column, wall_of }
+import ./samples { column, save_of, wall_of }
+import ./saving { as_left }
 
 type BrickIndex = Int where 0 <= it <= 2
 
@@ -134,8 +135,8 @@ test "whatever came before, a session resumes where it was left, and rewinds the
 ) {
   var session = Session(column(4))
   for move in moves { session.play(move) }
-  var resumed = Session.resume(session.as_left())
-  expect resumed.to_keep() == session.as_left()
+  var resumed = Session.resume(as_left(session))
+  expect save_of(resumed) == as_left(session)
   resumed.wait(10)
   while session.playback is :rewinding(_) { session.tick() }
   expect resumed.past.shown() == session.past.shown()
@@ -144,20 +145,20 @@ test "whatever came before, a session resumes where it was left, and rewinds the
 
 test "what's kept is the moment before a pull, until the wall is at rest again" {
   var session = Session(column(3))
-  laid = session.to_keep()
+  laid = save_of(session)
   session.grab(1)
   while session.is_moving() {
-    expect session.to_keep() == laid
+    expect saving.to_keep(session) == (if session.holding is none { none } else { some(laid) })
     session.wait(1)
   }
 
-  expect session.to_keep().frames.map(it => it.wall) == [laid.shown(), session.past.shown()]
+  expect save_of(session).frames.map(it => it.wall) == [laid.shown(), session.past.shown()]
 }
 
 test "a fall that was left in mid-air ends as it would have" {
   var session = Session(toppling_column())
   session.wait(15)
-  var resumed = Session.resume(session.as_left())
+  var resumed = Session.resume(as_left(session))
   resumed.replay_or_pause()
   resumed.wait(600)
   session.wait(600)
@@ -170,7 +171,22 @@ test "resuming gives nothing new to keep, even one tick before the wall would ha
   session.wait(1)
   session.let_go()
   while session.is_moving() {
-    expect Session.resume(session.as_left()).to_keep() == session.as_left()
+    expect save_of(Session.resume(as_left(session))) == as_left(session)
     session.wait(1)
   }
+}
+
+test "a replay is saved a step at a time, and a fall that goes on after it adds no save" {
+  var session = Session(toppling_column())
+  session.wait(15)
+  session.scrub(0)
+  rewound = save_of(session)
+  expect rewound.cursor == 0 and rewound.frames == [session.past.frames[0], session.past.present()]
+  session.replay_or_pause()
+  while session.playback == :replaying {
+    expect save_of(session) == rewound
+    session.wait(1)
+  }
+
+  expect session.is_moving() and saving.to_keep(session) is none
 }

@@ -1,6 +1,7 @@
 // Puts a session's claims together into the whole promises of Rewind, of coming back and of a
 // look. The page doesn't call these.
 import ./history { History, marks }
+import ./saving
 import ./session as sessions { Session }
 
 // What can happen in the course of one pull.
@@ -80,13 +81,12 @@ pub fn leave_and_come_back(start: Session, was_leaving_noted: Bool) -> Session {
   require was_leaving_noted or start.past.is_in_past()
 
   // The door has got as far as it ever had, and what was ahead of them still is.
-  spec reached = start.past.present().wall
-  spec ahead = result.past.present().wall
-  claim identical(ahead, reached) or ahead == reached
+  claim identical(result.past.present().wall, start.past.present().wall)
   claim if start.past.is_in_past() { result.past.is_in_past() }
   claim if start.playback is :rewinding(to) and to < start.past.cursor { result.past.is_in_past() }
 
-  Session.resume(if was_leaving_noted { start.as_left() } else { start.to_keep() })
+  if was_leaving_noted { return Session.resume(saving.as_left(start)) }
+  Session.resume(saving.to_keep(start) else panic("no wall settles in the past"))
 }
 
 // Someone looks at a brick for any length of time, while a twin session is left alone. The wall may

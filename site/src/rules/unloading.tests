@@ -1,7 +1,7 @@
 // Taking pots out of whole doors, from the first opening to the result, by the rules alone.
 import ./archive { Archive }
 import ./laying { lay_wall }
-import ./samples { down_to, large_hole_in_door_2, pull_and_rest, rewind, session_after }
+import ./samples { down_to, large_hole_in_door_2, pull_and_rest, rewind, save_of, session_after }
 import ./score { Score }
 import ./session { Session }
 
@@ -83,7 +83,7 @@ test "taking a pot in the past forgets what came after, and each pot is a step o
   }
 
   expect not session.past.is_in_past() and session.past.shown().count_in(:stack) == 7
-  file = Archive.of(session.to_keep(), none).to_bytes()
+  file = Archive.of(save_of(session), none).to_bytes()
   session = Session.resume(Archive.read(file, lay_wall(2))?.past else panic("it's unread"))
   expect session.past.shown().firing.count_out() == 2
   rewind(edit session)
@@ -107,8 +107,8 @@ test "the result is fixed as the last pot comes out, and only going back changes
   pull_and_rest(edit session, [17])
   expect session.past.shown().firing.score is none and session.unload(11) is not none
   expect session.past.shown().firing.score == Score { pots: 12, bricks: 60 }
-  file = Archive.of(session.to_keep(), none).to_bytes()
-  expect Archive.read(file, lay_wall(1))?.past == session.to_keep()
+  file = Archive.of(save_of(session), none).to_bytes()
+  expect Archive.read(file, lay_wall(1))?.past == save_of(session)
 }
 
 test "a door is finished too when its last pot breaks" {
