@@ -131,11 +131,11 @@ test "Rewind still goes back through every pull once the oldest frames have been
   wait(22s)
   tab.pointer_up()
 
-  // That leaves 600 frames and the three marks, which are counted from 0.
+  // That leaves 600 frames and the three checkpoints, which are counted from 0.
   expect tab.attribute("Time", "max") == "602"
-  for mark, standing in reverse before {
+  for checkpoint, standing in reverse before {
     tab.click("Rewind")
     wait(3s)
-    expect placements(tab) == standing and tab.value("Time") == "{mark}"
+    expect placements(tab) == standing and tab.value("Time") == "{checkpoint}"
   }
 }

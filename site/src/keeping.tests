@@ -144,7 +144,7 @@ test "the three doors that were last pulled at are kept, and a look or a rewind 
 type Doing = holding | settling | falling | paused
 type Exit = reload | new_door | switch_away
 
-test "however a door is left in motion, it opens paused at that moment, with nothing in the hand" {
+test "however a door is left in motion, it loads paused at that moment, with nothing in the hand" {
   set_time_limit(6m)
   tab = open_door(address: "/?door=138")
   laid = placements(tab)
@@ -177,17 +177,17 @@ test "however a door is left in motion, it opens paused at that moment, with not
     :switch_away => tab.hide()
   }
 
-  opened = if exit == :switch_away { open_door(address: "/?door=138") } else { tab }
+  loaded = if exit == :switch_away { open_door(address: "/?door=138") } else { tab }
   wait(1s)
-  expect placements(opened) == left and left != laid and opened.count(css(".holding")) == 0
-  expect opened.has_text(css(".news"), "Time is paused.")
+  expect placements(loaded) == left and left != laid and loaded.count(css(".holding")) == 0
+  expect loaded.has_text(css(".news"), "Time is paused.")
   if doing == :holding { tab.pointer_up() }
-  rewind(opened)
-  opened.reload()
-  expect placements(opened) == laid and opened.is_disabled("Rewind")
+  rewind(loaded)
+  loaded.reload()
+  expect placements(loaded) == laid and loaded.is_disabled("Rewind")
 }
 
-test "a door that's left during a rewind opens at the rewound moment, even after being hidden" {
+test "a door that's left during a rewind loads at the rewound moment, even after being hidden" {
   set_time_limit(2m)
   tab = open_door(address: "/?door=138")
   laid = placements(tab)
@@ -234,7 +234,7 @@ test "a collapse that's rewound in mid-fall can be replayed after a reload, as f
   expect open_door().is_enabled("Replay")
 }
 
-test "if the moment of leaving is lost or damaged, the door opens just before that pull" {
+test "if the moment of leaving is lost or damaged, the door loads just before that pull" {
   set_time_limit(2m)
   tab = open_door()
   pull_and_rest(tab, [38])
@@ -265,7 +265,7 @@ test "a Rewind that can't be saved doesn't lose a pull that was kept in motion" 
 // The last build in which pots couldn't be taken wrote this, at door 1 with 38, 28 and 75 stacked.
 const door_before_pots: [u8] = embed "door_before_pots.bin"
 
-test "a door that was kept before pots could be taken opens with them all inside" {
+test "a door that was kept before pots could be taken loads with them all inside" {
   set_time_limit(2m)
   tab = open_door()
   laid = placements(tab)
@@ -292,7 +292,7 @@ test "taking a pot counts towards which doors are kept, and a look at one doesn'
   expect stacked_at(tab, [2, 3]) == stacked
 }
 
-test "a pot that's taken for you as its door opens counts towards which doors are kept" {
+test "a pot that's taken for you as its door loads counts towards which doors are kept" {
   set_time_limit(4m)
   tab = open_door_after(2, large_hole_in_door_2)
   for door in [3, 4] {

@@ -18,7 +18,7 @@ pub fn visit(tab: BrowserTab, door: Int) {
   tab.set_frame_rate(frame_rate)
 }
 
-// The rules pull these bricks, which is much quicker than the page, and the page opens their save.
+// The rules pull these bricks, which is much quicker than the page, and the page loads their save.
 pub fn open_door_after(door: Int, numbers: [Int]) -> BrowserTab {
   tab = open_door(address: "/?door={door}")
   tab.store_file("door/{door}", Archive.of(save_of(session_after(door, numbers)), none).to_bytes())

@@ -79,7 +79,7 @@ test "choosing a pot or turning the switch on makes an old tab's save win, if a 
   expect pot_tally(other) == (if is_switched { "4 0 8" } else { "0 0 12" })
 }
 
-test "a tab that only opens the door, or saves another, or can't save, puts no tab behind" {
+test "a tab that only loads the door, or saves another, or can't save, puts no tab behind" {
   set_time_limit(4m)
   tab = open_door(address: door_2)
   wiggle_out(tab, 38)

@@ -143,7 +143,7 @@ test "a look at a pot goes on until that pot is taken" {
   expect pot_tally(tab) == "7 0 5" and tab.count(css(".verdict p, .plan")) == 0
 }
 
-test "another tab's switch takes nothing here, until this door is opened again" {
+test "another tab's switch takes nothing here, until this door is loaded again" {
   set_time_limit(4m)
   tab = open_with_five_marked()
   open_door(address: "/?door=3").click(the_switch)

@@ -5,7 +5,10 @@ import crc
 import ./history { Frame, History }
 import ./wall { Snapshot, Wall, are_same_bricks }
 
-data Entry is Bytes { wall: Snapshot, is_mark: Bool, is_fetched: Bool = false }
+data Entry { wall: Snapshot, is_checkpoint: Bool, is_fetched: Bool = false }
+
+// Kept doors have this name.
+Entry is Bytes { is_checkpoint as "is_mark" }
 
 data Page { content: List<u8>, checksum: u32 }
 
@@ -89,7 +92,7 @@ fn Volume.read(self, earlier: [Frozen<Page>], laid: Wall) -> Archive? {
     frames.push(frame)
   }
 
-  if not frames[0].is_mark or frames[0].wall.value != laid { return none }
+  if not frames[0].is_checkpoint or frames[0].wall.value != laid { return none }
   Archive { past: History.of(frames, @cursor), pages }
 }
 
@@ -100,14 +103,14 @@ fn seal_of(pages: [Frozen<Page>], cursor: Int) -> u32 {
 fn write_frame(frame: Frame) -> List<u8> {
   bytes.encode(Entry {
     wall: frame.wall.snapshot(),
-    is_mark: frame.is_mark,
+    is_checkpoint: frame.is_checkpoint,
     is_fetched: frame.is_fetched,
   })
 }
 
 fn read_frame(content: [u8], laid: Wall) -> Frame? {
-  Entry { wall, is_mark, is_fetched } = try bytes.try_decode<Entry>(content)
-  Frame { wall: Frozen.of(try laid.restored(wall)), is_mark, is_fetched }
+  Entry { wall, is_checkpoint, is_fetched } = try bytes.try_decode<Entry>(content)
+  Frame { wall: Frozen.of(try laid.restored(wall)), is_checkpoint, is_fetched }
 }
 
 pub proof fn a_moment_reads_back_bit_for_bit(frame: Frame, laid: Wall) {

@@ -62,7 +62,7 @@ test "wherever a history branches, old pages and a postscript give what a fresh 
   expect Archive.read(archive.to_bytes(), laid)?.past == as_left(session)
 }
 
-test "a door that's left again and again, with no file written, opens each time as it was left" (
+test "a door that's left again and again, with no file written, loads each time as it was left" (
   steps: Steps,
 ) {
   laid = column(3)
@@ -70,14 +70,14 @@ test "a door that's left again and again, with no file written, opens each time 
   pull(edit session, 2, 200)
   file = Archive.of(save_of(session), none).to_bytes()
   for step in steps {
-    opened = Archive.read(file, laid, postscript: postscript) else panic("it can't be read")
-    session = Session.resume(opened.past)
+    loaded = Archive.read(file, laid, postscript: postscript) else panic("it can't be read")
+    session = Session.resume(loaded.past)
     match step {
       :pull(index, ticks) => pull(edit session, index, ticks)
       :scrub(frame) => session.scrub(frame)
     }
 
-    postscript = Archive.of(as_left(session), opened).postscript_to(opened.pages_before(postscript))
+    postscript = Archive.of(as_left(session), loaded).postscript_to(loaded.pages_before(postscript))
     expect Archive.read(file, laid, postscript: postscript)?.past == as_left(session)
   }
 }
@@ -127,7 +127,7 @@ test "a file in which a pot comes back to its shelf isn't read, though its check
   broken = laid.restored(Snapshot { ..laid.snapshot(), fates }) else panic("it doesn't fit")
   is_mended = each(true, false)
   pages = [laid, broken, if is_mended { laid } else { broken }].map(wall => {
-    content = write_frame(Frame { wall: Frozen.of(wall), is_mark: true })
+    content = write_frame(Frame { wall: Frozen.of(wall), is_checkpoint: true })
     Frozen.of(Page { checksum: crc.crc32(0, content), content })
   })
 
@@ -135,12 +135,12 @@ test "a file in which a pot comes back to its shelf isn't read, though its check
   expect (Archive.read(file, laid) is none) == is_mended
 }
 
-test "a pot that was saved as broken opens so, even where the wall hides it" {
+test "a pot that was saved as broken loads so, even where the wall hides it" {
   laid = lay_wall(8100)
   var fates = copy laid.firing.fates
   fates[0] = :broken
   broken = laid.restored(Snapshot { ..laid.snapshot(), fates }) else panic("it doesn't fit")
-  frames = [laid, broken].map(wall => Frame { wall: Frozen.of(wall), is_mark: true })
+  frames = [laid, broken].map(wall => Frame { wall: Frozen.of(wall), is_checkpoint: true })
   file = Archive.of(History.of(frames, 1), none).to_bytes()
   var session = Session.resume(Archive.read(file, laid)?.past else panic("it can't be read"))
   pull(edit session, laid.bricks.size - 1, 60)

@@ -6,7 +6,7 @@ import ./pull { Depth }
 // Kilograms for each square centimeter of a brick's face.
 const density = 0.02
 
-// Who a brick is: the number that's stamped on it, its shape and weight, and the seed of its color
+// Who a brick is: its number, its shape and weight, and the seed of its color
 // and blemishes.
 pub data Identity { number: Int, solid: Solid, grain: Int }
 

@@ -6,13 +6,13 @@ import ./wall { Wall, are_same_bricks }
 
 pub const ticks_a_frame = 2
 
-// The oldest frames that aren't marks are dropped once there are more than this, which is 20
+// The oldest frames that aren't checkpoints are dropped once there are more than this, which is 20
 // seconds.
-const most_unmarked = 600
+const most_between_checkpoints = 600
 
-// A mark is the moment before a pull began, or a pot was taken. A frame is fetched if it's the
-// moment after a pot was taken for the person, and not by them.
-pub data Frame { wall: Frozen<Wall>, is_mark: Bool = false, is_fetched: Bool = false }
+// A checkpoint is the moment before a pull began, or a pot was taken. A frame is fetched if it's
+// the moment after a pot was taken for the person, and not by them.
+pub data Frame { wall: Frozen<Wall>, is_checkpoint: Bool = false, is_fetched: Bool = false }
 
 pub type History {
   pub readonly frames: List<Frame>,
@@ -23,7 +23,7 @@ pub type History {
   ticks_in_last_frame: Int,
 }
   claim 0 <= @cursor < @frames.size
-  claim @frames[0].is_mark
+  claim @frames[0].is_checkpoint
   // Every moment has the bricks that the door was laid with.
   claim every frame in @frames { are_same_bricks(frame.wall.bricks, @frames[0].wall.bricks) }
   // And its pots. One that's out or broken stays so at every later moment, as does a result.
@@ -48,20 +48,20 @@ pub spec fn is_in_order(frames: [Frame]) -> Bool {
 }
 
 // The walls that Rewind goes back to.
-pub spec fn marks(frames: [Frame]) -> [Frame] { frames.filter(frame => frame.is_mark) }
+pub spec fn checkpoints(frames: [Frame]) -> [Frame] { frames.filter(frame => frame.is_checkpoint) }
 
 pub fn History.new(take start: Wall) -> History {
   claim identical(result.shown().value, start)
 
   History {
-    frames: [Frame { wall: Frozen.of(start), is_mark: true }],
+    frames: [Frame { wall: Frozen.of(start), is_checkpoint: true }],
     cursor: 0,
     ticks_in_last_frame: 0,
   }
 }
 
 pub fn History.of(take frames: List<Frame>, cursor: Int) -> History {
-  proved require 0 <= cursor < frames.size and frames[0].is_mark
+  proved require 0 <= cursor < frames.size and frames[0].is_checkpoint
   proved require every frame in frames { are_same_bricks(frame.wall.bricks, frames[0].wall.bricks) }
   proved require every frame in frames {
     identical(frame.wall.firing.pots, frames[0].wall.firing.pots)
@@ -81,14 +81,14 @@ pub fn History.furthest(self) -> Int {
   @frames.size - (if @ends_on_pause { 2 } else { 1 })
 }
 
-// The index of the latest mark before this one, or else 0.
-pub fn History.mark_before(self, index: Int) -> Int {
+// The index of the latest checkpoint before this one, or else 0.
+pub fn History.checkpoint_before(self, index: Int) -> Int {
   require 0 <= index < @frames.size
 
-  claim 0 <= result <= max(index - 1, 0) and @frames[result].is_mark
-  claim every later in result + 1..index { not @frames[later].is_mark }
+  claim 0 <= result <= max(index - 1, 0) and @frames[result].is_checkpoint
+  claim every later in result + 1..index { not @frames[later].is_checkpoint }
 
-  @frames[..index].find_last_where(frame => frame.is_mark) else 0
+  @frames[..index].find_last_where(frame => frame.is_checkpoint) else 0
 }
 
 // The index of the frame that's shown, or of the one before the pots that were fetched to reach it.
@@ -106,14 +106,14 @@ pub fn History.seek(edit self, index: Int) {
 }
 
 // Begins a pull from the moment that's shown, and forgets what came after it.
-pub fn History.mark(edit self) {
+pub fn History.make_checkpoint(edit self) {
   claim identical(@shown(), old @shown())
-  claim @cursor == old @cursor and @frames.size == @cursor + 1 and @frames[@cursor].is_mark
+  claim @cursor == old @cursor and @frames.size == @cursor + 1 and @frames[@cursor].is_checkpoint
   claim identical(@frames[..@cursor], (old @frames)[..@cursor])
 
   @ends_on_pause = false
   @frames.truncate(@cursor + 1)
-  @frames[@cursor].is_mark = true
+  @frames[@cursor].is_checkpoint = true
 }
 
 // Takes a pot out in one step from the moment that's shown, and forgets what came after that.
@@ -122,7 +122,7 @@ pub fn History.unload(edit self, pot: Int, is_fetched: Bool) -> Vector? {
 
   var next = @shown().value
   foot = try next.unload(pot)
-  @mark()
+  @make_checkpoint()
   @frames.push(Frame { wall: Frozen.of(next), is_fetched })
   @cursor += 1
   @ticks_in_last_frame = ticks_a_frame
@@ -131,8 +131,8 @@ pub fn History.unload(edit self, pot: Int, is_fetched: Bool) -> Vector? {
 
 // Time stands still in the past.
 pub fn History.tick(edit self, hand: Hand?) {
-  // However long a collapse goes on, no mark is changed or lost.
-  claim identical(marks(@frames), marks(old @frames))
+  // However long a collapse goes on, no checkpoint is changed or lost.
+  claim identical(checkpoints(@frames), checkpoints(old @frames))
   claim if old @is_in_past() { identical(self, old self) }
   claim if not old @is_in_past() { @shown().is_fairly_pulled((old @shown()).value, hand) }
 
@@ -141,7 +141,7 @@ pub fn History.tick(edit self, hand: Hand?) {
   var next = @frames[@cursor].wall.value
   next.tick(hand)
   frame = Frame { wall: Frozen.of(next) }
-  if @frames[@cursor].is_mark or @ticks_in_last_frame >= ticks_a_frame {
+  if @frames[@cursor].is_checkpoint or @ticks_in_last_frame >= ticks_a_frame {
     thin_out(edit @frames)
     @frames.push(frame)
     @cursor = @frames.size - 1
@@ -164,9 +164,9 @@ pub fn History.pause(edit self) {
 }
 
 fn thin_out(edit frames: List<Frame>) {
-  claim identical(marks(frames), marks(old frames))
+  claim identical(checkpoints(frames), checkpoints(old frames))
 
-  if frames.count(frame => not frame.is_mark) < most_unmarked { return }
-  oldest = frames.find_where(frame => not frame.is_mark) else return
+  if frames.count(frame => not frame.is_checkpoint) < most_between_checkpoints { return }
+  oldest = frames.find_where(frame => not frame.is_checkpoint) else return
   _ = frames.remove(oldest)
 }

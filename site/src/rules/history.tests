@@ -3,7 +3,7 @@ import ./samples { column, wiggle_at }
 
 // Wiggles a brick out, and waits for four seconds.
 fn pull_and_watch(edit history: History, index: Int) {
-  history.mark()
+  history.make_checkpoint()
   var hand = Hand(history.shown().bricks[index])
   for tick in 0..1800 {
     if history.shown().bricks[index].place == :stack { break }
@@ -23,7 +23,7 @@ test "a rewound collapse is undone to the last bit, and happens the same way aga
   fallen = history.shown()
   expect fallen.count_in(:pit) > standing.count_in(:pit) + 10
 
-  history.seek(history.mark_before(history.cursor))
+  history.seek(history.checkpoint_before(history.cursor))
   expect history.shown() == standing
   pull_and_watch(edit history, 18)
   expect history.shown() == fallen
@@ -39,7 +39,7 @@ test "a long history stays small, and still goes back through every pull" {
 
   expect history.frames.size == 600 + 8
   for wall in before.reversed() {
-    history.seek(history.mark_before(history.cursor))
+    history.seek(history.checkpoint_before(history.cursor))
     expect history.shown() == wall
   }
 }
@@ -51,6 +51,6 @@ test "time stands still in the past, until a new pull replaces what came after" 
   paused = copy history
   history.tick(none)
   expect history == paused
-  history.mark()
+  history.make_checkpoint()
   expect history.frames.size == 6 and history.shown() == paused.shown()
 }

@@ -36,7 +36,7 @@ pub fn arch_stone(index: Int, thickness: F64) -> Polygon {
   }
 }
 
-// Half the width of the opening at this y, which is 0 above the arch.
+// Half the width of the doorway at this y, which is 0 above the arch.
 pub fn half_width_at(y: F64) -> F64 {
   rise = max(-y - jamb_height, 0.0)
   max(half_width * half_width - rise * rise, 0.0).sqrt()

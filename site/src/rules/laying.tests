@@ -12,7 +12,7 @@ test "a new wall fills the doorway and stands still, with some bricks loose and 
   expect wall.is_at_rest()
   expect wall.bricks.all(it => it.motion.angle.abs() < 0.06)
 
-  // The opening is 104 by 70, under half a circle, which comes to 11,527.
+  // The doorway is 104 by 70, under half a circle, which comes to 11,527.
   expect wall.bricks.sum(it => it.outline().area()) > 0.9 * 11_527.0
   hulls = wall.bricks.map(it => Hull(it.outline()))
   for i, hull in hulls {

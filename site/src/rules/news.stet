@@ -10,7 +10,7 @@ const collapse_size = 8
 pub fn latest(past: History, shows_every_pot: Bool = false, ready: Int = 0) -> Text {
   own = past.before_fetching()
   report(
-    past.frames[past.mark_before(own)].wall,
+    past.frames[past.checkpoint_before(own)].wall,
     past.shown(),
     fetched: taken_since(past.frames[own].wall, past.shown()),
     shows_every_pot: shows_every_pot,

@@ -1,6 +1,6 @@
-// Which moments a save has. It has the one before each pull or pot, the one that the door will come
+// Which moments a save has. It has every checkpoint, the moment that the door will come
 // back at, and the furthest that the wall had got. It has none of the motion in between.
-import ./history { Frame, History, marks }
+import ./history { Frame, History, checkpoints }
 import ./session as sessions { Session }
 
 // What's saved as the person leaves. The door comes back at that very moment, or where a rewind
@@ -29,11 +29,11 @@ pub fn to_keep(session: Session) -> History? {
   claim (result is none) == is_settling
   claim if result is some(kept) {
     if session.holding is not none {
-      identical(kept.frames, marks(all.frames)) and not kept.is_in_past()
+      identical(kept.frames, checkpoints(all.frames)) and not kept.is_in_past()
     } else {
       identical(kept, as_left(session))
         or (session.playback == :replaying
-          and identical(kept, abridged(all, all.mark_before(all.cursor))))
+          and identical(kept, abridged(all, all.checkpoint_before(all.cursor))))
     }
   }
 
@@ -44,7 +44,7 @@ pub fn to_keep(session: Session) -> History? {
 
     // A replay is saved a step at a time.
     :replaying if is_motion(past.frames[past.cursor]) =>
-      abridged(past, past.mark_before(past.cursor))
+      abridged(past, past.checkpoint_before(past.cursor))
     :replaying => abridged(past, past.cursor)
 
     // A pull is saved as it begins, and that save stands until the wall is at rest.
@@ -53,11 +53,11 @@ pub fn to_keep(session: Session) -> History? {
   }
 }
 
-fn is_motion(frame: Frame) -> Bool { not frame.is_mark and not frame.wall.is_at_rest() }
+fn is_motion(frame: Frame) -> Bool { not frame.is_checkpoint and not frame.wall.is_at_rest() }
 
 // A history as it was when its latest pull began, without its motion.
 fn before_pull(past: History) -> History {
-  frames = past.frames.filter(frame => frame.is_mark)
+  frames = past.frames.filter(frame => frame.is_checkpoint)
   last = frames.size - 1
   History.of(frames, last)
 }
@@ -69,8 +69,11 @@ fn abridged(past: History, index: Int) -> History {
   claim identical(result.frames[result.cursor], past.frames[index])
 
   // Rewind goes back through the same moments, and no pull that came after is lost either.
-  claim identical(marks(result.frames[..result.cursor]), marks(past.frames[..index]))
-  claim identical(marks(result.frames[result.cursor + 1..]), marks(past.frames[index + 1..]))
+  claim identical(checkpoints(result.frames[..result.cursor]), checkpoints(past.frames[..index]))
+  claim identical(
+    checkpoints(result.frames[result.cursor + 1..]),
+    checkpoints(past.frames[index + 1..]),
+  )
 
   // Nor is the latest one, however far it had got.
   spec is_only_paused = past.ends_on_pause and index == past.frames.size - 2
@@ -83,17 +86,17 @@ fn abridged(past: History, index: Int) -> History {
     any frame in past.frames { identical(kept, frame) }
   }
 
-  var frames = past.frames[..index].filter(frame => frame.is_mark)
+  var frames = past.frames[..index].filter(frame => frame.is_checkpoint)
   cursor = frames.size
   frames.push(past.frames[index])
   frames.append(past.frames[index + 1..].filter(frame => not is_motion(frame)))
-  proof no_mark_is_motion(past.frames[index + 1..])
+  proof no_checkpoint_is_motion(past.frames[index + 1..])
   if index < past.furthest() and is_motion(past.present()) { frames.push(past.present()) }
   History.of(frames, cursor)
 }
 
-proof fn no_mark_is_motion(frames: [Frame]) {
-  claim identical(marks(frames.filter(frame => not is_motion(frame))), marks(frames))
+proof fn no_checkpoint_is_motion(frames: [Frame]) {
+  claim identical(checkpoints(frames.filter(frame => not is_motion(frame))), checkpoints(frames))
 
-  if frames.size > 0 { no_mark_is_motion(frames[..frames.size - 1]) }
+  if frames.size > 0 { no_checkpoint_is_motion(frames[..frames.size - 1]) }
 }

@@ -24,13 +24,17 @@ pub type Session {
       and @playback is not :rewinding(_)
       and 0 <= it.brick < @past.shown().bricks.size
   }
-  // A brick is only ever pulled in the present, and the latest mark is where the hand found it.
+  // A brick is only ever pulled in the present, and the latest checkpoint is where the hand found
+  // it.
   claim if @holding is not none { @playback == :stopped and not @past.is_in_past() }
   claim if @holding is some(it) {
-    history.marks(@past.frames).last() is some(mark) and it.began_among(mark.wall.bricks)
+    history.checkpoints(@past.frames).last() is some(checkpoint)
+      and it.began_among(checkpoint.wall.bricks)
   }
-  // A rewind is always on its way to a mark, and a replay always has something left to show.
-  claim if @playback is :rewinding(to) { 0 <= to <= @past.cursor and @past.frames[to].is_mark }
+  // A rewind is always on its way to a checkpoint, and a replay always has something left to show.
+  claim if @playback is :rewinding(to) {
+    0 <= to <= @past.cursor and @past.frames[to].is_checkpoint
+  }
   claim if @playback == :replaying { @past.is_in_past() }
 
 pub fn Session.new(take start: Wall) -> Session {
@@ -101,7 +105,7 @@ pub fn Session.can_reach(self, index: Int) -> Bool {
 // A pull has just begun. The moment is saved as it was shown, and so is all that came before it.
 spec fn Session.has_begun_pull(self, before: Session, index: Int) -> Bool {
   @holding?.brick == index
-    and @past.frames[@past.cursor].is_mark
+    and @past.frames[@past.cursor].is_checkpoint
     and @past.cursor == before.past.cursor
     and identical(@past.shown(), before.past.shown())
     and identical(@past.frames[..@past.cursor], before.past.frames[..@past.cursor])
@@ -156,7 +160,7 @@ fn Session.begin_pull(edit self, hand: Hand) {
 
   @playback = :stopped
   @looking = none
-  @past.mark()
+  @past.make_checkpoint()
   @holding = hand
 }
 
@@ -223,7 +227,7 @@ pub fn Session.unload(edit self, pot: Int, is_fetched: Bool = false) -> Vector? 
       and identical(@past.frames[..before.cursor], before.frames[..before.cursor])
       and identical(@past.frames[before.cursor], Frame {
         ..before.frames[before.cursor],
-        is_mark: true,
+        is_checkpoint: true,
       })
       and @past.cursor == before.cursor + 1
       and not @past.is_in_past()
@@ -237,13 +241,13 @@ pub fn Session.unload(edit self, pot: Int, is_fetched: Bool = false) -> Vector? 
 pub fn Session.rewind(edit self) {
   claim identical(@past, old @past) and @in_hand() is none
 
-  // It makes for the latest mark that's behind it, and skips none.
+  // It makes for the latest checkpoint that's behind it, and skips none.
   spec start = if (old @playback) is :rewinding(earlier) { earlier } else { old @past.cursor }
   claim @playback is :rewinding(to)
     and to <= max(start - 1, 0)
-    and every later in to + 1..start { not @past.frames[later].is_mark }
+    and every later in to + 1..start { not @past.frames[later].is_checkpoint }
 
-  to = @past.mark_before(@rewind_start())
+  to = @past.checkpoint_before(@rewind_start())
   @let_go()
   @playback = :rewinding(to)
 }
@@ -266,7 +270,7 @@ pub fn Session.scrub(edit self, frame: Int) {
 }
 
 pub fn Session.tick(edit self) {
-  claim identical(history.marks(@past.frames), history.marks(old @past.frames))
+  claim identical(history.checkpoints(@past.frames), history.checkpoints(old @past.frames))
   claim if (old @holding) is none { @holding is none }
   claim identical(@looking, old @looking)
 
@@ -288,7 +292,7 @@ pub fn Session.tick(edit self) {
   // Winding either way only shows what was saved.
   claim if old @playback != :stopped { identical(@past.frames, old @past.frames) }
 
-  // A rewind gets nearer with every tick, and stops on its mark and nowhere else.
+  // A rewind gets nearer with every tick, and stops on its checkpoint and nowhere else.
   claim if (old @playback) is :rewinding(to) {
     if @past.cursor == to {
       @playback == :stopped

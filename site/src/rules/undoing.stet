@@ -1,6 +1,6 @@
 // Puts a session's claims together into the whole promises of Rewind, of coming back and of a
 // look. The page doesn't call these.
-import ./history { History, marks }
+import ./history { History, checkpoints }
 import ./saving
 import ./session as sessions { Session }
 
@@ -19,12 +19,12 @@ pub fn pull_and_rewind(start: Session, index: Int, events: [Event]) -> Session {
   var session = start
   session.grab(index)
   if session.holding is none { session.rock(2.0) }
-  spec saved = marks(session.past.frames)
+  spec saved = checkpoints(session.past.frames)
   session.tick()
   for event in events {
-    invariant identical(marks(session.past.frames), saved)
+    invariant identical(checkpoints(session.past.frames), saved)
     invariant session.playback == :stopped and not session.past.is_in_past()
-    invariant session.looking is none and not session.past.frames[session.past.cursor].is_mark
+    invariant session.looking is none and not session.past.frames[session.past.cursor].is_checkpoint
 
     match event {
       :tick => session.tick()
@@ -33,10 +33,10 @@ pub fn pull_and_rewind(start: Session, index: Int, events: [Event]) -> Session {
     }
   }
 
-  // So the mark that Rewind makes for is the one that this pull saved.
-  proof finds_the_last_mark(session.past)
+  // So the checkpoint that Rewind makes for is the one that this pull saved.
+  proof finds_the_last_checkpoint(session.past)
   spec frames = session.past.frames
-  spec goal = session.past.mark_before(session.past.cursor)
+  spec goal = session.past.checkpoint_before(session.past.cursor)
   session.rewind()
   while session.playback != :stopped {
     invariant identical(session.past.frames, frames) and session.in_hand() is none
@@ -62,17 +62,17 @@ pub fn unload_and_rewind(start: Session, pot: Int) -> Session {
   session
 }
 
-proof fn finds_the_last_mark(past: History) {
-  require not past.is_in_past() and not past.frames[past.cursor].is_mark
+proof fn finds_the_last_checkpoint(past: History) {
+  require not past.is_in_past() and not past.frames[past.cursor].is_checkpoint
 
-  spec found = past.mark_before(past.cursor)
-  claim identical(marks(past.frames).last(), some(past.frames[found]))
+  spec found = past.checkpoint_before(past.cursor)
+  claim identical(checkpoints(past.frames).last(), some(past.frames[found]))
 
-  // No frame after that one is a mark.
-  filter_none(past.frames[found + 1..], frame => frame.is_mark)
+  // No frame after that one is a checkpoint.
+  filter_none(past.frames[found + 1..], frame => frame.is_checkpoint)
 
-  // So the marks are those of the frames up to it.
-  filter_join(past.frames[..found + 1], past.frames[found + 1..], frame => frame.is_mark)
+  // So the checkpoints are those of the frames up to it.
+  filter_join(past.frames[..found + 1], past.frames[found + 1..], frame => frame.is_checkpoint)
 }
 
 // Someone leaves a door at any moment, and comes back to what was saved. If they were in the past,

@@ -60,7 +60,7 @@ test "no pot comes out while a brick is in hand, or the wall or time is moving" 
       session.tick()
       session.let_go()
     }
-    :paused => session.scrub(session.past.mark_before(session.past.cursor) + 1)
+    :paused => session.scrub(session.past.checkpoint_before(session.past.cursor) + 1)
     :rewinding => session.rewind()
     :replaying => {
       rewind(edit session)

@@ -4,9 +4,9 @@
 .shaded-edge { stroke: rgb(20 8 4 / 0.3) }
 .ash { fill: rgb(205 212 228 / 0.27); stroke: #d5d9e2; stroke-width: 0.5; stroke-linejoin: round }
 .specks { stroke: rgb(35 18 10 / 0.35); stroke-width: 0.35; stroke-linecap: round }
-.stamp { font: 700 3.5px var(--font-heading); font-variant-numeric: lining-nums; text-anchor: middle; text-rendering: geometricPrecision }
-.stamp { fill: #ffe9c7; stroke: #2b170e; stroke-width: 0.9; stroke-linejoin: round; paint-order: stroke }
-.flush .stamp { fill: none; stroke: none }
+.number { font: 700 3.5px var(--font-heading); font-variant-numeric: lining-nums; text-anchor: middle; text-rendering: geometricPrecision }
+.number { fill: #ffe9c7; stroke: #2b170e; stroke-width: 0.9; stroke-linejoin: round; paint-order: stroke }
+.flush .number { fill: none; stroke: none }
 .shadow { fill: rgb(10 5 5 / 0.4) }
 .scorched { fill: #b3835a; stroke: #4a2c1a; stroke-width: 0.25; stroke-linejoin: round }
 

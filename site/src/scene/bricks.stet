@@ -31,7 +31,7 @@ pub view RaisedBrick(it: Brick, is_straining: Bool) {
   </g>
 }
 
-// The style sheet carries it over from where it came out, unless it was here when the door opened.
+// The style sheet carries it over from where it came out, unless it was here as the door loaded.
 pub view StackedBrick(it: Brick, position: Vector, is_arriving: Bool) {
   var is_carried = is_arriving
 
@@ -64,15 +64,15 @@ view Face(identity: Frozen<Identity>, is_ashen: Bool = false) {
   <path class="shaded-edge" d={edges_facing(identity, Vector(0.5, 0.8))}/>
   if is_ashen { <path class="ash" d={path_of(outline)}/> }
   <path class="specks" d={specks(identity)}/>
-  <Stamp number={identity.number}/>
+  <Number number={identity.number}/>
 }
 
-view Stamp(number: Int) { <text class="stamp" y="1.2">"{number}"</text> }
+view Number(number: Int) { <text class="number" y="1.2">"{number}"</text> }
 
 // The lines run over a flush brick's face, so its number is painted apart from it, on top of them.
 pub view NumberOnTop(it: Brick, is_straining: Bool) {
   <g class.shuddering={is_straining} transform={placement(it.motion.position, it.motion.angle)}>
-    <Stamp number={it.identity.number}/>
+    <Number number={it.identity.number}/>
   </g>
 }
 

@@ -57,7 +57,7 @@ test "a brick looks the same in the door, partly out, in the pit, on a stack and
 }
 
 // What comes later in the picture is painted on top.
-fn over_lines_of(place: Str) -> Text { css(".glow-{place} ~ * .stamp") }
+fn over_lines_of(place: Str) -> Text { css(".glow-{place} ~ * .number") }
 
 test "the brightest lines don't cover the numbers of the bricks that they run through" {
   set_time_limit(2m)
@@ -67,11 +67,11 @@ test "the brightest lines don't cover the numbers of the bricks that they run th
 
 // Each of these bricks has its own number in its middle, and over the lines of that place.
 fn expect_numbers_on_top(tab: BrowserTab, group: Str, place: Str) {
-  (numbers, stamps) = (tab.texts(over_lines_of(place)), tab.bounding_boxes(over_lines_of(place)))
-  faces = tab.bounding_boxes(css(".{group} .brick .stamp"))
+  (numbers, boxes) = (tab.texts(over_lines_of(place)), tab.bounding_boxes(over_lines_of(place)))
+  faces = tab.bounding_boxes(css(".{group} .brick .number"))
   for i, number in tab.texts(css(".{group} .brick")) {
     found = numbers.find_last_where(it => it == number) else panic("a line can cover {number}")
-    expect stamps[found].x.is_near(faces[i].x, 0.5) and stamps[found].y.is_near(faces[i].y, 0.5)
+    expect boxes[found].x.is_near(faces[i].x, 0.5) and boxes[found].y.is_near(faces[i].y, 0.5)
   }
 }
 

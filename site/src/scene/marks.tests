@@ -9,10 +9,10 @@ fn without_gaps(tab: BrowserTab) -> List<Text> {
   path = tab.attribute(css("#clear-of-numbers path"), "d") else ""
   gaps = path.split('M').list()[2..].map(it => points_in(it.cut('m').0)[0] + Vector(150.0, 160.0))
   (door, scale) = (tab.bounding_box(css("#door")), pixel(tab))
-  stamps = css(":is(.numbers-doorway, .numbers-pit, .sticking-out) .stamp")
-  numbers = tab.texts(stamps)
+  on_top = css(":is(.numbers-doorway, .numbers-pit, .sticking-out) .number")
+  numbers = tab.texts(on_top)
   var missed = List<Text>()
-  for i, it in tab.bounding_boxes(stamps) {
+  for i, it in tab.bounding_boxes(on_top) {
     middle = Vector(it.x + it.width / 2.0 - door.x, it.y + it.height / 2.0 - door.y) * scale
     if gaps.all(gap => (gap - middle).length() >= 0.5) { missed.push(numbers[i]) }
   }

@@ -6,12 +6,12 @@ import ../rules/kiln
 import ./drawing { coordinates, path_of }
 
 const dome = "M-112 0V-72C-112 -128 -64 -151 0 -151S112 -128 112 -72V0Z"
-const opening: Text = path_of(opening_outline())
+const doorway: Text = path_of(doorway_outline())
 const frame_stones: List<Text> = frame_outlines().map(path_of)
 const faint_stars: Text = stars(1, 260)
 const bright_stars: Text = stars(2, 60)
 
-fn opening_outline() -> Polygon {
+fn doorway_outline() -> Polygon {
   var corners = List.filled_by(kiln.arch_stones + 1, i => kiln.arch_point(F64(i), kiln.half_width))
   corners.extend([Vector(kiln.half_width, 0.0), Vector(-kiln.half_width, 0.0)])
   Polygon { corners }
@@ -47,8 +47,8 @@ pub view Scenery(children: view()) {
   <Paints/>
   <Night/>
   <Kiln/>
-  <path d={opening} fill="url(#embers)"/>
-  <path d={opening} fill="url(#lining)"/>
+  <path d={doorway} fill="url(#embers)"/>
+  <path d={doorway} fill="url(#lining)"/>
   children()
   for i, stone in frame_stones key i {
     <path
