@@ -7,13 +7,13 @@ import ./gauge { Gauge }
 import ./help { Help }
 import ./loading
 import ./panel { Panel }
-import ./rules/fetching
+import ./rules/switch
 import ./rules/session { Session }
 import ./scene/stage { Stage }
 import ./ticking
 
 // A pot comes out only by being chosen, or by the rule for the switch.
-claim never uses Session.unload except [choosing.choose, fetching.fetch]
+claim never uses Session.take_pot except [choosing.choose, switch.take_pots]
 
 view Page() {
   <main class="dark" on.keydown={help.run_shortcut(event)} on.keydown.escape={choosing.look_away()}>

@@ -11,7 +11,7 @@ pub var looked_at: Int? = none
 
 pub fn choose(index: Int) {
   @looked_at = index
-  through = game.unload(index) else return
+  through = game.take_pot(index) else return
   save_times.on_taking_pots(:person)
   look_away()
   display.bring(index, through)

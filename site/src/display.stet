@@ -17,7 +17,7 @@ data Journey { key index: Int, pot: Pot, through: Vector, from: Spot, to: Spot }
 var journeys: List<Journey> = []
 
 // A Rewind or another door cuts a journey short.
-pub live under_way = @journeys.filter(it => game.firing.taken().has(it.pot))
+pub live under_way = @journeys.filter(it => game.firing.pots_out().has(it.pot))
 
 pub live is_busy = bring.running
 
@@ -30,7 +30,7 @@ pub action bring(index: Int, through: Vector) {
   // The scroll is made with the next draw, so the board is measured after that.
   Window.scroll("display", 9999, 9999)
   await next_draw()
-  turn = game.firing.taken().find(pot) else return
+  turn = game.firing.pots_out().find(pot) else return
   (some(origin), some(door), some(board), some(place)) = (
     page.rect("main"),
     page.rect("#door"),
@@ -51,12 +51,12 @@ pub action bring(index: Int, through: Vector) {
 }
 
 pub view Display() {
-  taken = game.firing.taken()
+  pots_out = game.firing.pots_out()
 
   <section class="display" aria-label="Your pots">
-    if taken.is_empty() { <p>"Your pots will stand here."</p> }
+    if pots_out.is_empty() { <p>"Your pots will stand here."</p> }
     <ul id="display">
-      for pot in taken key pot.form {
+      for pot in pots_out key pot.form {
         <li class.awaited={@under_way.any(it => it.pot == pot)}>
           <svg viewBox="-16 -31 32 31" aria-hidden="true"><Vessel pot={pot}/></svg>
           <span>{pot.title()}</span>

@@ -81,7 +81,7 @@ view Card() {
   if @showing != :open { return }
 
   reached = @score else return
-  taken = game.firing.taken()
+  pots_out = game.firing.pots_out()
 
   <section class="ending" aria-label="Your result">
     <button
@@ -92,10 +92,10 @@ view Card() {
     >
       <Icon name={icons.x}/>
     </button>
-    <h2>{heading(taken.size)}</h2>
+    <h2>{heading(pots_out.size)}</h2>
     <p class="result">
       {reached.label()}
-      if taken.size < game.firing.pots.size { ", and {game.firing.count_broken()} broken" }
+      if pots_out.size < game.firing.pots.size { ", and {game.firing.count_broken()} broken" }
     </p>
     <p role="status">
       if bests.beaten is some(it) {
@@ -106,7 +106,7 @@ view Card() {
     </p>
     if bests.has_failed { <p>"Your best result couldn't be saved."</p> }
     <ul>
-      for i, pot in taken key pot.form {
+      for i, pot in pots_out key pot.form {
         <li style.--turn={i}>
           <svg viewBox="-16 -31 32 31" aria-hidden="true"><Vessel pot={pot}/></svg>
           <span>{pot.title()}</span>

@@ -1,7 +1,7 @@
 // The page's state, and the ways in which it changes.
 import ./address
 import ./physics/vector { Vector }
-import ./rules/fetching { Fetched, Switch }
+import ./rules/switch { Taken, Setting }
 import ./rules/history { History }
 import ./rules/laying { lay_wall }
 import ./rules/news
@@ -39,10 +39,10 @@ pub live report = news.latest(
 )
 
 // The way out of each pot that can be taken now.
-live can_unload = @session.can_unload()
+live can_take_pot = @session.can_take_pot()
 
 pub live ways_out: List<Vector?> =
-  List.filled_by(@firing.pots.size, i => if @can_unload { @wall.way_out(i) } else { none })
+  List.filled_by(@firing.pots.size, i => if @can_take_pot { @wall.way_out(i) } else { none })
 
 // The index of the brick that's held, if it's resisting.
 pub live straining = resisting_brick()
@@ -79,8 +79,8 @@ pub fn grab(index: Int) {
   if not @is_loading { @session.grab(index) }
 }
 
-pub fn unload(pot: Int) -> Vector? { @session.unload(pot) }
-pub fn fetch(switch: Switch) -> List<Fetched> { fetching.fetch(edit @session, switch) }
+pub fn take_pot(pot: Int) -> Vector? { @session.take_pot(pot) }
+pub fn run_switch(setting: Setting) -> List<Taken> { switch.take_pots(edit @session, setting) }
 pub fn rock(change: F64) { @session.rock(change) }
 pub fn let_go() { @session.let_go() }
 pub fn rewind() { @session.rewind() }

@@ -12,7 +12,7 @@ import ./scene/glow { Swatch }
 import ./scene/pottery { Tracing, Vessel }
 import ./scene/shards { Shards }
 import ./sound
-import ./taking { TakingSwitch }
+import ./switch { Switch }
 
 pub view Panel() {
   <aside>
@@ -54,7 +54,7 @@ view Pots() {
       <div><dt>"Broken"</dt><dd>"{firing.count_broken()}"</dd></div>
       <div><dt>"Still inside"</dt><dd>"{firing.count_inside()}"</dd></div>
     </dl>
-    <TakingSwitch/>
+    <Switch/>
   </section>
 }
 

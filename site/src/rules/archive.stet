@@ -5,10 +5,13 @@ import crc
 import ./history { Frame, History }
 import ./wall { Snapshot, Wall, are_same_bricks }
 
-data Entry { wall: Snapshot, is_checkpoint: Bool, is_fetched: Bool = false }
+data Entry { wall: Snapshot, is_checkpoint: Bool, is_by_switch: Bool = false }
 
-// Kept doors have this name.
-Entry is Bytes { is_checkpoint as "is_mark" }
+// Kept doors have these names.
+Entry is Bytes {
+  is_checkpoint as "is_mark"
+  is_by_switch as "is_fetched"
+}
 
 data Page { content: List<u8>, checksum: u32 }
 
@@ -104,13 +107,13 @@ fn write_frame(frame: Frame) -> List<u8> {
   bytes.encode(Entry {
     wall: frame.wall.snapshot(),
     is_checkpoint: frame.is_checkpoint,
-    is_fetched: frame.is_fetched,
+    is_by_switch: frame.is_by_switch,
   })
 }
 
 fn read_frame(content: [u8], laid: Wall) -> Frame? {
-  Entry { wall, is_checkpoint, is_fetched } = try bytes.try_decode<Entry>(content)
-  Frame { wall: Frozen.of(try laid.restored(wall)), is_checkpoint, is_fetched }
+  Entry { wall, is_checkpoint, is_by_switch } = try bytes.try_decode<Entry>(content)
+  Frame { wall: Frozen.of(try laid.restored(wall)), is_checkpoint, is_by_switch }
 }
 
 pub proof fn a_moment_reads_back_bit_for_bit(frame: Frame, laid: Wall) {

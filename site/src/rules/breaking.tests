@@ -37,7 +37,7 @@ test "a brick that's dropped from any height breaks the pot below, unless that h
   height = F64(each(25, 60, 100))
   dropped = Brick(1, Polygon.rectangle(-5.0, -height - 8.0, 5.0, -height))
   var firing = Firing([mug, mug, Pot { ..mug, foot: Vector(30.0, -3.0) }])
-  firing.unload(0, [])
+  firing.take_pot(0, [])
   var wall = Wall([dropped], firing: firing)
   wall.settle(600)
   expect wall.firing.fates == [:out(0), :broken, :on_shelf]

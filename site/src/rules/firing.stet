@@ -58,7 +58,7 @@ pub fn Firing.in_order(self) -> List<Int> {
 }
 
 // In the order in which they were taken.
-pub fn Firing.taken(self) -> List<Pot> {
+pub fn Firing.pots_out(self) -> List<Pot> {
   List.filled_by(@fates.size, turn => @fates.find(:out(turn))).filter_map(i => @pots[try i])
 }
 
@@ -86,7 +86,7 @@ pub spec fn Firing.is_after_blows(self, before: Firing, bricks: [Brick]) -> Bool
   }
 }
 
-pub fn Firing.unload(edit self, index: Int, bricks: [Brick]) {
+pub fn Firing.take_pot(edit self, index: Int, bricks: [Brick]) {
   @clear_shelf(index, :out(@count_out()), bricks)
 }
 

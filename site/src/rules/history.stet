@@ -10,9 +10,9 @@ pub const ticks_a_frame = 2
 // seconds.
 const most_between_checkpoints = 600
 
-// A checkpoint is the moment before a pull began, or a pot was taken. A frame is fetched if it's
-// the moment after a pot was taken for the person, and not by them.
-pub data Frame { wall: Frozen<Wall>, is_checkpoint: Bool = false, is_fetched: Bool = false }
+// A checkpoint is the moment before a pull began, or a pot was taken. A frame is by the switch if
+// it's the moment after the switch took a pot.
+pub data Frame { wall: Frozen<Wall>, is_checkpoint: Bool = false, is_by_switch: Bool = false }
 
 pub type History {
   pub readonly frames: List<Frame>,
@@ -91,9 +91,10 @@ pub fn History.checkpoint_before(self, index: Int) -> Int {
   @frames[..index].find_last_where(frame => frame.is_checkpoint) else 0
 }
 
-// The index of the frame that's shown, or of the one before the pots that were fetched to reach it.
-pub fn History.before_fetching(self) -> Int {
-  @frames[..@cursor + 1].find_last_where(frame => not frame.is_fetched) else 0
+// The index of the frame that's shown, or of the one before the pots that the switch took to reach
+// it.
+pub fn History.before_switch(self) -> Int {
+  @frames[..@cursor + 1].find_last_where(frame => not frame.is_by_switch) else 0
 }
 
 pub fn History.seek(edit self, index: Int) {
@@ -117,13 +118,13 @@ pub fn History.make_checkpoint(edit self) {
 }
 
 // Takes a pot out in one step from the moment that's shown, and forgets what came after that.
-pub fn History.unload(edit self, pot: Int, is_fetched: Bool) -> Vector? {
+pub fn History.take_pot(edit self, pot: Int, is_by_switch: Bool) -> Vector? {
   require 0 <= pot < @shown().firing.fates.size
 
   var next = @shown().value
-  foot = try next.unload(pot)
+  foot = try next.take_pot(pot)
   @make_checkpoint()
-  @frames.push(Frame { wall: Frozen.of(next), is_fetched })
+  @frames.push(Frame { wall: Frozen.of(next), is_by_switch })
   @cursor += 1
   @ticks_in_last_frame = ticks_a_frame
   foot

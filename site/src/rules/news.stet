@@ -6,39 +6,39 @@ import ./wall { Wall }
 // This many bricks falling together is a collapse.
 const collapse_size = 8
 
-// Pots that were fetched are told with the person's own step that came before them.
+// The switch's pots are told with the person's own step that came before them.
 pub fn latest(past: History, shows_every_pot: Bool = false, ready: Int = 0) -> Text {
-  own = past.before_fetching()
+  own = past.before_switch()
   report(
     past.frames[past.checkpoint_before(own)].wall,
     past.shown(),
-    fetched: taken_since(past.frames[own].wall, past.shown()),
+    by_switch: taken_since(past.frames[own].wall, past.shown()),
     shows_every_pot: shows_every_pot,
     ready: ready,
   )
 }
 
 fn taken_since(before: Wall, now: Wall) -> List<Pot> {
-  now.firing.taken().filter(it => not before.firing.taken().has(it))
+  now.firing.pots_out().filter(it => not before.firing.pots_out().has(it))
 }
 
 fn report(
   before: Wall,
   now: Wall,
-  fetched: [Pot] = [],
+  by_switch: [Pot] = [],
   shows_every_pot: Bool = false,
   ready: Int = 0,
 ) -> Text {
-  taken = taken_since(before, now).filter(it => not fetched.has(it))
+  by_person = taken_since(before, now).filter(it => not by_switch.has(it))
   broken = now.firing.with_fate(:broken).filter(it => not before.firing.with_fate(:broken).has(it))
-  var main = if taken.is_empty() {
+  var main = if by_person.is_empty() {
     about_bricks(before, now, shows_every_pot)
   } else {
-    "You took {names(taken)}."
+    "You took {names(by_person)}."
   }
 
   if not broken.is_empty() { main.add(" You broke {names(broken)}.") }
-  if not fetched.is_empty() { main.add(" Taken for you: {names(fetched)}.") }
+  if not by_switch.is_empty() { main.add(" Taken for you: {names(by_switch)}.") }
   if before.firing.score is none and now.firing.score is some(it) {
     return "{main} The door is finished: {it.label()}."
   }

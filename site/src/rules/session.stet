@@ -208,12 +208,12 @@ pub fn Session.let_go(edit self) {
   @looking = none
 }
 
-pub fn Session.can_unload(self) -> Bool {
+pub fn Session.can_take_pot(self) -> Bool {
   @playback == :stopped and @in_hand() is none and @past.shown().is_at_rest()
 }
 
 // Takes a pot out if it can come, and gives where its foot was as it came through the wall.
-pub fn Session.unload(edit self, pot: Int, is_fetched: Bool = false) -> Vector? {
+pub fn Session.take_pot(edit self, pot: Int, is_by_switch: Bool = false) -> Vector? {
   require 0 <= pot < @past.shown().firing.fates.size
 
   spec before = old @past
@@ -223,7 +223,7 @@ pub fn Session.unload(edit self, pot: Int, is_fetched: Bool = false) -> Vector? 
 
   // It's one step, after which there's nothing to replay and nothing is moving.
   claim if result is some(foot) {
-    @past.shown().is_unloaded_from(before.shown().value, pot, foot)
+    @past.shown().is_after_taking(before.shown().value, pot, foot)
       and identical(@past.frames[..before.cursor], before.frames[..before.cursor])
       and identical(@past.frames[before.cursor], Frame {
         ..before.frames[before.cursor],
@@ -234,8 +234,8 @@ pub fn Session.unload(edit self, pot: Int, is_fetched: Bool = false) -> Vector? 
       and not @is_moving()
   }
 
-  if not @can_unload() { return none }
-  @past.unload(pot, is_fetched)
+  if not @can_take_pot() { return none }
+  @past.take_pot(pot, is_by_switch)
 }
 
 pub fn Session.rewind(edit self) {

@@ -50,13 +50,13 @@ pub fn pull_and_rewind(start: Session, index: Int, events: [Event]) -> Session {
 }
 
 // Someone takes a pot out, at any moment at which they can, and presses Rewind.
-pub fn unload_and_rewind(start: Session, pot: Int) -> Session {
+pub fn take_pot_and_rewind(start: Session, pot: Int) -> Session {
   require 0 <= pot < start.past.shown().firing.fates.size
 
   claim identical(result.past.shown(), start.past.shown())
 
   var session = start
-  if session.unload(pot) is none { return session }
+  if session.take_pot(pot) is none { return session }
   session.rewind()
   session.tick()
   session

@@ -88,7 +88,7 @@ pub fn Wall.way_out(self, pot: Int) -> Vector? {
 }
 
 // That pot has gone from its shelf through an opening that it fits, and nothing else has changed.
-pub spec fn Wall.is_unloaded_from(self, before: Wall, pot: Int, foot: Vector) -> Bool {
+pub spec fn Wall.is_after_taking(self, before: Wall, pot: Int, foot: Vector) -> Bool {
   before.firing.fates[pot] == :on_shelf
     and opening.fits(before.firing.pots[pot], foot, before.bricks)
     and identical(self, Wall { ..before, firing: @firing })
@@ -104,18 +104,18 @@ pub spec fn Wall.is_unloaded_from(self, before: Wall, pot: Int, foot: Vector) ->
 }
 
 // Takes a pot out if it can come, and gives the way that it came.
-pub fn Wall.unload(edit self, pot: Int) -> Vector? {
+pub fn Wall.take_pot(edit self, pot: Int) -> Vector? {
   require 0 <= pot < @firing.fates.size
 
   claim identical(result, old @way_out(pot))
   claim if result is some(foot) {
-    @is_unloaded_from(old self, pot, foot)
+    @is_after_taking(old self, pot, foot)
   } else {
     identical(self, old self)
   }
 
   foot = try @way_out(pot)
-  @firing.unload(pot, @bricks)
+  @firing.take_pot(pot, @bricks)
   foot
 }
 

@@ -20,12 +20,12 @@ test "taking door 1 down from the top frees the top shelf, and taking a pot move
   var session = session_after(1, down_to(76, 72))
   vase = index_of(session, "Tenmoku vase")
   before = copy session
-  expect session.unload(vase) is none and session == before
+  expect session.take_pot(vase) is none and session == before
 
   pull_and_rest(edit session, down_to(71, 60))
   expect ready(session) == ["Plum bottle", "Celadon bowl", "Jun blue goblet", "Tenmoku vase"]
   wall = session.past.shown()
-  expect session.unload(vase) is not none and session.unload(vase) is none
+  expect session.take_pot(vase) is not none and session.take_pot(vase) is none
   now = session.past.shown()
   expect now.firing.count_out() == 1 and now.firing.count_inside() == 11
   expect now.bricks == wall.bricks and now.contacts == wall.contacts and not session.is_moving()
@@ -70,7 +70,7 @@ test "no pot comes out while a brick is in hand, or the wall or time is moving" 
 
   before = copy session
   expect session.past.shown().way_out(vase) is not none
-  expect session.unload(vase) is none and session == before
+  expect session.take_pot(vase) is none and session == before
 }
 
 test "taking a pot in the past forgets what came after, and each pot is a step of its own" {
@@ -79,7 +79,7 @@ test "taking a pot in the past forgets what came after, and each pot is a step o
   pull_and_rest(edit session, [70])
   rewind(edit session)
   for title in ["Oribe vase", "Jun blue lidded crock"] {
-    expect session.unload(index_of(session, title)) is not none
+    expect session.take_pot(index_of(session, title)) is not none
   }
 
   expect not session.past.is_in_past() and session.past.shown().count_in(:stack) == 7
@@ -98,14 +98,14 @@ test "the result is fixed as the last pot comes out, and only going back changes
   var session = session_after(1, down_to(76, 18))
   for pot in 0..12 {
     expect session.past.shown().firing.score is none
-    expect session.unload(pot) is not none
+    expect session.take_pot(pot) is not none
   }
 
   pull_and_rest(edit session, [17])
   expect session.past.shown().firing.score == Score { pots: 12, bricks: 59 }
   for _ in 0..2 { rewind(edit session) }
   pull_and_rest(edit session, [17])
-  expect session.past.shown().firing.score is none and session.unload(11) is not none
+  expect session.past.shown().firing.score is none and session.take_pot(11) is not none
   expect session.past.shown().firing.score == Score { pots: 12, bricks: 60 }
   file = Archive.of(save_of(session), none).to_bytes()
   expect Archive.read(file, lay_wall(1))?.past == save_of(session)

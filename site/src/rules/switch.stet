@@ -2,19 +2,19 @@
 import ../physics/vector { Vector }
 import ./session as sessions { Session }
 
-pub type Switch = off | on | just_turned_on
+pub type Setting = off | on | just_turned_on
 
 // A pot that was taken, and where its foot was as it came through the wall.
-pub data Fetched { pot: Int, through: Vector }
+pub data Taken { pot: Int, through: Vector }
 
 // Left to itself it waits in the past, or it would undo each Rewind and forget what came after.
-pub table is_due(switch: Switch, is_in_past: Bool) -> Bool {
+pub table is_due(setting: Setting, is_in_past: Bool) -> Bool {
   :just_turned_on | _     => true
   :on             | false => true
   _               | _     => false
 }
 
-// `Session.unload` claims that choosing a pot takes it just when this holds.
+// `Session.take_pot` claims that choosing a pot takes it just when this holds.
 spec fn could_take_by_hand(session: Session, pot: Int) -> Bool {
   wall = session.past.shown()
   not session.is_moving()
@@ -23,9 +23,9 @@ spec fn could_take_by_hand(session: Session, pot: Int) -> Bool {
     and wall.way_out(pot) is not none
 }
 
-pub fn fetch(edit session: Session, switch: Switch) -> List<Fetched> {
+pub fn take_pots(edit session: Session, setting: Setting) -> List<Taken> {
   spec before = (old session).past.shown()
-  spec is_idle = switch == :off or (switch == :on and (old session).past.is_in_past())
+  spec is_idle = setting == :off or (setting == :on and (old session).past.is_in_past())
   claim if is_idle or result.is_empty() { identical(session, old session) and result.is_empty() }
 
   // Otherwise just the pots that could have been taken by hand come out, and no brick moves.
@@ -44,16 +44,16 @@ pub fn fetch(edit session: Session, switch: Switch) -> List<Fetched> {
   claim session.past.cursor == start + result.size
   claim identical(session.past.frames[..start], (old session).past.frames[..start])
 
-  var fetched = List<Fetched>()
-  if not is_due(switch, session.past.is_in_past()) { return fetched }
+  var taken = List<Taken>()
+  if not is_due(setting, session.past.is_in_past()) { return taken }
   spec first = session
   order = session.past.shown().firing.in_order()
   for done, pot in order {
-    invariant if fetched.is_empty() { identical(session, first) }
-    invariant session.can_unload() == first.can_unload()
+    invariant if taken.is_empty() { identical(session, first) }
+    invariant session.can_take_pot() == first.can_take_pot()
     invariant identical(session.past.shown().bricks, before.bricks)
     invariant identical(session.past.shown().firing.pots, before.firing.pots)
-    invariant session.past.cursor == start + fetched.size
+    invariant session.past.cursor == start + taken.size
     invariant identical(session.past.frames[..start], first.past.frames[..start])
     invariant every i in 0..before.firing.fates.size {
       if order[..done].has(i) and could_take_by_hand(first, i) {
@@ -63,10 +63,10 @@ pub fn fetch(edit session: Session, switch: Switch) -> List<Fetched> {
       }
     }
 
-    if session.unload(pot, is_fetched: true) is some(through) {
-      fetched.push(Fetched { pot, through })
+    if session.take_pot(pot, is_by_switch: true) is some(through) {
+      taken.push(Taken { pot, through })
     }
   }
 
-  fetched
+  taken
 }

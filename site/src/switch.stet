@@ -2,14 +2,14 @@
 import ./choosing
 import ./display
 import ./game
-import ./rules/fetching { Switch }
+import ./rules/switch { Setting }
 import ./save_times
 
 const storage_key = "take-pots-for-me"
 
 // It's read only once. A tab that followed another would take pots unseen.
 var is_on = Storage.get(:local, storage_key) == "on"
-live switch = if @is_on { Switch.on } else { Switch.off }
+live setting = if @is_on { Setting.on } else { Setting.off }
 
 fn turn(to_on: Bool) {
   @is_on = to_on
@@ -20,22 +20,22 @@ fn turn(to_on: Bool) {
 }
 
 task take_when_ready {
-  run while fetching.is_due(@switch, game.is_in_past) and game.ways_out.any(it => it is not none)
+  run while switch.is_due(@setting, game.is_in_past) and game.ways_out.any(it => it is not none)
 
-  take_pots(@switch)
+  take_pots(@setting)
 }
 
-fn take_pots(switch: Switch) {
-  fetched = game.fetch(switch)
-  if fetched.is_empty() { return }
-  save_times.on_taking_pots(if switch == :just_turned_on { :person } else { :switch })
-  for it in fetched {
+fn take_pots(setting: Setting) {
+  taken = game.run_switch(setting)
+  if taken.is_empty() { return }
+  save_times.on_taking_pots(if setting == :just_turned_on { :person } else { :switch })
+  for it in taken {
     if choosing.looked_at == it.pot { choosing.look_away() }
     display.bring(it.pot, it.through)
   }
 }
 
-pub view TakingSwitch() {
+pub view Switch() {
   <label>
     <input
       type="checkbox"
