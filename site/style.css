@@ -20,7 +20,7 @@ html, body { background: var(--night) }
 main.dark {
   position: relative;
   display: grid;
-  grid-template: "header stage" auto "panel stage" minmax(0, 1fr) "panel display" auto "panel controls" auto / 19.5rem minmax(0, 1fr);
+  grid-template: "header stage" auto "panel stage" minmax(0, 1fr) "panel board" auto "panel controls" auto / 19.5rem minmax(0, 1fr);
   height: 100dvh;
   min-height: 22rem;
   background: var(--night);
@@ -33,13 +33,13 @@ h1 { margin: 0; font-size: 1.6rem; font-weight: 500; line-height: 1.1 }
 .stage { grid-area: stage }
 
 @media (height < 32rem) and (orientation: landscape) {
-  main.dark { grid-template: "header stage display" auto "panel stage display" minmax(0, 1fr) "panel controls controls" auto / 19.5rem minmax(0, 1fr) auto }
+  main.dark { grid-template: "header stage board" auto "panel stage board" minmax(0, 1fr) "panel controls controls" auto / 19.5rem minmax(0, 1fr) auto }
 }
 
 @media (width < 52rem) and (orientation: portrait) {
   /* A scroll bar that came with long news would narrow the picture. */
   html { overflow-y: scroll }
-  main.dark { grid-template: "header" "stage" "verdict" "display" "controls" "panel" / minmax(0, 1fr); height: auto }
+  main.dark { grid-template: "header" "stage" "note" "board" "controls" "panel" / minmax(0, 1fr); height: auto }
   main > header { padding: 0.9rem 1rem }
   .stage { height: min(128vw, 72svh) }
 }

@@ -1,7 +1,7 @@
 // The page. `loading` and `ticking` draw nothing, and are imported so that their tasks run.
 import ./choosing
 import ./controls { Controls }
-import ./display { Display }
+import ./board { Board }
 import ./ending { Ending }
 import ./gauge { Gauge }
 import ./help { Help }
@@ -24,7 +24,7 @@ view Page() {
     <Stage/>
     <Gauge/>
     <Ending/>
-    <Display/>
+    <Board/>
     <Controls/>
     <Panel/>
     <Help/>

@@ -1,6 +1,6 @@
 // Choosing a pot takes it if it can come out, and is otherwise only a look.
 import icons { Icon }
-import ./display
+import ./board
 import ./game
 import ./rules/opening
 import ./rules/outline
@@ -14,7 +14,7 @@ pub fn choose(index: Int) {
   through = game.take_pot(index) else return
   save_times.on_taking_pots(:person)
   look_away()
-  display.bring(index, through)
+  board.bring(index, through)
 }
 
 pub fn look_away() { @looked_at = none }
@@ -25,8 +25,8 @@ task forget_at_next_door {
   look_away()
 }
 
-pub view Verdict() {
-  <div class="verdict" role="status">
+pub view Note() {
+  <div class="note" role="status">
     if @looked_at is some(index) {
       <p>"The " <b>{game.firing.pots[index].title()}</b> " {what_it_needs(index)}"</p>
       <button class="ghost icon small" aria-label="Stop looking at this pot" on.click={look_away()}>

@@ -3,7 +3,7 @@ import ./player {
   choose_pot, open_door, open_door_after, pixel, point_at_brick, pot_button, pull_and_rest, rewind,
   undermine, wiggle_out,
 }
-import ./reading { box_on_page, count_in_pit, placements, pot_tally, ready_pots, tally }
+import ./reading { box_on_page, count_in_pit, placements, pot_tally, marked_pots, tally }
 import ./rules/samples { down_to, first_five, large_hole_in_door_2, small_hole_in_door_2 }
 
 with test_tabs
@@ -11,10 +11,10 @@ with test_tabs
 test "choosing a pot that has no opening is only a look, which shows its outline and reach" {
   set_time_limit(2m)
   tab = open_door()
-  expect ready_pots(tab) == [] and tab.count(css(".mark, .tag, .plan")) == 0
+  expect marked_pots(tab) == [] and tab.count(css(".mark, .tag, .plan")) == 0
   tab.click(css(".pots li:nth-child(2) button"))
   expect tab.has_text(
-    css(".verdict"),
+    css(".note"),
     "The Celadon bowl needs an opening. It's 21 cm wide and 11 high",
   )
   expect tab.attribute(css(".plan"), "transform") == "translate(-11.5 -73)"
@@ -29,19 +29,19 @@ test "choosing a pot that has no opening is only a look, which shows its outline
     button => tab.click(button)
   }
 
-  expect tab.count(css(".plan")) == 0 and tab.count(css(".verdict p")) == 0
+  expect tab.count(css(".plan")) == 0 and tab.count(css(".note p")) == 0
 }
 
 test "the pots that can come out are marked, and taking one moves no brick and is one step" {
   set_time_limit(4m)
   tab = open_door_after(1, down_to(76, 72))
   choose_pot(tab, "Tenmoku vase")
-  expect tab.has_text(css(".verdict"), "needs an opening") and pot_tally(tab) == "0 0 12"
+  expect tab.has_text(css(".note"), "needs an opening") and pot_tally(tab) == "0 0 12"
   for number in down_to(71, 60) { wiggle_out(tab, number) }
   wait(4s)
-  expect ready_pots(tab) == ["Plum bottle", "Celadon bowl", "Jun blue goblet", "Tenmoku vase"]
-  expect ready_pots(tab).all(it => tab.count(css(".mark[data-pot='{it}']")) == 1)
-  expect tab.count(css(".mark")) == 4 and tab.has_text(css(".verdict"), "can come out now")
+  expect marked_pots(tab) == ["Plum bottle", "Celadon bowl", "Jun blue goblet", "Tenmoku vase"]
+  expect marked_pots(tab).all(it => tab.count(css(".mark[data-pot='{it}']")) == 1)
+  expect tab.count(css(".mark")) == 4 and tab.has_text(css(".note"), "can come out now")
 
   standing = placements(tab)
   tab.point_at(css("#door"), 30.0, -90.0)
@@ -59,21 +59,21 @@ test "the pots that can come out are marked, and taking one moves no brick and i
 test "no pot can be taken while a brick is in hand, nor until the wall has come to rest" {
   set_time_limit(2m)
   tab = open_door_after(2, large_hole_in_door_2)
-  expect ready_pots(tab).has("Oribe vase")
+  expect marked_pots(tab).has("Oribe vase")
   point_at_brick(tab, 39)
   tab.pointer_down()
   tab.press("right")
   wait(100ms)
-  expect ready_pots(tab) == [] and tab.count(css(".mark, .tag")) == 0
+  expect marked_pots(tab) == [] and tab.count(css(".mark, .tag")) == 0
   tab.finger_down(pot_button("Oribe vase"), 20.0, 20.0)
   tab.finger_up()
-  expect pot_tally(tab) == "0 0 12" and tab.has_text(css(".verdict"), "can't come out")
+  expect pot_tally(tab) == "0 0 12" and tab.has_text(css(".note"), "can't come out")
   tab.pointer_up()
   choose_pot(tab, "Oribe vase")
-  expect pot_tally(tab) == "0 0 12" and tab.has_text(css(".verdict"), "until the wall is at rest")
+  expect pot_tally(tab) == "0 0 12" and tab.has_text(css(".note"), "until the wall is at rest")
   tab.type("Time", "8")
   choose_pot(tab, "Oribe vase")
-  expect pot_tally(tab) == "0 0 12" and tab.has_text(css(".verdict"), "paused in motion")
+  expect pot_tally(tab) == "0 0 12" and tab.has_text(css(".note"), "paused in motion")
 }
 
 test "a look at a pot leaves the pulls that were rewound, and taking one forgets them" {
@@ -87,7 +87,7 @@ test "a look at a pot leaves the pulls that were rewound, and taking one forgets
   expect tab.is_disabled("Replay") and pot_tally(tab) == "1 0 11"
 }
 
-fn note(tab: BrowserTab) -> List<Text> { tab.texts(css(".verdict p")) }
+fn note(tab: BrowserTab) -> List<Text> { tab.texts(css(".note p")) }
 
 test "choosing a pot that's out is only a look, whose note follows a Rewind" {
   set_time_limit(2m)
@@ -112,7 +112,7 @@ test "choosing a pot during Replay is only a look, and Replay plays to its end" 
   expect note(tab) == ["The Celadon beaker can't come out during Rewind or Replay."]
   wait(8s)
   expect tab.is_disabled("Replay") and tally(tab) == "67 6 0" and pot_tally(tab) == "0 0 12"
-  expect ready_pots(tab) == first_five and tab.count(css(".mark")) == 5
+  expect marked_pots(tab) == first_five and tab.count(css(".mark")) == 5
   expect note(tab) == ["The Celadon beaker can come out now."]
 }
 
@@ -136,8 +136,8 @@ test "a finger takes a pot on a phone, and the keys another, and a reload keeps 
   }
 
   (vase, crock) = ("Oribe vase", "Jun blue lidded crock")
-  expect count_in_pit(tab) == 0 and not ready_pots(tab).has("Turquoise mug")
-  expect ready_pots(tab).has(vase) and ready_pots(tab).has(crock)
+  expect count_in_pit(tab) == 0 and not marked_pots(tab).has("Turquoise mug")
+  expect marked_pots(tab).has(vase) and marked_pots(tab).has(crock)
   expect not tab.texts(css(".pots .seen")).has(crock)
   tap_tag(tab, vase)
   for _ in 0..20 {
@@ -150,7 +150,7 @@ test "a finger takes a pot on a phone, and the keys another, and a reload keeps 
   tab.click("Rewind")
   wait(1s)
   expect tab.name_of(pot_button(vase)) == "{vase}: Out"
-  expect ready_pots(tab).has(crock) and pot_tally(tab) == "1 0 11"
+  expect marked_pots(tab).has(crock) and pot_tally(tab) == "1 0 11"
 }
 
 test "a hidden pot is taken by its tag, and a press on the brick in front of it is for the brick" {
@@ -175,15 +175,15 @@ test "a pot's note is on the screen and clear of the picture, which keeps its si
     wait(1s)
     picture = [".stage", "#door"].map(it => box_on_page(tab, it))
     choose_pot(tab, "Honey jug")
-    expect tab.has_text(css(".verdict"), "The Honey jug needs an opening")
+    expect tab.has_text(css(".note"), "The Honey jug needs an opening")
     expect [".stage", "#door"].map(it => box_on_page(tab, it)) == picture
-    for other in [".stage", ".display", ".controls", "aside"] {
-      expect not box_on_page(tab, ".verdict").overlaps(box_on_page(tab, other))
+    for other in [".stage", ".board", ".controls", "aside"] {
+      expect not box_on_page(tab, ".note").overlaps(box_on_page(tab, other))
     }
 
-    box = tab.bounding_box(css(".verdict"))
+    box = tab.bounding_box(css(".note"))
     expect 0.0 <= box.y <= F64(height) - box.height and 0.0 <= box.x <= F64(width) - box.width
     tab.click("Stop looking at this pot")
-    expect tab.count(css(".verdict p")) == 0
+    expect tab.count(css(".note p")) == 0
   }
 }

@@ -1,7 +1,7 @@
 // The bar under the picture.
 import icons { Icon }
 import ./bests
-import ./choosing { Verdict }
+import ./choosing { Note }
 import ./game
 import ./keeping
 
@@ -18,7 +18,7 @@ task show_news_from_its_top {
 }
 
 pub view Controls() {
-  <Verdict/>
+  <Note/>
   <div class="notices">
     <div class="unkept" role="status">
       if keeping.is_behind {

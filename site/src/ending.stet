@@ -4,7 +4,7 @@ import icons { Icon }
 import page
 import ./address
 import ./bests
-import ./display
+import ./board
 import ./game
 import ./scene/pottery { Vessel }
 
@@ -21,10 +21,7 @@ task begin_again {
 
 // It doesn't hide the last pot's journey, or the fall that broke it.
 task open_when_still {
-  run while @showing == :waiting
-    and @score is not none
-    and not game.is_moving
-    and not display.is_busy
+  run while @showing == :waiting and @score is not none and not game.is_moving and not board.is_busy
 
   @showing = :open
 }

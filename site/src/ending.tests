@@ -1,6 +1,6 @@
 import test_tabs { BrowserTab, css, wait }
 import ./player { choose_pot, open_door, open_door_after, take_every_pot, wiggle_out }
-import ./reading { placements, pot_tally, ready_pots }
+import ./reading { placements, pot_tally, marked_pots }
 import ./rules/samples { down_to }
 
 with test_tabs
@@ -8,7 +8,7 @@ with test_tabs
 test "the ending shows every pot, with Rewind and New door on the first screen of any window" {
   set_time_limit(4m)
   tab = open_door_after(1, down_to(76, 18))
-  titles = ready_pots(tab)
+  titles = marked_pots(tab)
   expect titles.size == 12 and tab.count(css(".ending")) == 0
   take_every_pot(tab)
   expect tab.texts(css(".ending h2, .ending .result"))
@@ -129,7 +129,7 @@ test "a second press on the card's Rewind leaves the last pot back, and a press 
     wait(gap - 100ms)
     press_at(tab, spot, is_finger: is_finger)
     wait(5s)
-    expect pot_tally(tab) == "11 0 1" and ready_pots(tab) == ["Shino gourd flask"]
+    expect pot_tally(tab) == "11 0 1" and marked_pots(tab) == ["Shino gourd flask"]
     expect placements(tab) == standing and tab.count(css(".sticking-out .brick")) == 0
     expect tab.is_enabled("Replay")
     tab.click("Replay")
@@ -164,7 +164,7 @@ test "a double click on the card's New door pulls at no door, so the kept ones s
 }
 
 fn shown(tab: BrowserTab) -> List<Text> {
-  tab.texts(css(".tally, .pots, .controls, .verdict, .door")) + [tab.value("Time")]
+  tab.texts(css(".tally, .pots, .controls, .note, .door")) + [tab.value("Time")]
 }
 
 // On a phone on its side, the card lies over the controls too.

@@ -35,7 +35,7 @@ pub live is_frozen_in_motion = @is_in_past and @playback == :stopped and not @wa
 pub live report = news.latest(
   @session.past,
   shows_every_pot: @pots_in_view.size == @firing.pots.size,
-  ready: @ways_out.count(it => it is not none),
+  marked: @ways_out.count(it => it is not none),
 )
 
 // The way out of each pot that can be taken now.

@@ -3,7 +3,7 @@ import ./player {
   choose_pot, hold, is_stacked, open_door, open_door_after, point_at_brick, pull_and_rest, rest,
   rewind, start_a_fall, touch, undermine, visit, wiggle_out,
 }
-import ./reading { count_in_pit, placements, pot_tally, ready_pots, tally }
+import ./reading { count_in_pit, placements, pot_tally, marked_pots, tally }
 import ./rules/samples { large_hole_in_door_2, small_hole_in_door_2 }
 
 with test_tabs
@@ -209,7 +209,7 @@ test "a pull that's rewound before the wall rests is still ahead after a reload,
   rewind(tab)
   tab.reload()
   wait(1s)
-  expect pot_tally(tab) == "3 0 9" and ready_pots(tab) == ["Oribe vase", "Tenmoku bottle"]
+  expect pot_tally(tab) == "3 0 9" and marked_pots(tab) == ["Oribe vase", "Tenmoku bottle"]
   expect tab.is_enabled("Replay")
 }
 

@@ -23,10 +23,10 @@ dd { margin: 0; font: 1.9rem / 1.1 var(--font-heading); font-variant-numeric: li
 .pots button:hover, .pots .looked-at { background: rgb(255 240 215 / 0.08) }
 .pots span { display: block; width: 100%; padding: 0.15rem 0.1rem 0 }
 .likeness { display: block; width: 100%; height: 2.7rem; filter: brightness(0) invert(0.19); transition: filter 0.6s }
-:is(.seen, .ready, .gone) .likeness { filter: brightness(1) invert(0) }
+:is(.seen, .marked, .gone) .likeness { filter: brightness(1) invert(0) }
 .gone .likeness { color: #5a4b48; fill: none }
 .gone span { color: var(--muted-foreground) }
-.pots .ready button { background: rgb(255 217 138 / 0.14); box-shadow: inset 0 0 0 1px var(--gold); color: var(--gold) }
+.pots .marked button { background: rgb(255 217 138 / 0.14); box-shadow: inset 0 0 0 1px var(--gold); color: var(--gold) }
 .pots i { position: absolute; top: 0.2rem; right: 0.2rem; font-size: 0.7rem }
 
 footer { display: flex; align-items: center; gap: 0.3rem; margin-top: auto; padding-block: 0.4rem 0.7rem; background: var(--night) }

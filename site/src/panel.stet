@@ -45,7 +45,7 @@ view Pots() {
           pot={pot}
           fate={firing.fates[index]}
           is_seen={game.pots_in_view.has(pot)}
-          is_ready={game.ways_out[index] is not none}
+          is_marked={game.ways_out[index] is not none}
         />
       }
     </ul>
@@ -58,7 +58,7 @@ view Pots() {
   </section>
 }
 
-view PotButton(index: Int, pot: Pot, fate: Fate, is_seen: Bool, is_ready: Bool) {
+view PotButton(index: Int, pot: Pot, fate: Fate, is_seen: Bool, is_marked: Bool) {
   // On a phone, the picture may have been scrolled away.
   fn choose() {
     Window.scroll_into_view("stage")
@@ -68,10 +68,10 @@ view PotButton(index: Int, pot: Pot, fate: Fate, is_seen: Bool, is_ready: Bool) 
   state = match fate {
     :out(_) => "Out"
     :broken => "Broken"
-    :on_shelf => if is_ready { "Can come out" } else if is_seen { "In view" } else { "Hidden" }
+    :on_shelf => if is_marked { "Can come out" } else if is_seen { "In view" } else { "Hidden" }
   }
 
-  <li class.seen={is_seen} class.ready={is_ready} class.gone={fate != :on_shelf}>
+  <li class.seen={is_seen} class.marked={is_marked} class.gone={fate != :on_shelf}>
     <button
       class="plain"
       class.looked-at={choosing.looked_at == index}
@@ -85,8 +85,8 @@ view PotButton(index: Int, pot: Pot, fate: Fate, is_seen: Bool, is_ready: Bool) 
           :broken => <Shards pot={pot}/>
         }
       </svg>
-      if is_ready { <i><Icon name={icons.hand}/></i> }
-      if is_seen or is_ready {
+      if is_marked { <i><Icon name={icons.hand}/></i> }
+      if is_seen or is_marked {
         <span>{pot.title()}</span>
       } else if fate != :on_shelf {
         <span>{state}</span>

@@ -1,6 +1,6 @@
 // What a person does with the door, for the page tests.
 import test_tabs { BrowserTab, becomes_true, css, open_tab, wait }
-import ./reading { count_in_pit, placements, pot_tally, ready_pots }
+import ./reading { count_in_pit, placements, pot_tally, marked_pots }
 import ./rules/archive { Archive }
 import ./rules/samples { save_of, session_after }
 
@@ -32,7 +32,7 @@ pub fn pot_button(title: Str) -> Text { css(".pots [aria-label^='{title}:']") }
 pub fn choose_pot(tab: BrowserTab, title: Str) { tab.click(pot_button(title)) }
 
 pub fn take_every_pot(tab: BrowserTab) {
-  for title in ready_pots(tab) { choose_pot(tab, title) }
+  for title in marked_pots(tab) { choose_pot(tab, title) }
   expect pot_tally(tab) == "12 0 0"
   wait(2s)
 }

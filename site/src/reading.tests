@@ -33,7 +33,7 @@ pub fn tally(tab: BrowserTab) -> Text { tab.texts(css(".tally dd")).join(" ") }
 // The pots that are out, broken and still inside.
 pub fn pot_tally(tab: BrowserTab) -> Text { tab.texts(css(".pot-tally dd")).join(" ") }
 
-pub fn ready_pots(tab: BrowserTab) -> List<Text> { tab.texts(css(".pots .ready")) }
+pub fn marked_pots(tab: BrowserTab) -> List<Text> { tab.texts(css(".pots .marked")) }
 
 // An element's box, measured from the corner of the page and not of the window.
 pub fn box_on_page(tab: BrowserTab, selector: Str) -> BoundingBox {

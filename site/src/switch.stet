@@ -1,6 +1,6 @@
 // The switch "Take pots for me".
 import ./choosing
-import ./display
+import ./board
 import ./game
 import ./rules/switch { Setting }
 import ./save_times
@@ -19,7 +19,7 @@ fn turn(to_on: Bool) {
   if to_on { take_pots(:just_turned_on) }
 }
 
-task take_when_ready {
+task take_marked_pots {
   run while switch.is_due(@setting, game.is_in_past) and game.ways_out.any(it => it is not none)
 
   take_pots(@setting)
@@ -31,7 +31,7 @@ fn take_pots(setting: Setting) {
   save_times.on_taking_pots(if setting == :just_turned_on { :person } else { :switch })
   for it in taken {
     if choosing.looked_at == it.pot { choosing.look_away() }
-    display.bring(it.pot, it.through)
+    board.bring(it.pot, it.through)
   }
 }
 

@@ -3,7 +3,7 @@ import codec
 import random
 import test_tabs { BrowserTab, becomes_true, css, wait }
 import ./player { choose_pot, open_door, open_door_after, pull_and_rest, wiggle_out }
-import ./reading { pot_tally, ready_pots, tally }
+import ./reading { pot_tally, marked_pots, tally }
 import ./rules/archive { Archive }
 import ./rules/laying { lay_wall }
 import ./rules/samples { small_hole_in_door_2 }
@@ -38,7 +38,7 @@ test "an old tab keeps its wall, and saves it only once a brick is pulled there"
   if each("rewind", "pull") == "rewind" {
     tab.click("Rewind")
     tab.reload()
-    expect tally(tab) == "67 6 0" and ready_pots(tab).size == 5
+    expect tally(tab) == "67 6 0" and marked_pots(tab).size == 5
   } else {
     pull_and_rest(tab, [28])
     expect not says_it_is_behind(tab)
@@ -58,7 +58,7 @@ test "a pot that an old tab's switch takes unasked isn't saved" {
   tab.hide()
   work_in_another_tab([33, 24, 23])
   tab.show()
-  expect becomes_true(5s, () => tab.texts(css(".display li")) == ["Celadon beaker"])
+  expect becomes_true(5s, () => tab.texts(css(".board li")) == ["Celadon beaker"])
   tab.reload()
   expect tally(tab) == "67 6 0" and pot_tally(tab) == "5 0 7"
 }

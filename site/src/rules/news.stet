@@ -7,14 +7,14 @@ import ./wall { Wall }
 const collapse_size = 8
 
 // The switch's pots are told with the person's own step that came before them.
-pub fn latest(past: History, shows_every_pot: Bool = false, ready: Int = 0) -> Text {
+pub fn latest(past: History, shows_every_pot: Bool = false, marked: Int = 0) -> Text {
   own = past.before_switch()
   report(
     past.frames[past.checkpoint_before(own)].wall,
     past.shown(),
     by_switch: taken_since(past.frames[own].wall, past.shown()),
     shows_every_pot: shows_every_pot,
-    ready: ready,
+    marked: marked,
   )
 }
 
@@ -27,7 +27,7 @@ fn report(
   now: Wall,
   by_switch: [Pot] = [],
   shows_every_pot: Bool = false,
-  ready: Int = 0,
+  marked: Int = 0,
 ) -> Text {
   by_person = taken_since(before, now).filter(it => not by_switch.has(it))
   broken = now.firing.with_fate(:broken).filter(it => not before.firing.with_fate(:broken).has(it))
@@ -43,10 +43,10 @@ fn report(
     return "{main} The door is finished: {it.label()}."
   }
 
-  if ready == 0 or not broken.is_empty() {
+  if marked == 0 or not broken.is_empty() {
     main
   } else {
-    "{main} {ready.with_noun("pot", "pots")} can come out: choose a gold tag."
+    "{main} {marked.with_noun("pot", "pots")} can come out: choose a gold tag."
   }
 }
 

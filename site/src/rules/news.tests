@@ -84,7 +84,7 @@ fn with_fates(fates: [firing.Fate]) -> Wall {
 test "the report names the pots that the latest step took or broke, and no others" {
   before = with_fates([:broken, :out(0), :on_shelf, :on_shelf, :on_shelf])
   expect not report(before, before).contains("You")
-  expect report(before, with_fates([:broken, :out(0), :on_shelf, :out(1), :on_shelf]), ready: 2)
+  expect report(before, with_fates([:broken, :out(0), :on_shelf, :out(1), :on_shelf]), marked: 2)
     == "You took the Shino gourd flask. 2 pots can come out: choose a gold tag."
   expect report(before, with_fates([:broken, :out(0), :broken, :on_shelf, :on_shelf]))
     .ends_with(". You broke the Turquoise mug.")

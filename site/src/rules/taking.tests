@@ -9,7 +9,7 @@ fn index_of(session: Session, title: Str) -> Int {
   session.past.shown().firing.pots.find_where(it => it.title() == title) else panic("no such pot")
 }
 
-fn ready(session: Session) -> List<Text> {
+fn marked(session: Session) -> List<Text> {
   wall = session.past.shown()
   wall.firing.pots
     .filter(it => wall.way_out(index_of(session, it.title())) is not none)
@@ -23,7 +23,7 @@ test "taking door 1 down from the top frees the top shelf, and taking a pot move
   expect session.take_pot(vase) is none and session == before
 
   pull_and_rest(edit session, down_to(71, 60))
-  expect ready(session) == ["Plum bottle", "Celadon bowl", "Jun blue goblet", "Tenmoku vase"]
+  expect marked(session) == ["Plum bottle", "Celadon bowl", "Jun blue goblet", "Tenmoku vase"]
   wall = session.past.shown()
   expect session.take_pot(vase) is not none and session.take_pot(vase) is none
   now = session.past.shown()
@@ -37,8 +37,8 @@ test "a pot can come out through a hole that isn't in front of it" {
   session = session_after(2, large_hole_in_door_2)
   wall = session.past.shown()
   expect wall.fallen_count() == 0
-  expect ready(session).has("Oribe vase") and ready(session).has("Jun blue lidded crock")
-  expect not ready(session).has("Turquoise mug")
+  expect marked(session).has("Oribe vase") and marked(session).has("Jun blue lidded crock")
+  expect not marked(session).has("Turquoise mug")
   expect not wall.firing.pots[index_of(session, "Jun blue lidded crock")].is_in_view(wall.bricks)
 }
 

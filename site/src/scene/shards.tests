@@ -29,7 +29,7 @@ test "a collapse shatters pots, Rewind mends them, and Replay and a reload have 
     and tab.count(css(".bursting")) == lost.size
   expect lost.all(it => tab.has_text(css(".news"), it))
   choose_pot(tab, "Tenmoku vase")
-  expect tab.has_text(css(".verdict"), "is broken") and tab.count(css(".display li")) == 0
+  expect tab.has_text(css(".note"), "is broken") and tab.count(css(".board li")) == 0
 
   tab.click("Rewind")
   wait(3s)

@@ -1,5 +1,5 @@
 // The picture of the kiln. What moves has an <svg> of its own, so the scenery is painted only once.
-import ../display { BehindTheWall }
+import ../board { BehindTheWall }
 import ../game
 import ../input
 import ../rules/brick { Brick }

@@ -28,14 +28,14 @@ pub action bring(index: Int, through: Vector) {
   @journeys.retain(it => it.index != index)
 
   // The scroll is made with the next draw, so the board is measured after that.
-  Window.scroll("display", 9999, 9999)
+  Window.scroll("board", 9999, 9999)
   await next_draw()
   turn = game.firing.pots_out().find(pot) else return
   (some(origin), some(door), some(board), some(place)) = (
     page.rect("main"),
     page.rect("#door"),
-    page.rect("#display"),
-    page.rect("#display li:nth-child({turn + 1}) svg"),
+    page.rect("#board"),
+    page.rect("#board li:nth-child({turn + 1}) svg"),
   ) else return
   scale = door.width / drawing.width
   corner = Vector(door.x - origin.x, door.y - origin.y)
@@ -50,12 +50,12 @@ pub action bring(index: Int, through: Vector) {
   @journeys.retain(it => it.index != index)
 }
 
-pub view Display() {
+pub view Board() {
   pots_out = game.firing.pots_out()
 
-  <section class="display" aria-label="Your pots">
+  <section class="board" aria-label="Your pots">
     if pots_out.is_empty() { <p>"Your pots will stand here."</p> }
-    <ul id="display">
+    <ul id="board">
       for pot in pots_out key pot.form {
         <li class.awaited={@under_way.any(it => it.pot == pot)}>
           <svg viewBox="-16 -31 32 31" aria-hidden="true"><Vessel pot={pot}/></svg>

@@ -1,7 +1,7 @@
 /* It's as high when it's empty, so that taking a pot doesn't move the bricks. */
-.display {
+.board {
   --pot-height: 2.6rem;
-  grid-area: display;
+  grid-area: board;
   display: grid;
   grid-template-columns: minmax(0, 1fr);
   height: calc(var(--pot-height) + 2.5rem);
@@ -20,7 +20,7 @@ li svg { display: block; width: 100%; height: var(--pot-height); margin-bottom: 
 
 /* A phone on its side has no height to spare, so there the pots stand beside the picture. */
 @media (height < 32rem) and (orientation: landscape) {
-  .display { grid-template-rows: minmax(0, 1fr); width: 4.6rem; height: auto; margin: 0.2rem; background: none }
+  .board { grid-template-rows: minmax(0, 1fr); width: 4.6rem; height: auto; margin: 0.2rem; background: none }
   ul { flex-direction: column; overflow: hidden auto }
   li { flex-basis: auto }
   li svg { margin-bottom: 0.1rem; border-bottom: 0.2rem solid #5d452f }
