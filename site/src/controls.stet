@@ -4,18 +4,7 @@ import ./bests
 import ./choosing { Note }
 import ./game
 import ./keeping
-
-live news: Text = if game.is_frozen_in_motion {
-  "Time is paused. Press Replay, or pull a brick from here."
-} else {
-  game.report
-}
-
-task show_news_from_its_top {
-  restart on @news
-
-  Window.scroll("news", 0, 0)
-}
+import ./news { News }
 
 pub view Controls() {
   <Note/>
@@ -33,15 +22,7 @@ pub view Controls() {
     </div>
   </div>
   <div class="controls">
-    <p
-      id="news"
-      class="news"
-      class.long={@news.size > 80}
-      class.longest={@news.size > 135}
-      role="status"
-    >
-      <span>{@news}</span>
-    </p>
+    <News/>
     <button class="primary" disabled={not game.can_rewind} on.click={game.rewind()}>
       <Icon name={icons.rewind}/>"Rewind"
     </button>

@@ -4,7 +4,6 @@ import ./physics/vector { Vector }
 import ./rules/switch { Taken, Setting }
 import ./rules/history { History }
 import ./rules/laying { lay_wall }
-import ./rules/news
 import ./rules/pull
 import ./rules/session as sessions { Look, Session }
 
@@ -32,15 +31,9 @@ pub live is_in_past = @session.past.is_in_past()
 pub live can_rewind = @session.can_rewind()
 pub live is_frozen_in_motion = @is_in_past and @playback == :stopped and not @wall.is_at_rest()
 
-pub live report = news.latest(
-  @session.past,
-  shows_every_pot: @pots_in_view.size == @firing.pots.size,
-  marked: @ways_out.count(it => it is not none),
-)
-
-// The way out of each pot that can be taken now.
 live can_take_pot = @session.can_take_pot()
 
+// The way out of each pot that can be taken now.
 pub live ways_out: List<Vector?> =
   List.filled_by(@firing.pots.size, i => if @can_take_pot { @wall.way_out(i) } else { none })
 

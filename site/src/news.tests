@@ -20,8 +20,8 @@ fn expect_to_read_it_all(tab: BrowserTab) {
   expect tab.bounding_box(css(".news span")).y > box.y - 2.0
   tab.scroll_by(css(".news"), 0.0, 1000.0)
   wait(500ms)
-  text = tab.bounding_box(css(".news span"))
-  expect text.y + text.height < box.y + box.height + 2.0 and text.width <= box.width
+  words = tab.bounding_box(css(".news span"))
+  expect words.y + words.height < box.y + box.height + 2.0 and words.width <= box.width
 }
 
 test "news of five pots leaves the picture as it was, on a small phone on its side" {

@@ -1,4 +1,4 @@
-// A line about how the door stands, and what the latest step did to it.
+// The news is a line about how the door stands, and what the latest step did to it.
 import ./history { History }
 import ./pots { Pot }
 import ./wall { Wall }
@@ -7,9 +7,9 @@ import ./wall { Wall }
 const collapse_size = 8
 
 // The switch's pots are told with the person's own step that came before them.
-pub fn latest(past: History, shows_every_pot: Bool = false, marked: Int = 0) -> Text {
+pub fn of(past: History, shows_every_pot: Bool = false, marked: Int = 0) -> Text {
   own = past.before_switch()
-  report(
+  between(
     past.frames[past.checkpoint_before(own)].wall,
     past.shown(),
     by_switch: taken_since(past.frames[own].wall, past.shown()),
@@ -22,7 +22,7 @@ fn taken_since(before: Wall, now: Wall) -> List<Pot> {
   now.firing.pots_out().filter(it => not before.firing.pots_out().has(it))
 }
 
-fn report(
+fn between(
   before: Wall,
   now: Wall,
   by_switch: [Pot] = [],

@@ -1,32 +1,32 @@
 import ./firing { Firing }
 import ./samples { column, pull_out, settled, wall_of }
 
-test "the report follows a careful dismantling to its end" {
+test "the news follows a careful dismantling to its end" {
   var wall = column(2)
-  expect report(wall, wall).starts_with("Press and hold")
+  expect between(wall, wall).starts_with("Press and hold")
   _ = pull_out(edit wall, 1)
-  expect report(wall, wall) == "1 brick out, and none has fallen."
-  expect report(wall, wall, shows_every_pot: true)
+  expect between(wall, wall) == "1 brick out, and none has fallen."
+  expect between(wall, wall, shows_every_pot: true)
     .starts_with("Every pot is in view, with 1 of the 2")
   _ = pull_out(edit wall, 0)
-  expect report(wall, wall).starts_with("The kiln is open, and not one brick fell.")
+  expect between(wall, wall).starts_with("The kiln is open, and not one brick fell.")
 }
 
 fn after_dropping(count: Size) -> Text {
   places = [(-40.0, 0)].list() + List.filled_by(count, i => (-10.0, i + 2))
-  report(wall_of(places), settled(places))
+  between(wall_of(places), settled(places))
 }
 
-test "the report tells a slip from a collapse" {
+test "the news tells a slip from a collapse" {
   expect after_dropping(1) == "1 brick fell into the pit."
   expect after_dropping(7) == "7 bricks fell into the pit."
   expect after_dropping(8).starts_with("The wall let go, and 8 bricks came down.")
 }
 
-test "once the pit has been cleared, the report doesn't send you there" {
+test "once the pit has been cleared, the news doesn't send you there" {
   var wall = settled([(-40.0, 0), (0.0, 3)])
   expect pull_out(edit wall, 1) is not none
-  expect report(wall, wall) == "1 brick out, and the pit is clear."
+  expect between(wall, wall) == "1 brick out, and the pit is clear."
 }
 
 type Fate = standing | pulled | in_pit | picked_up
@@ -46,7 +46,7 @@ fn wall_after(fates: [Fate]) -> Wall {
   Wall(bricks)
 }
 
-test "whatever has become of the bricks, all that the report says is so" (
+test "whatever has become of the bricks, all that the news says is so" (
   fates: Fates,
   shows_every_pot: Bool,
 ) {
@@ -54,7 +54,7 @@ test "whatever has become of the bricks, all that the report says is so" (
   for earlier in 0..=fates.size {
     before =
       wall_after(List.filled_by(fates.size, i => if i < earlier { fates[i] } else { :standing }))
-    said = report(before, wall_after(fates), shows_every_pot: shows_every_pot)
+    said = between(before, wall_after(fates), shows_every_pot: shows_every_pot)
     figure = said.split(' ').list().filter_map(word => word.to_int()).first()
     fell = fates[earlier..].count(it => it is :in_pit | :picked_up)
     none_fell = not fates.any(it => it is :in_pit | :picked_up)
@@ -81,13 +81,13 @@ fn with_fates(fates: [firing.Fate]) -> Wall {
   Wall(column(2).bricks, firing: loaded.restored(fates.list() + [:on_shelf]) else panic("no fit"))
 }
 
-test "the report names the pots that the latest step took or broke, and no others" {
+test "the news names the pots that the latest step took or broke, and no others" {
   before = with_fates([:broken, :out(0), :on_shelf, :on_shelf, :on_shelf])
-  expect not report(before, before).contains("You")
-  expect report(before, with_fates([:broken, :out(0), :on_shelf, :out(1), :on_shelf]), marked: 2)
+  expect not between(before, before).contains("You")
+  expect between(before, with_fates([:broken, :out(0), :on_shelf, :out(1), :on_shelf]), marked: 2)
     == "You took the Shino gourd flask. 2 pots can come out: choose a gold tag."
-  expect report(before, with_fates([:broken, :out(0), :broken, :on_shelf, :on_shelf]))
+  expect between(before, with_fates([:broken, :out(0), :broken, :on_shelf, :on_shelf]))
     .ends_with(". You broke the Turquoise mug.")
-  expect report(before, with_fates([:broken, :out(0), :broken, :broken, :broken]))
+  expect between(before, with_fates([:broken, :out(0), :broken, :broken, :broken]))
     .ends_with(". You broke the Turquoise mug, Shino gourd flask and Oribe beaker.")
 }

@@ -85,21 +85,20 @@ test "the news names the switch's pots after the person's own step, in the past 
   var session = session_after(2, small_hole_in_door_2)
   _ = take_pots(edit session, :on)
   pulled = "6 bricks out, and none has fallen."
-  expect news.latest(session.past)
+  expect news.of(session.past)
     == "{pulled} Taken for you: the Porcelain bowl, Celadon beaker, Cobalt jug, Oribe vase and Tenmoku bottle."
 
   for _ in 0..3 { rewind(edit session) }
   file = Archive.of(save_of(session), none).to_bytes()
   session = Session.resume(Archive.read(file, lay_wall(2))?.past else panic("it's unread"))
-  expect news.latest(session.past)
-    == "{pulled} Taken for you: the Porcelain bowl and Celadon beaker."
+  expect news.of(session.past) == "{pulled} Taken for you: the Porcelain bowl and Celadon beaker."
 
   expect session.take_pot(5) is not none
-  expect news.latest(session.past) == "You took the Oribe vase."
+  expect news.of(session.past) == "You took the Oribe vase."
   _ = take_pots(edit session, :on)
-  expect news.latest(session.past)
+  expect news.of(session.past)
     == "You took the Oribe vase. Taken for you: the Cobalt jug and Tenmoku bottle."
 
   pull_and_rest(edit session, [18])
-  expect news.latest(session.past) == "7 bricks out, and none has fallen."
+  expect news.of(session.past) == "7 bricks out, and none has fallen."
 }
