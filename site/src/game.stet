@@ -1,6 +1,7 @@
 // The page's state, and the ways in which it changes.
 import ./address
 import ./physics/vector { Vector }
+import ./rules/in_view { is_in_view }
 import ./rules/switch { Taken, Setting }
 import ./rules/history { History }
 import ./rules/laying { lay_wall }
@@ -24,7 +25,7 @@ pub live is_pulling = @session.holding is not none
 pub live is_moving = @session.is_moving()
 pub live wall = @session.past.shown()
 pub live firing = @wall.firing
-pub live pots_in_view = @firing.with_fate(:on_shelf).filter(pot => pot.is_in_view(@wall.bricks))
+pub live pots_in_view = @firing.with_fate(:on_shelf).filter(pot => is_in_view(pot, @wall.bricks))
 pub live cursor = @session.past.cursor
 pub live last_frame = @session.past.frames.size - 1
 pub live is_in_past = @session.past.is_in_past()

@@ -23,10 +23,10 @@ var holder: Int? = none
 var pressed_at: F64? = none
 
 // The index of the brick that's held, or else of the one that's pointed at.
-pub live chosen: Int? = game.in_hand else within_reach(@pointed_at)
+pub live chosen: Int? = game.in_hand else if_in_play(@pointed_at)
 
-fn within_reach(index: Int?) -> Int? {
-  if (try game.wall.bricks.get(try index)).place == :stack { none } else { index }
+fn if_in_play(index: Int?) -> Int? {
+  if (try game.wall.bricks.get(try index)).is_in_play() { index } else { none }
 }
 
 fn point_of(event: PointerEvent) -> Vector {

@@ -4,6 +4,7 @@ import ../physics/touch
 import ../physics/vector { Vector }
 import ./energy { energy_of }
 import ./hand { Hand }
+import ./in_view { is_in_view }
 import ./kiln
 import ./laying { lay_wall }
 import ./load
@@ -101,7 +102,7 @@ pub fn expect_sound_door(door: Int) {
   expect laid.is_at_rest() and laid.count_in(:doorway) == laid.bricks.size
   expect_balance(laid)
   expect_no_overlaps(laid)
-  expect pots.load_kiln(door).all(pot => not pot.is_in_view(laid.bricks))
+  expect pots.load_kiln(door).all(pot => not is_in_view(pot, laid.bricks))
   expect laid.firing.count_inside() == 12
   expect laid.firing.pots.all(pot => opening.find(pot, laid.bricks) is none)
   feels = laid.bricks.map(it => pull.feel_of(laid.grip_on(it.index())))

@@ -35,6 +35,9 @@ pub fn Brick.new(number: Int, outline: Polygon, grain: Int = 0) -> Brick {
 // Its place in the wall's list, which never changes.
 pub fn Brick.index(self) -> Int { @identity.number - 1 }
 
+// A brick is in play until it's stacked, whether it's in the door or in the pit.
+pub fn Brick.is_in_play(self) -> Bool { @place != :stack }
+
 pub fn Brick.pose(self) -> Pose {
   Pose { motion: @motion, place: @place, drawn: @drawn, slot: @slot, has_fallen: @has_fallen }
 }
@@ -53,7 +56,7 @@ pub fn Brick.share_drawn(self) -> F64 { F64(@drawn) / F64(pull.all_the_way) }
 // As a brick comes out, less of it is left to bear on. Its joints soften, and so the weight moves
 // to other paths, if there are any.
 pub fn Brick.body(self) -> Body {
-  if @place == :stack { return Body.fixed(@outline(), layer: Int(@place)) }
+  if not @is_in_play() { return Body.fixed(@outline(), layer: Int(@place)) }
   firmness = max((1.0 - @share_drawn()).powi(2), 0.03)
   Body { ..Body(@identity.solid, @motion), layer: Int(@place), firmness }
 }

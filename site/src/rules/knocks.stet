@@ -9,7 +9,7 @@ pub fn between(before: Wall, now: Wall) -> List<Knock> {
   var found = List<Knock>()
   for i, it in now.bricks {
     speed_lost = before.bricks[i].motion.velocity.y - it.motion.velocity.y
-    if speed_lost < 40.0 or it.place == :stack { continue }
+    if speed_lost < 40.0 or not it.is_in_play() { continue }
     point = Vector(it.motion.position.x, it.outline().bounds().bottom)
     found.push(Knock {
       point,

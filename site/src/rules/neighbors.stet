@@ -4,10 +4,7 @@ import ./brick { Brick }
 import ./laying { brick_height }
 
 pub fn nearest(bricks: [Brick], point: Vector) -> Int? {
-  bricks
-    .filter(it => it.place != :stack)
-    .min_by(it => (it.motion.position - point).length())
-    ?.index()
+  bricks.filter(it => it.is_in_play()).min_by(it => (it.motion.position - point).length())?.index()
 }
 
 pub type Arrow = left | right | up | down
@@ -16,12 +13,12 @@ pub type Arrow = left | right | up | down
 // best. So Left and Right pass through them all: along a course, and from its end to the next one.
 pub fn next(bricks: [Brick], index: Int, arrow: Arrow) -> Int? {
   from = bricks[index]
-  in_reach = bricks.filter(it => it.place != :stack)
+  in_play = bricks.filter(it => it.is_in_play())
   best = try match arrow {
-    :left => in_reach.filter(it => turn_of(it) < turn_of(from)).max_by(turn_of)
-    :right => in_reach.filter(it => turn_of(it) > turn_of(from)).min_by(turn_of)
-    :up => best_toward(in_reach, from.motion.position, Vector(0.0, -1.0))
-    :down => best_toward(in_reach, from.motion.position, Vector(0.0, 1.0))
+    :left => in_play.filter(it => turn_of(it) < turn_of(from)).max_by(turn_of)
+    :right => in_play.filter(it => turn_of(it) > turn_of(from)).min_by(turn_of)
+    :up => best_toward(in_play, from.motion.position, Vector(0.0, -1.0))
+    :down => best_toward(in_play, from.motion.position, Vector(0.0, 1.0))
   }
 
   best.index()

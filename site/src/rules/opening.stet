@@ -26,7 +26,7 @@ pub spec fn fits(pot: Pot, foot: Vector, bricks: [Brick]) -> Bool {
 pub fn find(pot: Pot, bricks: [Brick]) -> Vector? {
   claim if result is some(foot) { fits(pot, foot, bricks) }
 
-  in_the_way = bricks.filter(it => it.place != :stack).map(it => Hull(it.outline()))
+  in_the_way = bricks.filter(it => it.is_in_play()).map(it => Hull(it.outline()))
   search(pot, in_the_way + kiln.doorway_stones, pot.foot, reach)
 }
 

@@ -1,9 +1,6 @@
-// The pots behind the door, and whether each can be seen.
+// The pots behind the door.
 import random
-import ../physics/touch { Hull }
 import ../physics/vector { Vector }
-import ./brick { Brick }
-import ./outline
 
 // A form's radii are evenly spaced, from its foot to its rim.
 pub table Form | label: Str     | height: F64 | radii: [F64] {
@@ -65,54 +62,4 @@ pub fn Pot.title(self) -> Text { "{@glaze.label} {@form.label}" }
 // The points up the right side of a pot whose foot is at the origin.
 pub fn Form.profile(self) -> List<Vector> {
   List.filled_by(@radii.size, i => Vector(@radii[i], -@height * F64(i) / F64(@radii.size - 1)))
-}
-
-// Doors are laid with joints of 7 mm, which open a little as the bricks shift.
-const widest_joint = 1.0
-
-// Stepping across by this share of the width never falls in line with a brick's edge.
-const golden_step = 0.6180339887
-const points_a_slice = 10
-
-// A pot is in view if a third of the area of its body and lid is uncovered. That's measured at
-// points up the pot, each of which stands for a thin strip right across it.
-pub fn Pot.is_in_view(self, bricks: [Brick]) -> Bool {
-  shape = outline.of(@form)
-  (middle, bounds) = (@foot - Vector(0.0, @form.height / 2.0), shape.bounds.moved(@foot))
-  near = bricks
-    .filter_map(it => if it.place != :stack and (it.motion.position - middle).length() < 30.0 {
-      some(Hull(it.outline()))
-    } else {
-      none
-    })
-    .filter(it => it.bounds.is_within(widest_joint, bounds))
-
-  var area = 0.0, uncovered = 0.0, across = 0.5
-  for (low, high) in shape.side {
-    for i in 0..points_a_slice {
-      edge = low + (high - low) * ((F64(i) + 0.5) / F64(points_a_slice))
-      strip = edge.x * (low.y - high.y)
-      across += golden_step
-      across -= across.floor()
-      area += strip
-      if not is_covered(@foot + Vector(edge.x * (2.0 * across - 1.0), edge.y), near) {
-        uncovered += strip
-      }
-    }
-  }
-
-  3.0 * uncovered >= area
-}
-
-// Whether a point is behind a brick, or in the joint between two.
-fn is_covered(point: Vector, bricks: [Hull]) -> Bool {
-  var nearest = F64.infinity()
-  for it in bricks {
-    if not it.bounds.is_near(point, widest_joint) { continue }
-    distance = it.distance_to(point)
-    if distance <= 0.0 or nearest + distance <= widest_joint { return true }
-    nearest = min(nearest, distance)
-  }
-
-  false
 }

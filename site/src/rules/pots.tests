@@ -1,6 +1,10 @@
 import ../physics/polygon { Polygon }
+import ../physics/touch { Hull }
+import ./brick { Brick }
+import ./in_view { is_in_view }
 import ./kiln { Place }
 import ./laying { lay_wall }
+import ./outline
 import ./samples { column, pull_out }
 
 test "a new door hides all twelve pots, which are all different" {
@@ -8,7 +12,7 @@ test "a new door hides all twelve pots, which are all different" {
   firing = load_kiln(seed)
   wall = lay_wall(seed)
   expect Set.of(firing.map(pot => pot.title())).size == 12
-  expect firing.all(pot => pot.is_in_view([]) and not pot.is_in_view(wall.bricks))
+  expect firing.all(pot => is_in_view(pot, []) and not is_in_view(pot, wall.bricks))
 }
 
 test "a pot comes into view once a third of it is uncovered" {
@@ -16,9 +20,9 @@ test "a pot comes into view once a third of it is uncovered" {
   vase = Pot { form: :vase, glaze: :plum, foot: Vector(10.0, -3.0) }
   var wall = column(4)
   _ = pull_out(edit wall, 3)
-  expect not vase.is_in_view(wall.bricks)
+  expect not is_in_view(vase, wall.bricks)
   _ = pull_out(edit wall, 2)
-  expect vase.is_in_view(wall.bricks)
+  expect is_in_view(vase, wall.bricks)
 }
 
 // A slow model of the share of a pot's body and lid that's uncovered. It looks every 2 mm, and
@@ -72,8 +76,8 @@ fn millimeters_to_brick(point: Vector, way: Vector, bricks: [Hull]) -> Int {
 
 fn expect_fair_view(pot: Pot, bricks: [Brick]) {
   share = modeled_share(pot, bricks)
-  if share < 0.28 { expect not pot.is_in_view(bricks) }
-  if share > 0.38 { expect pot.is_in_view(bricks) }
+  if share < 0.28 { expect not is_in_view(pot, bricks) }
+  if share > 0.38 { expect is_in_view(pot, bricks) }
 }
 
 test "under 28% of a pot's area uncovered is hidden, and over 38% is in view, whatever the holes" {
@@ -115,5 +119,5 @@ test "joints uncover nothing, however many there are" {
     Brick(i + 1, Polygon.rectangle(x, y, x + 2.5, y + 2.5))
   })
 
-  expect not pot.is_in_view(tiles)
+  expect not is_in_view(pot, tiles)
 }

@@ -99,7 +99,7 @@ pub fn Session.in_hand(self) -> Int? {
 }
 
 pub fn Session.can_reach(self, index: Int) -> Bool {
-  @playback is not :rewinding(_) and @past.shown().bricks[index].place != :stack
+  @playback is not :rewinding(_) and @past.shown().bricks[index].is_in_play()
 }
 
 // A pull has just begun. The moment is saved as it was shown, and so is all that came before it.
@@ -322,5 +322,5 @@ fn Session.move_bricks(edit self) {
   @past.tick(@holding)
   if edit @holding is some(it) { it.tick() }
   held = @holding?.brick else return
-  if @past.shown().bricks[held].place == :stack { @holding = none }
+  if not @past.shown().bricks[held].is_in_play() { @holding = none }
 }

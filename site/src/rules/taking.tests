@@ -1,5 +1,6 @@
 // Taking pots out of whole doors, from the first opening to the result, by the rules alone.
 import ./archive { Archive }
+import ./in_view { is_in_view }
 import ./laying { lay_wall }
 import ./samples { down_to, large_hole_in_door_2, pull_and_rest, rewind, save_of, session_after }
 import ./score { Score }
@@ -39,7 +40,7 @@ test "a pot can come out through a hole that isn't in front of it" {
   expect wall.fallen_count() == 0
   expect marked(session).has("Oribe vase") and marked(session).has("Jun blue lidded crock")
   expect not marked(session).has("Turquoise mug")
-  expect not wall.firing.pots[index_of(session, "Jun blue lidded crock")].is_in_view(wall.bricks)
+  expect not is_in_view(wall.firing.pots[index_of(session, "Jun blue lidded crock")], wall.bricks)
 }
 
 type Unrest = wiggling | looking | trembling | paused | rewinding | replaying

@@ -187,7 +187,7 @@ fn Wall.draw_out(edit self, hand: Hand) {
   distance = pull.slide(@grip_on(hand.brick), hand.wiggle)
   slot = @count_in(:stack)
   edit held = @bricks[hand.brick]
-  if held.place == :stack { return }
+  if not held.is_in_play() { return }
   held.drawn = min(held.drawn + distance, pull.all_the_way)
   if held.drawn < pull.all_the_way { return }
   held.place = :stack
@@ -225,6 +225,6 @@ fn Wall.step(edit self, hand: Hand?) {
   bodies.extend(kiln.masonry)
   solver.step(edit bodies, edit @contacts)
   for i in 0..@bricks.size {
-    if @bricks[i].place != :stack { @bricks[i].motion = bodies[i].motion }
+    if @bricks[i].is_in_play() { @bricks[i].motion = bodies[i].motion }
   }
 }

@@ -29,7 +29,7 @@ pub view NumberGaps() {
 fn numbers_in_sight(bricks: [Brick]) -> List<Vector> {
   var middles = List<Vector>()
   for it in reverse bricks
-      .filter(it => it.place != :stack)
+      .filter(it => it.is_in_play())
       .sorted_by(it => (it.drawn, it.place == :pit)) {
     middle = perspective.front_center(it)
     if middles.all(nearer => (middle - nearer).length() > 1.6 * gap_radius) { middles.push(middle) }

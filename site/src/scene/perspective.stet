@@ -50,7 +50,7 @@ pub fn outer_faces(it: Brick) -> Text { faces_between(front_of(it), it.outline()
 
 // The bricks that are partly drawn out, with the nearest last.
 pub fn sticking_out(bricks: [Brick]) -> List<Brick> {
-  bricks.filter(it => it.place != :stack and it.drawn > 0).sorted_by(it => it.drawn)
+  bricks.filter(it => it.is_in_play() and it.drawn > 0).sorted_by(it => it.drawn)
 }
 
 // The index of the nearest brick that shows at a point. A point in a joint counts for a brick
@@ -65,6 +65,5 @@ pub fn brick_at(bricks: [Brick], point: Vector) -> Int? {
 }
 
 fn shows_at(it: Brick, point: Vector, margin: F64) -> Bool {
-  it.place != :stack
-    and (front_of(it).contains(point, margin: margin) or it.outline().contains(point))
+  it.is_in_play() and (front_of(it).contains(point, margin: margin) or it.outline().contains(point))
 }

@@ -64,7 +64,7 @@ pub view Stage() {
 // How far a narrow window has to see each way, to show every brick that can be picked up. It goes
 // in steps, so that the picture isn't resized on every frame of a fall.
 fn reach_needed(bricks: [Brick]) -> F64 {
-  furthest = bricks.filter(it => it.place != :stack).map(it => it.motion.position.x.abs()).max()
+  furthest = bricks.filter(it => it.is_in_play()).map(it => it.motion.position.x.abs()).max()
   [77.0, 100.0, 125.0].first_where(reach => (furthest else 0.0) < reach - 3.0) else 150.0
 }
 
