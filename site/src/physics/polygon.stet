@@ -60,11 +60,6 @@ pub fn Polygon.bounds(self) -> Bounds {
   Bounds { left, top, right, bottom }
 }
 
-// With a margin, this also counts a point that's up to that far outside each side.
-pub fn Polygon.contains(self, point: Vector, margin: F64 = 0.0) -> Bool {
-  @sides().all(side => side.distance_to(point) <= margin)
-}
-
 pub fn Polygon.area(self) -> F64 { @sides().sum(side => side.from.cross(side.to)) / 2.0 }
 
 pub fn Polygon.center(self) -> Vector {

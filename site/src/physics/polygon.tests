@@ -1,4 +1,5 @@
 import math { pi }
+import ./touch { Hull }
 
 const slab = Polygon.rectangle(-3.0, -1.0, 3.0, 1.0)
 
@@ -9,10 +10,15 @@ test "a rectangle has the area, center and inertia that the textbook gives" {
 }
 
 test "a shape that's stood on end covers other points" {
-  upright = slab.placed(Vector {}, angle: pi / 2.0)
-  expect slab.contains(Vector(2.5, 0.0)) and not slab.contains(Vector(0.0, 2.5))
-  expect upright.contains(Vector(0.0, 2.5)) and not upright.contains(Vector(2.5, 0.0))
-  expect slab.contains(Vector(3.4, 0.0), margin: 0.5)
+  (flat, upright) = (Hull(slab), Hull(slab.placed(Vector {}, angle: pi / 2.0)))
+  for (point, to_flat, to_upright) in [
+    (Vector(2.5, 0.0), -0.5, 1.5),
+    (Vector(0.0, 2.5), 1.5, -0.5),
+    (Vector(3.4, 0.0), 0.4, 2.4),
+  ] {
+    expect flat.distance_to(point).is_near(to_flat, 1e-12)
+    expect upright.distance_to(point).is_near(to_upright, 1e-12)
+  }
 }
 
 test "a cut keeps what's inside the blade" {

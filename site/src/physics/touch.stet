@@ -19,10 +19,6 @@ pub fn Hull.moved(self, offset: Vector) -> Hull {
   }
 }
 
-pub fn Hull.covers(self, point: Vector, margin: F64) -> Bool {
-  @sides.all(side => side.distance_to(point) <= margin)
-}
-
 // How far the point is outside the side that keeps it furthest out. It's negative inside.
 pub fn Hull.distance_to(self, point: Vector) -> F64 {
   var distance = -F64.infinity()

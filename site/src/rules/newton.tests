@@ -8,6 +8,7 @@ import ../physics/vector { Vector }
 import ./brick { Brick }
 import ./hand { Hand }
 import ./kiln
+import ./modeling { covers }
 import ./wall { Wall }
 
 pub const gravity = 560.0
@@ -106,9 +107,9 @@ fn expect_touching(one: Body, other: Body, it: Contact) {
   reach = 0.061 + (one.motion.speed() + other.motion.speed()) * step_seconds
   expect one.layer == other.layer and one.layer != Int(kiln.Place.stack)
   expect it.normal.length().is_near(1.0, 1e-9)
-  if one.hull.covers(it.point, reach) and other.hull.covers(it.point, reach) { return }
+  if covers(one.hull, it.point, reach) and covers(other.hull, it.point, reach) { return }
 
   // Beside a sharp corner, a point that's pressed in through one side can stick out of the next.
   depth = touch.overlap(one.hull, other.hull)
-  expect one.hull.covers(it.point, depth) and other.hull.covers(it.point, depth)
+  expect covers(one.hull, it.point, depth) and covers(other.hull, it.point, depth)
 }

@@ -1,6 +1,7 @@
 import random
 import ../physics/polygon { Polygon }
 import ./laying { lay_wall }
+import ./modeling { covers }
 import ./pots { Form }
 
 fn block(left: F64, top: F64, right: F64, bottom: F64) -> Brick {
@@ -57,12 +58,12 @@ test "a brick is in the way if it's partly drawn or has fallen, and not once it'
 }
 
 // The slow model looks at points along every edge, and shares only the outline with the search.
-fn is_clear(pot: Pot, foot: Vector, bricks: [Polygon], margin: F64) -> Bool {
+fn is_clear(pot: Pot, foot: Vector, bricks: [Hull], margin: F64) -> Bool {
   (foot - pot.foot).length() <= 30.0 - margin
     and outline.of(pot.form).pieces.all(piece => piece.sides.all(side => {
       [0.0, 0.25, 0.5, 0.75].all(share => {
         point = foot + side.from + (side.to - side.from) * share
-        is_in_doorway(point, margin) and not bricks.any(it => it.contains(point, margin: margin))
+        is_in_doorway(point, margin) and not bricks.any(it => covers(it, point, margin))
       })
     }))
 }
@@ -83,7 +84,7 @@ test "among tumbled bricks, the search agrees with trying every place" {
     tumbled
   })
 
-  outlines = bricks.map(it => it.outline())
+  outlines = bricks.map(it => Hull(it.outline()))
   for pot in pots.load_kiln(seed) {
     if find(pot, bricks) is some(foot) {
       expect is_clear(pot, foot, outlines, -0.001)

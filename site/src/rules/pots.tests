@@ -4,6 +4,7 @@ import ./brick { Brick }
 import ./in_view { is_in_view }
 import ./kiln { Place }
 import ./laying { lay_wall }
+import ./modeling { covers }
 import ./outline
 import ./samples { column, pull_out }
 
@@ -41,7 +42,7 @@ fn modeled_share(pot: Pot, bricks: [Brick]) -> F64 {
       if x.abs() > radius { continue }
       total += 1
       point = pot.foot + Vector(x, y)
-      beside = near.filter(it => it.covers(point, 1.0))
+      beside = near.filter(it => covers(it, point, 1.0))
       if not [Vector(1.0, 0.0), Vector(0.0, 1.0)].any(way => is_closed(point, way, beside)) {
         uncovered += 1
       }
@@ -68,7 +69,7 @@ fn is_closed(point: Vector, way: Vector, bricks: [Hull]) -> Bool {
 
 fn millimeters_to_brick(point: Vector, way: Vector, bricks: [Hull]) -> Int {
   for far in 0..=10 {
-    if bricks.any(it => it.covers(point + way * (F64(far) / 10.0), 0.0)) { return far }
+    if bricks.any(it => covers(it, point + way * (F64(far) / 10.0), 0.0)) { return far }
   }
 
   11

@@ -1,4 +1,5 @@
 import random
+import ../physics/touch { Hull }
 import ../physics/vector { Vector }
 import ../rules/brick { Brick, Identity }
 import ./drawing { coordinates, path_of, placement }
@@ -88,13 +89,12 @@ fn edges_facing(identity: Identity, direction: Vector) -> Text {
 }
 
 fn specks(identity: Identity) -> Text {
+  face = Hull(identity.solid.outline)
   var rng = random.new(u64.wrap(identity.grain))
   var path = ""
   for _ in 0..26 {
     speck = Vector(rng.float() * 22.0 - 11.0, rng.float() * 8.0 - 4.0)
-    if identity.solid.outline.contains(speck, margin: -0.7) {
-      path.add("M{coordinates(speck)}h0.{rng.below(4)}")
-    }
+    if face.distance_to(speck) <= -0.7 { path.add("M{coordinates(speck)}h0.{rng.below(4)}") }
   }
 
   path

@@ -1,5 +1,6 @@
 // The physics is flat. This gives its bricks some thickness in the picture.
 import ../physics/polygon { Polygon }
+import ../physics/touch { Hull }
 import ../physics/vector { Vector }
 import ../rules/brick { Brick }
 import ./drawing { path_of }
@@ -56,14 +57,18 @@ pub fn sticking_out(bricks: [Brick]) -> List<Brick> {
 // The index of the nearest brick that shows at a point. A point in a joint counts for a brick
 // beside it.
 pub fn brick_at(bricks: [Brick], point: Vector) -> Int? {
+  distances = bricks.map(it => distance_to(it, point))
   for margin in [0.0, 0.8] {
-    under = bricks.filter(it => shows_at(it, point, margin))
+    under = bricks.filter(it => distances[it.index()] <= margin)
     if under.max_by(it => (it.drawn, it.place == :pit)) is some(nearest) { return nearest.index() }
   }
 
   none
 }
 
-fn shows_at(it: Brick, point: Vector, margin: F64) -> Bool {
-  it.is_in_play() and (front_of(it).contains(point, margin: margin) or it.outline().contains(point))
+// How far a point is outside a brick's front, unless it's on the brick's own place in the wall.
+fn distance_to(it: Brick, point: Vector) -> F64 {
+  if not it.is_in_play() { return F64.infinity() }
+  if Hull(it.outline()).distance_to(point) <= 0.0 { return 0.0 }
+  Hull(front_of(it)).distance_to(point)
 }

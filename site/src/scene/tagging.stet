@@ -19,7 +19,9 @@ pub fn pot_at(firing: Firing, ways_out: [Vector?], point: Vector) -> Int? {
   for index, pot in firing.pots {
     if firing.fates[index] != :on_shelf { continue }
     if ways_out[index] is not none and (point - tag_of(index)).length() <= radius { return index }
-    if outline.of(pot.form).pieces.any(it => it.covers(point - pot.foot, 1.0)) { return index }
+    if outline.of(pot.form).pieces.any(it => it.distance_to(point - pot.foot) <= 1.0) {
+      return index
+    }
   }
 
   none
