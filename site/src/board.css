@@ -16,7 +16,7 @@ li { flex: 0 0 max(4.4rem, 100% / 12); padding-inline: 0.2rem; font-size: 0.68re
 li svg { display: block; width: 100%; height: var(--pot-height); margin-bottom: 0.5rem; filter: drop-shadow(0 0 1px rgb(255 225 180 / 0.5)) }
 
 .behind, .in-front { visibility: hidden }
-.in-front { position: absolute; left: -16px; top: -31px; z-index: 2; width: 32px; height: 31px; transform-origin: 50% 100%; pointer-events: none }
+.in-front { position: absolute; left: calc(var(--frame-width) / -2); top: calc(-1 * var(--frame-height)); z-index: 2; width: var(--frame-width); height: var(--frame-height); transform-origin: 50% 100%; pointer-events: none }
 
 /* A phone on its side has no height to spare, so there the pots stand beside the picture. */
 @media (height < 32rem) and (orientation: landscape) {

@@ -43,7 +43,10 @@ pub action bring(index: Int, through: Vector) {
 
   // When many come at once, the first ones' places have scrolled off the near end of the board.
   near = Vector(max(place.x, board.x) - origin.x, max(place.y, board.y) - origin.y)
-  to = Spot { point: near + Vector(place.width / 2.0, place.height), scale: place.height / 31.0 }
+  to = Spot {
+    point: near + Vector(place.width / 2.0, place.height),
+    scale: place.height / pottery.frame_height,
+  }
 
   @journeys.push(Journey { index, pot, through, from, to })
   await sleep(journey_time)
@@ -58,7 +61,7 @@ pub view Board() {
     <ul id="board">
       for pot in pots_out key pot.form {
         <li class.awaited={@under_way.any(it => it.pot == pot)}>
-          <svg viewBox="-16 -31 32 31" aria-hidden="true"><Vessel pot={pot}/></svg>
+          <svg viewBox={pottery.view_box} aria-hidden="true"><Vessel pot={pot}/></svg>
           <span>{pot.title()}</span>
         </li>
       }
@@ -67,8 +70,10 @@ pub view Board() {
   for it in @under_way {
     <svg
       class="in-front"
-      viewBox="-16 -31 32 31"
+      viewBox={pottery.view_box}
       aria-hidden="true"
+      style.--frame-width="{pottery.frame_width}px"
+      style.--frame-height="{pottery.frame_height}px"
       style.--from="{it.from.point.x}px {it.from.point.y}px"
       style.--from-scale={it.from.scale}
       style.--to="{it.to.point.x}px {it.to.point.y}px"

@@ -105,7 +105,7 @@ view Card() {
     <ul>
       for i, pot in pots_out key pot.form {
         <li style.--turn={i}>
-          <svg viewBox="-16 -31 32 31" aria-hidden="true"><Vessel pot={pot}/></svg>
+          <svg viewBox={pottery.view_box} aria-hidden="true"><Vessel pot={pot}/></svg>
           <span>{pot.title()}</span>
         </li>
       }

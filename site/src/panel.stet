@@ -78,7 +78,7 @@ view PotButton(index: Int, pot: Pot, fate: Fate, is_seen: Bool, is_marked: Bool)
       aria-label="{pot.title()}: {state}"
       on.click={choose()}
     >
-      <svg class="likeness" viewBox="-16 -31 32 31" aria-hidden="true">
+      <svg class="likeness" viewBox={pottery.view_box} aria-hidden="true">
         match fate {
           :on_shelf => <Vessel pot={pot}/>
           :out(_) => <Tracing form={pot.form}/>

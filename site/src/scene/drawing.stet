@@ -7,6 +7,7 @@ pub const top = -160.0
 pub const width = 300.0
 pub const height = 200.0
 pub const view_box: Text = "{left} {top} {width} {height}"
+pub const frame_path: Text = "M{left} {top}h{width}v{height}h{-width}z"
 
 pub fn coordinates(point: Vector) -> Text { "{point.x.round_to(2)} {point.y.round_to(2)}" }
 

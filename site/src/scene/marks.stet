@@ -20,7 +20,7 @@ pub view NumberGaps() {
   <clipPath id="clear-of-numbers">
     <path
       clip-rule="evenodd"
-      d="M-150 -160h300v200h-300z{numbers_in_sight(game.wall.bricks).map(gap_at).join("")}"
+      d="{drawing.frame_path}{numbers_in_sight(game.wall.bricks).map(gap_at).join("")}"
     />
   </clipPath>
 }

@@ -4,6 +4,11 @@ import ../rules/outline { Curve }
 import ../rules/pots { Form, Pot }
 import ./drawing { coordinates }
 
+// A frame that any pot fits in, with its foot in the middle of the bottom edge.
+pub const frame_width = 32.0
+pub const frame_height = 31.0
+pub const view_box: Text = "{-frame_width / 2.0} {-frame_height} {frame_width} {frame_height}"
+
 pub view Shelves(on_shelves: [Pot]) {
   <defs>
     <linearGradient id="roundness">

@@ -65,7 +65,8 @@ pub view Stage() {
 // in steps, so that the picture isn't resized on every frame of a fall.
 fn reach_needed(bricks: [Brick]) -> F64 {
   furthest = bricks.filter(it => it.is_in_play()).map(it => it.motion.position.x.abs()).max()
-  [77.0, 100.0, 125.0].first_where(reach => (furthest else 0.0) < reach - 3.0) else 150.0
+  [77.0, 100.0, 125.0].first_where(reach => (furthest else 0.0) < reach - 3.0)
+    else (drawing.width / 2.0)
 }
 
 view BrokenPots() {
@@ -77,14 +78,18 @@ view BrokenPots() {
   }
 }
 
+// Draws one part of each brick in a place, unless it's partly out. The part is told whether its
+// brick is straining.
+view EachFlushBrick(place: Place, part: view(Brick, Bool)) {
+  for it in game.wall.bricks key it.identity.number {
+    if it.place == place and it.drawn == 0 { part(it, game.straining == it.index()) }
+  }
+}
+
 view Doorway() {
   <path class="inner-faces" d={perspective.inner_faces(game.wall.bricks)}/>
   <g class="doorway">
-    for it in game.wall.bricks key it.identity.number {
-      if it.place == :doorway and it.drawn == 0 {
-        <FlushBrick it={it} is_straining={game.straining == it.index()}/>
-      }
-    }
+    <EachFlushBrick place={:doorway} part={FlushBrick}/>
   </g>
 }
 
@@ -94,21 +99,13 @@ view Pit() {
 
   <path class="heap-shadow" d={heap.map(it => drawing.path_of(it.outline())).join("")}/>
   <g class="pit">
-    for it in game.wall.bricks key it.identity.number {
-      if it.place == :pit and it.drawn == 0 {
-        <FlushBrick it={it} is_straining={game.straining == it.index()}/>
-      }
-    }
+    <EachFlushBrick place={:pit} part={FlushBrick}/>
   </g>
 }
 
 view Numbers(place: Place) {
   <g class="numbers-{place.name}" aria-hidden="true">
-    for it in game.wall.bricks key it.identity.number {
-      if it.place == place and it.drawn == 0 {
-        <NumberOnTop it={it} is_straining={game.straining == it.index()}/>
-      }
-    }
+    <EachFlushBrick place={place} part={NumberOnTop}/>
   </g>
 }
 

@@ -5,11 +5,19 @@ import ../rules/wall { Wall }
 import ./drawing { coordinates }
 import ./perspective
 
-table groan(grip: Grip) -> Str {
-  0..=14_999      => "scrrr"
-  15_000..=44_999 => "grrnk"
-  else            => "GRRRNNK"
+// A brick that drags only scrapes. One that's pinned groans, and loudly if it's pinned three times
+// over.
+fn groan(grip: Grip) -> Str {
+  if grip < pull.strength {
+    "scrrr"
+  } else if grip < 3 * pull.strength {
+    "grrnk"
+  } else {
+    "GRRRNNK"
+  }
 }
+
+expect [14_999, 15_000, 44_999, 45_000].map(groan) == ["scrrr", "grrnk", "grrnk", "GRRRNNK"]
 
 pub view Strain(wall: Wall, index: Int) {
   grip = wall.grip_on(index)
