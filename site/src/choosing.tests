@@ -126,6 +126,19 @@ fn tap_tag(tab: BrowserTab, title: Str) {
   tab.finger_up()
 }
 
+test "README.md's example takes a first pot, and rewinds it" {
+  set_time_limit(3m)
+  tab = open_door(address: "/?door=2")
+  pull_and_rest(tab, [38, 34, 28])
+  expect tab.has_text(css(".news"), "1 pot can come out") and tab.count(css(".mark")) == 1
+  tap_tag(tab, "Celadon beaker")
+  expect tab.texts(css(".board li")) == ["Celadon beaker"]
+  rewind(tab)
+  expect pot_tally(tab) == "0 0 12" and tally(tab) == "70 3 0"
+  rewind(tab)
+  expect tab.texts(css(".stacks .brick")) == ["38", "34"] and tally(tab) == "71 2 0"
+}
+
 test "a finger takes a pot on a phone, and the keys another, and a reload keeps both steps" {
   set_time_limit(4m)
   tab = open_door(address: "/?door=2")
