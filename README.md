@@ -72,7 +72,8 @@ has moved faster than 0.01 mm a second for a fifth of a second. That takes about
 - Fallen and partly drawn bricks are in the way. A partly drawn one blocks its own place in the wall,
   though it looks a little larger.
 - The tolerance is under 1 cm. The outline is within 3 mm of the pot as it's drawn. No brick or stone
-  may overlap it at all, and an opening is always found if it has 4 mm to spare, all round and in reach.
+  may overlap it at all, and an opening is always found if it has 4 mm to spare, all round and in
+  reach.
 - Pots come out only at rest, with no hand on a brick, and not during Rewind or Replay. A wall that's
   paused in mid-fall isn't at rest.
 - A pot that can come out is *marked* in gold, and has a tag on the arch. Press the pot, its tag or its
@@ -167,21 +168,19 @@ The proofs share these gaps:
 - None says that the code can't panic. Indexes, such as a brick's, are checked as it runs.
 
 **Bricks hold each other only by pressure and friction.**
-- It's proved that no contact ever pulls, and that its friction is never more than 0.7 of its pressure.
-- It's only tested that contacts are found in the right places, and that bricks move as their forces
-  say. The solver is compared with a column, a lever, an overhang and several slopes, and a pinched
-  wedge has to come to rest. Doors are also taken down brick by brick, and on every tick:
-  - Each brick's speed, spin and position have to match a plain model, which knows only gravity, the
-    contacts, the hand and the drag. It takes the sizes of the contacts' forces and the hand's push
-    from the real code, and checks that a contact is at a point that both bodies can reach.
-  - The wall's energy may never rise above an earlier level by more than the hand's work, plus what
-    would lift one brick by a centimeter.
-  - No brick may leave the picture, or go through the floor of the pit.
-- After each of those pulls the wall has to come to rest, with every brick balanced by its contacts,
-  and stay there to a tenth of a millimeter if time is made to run on for a second. The runs that pull
-  the next brick without waiting leave that out.
-- It's only tested that a new door stands in the same way, hides every pot, lets none out, and has
-  bricks that slide, drag and are pinned.
+- Proved: no contact ever pulls, and its friction is never more than 0.7 of its pressure.
+- Only tested: contacts are found in the right places, and bricks move as their forces say. The solver
+  is compared with a column, a lever, an overhang and several slopes, and a pinched wedge has to come
+  to rest. Doors are also taken down brick by brick, and on every tick:
+  - Each brick's speed, spin and position match a plain model, which knows only gravity, the contacts,
+    the hand and the drag. It takes the sizes of the contacts' forces and the hand's push from the
+    real code, and checks that a contact is at a point that both bodies can reach.
+  - The wall's energy never rises above an earlier level by more than the hand's work, plus what would
+    lift one brick by a centimeter.
+  - No brick leaves the picture, or goes through the floor of the pit.
+- Only tested: after each pull that's waited for, the wall comes to rest with every brick balanced by
+  its contacts, and stays there to a tenth of a millimeter for another second. A new door does too, and
+  it hides every pot, lets none out, and has bricks that slide, drag and are pinned.
 
 | Doors that are tested | By `stet test` | By slow/doors.sh |
 |-|-|-|
@@ -190,88 +189,82 @@ The proofs share these gaps:
 | Taken down without waiting | 3 | 201 to 300 |
 
 **How hard a brick is to pull depends on the load it carries.**
-- It's proved that a brick's grip is 0.7 of all the pressure on it, to about a gram. In each tick, a
-  held brick comes out just as far as its grip and your wiggle allow. It's stacked when it's all the
-  way out, and no sooner. No other brick is drawn out or stacked.
-- It's proved that a steady pull moves a brick only if it isn't pinned, and that a wiggle always moves
-  it. More grip is never easier, more wiggling never hurts, and only you can add wiggle. While the
-  gauge doesn't say to wiggle, a brick comes fast enough to be out in 4.5 seconds of the wall's time.
-- Turning a gesture into a wiggle is only tested. So is that a partly drawn brick sheds its load onto
-  other paths with none going missing, and keeps it all if there's no other path.
+- Proved: a brick's grip is 0.7 of all the pressure on it, to about a gram. In each tick, a held brick
+  comes out just as far as its grip and your wiggle allow, and it's stacked just when it's all the way
+  out. No other brick is drawn out or stacked.
+- Proved: a steady pull moves a brick only if it isn't pinned, and a wiggle always moves it. More grip
+  is never easier, more wiggling never hurts, and only you can add wiggle. While the gauge doesn't say
+  to wiggle, a brick comes fast enough to be out in 4.5 seconds of the wall's time.
+- Only tested: a gesture becomes a wiggle. A partly drawn brick sheds its load onto other paths with
+  none going missing, and keeps it all if there's no other path.
 
 **Every brick keeps its identity.**
-- It's proved that every moment of a door's history has the bricks that it began with, each with the
-  same number, shape, weight and seed for its color. No number is missing or repeated.
-- It's only tested that the page draws each brick once, with its own outline and its number over the
-  glowing lines, and with the same outline, color and specks in the door, partly out, in the pit, on a
-  stack and after a rewind. Those tests read the SVG, and not the pixels.
+- Proved: every moment has the bricks that the door began with, each with the same number, shape,
+  weight and seed for its color. No number is missing or repeated.
+- Only tested, from the SVG and not the pixels: each brick is drawn once, with its number over the
+  glowing lines. It has its own outline, color and specks wherever it is, and after a rewind.
 
 **Looking at a brick never changes the wall, its past, or what Replay can show.**
-- It's proved that after a finger's tap, or a still hold on a pinned brick, everything is bit for bit
-  as it would have been with no hand there, unless the hold has become a pull. That happens just when
-  you wiggle, or when the brick's grip falls below 15 kg in the present.
-- The quarter of a second and the 4 pixels are only tested.
+- Proved: after a finger's tap, or a still hold on a pinned brick, everything is bit for bit as it
+  would have been with no hand there, unless the hold has become a pull. That happens just when you
+  wiggle, or when the brick stops being pinned in the present.
+- Only tested: a look becomes a pull after the time and the distance that the rules give.
 
 **Rewinding puts each brick back exactly.**
-- It's proved that each way of beginning a pull makes a checkpoint of the wall as it stood, bit for
-  bit, and that taking hold is refused only for a stacked brick or during a rewind. Passing time never
-  changes or drops a checkpoint. Rewind goes to the nearest one behind you, and stops there unless
-  Replay, the slider or another Rewind takes over.
-- It's proved as a whole that after any one pull that lasts at least a tick, however you wiggle, let
-  go or wait, Rewind ends on the very wall that you began with.
-- It's only tested that the page keeps time going until a rewind ends, which is tried while bricks are
-  falling, and after the oldest motion has been dropped. So are Replay's pace, and that the same pull
-  brings the same collapse.
+- Proved: each way of beginning a pull makes an exact checkpoint, which passing time never changes or
+  drops. Taking hold is refused only for a stacked brick or during a rewind. Rewind stops at the
+  nearest checkpoint behind you, unless Replay, the slider or another Rewind takes over.
+- Proved as a whole: after any one pull that lasts at least a tick, however you wiggle, let go or wait,
+  Rewind ends on the very wall that you began with.
+- Only tested: the page keeps time going until a rewind ends, even while bricks are falling or after
+  the oldest motion has been dropped. Replay keeps its pace, and the same pull brings the same
+  collapse.
 
 **A pot comes out only through an opening, and taking it moves no brick.**
-- It's proved that a pot is taken only from its shelf, and only at the times that the rules allow.
-  Choosing it then always takes it, if the search finds an opening. That changes only the pot and the
-  door's result, and one Rewind undoes it exactly. A refusal changes nothing.
-- It's checked on every call that the opening is within 30 cm, and that the pot's outline there
-  overlaps no stone of the doorway and no brick in the door or the pit.
-- The outlines, the test for an overlap, the marks, the tags and the journey to the board are only
-  tested. So is that the search misses no opening, which is compared with trying every centimeter.
+- Proved: a pot is taken only from its shelf, at the times that the rules allow. Choosing it then
+  always takes it, if the search finds an opening. That changes only the pot and the door's result, and
+  one Rewind undoes it exactly. A refusal changes nothing.
+- Checked on every call: the opening is within reach, and the pot's outline there overlaps no stone of
+  the doorway and no brick in the door or the pit.
+- Only tested: the outlines, the test for an overlap, the marks, the tags and the journey to the board
+  are right. The search misses no opening that trying every centimeter finds.
 
 **The switch takes only pots that you could have taken.**
-- It's proved that it takes exactly the pots that choosing would have taken at that moment, moves no
-  brick and loses no earlier moment. While it's off it changes nothing, and in the past it acts only as
-  you turn it on.
-- The compiler checks that only the code for the switch and for choosing a pot can take one.
-- The order, the news and remembering the setting are only tested. So is that the page gives the rule
+- Proved: it takes exactly the pots that choosing would have taken at that moment, moves no brick and
+  loses no earlier moment. Off, it changes nothing, and in the past it acts only as you turn it on.
+- Checked by the compiler: only the code for the switch and for choosing a pot can take one.
+- Only tested: the order and the news are right, and the setting is remembered. The page gives the rule
   the real setting, and calls it as soon as the wall rests.
 
 **Each pot is on its shelf, out or broken, and only going back in time undoes the last two.**
-- It's proved that a kiln has twelve pots, and that every moment of a door's history has the pots that
-  it began with, each with exactly one fate. One that's out or broken is so at every later moment, in a
-  kept door too. A tick takes no pot out, and breaks just those that are struck on their shelves.
-- It's only tested which pots count as struck, and so that a hidden one never breaks. Being in view is
-  compared with a slow model of the area. The shards are only tested too, as is that pots never push or
-  hold a brick.
+- Proved: every moment has the twelve pots that the door began with, each with exactly one fate. One
+  that's out or broken is so at every later moment, in a kept door too. A tick takes no pot out, and
+  breaks just those that are struck on their shelves.
+- Only tested: the right pots count as struck, so a hidden one never breaks. Being in view matches a
+  slow model of the area. Pots never push or hold a brick, and their shards are drawn.
 
 **A door's best is a result really reached there, and never gets worse.**
-- It's proved that a door has a result just when no pot is left on a shelf. It counts the pots that
-  were out and the bricks that were stacked as the last pot left, and later pulls don't change it. Of
-  the results that are compared, the best is one with the most pots, and then the fewest bricks.
-- It's only tested that the page keeps each new best under its own door and never replaces or removes
-  one, with two tabs and a full device too, and that it tells you of a new best and not of a tie.
+- Proved: a door has a result just when it's finished, which is counted as the rules say, and which
+  later pulls don't change. Of the results that are compared, none beats the one that's chosen.
+- Only tested: the page keeps each new best under its own door and never replaces or removes one, with
+  two tabs and a full device too. It tells you of a new best, and not of a tie.
 
 **A door that comes back is, bit for bit, a moment that really happened.**
-- It's proved that only real moments are chosen for a save, that they include every checkpoint in
-  order, and that each reads back from its bytes bit for bit. A door comes back at the moment that was
-  saved, with the same checkpoints, time stopped and nothing in the hand.
-- It's proved that a door that was left in the past comes back in the past, and that the furthest
-  moment it had reached is still ahead, even if that was in mid-fall.
-- Each time that a door loads, its save is checked for its checksums, for beginning with this door's
-  wall, and for any pot that goes back to its shelf.
-- Joining the moments into a file, noticing damage, loading a save from before pots could be taken and
-  choosing the three doors are only tested. So is all that's done with the browser's storage, including
-  a full device, and that nothing but a step in one of two tabs loses a pull that the other has kept.
+- Proved: only real moments are chosen for a save, including every checkpoint in order, and each reads
+  back from its bytes exactly. A door comes back at the moment that was saved, with the same
+  checkpoints, time stopped and nothing in the hand. If it was left in the past it comes back in the
+  past, with its furthest moment still ahead, even if that was in mid-fall.
+- Checked on every load: the save's checksums are right, it begins with this door's wall, and no pot in
+  it goes back to its shelf.
+- Only tested: the moments are joined into a file, damage is noticed, a save from before pots could be
+  taken loads, and the right three doors are kept. So is all use of the browser's storage, including a
+  full device, and that nothing but a step in one of two tabs loses a pull that the other has kept.
 
 **The rest of the page is only tested.**
 - The glowing lines and the gauge are tested on a new door, with a brick partly out, after a fall and
   after a rewind.
-- The place of a pot's note is tested in six sizes of window, and that the news leaves the picture alone
-  in forty. The gaps at the numbers are read from the SVG.
+- The place of a pot's note is tested in six sizes of window, and that the news leaves the picture
+  alone in forty. The gaps at the numbers are read from the SVG.
 - Tests also cover the tallies, the news, the card and the presses that follow one on it, the panel's
   pots in view, the ash, that the arrows reach every brick, and that stacked and thrown bricks stay in
   the picture. One pulls a brick with the sound on, but nobody has listened to it.
@@ -308,6 +301,6 @@ The page uses Stet's look, icons, dialog, shortcuts and tooltips. It leaves thes
 - widgets/toasts can't follow the slider backward, as the news has to, and the notice that a door isn't
   being kept has to go when a save gets through.
 - widgets/dialog is modal, so as the ending's card it would block the slider and later pulls.
-- `storage.slot` and `storage.records` follow other tabs, which a door and the switch mustn't. A door is
-  also a megabyte of exact numbers, so it's a file. Each best has a key of its own, since a slot can
-  lose one of two tabs' changes.
+- `storage.slot` and `storage.records` follow other tabs, which a door and the switch mustn't. A door
+  is also a megabyte of exact numbers, so it's a file. Each best has a key of its own, since a slot
+  can lose one of two tabs' changes.
