@@ -1,5 +1,5 @@
-// Which moments a save has. It has every checkpoint, the moment that the door will come
-// back at, and the furthest that the wall had got. It has none of the motion in between.
+// Which moments a save has: every checkpoint, the one that the door will come back at, and the
+// furthest that the wall had got. It has none of the motion in between.
 import ./history { Frame, History, checkpoints }
 import ./session as sessions { Session }
 
